@@ -1,0 +1,45 @@
+// Rounds a ledger so that its lines still add up, and finds the other ways of doing so.
+import ./border { Border, needs_cancel }
+import ./chains
+import ./ledger { Ledger, Spot, Step }
+
+// Meets every need by a cheapest chain. From the nearest rounding, that leaves the least error that
+// a balanced ledger can have.
+pub fn balance(edit ledger: Ledger) {
+  claim ledger.matches(old ledger) and ledger.is_balanced()
+  claim terminates
+  claim never panics
+
+  lines = ledger.lines()
+  for at, line in lines {
+    invariant ledger.matches(old ledger)
+    invariant every done in lines[..at] { ledger.need(done) <= 0 }
+
+    while ledger.need(line) > 0 {
+      invariant ledger.matches(old ledger)
+      invariant every done in lines[..at] { ledger.need(done) <= 0 }
+      decreases ledger.need(line)
+
+      chain = chains.find(ledger, line, none, :closest)
+      chains.follow(edit ledger, chain, line)
+    }
+  }
+
+  proof needs_cancel(Border { ledger, inside: lines })
+}
+
+// Takes one step, and then the chain that makes the lines add up again. Returns all of those steps.
+pub fn switch(edit ledger: Ledger, first: Step, kept: List<Spot>) -> List<Step> {
+  proved require ledger.is_balanced() and ledger.allows(first)
+  claim ledger.matches(old ledger) and ledger.is_balanced()
+  claim result.first() == first
+  claim every step in result { (old ledger).allows(step) }
+  claim ledger.differs_just_at(old ledger, result)
+  claim terminates
+  claim never panics
+
+  ledger.apply(first)
+  chain = chains.find(ledger, first.to(), first.spot, :shortest(kept))
+  chains.follow(edit ledger, chain, first.to())
+  [first] + chain.steps
+}
