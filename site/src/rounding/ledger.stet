@@ -2,7 +2,7 @@
 // becomes one if its totals are written in as negative numbers. Totals are then rounded just as
 // cells are, and "every subtotal works" means that the rounded lines add up to zero too.
 
-pub const max_unit = 100_000_000_000
+pub const max_unit = 10_000_000_000_000
 
 // How much of an exact amount makes one whole.
 pub type Unit = Int where 1 <= it <= max_unit
@@ -97,6 +97,31 @@ pub fn Ledger.need(self, line: Line) -> Int {
 pub spec fn Ledger.is_balanced(self) -> Bool {
   every line: Line {
     if @has_line(line) { @need(line) == 0 }
+  }
+}
+
+// In a balanced ledger, a line's last amount cancels the ones before it.
+pub proof fn Ledger.row_cancels(self, row: Size) {
+  require @is_balanced() and row < @height and @width > 0
+  claim range_list(0, @width - 1).sum(column => Int(@rounded[row][column]))
+    == -@rounded[row][@width - 1]
+
+  prove @need(:row(row)) == 0
+  prove every count in 0..=@width {
+    range_list(0, count).sum(column => Int(@rounded[row][column]))
+      == @rounded[row][..count].sum(whole => Int(whole))
+  }
+}
+
+pub proof fn Ledger.column_cancels(self, column: Size) {
+  require @is_balanced() and column < @width and @height > 0
+  claim range_list(0, @height - 1).sum(row => Int(@rounded[row][column]))
+    == -@rounded[@height - 1][column]
+
+  prove @need(:column(column)) == 0
+  prove every count in 0..=@height {
+    range_list(0, count).sum(row => Int(@rounded[row][column]))
+      == @rounded[..count].sum(row => Int(row[column]))
   }
 }
 

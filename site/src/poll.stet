@@ -1,0 +1,85 @@
+// A poll counts people by their answers to two questions.
+
+// More doughnuts than this would be too many to draw, for only a hundred sprinkles.
+pub const max_answers = 30
+pub const max_count = 9_999_999_999
+
+pub type Count = Int where 0 <= it <= max_count
+pub type Answer = Int where 0 <= it < max_answers
+
+pub data Question { title: Text, answers: List<Text> } where 1 <= answers.size <= max_answers
+
+pub data Cell { row: Answer, column: Answer }
+
+// Anything in the table that has a percentage.
+pub type Figure = cell(Cell) | row(Answer) | column(Answer) | everyone
+
+pub type Poll {
+  pub readonly rows: Question,
+  pub readonly columns: Question,
+  pub readonly counts: List<List<Count>>,
+}
+  claim @counts.size == @rows.answers.size
+  claim every row in @counts { row.size == @columns.answers.size }
+  claim add_up(@counts) > 0
+
+// Returns none if nobody was counted, since there are then no percentages.
+pub fn Poll.of(
+  take rows: Question,
+  take columns: Question,
+  take counts: List<List<Count>>,
+) -> Poll? {
+  require counts.size == rows.answers.size
+  require counts.all(row => row.size == columns.answers.size)
+  claim (result is none) == (add_up(counts) == 0)
+  claim if result is some(poll) {
+    (poll.rows, poll.columns, poll.counts) == (rows, columns, counts)
+  }
+
+  if add_up(counts) == 0 { return none }
+  Poll { rows, columns, counts }
+}
+
+fn add_up(counts: [List<Count>]) -> Int { counts.sum(row => row.sum(count => Int(count))) }
+
+pub fn Poll.height(self) -> Size { @rows.answers.size }
+pub fn Poll.width(self) -> Size { @columns.answers.size }
+
+pub fn Poll.has(self, figure: Figure) -> Bool {
+  match figure {
+    :cell(cell) => cell.row < @height() and cell.column < @width()
+    :row(row) => row < @height()
+    :column(column) => column < @width()
+    :everyone => true
+  }
+}
+
+pub fn Poll.total(self) -> Int { add_up(@counts) }
+
+pub fn Poll.people(self, figure: Figure) -> Int {
+  require @has(figure)
+  claim 0 <= result <= @total() <= max_count * max_answers * max_answers
+
+  match figure {
+    :cell(cell) => @counts[cell.row][cell.column]
+    :row(row) => @counts[row].sum(count => Int(count))
+    :column(column) => @counts.sum(row => Int(row[column]))
+    :everyone => @total()
+  }
+}
+
+pub fn Poll.cells(self) -> List<Cell> {
+  var cells = List<Cell>()
+  for row in 0..@height() {
+    for column in 0..@width() { cells.push(Cell { row, column }) }
+  }
+
+  cells
+}
+
+pub fn Poll.figures(self) -> List<Figure> {
+  @cells().map(cell => Figure.cell(cell))
+    + List.filled_by(@height(), row => Figure.row(row))
+    + List.filled_by(@width(), column => Figure.column(column))
+    + [Figure.everyone]
+}

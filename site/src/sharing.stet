@@ -1,0 +1,46 @@
+// A way of sharing one hundred sprinkles among a poll's cells. promises.stet says what's true of
+// every such value.
+import ./bookkeeping { is_ledger_of, ledger_of, sign, spot_of }
+import ./poll { Figure, Poll }
+import ./rounding/ledger { Ledger }
+import ./rounding/rounding
+
+pub type Rounded = down | exactly | up
+
+pub type Sharing { pub readonly poll: Poll, pub readonly ledger: Ledger }
+  claim is_ledger_of(@ledger, @poll) and @ledger.is_balanced()
+
+// Of all the sharings that keep the rules, this is one whose figures are closest to the truth.
+pub fn Sharing.new(take poll: Poll) -> Sharing {
+  claim result.poll == poll
+  claim terminates
+  claim never panics
+
+  var ledger = ledger_of(poll)
+  rounding.balance(edit ledger)
+  Sharing { poll, ledger }
+}
+
+// A figure's sprinkles are also its rounded percentage.
+pub fn Sharing.sprinkles(self, figure: Figure) -> Int {
+  require @poll.has(figure)
+
+  sign(figure) * @ledger.whole(spot_of(@poll, figure))
+}
+
+pub fn Sharing.rounded(self, figure: Figure) -> Rounded {
+  require @poll.has(figure)
+
+  excess = @excess(figure)
+  if excess > 0 { :up } else if excess < 0 { :down } else { :exactly }
+}
+
+// How far a figure is above its true percentage, multiplied by the poll's total.
+fn Sharing.excess(self, figure: Figure) -> Int {
+  require @poll.has(figure)
+
+  @sprinkles(figure) * @poll.total() - 100 * @poll.people(figure)
+}
+
+// The distances of all the figures from the truth, added up, and multiplied by the poll's total.
+pub fn Sharing.distance(self) -> Int { @poll.figures().sum(figure => @excess(figure).abs()) }

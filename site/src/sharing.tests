@@ -1,0 +1,41 @@
+import ./model
+import ./poll { Cell, Count, max_answers, max_count }
+import ./samples { SmallPoll, poll_of }
+
+fn figures_of(sharing: Sharing) -> List<Int> {
+  sharing.poll.figures().map(figure => sharing.sprinkles(figure))
+}
+
+test "six equal cells, which would add up to 102, share a hundred" {
+  sharing = Sharing(poll_of([[1, 1, 1], [1, 1, 1]]))
+  expect figures_of(sharing).sorted() == [16, 16, 17, 17, 17, 17, 33, 33, 34, 50, 50, 100]
+}
+
+test "whole percentages and empty cells are left as they are" {
+  sharing = Sharing(poll_of([[0, 3], [1, 0], [0, 0]]))
+  expect figures_of(sharing) == [0, 75, 25, 0, 0, 0, 75, 25, 0, 25, 75, 100]
+  expect sharing.distance() == 0
+}
+
+test "one person among billions may get no sprinkle" {
+  sharing = Sharing(poll_of([[max_count, 1]]))
+  expect figures_of(sharing) == [100, 0, 100, 100, 0, 100]
+  expect sharing.rounded(:cell(Cell { row: 0, column: 0 })) == :up
+  expect sharing.rounded(:cell(Cell { row: 0, column: 1 })) == :down
+  expect sharing.rounded(:row(0)) == :exactly
+}
+
+test "the sharing is a closest one of all the honest tables" (small: SmallPoll) {
+  sharing = Sharing(small.poll())
+  tables = model.honest_tables(sharing.poll.counts)
+  expect tables.has(model.Honest { figures: figures_of(sharing), distance: sharing.distance() })
+  expect tables.all(other => other.distance >= sharing.distance())
+}
+
+test "the largest poll is shared, though every cell is nearest to no sprinkles" {
+  set_time_limit(120s)
+  counts = List.filled(max_answers, List.filled(max_answers, Count(max_count)))
+  sharing = Sharing(poll_of(counts))
+  expect sharing.poll.cells().sum(cell => sharing.sprinkles(:cell(cell))) == 100
+  expect (sharing.poll.figures().count(figure => sharing.sprinkles(figure) == 4)) == 20
+}
