@@ -1,6 +1,6 @@
 // A way of sharing one hundred sprinkles among a poll's cells. promises.stet says what's true of
 // every such value.
-import ./bookkeeping { is_ledger_of, ledger_of, sign, spot_of }
+import ./bookkeeping { figure_at, is_ledger_of, ledger_of, sign, spot_of }
 import ./poll { Figure, Poll }
 import ./rounding/ledger { Ledger }
 import ./rounding/rounding
@@ -44,3 +44,24 @@ fn Sharing.excess(self, figure: Figure) -> Int {
 
 // The distances of all the figures from the truth, added up, and multiplied by the poll's total.
 pub fn Sharing.distance(self) -> Int { @poll.figures().sum(figure => @excess(figure).abs()) }
+
+// Rounds a figure the other way, along with as few others as it takes to keep the rules. Those in
+// `kept` are left alone if they can be. Returns what changed, in the order of the chain.
+pub fn Sharing.switch(edit self, figure: Figure, kept: [Figure]) -> List<Figure> {
+  require @poll.has(figure)
+  claim @poll == old @poll
+  claim if old @rounded(figure) == :exactly { result.is_empty() } else { result.first() == figure }
+  claim every other in result { @poll.has(other) }
+  claim every other: Figure {
+    if @poll.has(other) {
+      result.has(other) == (@sprinkles(other) != old @sprinkles(other))
+    }
+  }
+
+  claim terminates
+  claim never panics
+
+  first = @ledger.step_at(spot_of(@poll, figure)) else return []
+  steps = rounding.switch(edit @ledger, first, kept.map(other => spot_of(@poll, other)))
+  steps.map(step => figure_at(@poll, step.spot))
+}
