@@ -69,9 +69,21 @@ pub fn Poll.people(self, figure: Figure) -> Int {
 }
 
 pub fn Poll.cells(self) -> List<Cell> {
+  claim every cell: Cell { result.count_of(cell) == Int(@has(:cell(cell))) }
+
   var cells = List<Cell>()
   for row in 0..@height() {
-    for column in 0..@width() { cells.push(Cell { row, column }) }
+    invariant every cell: Cell {
+      cells.count_of(cell) == Int(@has(:cell(cell)) and cell.row < row)
+    }
+
+    for column in 0..@width() {
+      invariant every cell: Cell {
+        cells.count_of(cell) == Int(@has(:cell(cell)) and (cell.row, cell.column) < (row, column))
+      }
+
+      cells.push(Cell { row, column })
+    }
   }
 
   cells
