@@ -1,0 +1,9 @@
+text { text-anchor: middle; dominant-baseline: central; fill: var(--ink); user-select: none }
+.number { font-weight: 700; font-variant-numeric: tabular-nums }
+.total { font-family: var(--font-heading); font-size: 19px }
+.name { font-size: 14px }
+.rim { fill: none; stroke: #b9793a; stroke-width: 6.6 }
+.swatch { fill: none; stroke-width: 4.6 }
+
+:global(.phone) .name { font-size: 10.5px }
+:global(.phone) .total { font-size: 15px }

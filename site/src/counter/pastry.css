@@ -1,0 +1,7 @@
+circle { fill: none }
+.shadow { stroke: #5a2d1426; stroke-width: 33 }
+.crust { stroke: #c07a35; stroke-width: 33 }
+.dough { stroke: #e9b168; stroke-width: 29.5 }
+.icing { fill-rule: evenodd; stroke: #5a2d1430; stroke-width: 1 }
+.shine { fill: none; stroke: #fff; stroke-opacity: 0.35; stroke-width: 4; stroke-linecap: round }
+.sprinkle { stroke: #fff; stroke-width: 1.8; paint-order: stroke }

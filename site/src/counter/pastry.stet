@@ -1,0 +1,22 @@
+// Draws a doughnut round the origin.
+import ../trays { Doughnut }
+import ./recipe
+
+pub view Pastry(doughnut: Doughnut) {
+  cell = doughnut.cell
+
+  <circle class="shadow" r="33.5" cy="4"/>
+  <circle class="crust" r="33.5"/>
+  <circle class="dough" r="33.5"/>
+  <g transform="rotate({recipe.twist(cell)})">
+    <path class="icing" d={recipe.icing_shape} fill={recipe.icing(cell.column)}/>
+  </g>
+  <path class="shine" d="M-35 -13A37 37 0 0 1 -13 -35"/>
+  <g transform="rotate({recipe.twist(cell)})" fill={recipe.sprinkle_color(cell.row)}>
+    for at, perch in recipe.perches[..doughnut.sprinkles] key at {
+      <g transform="translate({perch.at.x.to_fixed(1)} {perch.at.y.to_fixed(1)}) rotate({perch.degrees})">
+        <rect class="sprinkle" x="-6.5" y="-2.6" width="13" height="5.2" rx="2.6"/>
+      </g>
+    }
+  </g>
+}

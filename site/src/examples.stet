@@ -1,0 +1,30 @@
+// Polls to start from. They're all made up.
+
+pub table Example | title: Str          | text: Str {
+  flavors         | "The readers' poll" | flavors_text
+  tie             | "A six-way tie"     | tie_text
+  commute         | "Getting to work"   | commute_text
+}
+
+const flavors_text = """
+  Age / Flavor, Glazed, Chocolate, Strawberry, Pistachio, Blueberry
+  Under 25,     49,     75,        97,         20,        44
+  25 to 44,     71,     103,       61,         51,        46
+  45 to 64,     95,     81,        33,         73,        37
+  65 and up,    119,    50,        23,         72,        0
+  """
+
+const tie_text = """
+  Shift / Drink, Latte, Cocoa, Rose tea
+  Early birds,   10,    10,    10
+  Night owls,    10,    10,    10
+  """
+
+const commute_text = """
+  Home / Way to work, Walk, Car, Bus, Bicycle, Train, Ferry
+  Old Town,           412,  96,  188, 231,     74,    0
+  Harbor,             153,  140, 121, 97,      38,    86
+  Hillside,           41,   507, 166, 22,      129,   0
+  The Meadows,        18,   433, 64,  71,      212,   0
+  Gull Island,        9,    0,   0,   14,      0,     173
+  """
