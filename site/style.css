@@ -63,3 +63,12 @@ hgroup p { margin: 2px 0 0; color: var(--faint-ink) }
   background: #fff;
   box-shadow: 0 1px 2px #43231a1a, 0 6px 24px #43231a0f;
 }
+
+.case > header {
+  display: flex;
+  flex-wrap: wrap;
+  gap: 8px 16px;
+  align-items: center;
+  justify-content: space-between;
+  margin-bottom: 4px;
+}

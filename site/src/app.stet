@@ -1,4 +1,4 @@
-import ./counter/counter { Counter }
+import ./counter/counter { Counter, GroupingButtons }
 
 view Page() {
   <div class="shopfront light">
@@ -11,6 +11,7 @@ view Page() {
     </header>
     <main>
       <section class="case" aria-label="The counter">
+        <header><GroupingButtons/></header>
         <Counter/>
       </section>
     </main>

@@ -1,9 +1,61 @@
-import test_tabs { css, open_tab }
+import test_tabs { css, open_blank_tab, open_tab, wait }
+import ./reading_back { doughnut, label, position, sprinkles }
 
 with test_tabs
 
-test "the page opens with a hundred sprinkles on twenty doughnuts" {
+// The readers' poll has 676 honest roundings. Trying them all shows that none is closer than this.
+const flavors: List<List<Int>> = [
+  [4, 6, 8, 2, 4],
+  [6, 8, 5, 4, 4],
+  [8, 7, 3, 6, 3],
+  [10, 4, 2, 6, 0],
+]
+
+test "the page opens with a hundred sprinkles, and numbers that match them" {
   tab = open_tab("/")
-  expect tab.count(css(".doughnut")) == 20
-  expect tab.count(css(".doughnut .sprinkle")) == 100
+  expect tab.count(css(".sprinkle")) == 100
+  expect sprinkles(tab, 4, 5) == flavors
+  expect tab.texts(css(".in-hole")) == flavors.flat_map(row => row.map(count => "{count}"))
+  expect tab.texts(css(".counter .total"))
+    == ["24%", "27%", "27%", "22%", "28%", "25%", "18%", "18%", "11%", "100%"]
+}
+
+test "regrouping moves the doughnuts, and no sprinkle leaves its own at any moment" {
+  tab = open_tab("/")
+  tab.set_frame_rate(10)
+  young_strawberry = css(doughnut(0, 2))
+  expect position(tab, young_strawberry).1 == position(tab, label("Under 25")).1
+  expect position(tab, young_strawberry).0 == position(tab, label("Strawberry")).0
+  tab.click("Flavor")
+  var has_flipped = false
+  for _ in 0..14 {
+    wait(200ms)
+    expect sprinkles(tab, 4, 5) == flavors
+    if tab.count(css(".upside-down")) > 0 { has_flipped = true }
+  }
+
+  expect has_flipped and tab.count(css(".tray")) == 5 and tab.count(css(".frying")) == 0
+  expect position(tab, young_strawberry).1 == position(tab, label("Strawberry")).1
+  expect position(tab, young_strawberry).0 == position(tab, label("Under 25")).0
+}
+
+test "a change of mind in the fryer sends the doughnuts back" {
+  tab = open_tab("/")
+  tab.set_frame_rate(10)
+  seat = position(tab, css(doughnut(1, 3)))
+  tab.double_click("Flavor")
+  wait(1500ms)
+  expect position(tab, css(doughnut(1, 3))) != seat
+  tab.click("Age")
+  wait(2s)
+  expect position(tab, css(doughnut(1, 3))) == seat
+  expect tab.count(css(".tray")) == 4 and tab.attribute("Age", "aria-pressed") == "true"
+}
+
+test "someone who wants less motion gets the new trays at once" {
+  tab = open_blank_tab()
+  tab.set_reduced_motion(true)
+  tab.visit("/")
+  tab.click("Flavor")
+  expect tab.count(css(".tray")) == 5 and tab.count(css(".frying")) == 0
 }

@@ -1,2 +1,9 @@
-.counter { display: block; width: 100% }
+.scroller { overflow-x: auto }
+.counter { display: block; max-width: none }
+.doughnut { pointer-events: none }
 .tray { fill: var(--tray); stroke: var(--tray-edge); stroke-width: 1.5 }
+
+.grouping { display: flex; gap: 10px; align-items: center; min-width: 0; font-weight: 600 }
+.grouping span { white-space: nowrap }
+.grouping button { display: block; flex: none; max-width: min(12rem, 28vw); overflow: hidden; text-overflow: ellipsis }
+.grouping button[aria-pressed="true"] { color: #fff; background: var(--ink) }

@@ -1,35 +1,94 @@
-// The picture of the poll: trays of doughnuts, with their totals.
+// The picture of the poll: a fryer, and trays of doughnuts with their totals.
 import ../shop
-import ../trays
+import ../trays { Doughnut, Grouping }
+import ./flight { Pose, Scene }
+import ./fryer { Fryer }
 import ./labels { Label }
 import ./pastry { Pastry }
 import ./recipe
-import ./stage { Stage }
+import ./stage { Screen, Stage }
+
+var screen = screen_now()
+
+fn screen_now() -> Screen {
+  if Window.size().0 < 640 { :phone } else { :wide }
+}
+
+task follow_window {
+  loop {
+    await Window.wait_for(["resize"])
+    @screen = screen_now()
+  }
+}
+
+live scene = Scene(shop.sharing.poll, @screen, fryer.progress)
+live stage = @scene.stage()
+live doughnuts = trays.doughnuts(shop.sharing)
 
 pub view Counter() {
-  live stage = Stage(shop.sharing.poll, :by_rows, :wide)
+  size = @scene.size()
 
-  <svg
-    class="counter"
-    viewBox="0 0 {@stage.width} {@stage.height()}"
-    role="group"
-    aria-label="Doughnuts"
-  >
-    for tray in 1..=@stage.trays {
-      area = @stage.tray(tray)
-      <rect class="tray" x={area.x} y={area.y} width={area.width} height={area.height} rx="16"/>
-    }
-    for doughnut in trays.doughnuts(shop.sharing) {
-      center = @stage.area(:cell(doughnut.cell)).center()
-      <g
-        class="doughnut"
-        transform="translate({center.x} {center.y}) scale({@stage.radius() / recipe.radius})"
-      >
-        <Pastry doughnut={doughnut}/>
+  <div class="scroller">
+    <svg
+      class="counter"
+      class.phone={@screen == :phone}
+      class.frying={fryer.is_frying}
+      viewBox="0 0 {size.x} {size.y}"
+      style.width="{100.0 * size.x / @screen.width}%"
+      role="group"
+      aria-label="Doughnuts"
+    >
+      <Fryer area={@screen.fryer()}/>
+      <g opacity={@scene.tray_opacity()}>
+        <Trays stage={@stage}/>
+        <Labels/>
       </g>
-    }
-    for figure in shop.sharing.poll.figures() key figure {
-      <Label sharing={shop.sharing} figure={figure} stage={@stage}/>
-    }
-  </svg>
+      for doughnut in @doughnuts {
+        <Posed doughnut={doughnut} pose={@scene.pose(doughnut.cell)}/>
+      }
+    </svg>
+  </div>
+}
+
+view Trays(stage: Stage) {
+  for tray in 1..=stage.trays {
+    area = stage.tray(tray)
+    <rect class="tray" x={area.x} y={area.y} width={area.width} height={area.height} rx="16"/>
+  }
+}
+
+view Posed(doughnut: Doughnut, pose: Pose) {
+  scale = pose.radius / recipe.radius
+
+  // A doughnut is still thick when it's edge on.
+  squash = 0.25 + 0.75 * pose.facing.abs()
+
+  <g
+    class="doughnut"
+    class.upside-down={pose.facing < 0.0}
+    data-row={doughnut.cell.row}
+    data-column={doughnut.cell.column}
+    transform="translate({pose.at.x.to_fixed(1)} {pose.at.y.to_fixed(1)}) scale({scale.to_fixed(3)} {(scale * squash).to_fixed(3)})"
+  >
+    <Pastry doughnut={doughnut}/>
+  </g>
+}
+
+view Labels() {
+  for figure in shop.sharing.poll.figures() key figure {
+    <Label sharing={shop.sharing} figure={figure} stage={@stage}/>
+  }
+}
+
+pub view GroupingButtons() {
+  <div class="grouping">
+    <span id="group-by">"Group by"</span>
+    <div class="segmented" role="group" aria-labelledby="group-by">
+      for grouping in Grouping.all {
+        <button aria-pressed={grouping == fryer.grouping} on.click={fryer.regroup(grouping)}>
+          {grouping.down(shop.sharing.poll).title}
+        </button>
+      }
+    </div>
+  </div>
 }

@@ -12,12 +12,13 @@ pub view Label(sharing: Sharing, figure: Figure, stage: Stage) {
 
   <g
     class="label"
+    role="button"
     transform="translate({center.x} {center.y})"
     aria-label="{words.name(sharing.poll, figure)}: {sprinkles}%"
   >
     if figure is :cell(_) {
       scale = if sprinkles == 100 { 0.33 } else { 0.44 }
-      <text class="number" font-size={stage.radius() * scale}>"{sprinkles}"</text>
+      <text class="number in-hole" font-size={stage.radius() * scale}>"{sprinkles}"</text>
     } else {
       room = ((area.width - 4.0) / stage.screen.letter_width).to_int_clamped(4, 40)
       <Tag

@@ -5,3 +5,6 @@ circle { fill: none }
 .icing { fill-rule: evenodd; stroke: #5a2d1430; stroke-width: 1 }
 .shine { fill: none; stroke: #fff; stroke-opacity: 0.35; stroke-width: 4; stroke-linecap: round }
 .sprinkle { stroke: #fff; stroke-width: 1.8; paint-order: stroke }
+
+.underside { display: none; stroke: #d9964a; stroke-width: 29.5 }
+:global(.upside-down) .underside { display: inline }

@@ -19,4 +19,5 @@ pub view Pastry(doughnut: Doughnut) {
       </g>
     }
   </g>
+  <circle class="underside" r="33.5"/>
 }

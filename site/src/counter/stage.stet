@@ -53,6 +53,11 @@ pub fn Stage.tray(self, tray: Int) -> Area {
   Area { x: 1.0, y: @top_of(tray) + 3.0, width: @width - 2.0, height: @pitch.y - 6.0 }
 }
 
+// The fryer stays in view even if the trays are so long that they have to be scrolled.
+pub fn Screen.fryer(self) -> Area {
+  Area { x: 1.0, y: 6.0, width: @width - 2.0, height: @fryer_height - 8.0 }
+}
+
 fn Stage.left_of(self, place: Int) -> F64 {
   if place == 0 { 0.0 } else { @screen.tag_width + @pitch.x * F64(place - 1) }
 }
