@@ -46,6 +46,7 @@ body { background: var(--cream) }
 }
 
 h1 { margin: 0; font-size: clamp(1.7rem, 4vw, 2.4rem); line-height: 1.1; color: var(--berry) }
+h2 { font-family: var(--font-heading) }
 hgroup p { margin: 2px 0 0; color: var(--faint-ink) }
 
 .shopfront > main {

@@ -1,7 +1,10 @@
+import ./attention
 import ./counter/counter { Counter, GroupingButtons }
+import ./counter/marks { Legend }
+import ./ticket/ticket { Ticket }
 
 view Page() {
-  <div class="shopfront light">
+  <div class="shopfront light" on.keydown.escape={attention.clear()}>
     <div class="awning"></div>
     <header>
       <hgroup>
@@ -11,9 +14,10 @@ view Page() {
     </header>
     <main>
       <section class="case" aria-label="The counter">
-        <header><GroupingButtons/></header>
+        <header><GroupingButtons/><Legend/></header>
         <Counter/>
       </section>
+      <Ticket/>
     </main>
   </div>
 }

@@ -25,3 +25,21 @@ pub fn position(tab: BrowserTab, target: Str) -> (Int, Int) {
 fn rounded(number: Str) -> Int {
   (number.to_float() else panic("it's a number")).round().to_int_clamped(-9999, 9999)
 }
+
+// The name of the figure whose label is nearest to a point.
+pub fn name_near(tab: BrowserTab, point: (Int, Int)) -> Text {
+  labels = List.filled_by(tab.count(css(".label")), at => css(".label:nth-of-type({at + 1})"))
+  nearest = labels.min_by(target => {
+    (x, y) = position(tab, target)
+    (x - point.0).pow(2) + (y - point.1).pow(2)
+  })
+
+  (tab.attribute(nearest else panic("there are labels"), "aria-label") else "").cut(':').0
+}
+
+// The figures that the marks in a group are drawn on.
+pub fn marked(tab: BrowserTab, group: Str) -> List<Text> {
+  List.filled_by(tab.count(css("{group} > g")), at => {
+    name_near(tab, position(tab, css("{group} > g:nth-of-type({at + 1})")))
+  })
+}

@@ -10,6 +10,25 @@ pub fn name(poll: Poll, figure: Figure) -> Text {
   }
 }
 
+// Writes a quotient to two places. It's cut off and not rounded, so that 6.999 never looks like 7,
+// and it ends in "…" if there's more.
+pub fn decimal(amount: Int, divisor: Int) -> Text {
+  (whole, hundredths) = (amount / divisor, amount % divisor * 100 / divisor)
+  if amount % divisor * 100 % divisor != 0 { return "{whole}.{hundredths.zero_pad(2)}…" }
+  if hundredths == 0 { return "{whole}" }
+  if hundredths % 10 == 0 {
+    "{whole}.{hundredths / 10}"
+  } else {
+    "{whole}.{hundredths.zero_pad(2)}"
+  }
+}
+
+pub fn true_percent(poll: Poll, figure: Figure) -> Text {
+  "{decimal(100 * poll.people(figure), poll.total())}%"
+}
+
+pub fn people(count: Int) -> Text { count.with_noun("person", "people") }
+
 // Breaks a name into at most two lines of `room` characters, and ends it with "…" if it's cut.
 pub fn wrapped(text: Str, room: Int) -> List<Text> {
   var lines = List<Text>()
@@ -35,6 +54,8 @@ fn shortened(text: Str, room: Int) -> Text {
   "{kept.trim()}…"
 }
 
+expect [decimal(6999, 1000), decimal(7001, 1000), decimal(7, 1)] == ["6.99…", "7.00…", "7"]
+expect [decimal(25, 2), decimal(141, 20), decimal(0, 3)] == ["12.5", "7.05", "0"]
 expect wrapped("65 and up", 9) == ["65 and up"]
 expect wrapped("65 and up", 8) == ["65 and", "up"]
 expect wrapped("Crème brûlée with sea salt", 12) == ["Crème brûlée", "with sea sa…"]

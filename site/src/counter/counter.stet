@@ -4,6 +4,7 @@ import ../trays { Doughnut, Grouping }
 import ./flight { Pose, Scene }
 import ./fryer { Fryer }
 import ./labels { Label }
+import ./marks { Marks }
 import ./pastry { Pastry }
 import ./recipe
 import ./stage { Screen, Stage }
@@ -46,6 +47,7 @@ pub view Counter() {
       for doughnut in @doughnuts {
         <Posed doughnut={doughnut} pose={@scene.pose(doughnut.cell)}/>
       }
+      if not fryer.is_frying { <Marks stage={@stage}/> }
     </svg>
   </div>
 }

@@ -10,3 +10,9 @@ text { text-anchor: middle; dominant-baseline: central; fill: var(--ink); user-s
 
 .in-hole { transition: opacity 0.25s }
 :global(.frying) .in-hole { opacity: 0; transition: none }
+
+.label { cursor: pointer; outline: none; -webkit-tap-highlight-color: transparent }
+.target { fill: transparent }
+.frame { fill: none; stroke-width: 2 }
+.shown .frame { fill: #fff; stroke: #e7a9b9 }
+.label[aria-pressed="true"] .frame { fill: #fff; stroke: var(--berry) }

@@ -1,4 +1,5 @@
 // The numbers on the counter: one in each doughnut's hole, and a tag for each total.
+import ../attention
 import ../poll { Figure }
 import ../sharing { Sharing }
 import ../words
@@ -12,10 +13,35 @@ pub view Label(sharing: Sharing, figure: Figure, stage: Stage) {
 
   <g
     class="label"
+    class.shown={attention.shown == figure}
     role="button"
+    tabindex="0"
     transform="translate({center.x} {center.y})"
     aria-label="{words.name(sharing.poll, figure)}: {sprinkles}%"
+    aria-pressed={attention.held == figure}
+    on.pointerenter={attention.point_at(figure)}
+    on.pointerleave={attention.leave(figure)}
+    on.focus={attention.point_at(figure)}
+    on.blur={attention.leave(figure)}
+    on.click={attention.toggle_hold(figure)}
+    on.keydown.enter={attention.toggle_hold(figure)}
+    on.keydown.space.prevent={attention.toggle_hold(figure)}
   >
+    <rect
+      class="target"
+      x={-area.width / 2.0}
+      y={-area.height / 2.0}
+      width={area.width}
+      height={area.height}
+    />
+    <rect
+      class="frame"
+      x={4.0 - area.width / 2.0}
+      y={3.0 - area.height / 2.0}
+      width={area.width - 8.0}
+      height={area.height - 6.0}
+      rx="14"
+    />
     if figure is :cell(_) {
       scale = if sprinkles == 100 { 0.33 } else { 0.44 }
       <text class="number in-hole" font-size={stage.radius() * scale}>"{sprinkles}"</text>

@@ -1,0 +1,26 @@
+// Which figure is being looked at. Pointing at one shows it for the moment, and a click holds it.
+import ./poll { Figure }
+import ./shop
+
+var pointed: Figure? = none
+pub var held: Figure? = none
+
+pub live shown: Figure? = {
+  figure = if @pointed is none { @held } else { @pointed }
+  if figure is some(it) and shop.sharing.poll.has(it) { it } else { none }
+}
+
+pub fn point_at(figure: Figure) { @pointed = figure }
+
+pub fn leave(figure: Figure) {
+  if @pointed == figure { @pointed = none }
+}
+
+pub fn toggle_hold(figure: Figure) {
+  @held = if @held == figure { none } else { figure }
+}
+
+pub fn clear() {
+  @pointed = none
+  @held = none
+}

@@ -1,0 +1,5 @@
+.marks { pointer-events: none }
+.gold { fill: #ffd23f; stroke: #fff; stroke-width: 2 }
+.triangle { fill: var(--ink) }
+
+.legend { display: flex; gap: 6px; align-items: center; min-height: 22px; margin: 0; color: var(--faint-ink) }

@@ -1,0 +1,34 @@
+aside {
+  position: sticky;
+  top: 16px;
+  outline: none;
+  filter: drop-shadow(0 1px 1px #43231a26) drop-shadow(0 6px 12px #43231a12);
+}
+
+/* The slip has been torn off along its lower edge. */
+.paper {
+  box-sizing: border-box;
+  max-height: calc(100dvh - 32px);
+  overflow-y: auto;
+  padding: 18px 20px 30px;
+  border-radius: 6px 6px 0 0;
+  background: #fffefb;
+  overflow-wrap: anywhere;
+  mask: conic-gradient(from -45deg at bottom, transparent, #000 1deg 89deg, transparent 90deg) 50% / 17px 100%;
+}
+
+.paper :global(h2) { margin: 0 0 2px; font-size: 1.45rem; line-height: 1.15 }
+.paper :global(p) { margin: 0 }
+
+.share { color: var(--faint-ink) }
+.share b { color: var(--ink) }
+.paper .verdict { margin-top: 6px; font-weight: 600 }
+
+.ruler { display: block; width: 100%; max-width: 300px; margin-top: 10px }
+.span { stroke: var(--tray-edge); stroke-width: 4 }
+.pull { stroke: var(--berry); stroke-width: 4 }
+.truth { fill: #fff; stroke: var(--ink); stroke-width: 2.5 }
+.whole circle { fill: #fff; stroke: var(--tray-edge); stroke-width: 2 }
+.whole text { font-size: 15px; font-weight: 700; text-anchor: middle; dominant-baseline: central; fill: var(--faint-ink) }
+.chosen circle { fill: var(--berry); stroke: var(--berry) }
+.chosen text { fill: #fff }

@@ -1,0 +1,45 @@
+import test_tabs { css, open_tab }
+import ../reading_back { label }
+
+with test_tabs
+
+test "the receipt sets ordinary rounding beside the honest sums" {
+  tab = open_tab("/")
+  expect tab.texts(css("aside h2")) == ["1,200 people, 100 sprinkles"]
+  expect tab.texts(css("dd.ordinary b")) == ["101", "101", "101", "0"]
+  expect tab.texts(css("dd.honest b")) == ["100", "100", "100", "0"]
+}
+
+test "pointing at a figure tells its true percentage, and how it was rounded" {
+  tab = open_tab("/")
+  (name, share, verdict, ends) = each(
+    ("Under 25 · Pistachio", "20 of 1,200 people is 1.66…%", "Rounded up to 2 sprinkles.", "1 2"),
+    ("25 to 44", "332 of 1,200 people is 27.66…%", "Rounded down to 27 sprinkles.", "27 28"),
+  )
+  tab.hover(label(name))
+  expect tab.texts(css("aside h2, .share, .verdict")) == [name, share, verdict]
+  expect tab.texts(css(".whole")).join(" ") == ends
+  expect verdict.contains(" {tab.texts(css(".whole.chosen"))[0]} ")
+}
+
+test "an empty cell and a whole percentage say why they can't change" {
+  tab = open_tab("/")
+  tab.hover(label("65 and up · Blueberry"))
+  expect tab.texts(css(".verdict")) == ["Nobody is here, so it never gets a sprinkle."]
+  tab.hover(label("Pistachio"))
+  expect tab.texts(css(".verdict"))
+    == ["Exactly 18 sprinkles. There's nothing to round, so no trade can change it."]
+  expect tab.count(css(".ruler")) == 0
+}
+
+test "a click holds a figure until it's clicked again, or Escape is pressed" {
+  tab = open_tab("/")
+  tab.click(label("Glazed"))
+  tab.hover(label("Chocolate"))
+  expect tab.texts(css("aside h2")) == ["Chocolate"]
+  tab.hover(css("h1"))
+  expect tab.texts(css("aside h2")) == ["Glazed"]
+  if each(true, false) { tab.click(label("Glazed")) } else { tab.press("escape") }
+  tab.hover(css("h1"))
+  expect tab.texts(css("aside h2")) == ["1,200 people, 100 sprinkles"]
+}
