@@ -3,12 +3,12 @@ import ./reading_back { doughnut, label, position, sprinkles }
 
 with test_tabs
 
-// The readers' poll has 676 honest roundings. Trying them all shows that none is closer than this.
+// The readers' poll has 321 honest roundings. Trying them all shows that this is the closest.
 const flavors: List<List<Int>> = [
-  [4, 6, 8, 2, 4],
-  [6, 8, 5, 4, 4],
-  [8, 7, 3, 6, 3],
-  [10, 4, 2, 6, 0],
+  [5, 7, 8, 1, 4],
+  [6, 9, 5, 5, 3],
+  [8, 7, 4, 6, 2],
+  [10, 3, 1, 6, 0],
 ]
 
 test "the page opens with a hundred sprinkles, and numbers that match them" {
@@ -17,7 +17,7 @@ test "the page opens with a hundred sprinkles, and numbers that match them" {
   expect sprinkles(tab, 4, 5) == flavors
   expect tab.texts(css(".in-hole")) == flavors.flat_map(row => row.map(count => "{count}"))
   expect tab.texts(css(".counter .total"))
-    == ["24%", "27%", "27%", "22%", "28%", "25%", "18%", "18%", "11%", "100%"]
+    == ["25%", "28%", "27%", "20%", "29%", "26%", "18%", "18%", "9%", "100%"]
 }
 
 test "regrouping moves the doughnuts, and no sprinkle leaves its own at any moment" {

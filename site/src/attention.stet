@@ -1,6 +1,7 @@
 // Which figure is being looked at. Pointing at one shows it for the moment, and a click holds it.
 import ./poll { Figure }
 import ./shop
+import ./trades { Alternative }
 
 var pointed: Figure? = none
 pub var held: Figure? = none
@@ -8,6 +9,13 @@ pub var held: Figure? = none
 pub live shown: Figure? = {
   figure = if @pointed is none { @held } else { @pointed }
   if figure is some(it) and shop.sharing.poll.has(it) { it } else { none }
+}
+
+// What it would take to round that figure the other way.
+pub live alternative: Alternative? = if @shown is some(figure) {
+  trades.alternative(shop.sharing, figure, [])
+} else {
+  none
 }
 
 pub fn point_at(figure: Figure) { @pointed = figure }

@@ -8,10 +8,10 @@ pub table Example | title: Str          | text: Str {
 
 const flavors_text = """
   Age / Flavor, Glazed, Chocolate, Strawberry, Pistachio, Blueberry
-  Under 25,     49,     75,        97,         20,        44
-  25 to 44,     71,     103,       61,         51,        46
-  45 to 64,     95,     81,        33,         73,        37
-  65 and up,    119,    50,        23,         72,        0
+  Under 25,     58,     82,        92,         20,        45
+  25 to 44,     75,     110,       62,         51,        38
+  45 to 64,     92,     80,        43,         77,        29
+  65 and up,    119,    40,        19,         68,        0
   """
 
 const tie_text = """

@@ -18,7 +18,11 @@ pub fn sprinkles(tab: BrowserTab, height: Int, width: Int) -> List<List<Int>> {
 // Where an element is, by the translation that its transform starts with.
 pub fn position(tab: BrowserTab, target: Str) -> (Int, Int) {
   transform = tab.attribute(target, "transform") else panic("it has a transform")
-  numbers = transform.cut(')').0.replace("translate(", "").words().list()
+  point(transform.cut(')').0.replace("translate(", ""))
+}
+
+pub fn point(pair: Str) -> (Int, Int) {
+  numbers = pair.words().list()
   (rounded(numbers[0]), rounded(numbers[1]))
 }
 

@@ -27,6 +27,11 @@ pub fn true_percent(poll: Poll, figure: Figure) -> Text {
   "{decimal(100 * poll.people(figure), poll.total())}%"
 }
 
+// A difference between two distances from the truth, which are multiplied by the poll's total.
+pub fn points(poll: Poll, distance: Int) -> Text {
+  "{decimal(distance, poll.total())} {if distance == poll.total() { "point" } else { "points" }}"
+}
+
 pub fn people(count: Int) -> Text { count.with_noun("person", "people") }
 
 // Breaks a name into at most two lines of `room` characters, and ends it with "…" if it's cut.

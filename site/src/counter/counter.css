@@ -1,6 +1,7 @@
 .scroller { overflow-x: auto }
 .counter { display: block; max-width: none }
-.doughnut { pointer-events: none }
+.doughnut { pointer-events: none; transition: opacity 0.2s }
+.counter:not(.frying) .bystander { opacity: 0.45 }
 .tray { fill: var(--tray); stroke: var(--tray-edge); stroke-width: 1.5 }
 
 .grouping { display: flex; gap: 10px; align-items: center; min-width: 0; font-weight: 600 }

@@ -1,4 +1,5 @@
 // The picture of the poll: a fryer, and trays of doughnuts with their totals.
+import ../attention
 import ../shop
 import ../trays { Doughnut, Grouping }
 import ./flight { Pose, Scene }
@@ -32,7 +33,6 @@ pub view Counter() {
   <div class="scroller">
     <svg
       class="counter"
-      class.phone={@screen == :phone}
       class.frying={fryer.is_frying}
       viewBox="0 0 {size.x} {size.y}"
       style.width="{100.0 * size.x / @screen.width}%"
@@ -61,16 +61,18 @@ view Trays(stage: Stage) {
 
 view Posed(doughnut: Doughnut, pose: Pose) {
   scale = pose.radius / recipe.radius
+  is_bystander = attention.alternative is some(it) and not it.changed.has(:cell(doughnut.cell))
 
   // A doughnut is still thick when it's edge on.
   squash = 0.25 + 0.75 * pose.facing.abs()
 
   <g
     class="doughnut"
+    class.bystander={is_bystander}
     class.upside-down={pose.facing < 0.0}
     data-row={doughnut.cell.row}
     data-column={doughnut.cell.column}
-    transform="translate({pose.at.x.to_fixed(1)} {pose.at.y.to_fixed(1)}) scale({scale.to_fixed(3)} {(scale * squash).to_fixed(3)})"
+    transform="translate({pose.at.pair()}) scale({scale.to_fixed(3)} {(scale * squash).to_fixed(3)})"
   >
     <Pastry doughnut={doughnut}/>
   </g>

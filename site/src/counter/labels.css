@@ -5,9 +5,6 @@ text { text-anchor: middle; dominant-baseline: central; fill: var(--ink); user-s
 .rim { fill: none; stroke: #b9793a; stroke-width: 6.6 }
 .swatch { fill: none; stroke-width: 4.6 }
 
-:global(.phone) .name { font-size: 10.5px }
-:global(.phone) .total { font-size: 15px }
-
 .in-hole { transition: opacity 0.25s }
 :global(.frying) .in-hole { opacity: 0; transition: none }
 

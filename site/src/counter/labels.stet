@@ -46,41 +46,47 @@ pub view Label(sharing: Sharing, figure: Figure, stage: Stage) {
       scale = if sprinkles == 100 { 0.33 } else { 0.44 }
       <text class="number in-hole" font-size={stage.radius() * scale}>"{sprinkles}"</text>
     } else {
-      room = ((area.width - 4.0) / stage.screen.letter_width).to_int_clamped(4, 40)
       <Tag
         figure={figure}
-        lines={words.wrapped(words.name(sharing.poll, figure), room)}
+        name={words.name(sharing.poll, figure)}
         percent={sprinkles}
+        width={area.width}
+        scale={stage.screen.text_scale}
       />
     }
   </g>
 }
 
-view Tag(figure: Figure, lines: [Text], percent: Int) {
-  drop = 6 * (lines.size - 1)
+// About how wide a letter of a name is.
+const letter_width = 7.6
 
-  for at, line in lines key at {
-    <text class="name" y={14 * at - 11 - drop}>{line}</text>
-  }
-  <g transform="translate(0 {10 + drop})">
-    <text class="number total" x={if figure == :everyone { 0 } else { 9 }}>
+view Tag(figure: Figure, name: Str, percent: Int, width: F64, scale: F64) {
+  lines = words.wrapped(name, (width / scale / letter_width).to_int_clamped(4, 40))
+
+  <g transform="scale({scale})">
+    for at, line in lines key at {
+      <text class="name" y={14 * (at - lines.size) + 6}>{line}</text>
+    }
+    <text class="number total" x={if figure == :everyone { 0 } else { 9 }} y="14">
       "{percent}%"
     </text>
-    match figure {
-      :row(row) => <rect
-        x="-29"
-        y="-12"
-        width="14"
-        height="6"
-        rx="3"
-        transform="rotate(-28)"
-        fill={recipe.sprinkle_color(row)}
-      />
-      :column(column) => <g>
-        <circle class="rim" cx="-21" r="4.6"/>
-        <circle class="swatch" cx="-21" r="4.6" stroke={recipe.icing(column)}/>
-      </g>
-      else => {}
-    }
+    <g transform="translate(-23 14)"><Swatch figure={figure}/></g>
   </g>
+}
+
+view Swatch(figure: Figure) {
+  if figure is :row(row) {
+    <rect
+      x="-7"
+      y="-3"
+      width="14"
+      height="6"
+      rx="3"
+      transform="rotate(-28)"
+      fill={recipe.sprinkle_color(row)}
+    />
+  } else if figure is :column(column) {
+    <circle class="rim" r="4.6"/>
+    <circle class="swatch" r="4.6" stroke={recipe.icing(column)}/>
+  }
 }

@@ -3,3 +3,7 @@
 .triangle { fill: var(--ink) }
 
 .legend { display: flex; gap: 6px; align-items: center; min-height: 22px; margin: 0; color: var(--faint-ink) }
+
+.changes rect { fill: var(--loss); stroke: #fff; stroke-width: 2 }
+.changes .gains rect { fill: var(--gain) }
+.changes text { font-size: 13px; font-weight: 700; text-anchor: middle; dominant-baseline: central; fill: #fff }

@@ -2,6 +2,7 @@
 import ../attention
 import ../poll { Figure }
 import ../shop
+import ./arrow { Arrow }
 import ./stage { Point, Stage }
 
 pub view Marks(stage: Stage) {
@@ -9,26 +10,51 @@ pub view Marks(stage: Stage) {
 
   sharing = shop.sharing
 
-  <g class="marks rounded-up" aria-hidden="true">
-    for figure in sharing.poll.figures() key figure {
-      if sharing.rounded(figure) != :up { continue }
-      at = shoulder(stage, figure)
-      <g transform="translate({at.x} {at.y}) scale({mark_scale(stage)})"><UpMark/></g>
+  <g class="marks" aria-hidden="true">
+    <g class="rounded-up">
+      for figure in sharing.poll.figures() key figure {
+        if sharing.rounded(figure) != :up { continue }
+        <g transform={placed(stage, right_of(stage, figure))}><UpMark/></g>
+      }
+    </g>
+    if attention.alternative is some(alternative) {
+      <g class="arrows">
+        for at, trade in alternative.trades key trade {
+          <Arrow stage={stage} trade={trade} number={at + 1}/>
+        }
+      </g>
+      <g class="changes">
+        for figure in alternative.changed key figure {
+          gains = alternative.after.sprinkles(figure) > sharing.sprinkles(figure)
+          <g class.gains={gains} transform={placed(stage, left_of(stage, figure))}>
+            <rect x="-14" y="-10" width="28" height="20" rx="10"/>
+            <text>
+              if gains { "+1" } else { "−1" }
+            </text>
+          </g>
+        }
+      </g>
     }
   </g>
 }
 
-fn mark_scale(stage: Stage) -> F64 {
-  if stage.screen == :phone { 0.72 } else { 1.0 }
+fn placed(stage: Stage, at: Point) -> Text {
+  "translate({at.pair()}) scale({stage.screen.text_scale})"
 }
 
-// A mark goes at the top right of a doughnut, or just after a total.
-fn shoulder(stage: Stage, figure: Figure) -> Point {
-  center = stage.area(figure).center()
+// A doughnut's marks go on its shoulders, and a total's on either side of its number.
+fn right_of(stage: Stage, figure: Figure) -> Point { beside(stage, figure, 0.82, 41.0) }
+fn left_of(stage: Stage, figure: Figure) -> Point { beside(stage, figure, -0.88, -27.0) }
+
+fn beside(stage: Stage, figure: Figure, radii: F64, gap: F64) -> Point {
+  (center, radius) = (stage.area(figure).center(), stage.radius())
   if figure is :cell(_) {
-    Point { x: center.x + stage.radius() * 0.82, y: center.y - stage.radius() * 0.72 }
-  } else {
-    Point { x: center.x + 42.0 * mark_scale(stage), y: center.y + 11.0 }
+    return Point { x: center.x + radius * radii, y: center.y - radius * 0.72 }
+  }
+
+  Point {
+    x: center.x + gap * stage.screen.text_scale,
+    y: center.y + 14.0 * stage.screen.text_scale,
   }
 }
 

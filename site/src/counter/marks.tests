@@ -1,5 +1,5 @@
-import test_tabs { css, open_tab }
-import ../reading_back { label, marked }
+import test_tabs { css, open_tab, wait }
+import ../reading_back { label, marked, name_near, point, position }
 
 with test_tabs
 
@@ -8,12 +8,36 @@ test "pointing at anything marks every figure that was rounded up" {
   expect marked(tab, ".rounded-up").is_empty()
   tab.hover(label("Everyone"))
   expect marked(tab, ".rounded-up") == [
-    "Under 25 · Pistachio", "Under 25 · Blueberry",
-    "25 to 44 · Glazed", "25 to 44 · Blueberry",
-    "45 to 64 · Glazed", "45 to 64 · Chocolate", "45 to 64 · Strawberry",
-    "65 and up · Glazed", "65 and up · Strawberry",
-    "Under 25", "45 to 64", "Glazed", "Strawberry", "Blueberry",
+    "Under 25 · Glazed", "Under 25 · Chocolate", "Under 25 · Strawberry", "Under 25 · Blueberry",
+    "25 to 44 · Pistachio", "45 to 64 · Glazed", "45 to 64 · Chocolate", "45 to 64 · Strawberry",
+    "65 and up · Glazed", "65 and up · Pistachio", "Under 25", "45 to 64", "Glazed",
   ]
   tab.hover(css("h1"))
   expect marked(tab, ".rounded-up").is_empty()
+}
+
+test "a chain is drawn on the right doughnuts and totals, under either grouping" {
+  tab = open_tab("/")
+  tab.set_frame_rate(4)
+  tab.click(each("Age", "Flavor"))
+  wait(4s)
+  tab.hover(label("45 to 64 · Blueberry"))
+  expect marked(tab, ".changes")
+    == ["45 to 64 · Blueberry", "Blueberry", "Glazed", "45 to 64 · Glazed"]
+  expect tab.texts(css(".changes > g")) == ["+1", "+1", "−1", "−1"]
+  expect name_near(tab, position(tab, css(".arrows .head"))) == "45 to 64 · Blueberry"
+  start = (tab.attribute(css(".arrows .shaft"), "d") else "").cut('Q').0.replace("M", "")
+  expect name_near(tab, point(start)) == "45 to 64 · Glazed"
+  expect tab.count(css(".doughnut:not(.bystander)")) == 2
+}
+
+test "a held chain is put away while the doughnuts are in the fryer" {
+  tab = open_tab("/")
+  tab.set_frame_rate(4)
+  tab.click(label("65 and up · Glazed"))
+  tab.click("Flavor")
+  wait(1s)
+  expect tab.count(css(".arrows .head")) == 0
+  wait(3s)
+  expect tab.texts(css(".arrows .order")) == ["1", "2", "3"]
 }

@@ -14,7 +14,7 @@ pub view Pastry(doughnut: Doughnut) {
   <path class="shine" d="M-35 -13A37 37 0 0 1 -13 -35"/>
   <g transform="rotate({recipe.twist(cell)})" fill={recipe.sprinkle_color(cell.row)}>
     for at, perch in recipe.perches[..doughnut.sprinkles] key at {
-      <g transform="translate({perch.at.x.to_fixed(1)} {perch.at.y.to_fixed(1)}) rotate({perch.degrees})">
+      <g transform="translate({perch.at.pair()}) rotate({perch.degrees})">
         <rect class="sprinkle" x="-6.5" y="-2.6" width="13" height="5.2" rx="2.6"/>
       </g>
     }

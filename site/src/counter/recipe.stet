@@ -29,8 +29,7 @@ fn polar(distance: F64, angle: F64) -> Point {
 fn outline(distance_at: fn(F64) -> F64) -> Text {
   corners = List.filled_by(72, step => {
     angle = full_turn * F64(step) / 72.0
-    corner = polar(distance_at(angle), angle)
-    "{corner.x.to_fixed(1)} {corner.y.to_fixed(1)}"
+    polar(distance_at(angle), angle).pair()
   })
 
   "M{corners.join("L")}Z"
@@ -58,5 +57,5 @@ fn scatter(count: Int) -> List<Perch> {
 }
 
 fn clearance(point: Point, placed: [Perch]) -> F64 {
-  placed.map(perch => (perch.at.x - point.x).hypot(perch.at.y - point.y)).min() else 0.0
+  placed.map(perch => perch.at.distance_to(point)).min() else 0.0
 }

@@ -8,15 +8,20 @@ pub fn Point.toward(self, other: Point, share: F64) -> Point {
   Point { x: @x + (other.x - @x) * share, y: @y + (other.y - @y) * share }
 }
 
+pub fn Point.distance_to(self, other: Point) -> F64 { (other.x - @x).hypot(other.y - @y) }
+
+// As it's written in a path or a transform.
+pub fn Point.pair(self) -> Text { "{@x.to_fixed(1)} {@y.to_fixed(1)}" }
+
 pub data Area { x: F64, y: F64, width: F64, height: F64 }
 
 pub fn Area.center(self) -> Point { Point { x: @x + @width / 2.0, y: @y + @height / 2.0 } }
 
 // The counter is scaled to fit its box, so these are only about the size that it's seen at.
 pub table Screen | width: F64 | tag_width: F64 | min_pitch: F64 | fryer_height: F64
-    | letter_width: F64 {
-  wide  | 840.0 | 128.0 | 72.0 | 84.0 | 7.6
-  phone | 360.0 | 64.0  | 58.0 | 58.0 | 5.6
+    | text_scale: F64 {
+  wide  | 840.0 | 136.0 | 88.0 | 84.0 | 1.0
+  phone | 370.0 | 68.0  | 60.0 | 58.0 | 0.72
 }
 
 const heading_height = 66.0

@@ -4,6 +4,7 @@ import ../poll { Figure }
 import ../sharing { Sharing }
 import ../shop
 import ../words
+import ./chain { Chain }
 import ./receipt { Receipt }
 
 pub view Ticket() {
@@ -28,6 +29,9 @@ view Explanation(sharing: Sharing, figure: Figure) {
   </p>
   if sharing.rounded(figure) != :exactly { <Ruler sharing={sharing} figure={figure}/> }
   <p class="verdict">{verdict(sharing, figure)}</p>
+  if attention.alternative is some(alternative) {
+    <Chain sharing={sharing} figure={figure} alternative={alternative}/>
+  }
 }
 
 fn verdict(sharing: Sharing, figure: Figure) -> Text {

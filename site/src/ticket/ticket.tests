@@ -6,15 +6,15 @@ with test_tabs
 test "the receipt sets ordinary rounding beside the honest sums" {
   tab = open_tab("/")
   expect tab.texts(css("aside h2")) == ["1,200 people, 100 sprinkles"]
-  expect tab.texts(css("dd.ordinary b")) == ["101", "101", "101", "0"]
+  expect tab.texts(css("dd.ordinary b")) == ["101", "101", "100", "3"]
   expect tab.texts(css("dd.honest b")) == ["100", "100", "100", "0"]
 }
 
 test "pointing at a figure tells its true percentage, and how it was rounded" {
   tab = open_tab("/")
   (name, share, verdict, ends) = each(
-    ("Under 25 · Pistachio", "20 of 1,200 people is 1.66…%", "Rounded up to 2 sprinkles.", "1 2"),
-    ("25 to 44", "332 of 1,200 people is 27.66…%", "Rounded down to 27 sprinkles.", "27 28"),
+    ("Under 25 · Pistachio", "20 of 1,200 people is 1.66…%", "Rounded down to 1 sprinkle.", "1 2"),
+    ("45 to 64", "321 of 1,200 people is 26.75%", "Rounded up to 27 sprinkles.", "26 27"),
   )
   tab.hover(label(name))
   expect tab.texts(css("aside h2, .share, .verdict")) == [name, share, verdict]
