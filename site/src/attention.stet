@@ -18,6 +18,13 @@ pub live alternative: Alternative? = if @shown is some(figure) {
   none
 }
 
+// A figure means something else in another poll.
+task forget_old_poll {
+  restart on shop.text
+
+  clear()
+}
+
 pub fn point_at(figure: Figure) { @pointed = figure }
 
 pub fn leave(figure: Figure) {

@@ -1,6 +1,12 @@
 // Reads what the page has drawn, for page tests to compare with their own answers.
 import test_tabs { BrowserTab, css }
 
+pub fn serve(tab: BrowserTab, counts: Str) {
+  tab.click("Paste your counts")
+  tab.type("Counts", counts)
+  tab.click("Serve the doughnuts")
+}
+
 pub fn doughnut(row: Int, column: Int) -> Text {
   ".doughnut[data-row='{row}'][data-column='{column}']"
 }
