@@ -1,4 +1,5 @@
 // A poll counts people by their answers to two questions.
+import json { Json }
 
 // More doughnuts than this would be too many to draw, for only a hundred sprinkles.
 pub const max_answers = 30
@@ -10,9 +11,11 @@ pub type Answer = Int where 0 <= it < max_answers
 pub data Question { title: Text, answers: List<Text> } where 1 <= answers.size <= max_answers
 
 pub data Cell { row: Answer, column: Answer }
+pub Cell is Json
 
 // Anything in the table that has a percentage.
 pub type Figure = cell(Cell) | row(Answer) | column(Answer) | everyone
+pub Figure is Json
 
 pub type Poll {
   pub readonly rows: Question,

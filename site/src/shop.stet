@@ -1,20 +1,25 @@
 // The poll that's being served, and how its sprinkles are shared.
 import json { Json }
 import storage
+import ./choices
 import ./examples { Example }
 import ./paste/reading
-import ./poll { Poll }
+import ./poll { Figure, Poll }
 import ./sharing { Sharing }
 
 // The counts are kept as they were pasted, so that they can be edited again.
-data Order { text: Text = Example.flavors.text }
+data Order { text: Text = Example.flavors.text, choices: List<Figure> = [] }
 Order is Json
 
 live order = storage.slot("order", Order {})
 
 pub live text = @order.value.text
 live served = poll_in(@text)
-pub live sharing = Sharing(@served)
+pub live closest = Sharing(@served)
+
+live chosen = choices.replay(@closest, @order.value.choices)
+pub live sharing = @chosen.sharing
+pub live kept = @chosen.kept
 
 // Only text that can be read is ever saved, unless someone has changed the browser's storage.
 fn poll_in(text: Str) -> Poll {
@@ -24,3 +29,11 @@ fn poll_in(text: Str) -> Poll {
 pub fn serve(text: Str) {
   if text != @text { @order.set(Order { text }) }
 }
+
+pub fn choose(figure: Figure) { @order.change(it => it.choices.push(figure)) }
+
+pub fn undo_choice() {
+  @order.change(it => { _ = it.choices.pop() })
+}
+
+pub fn forget_choices() { @order.change(it => it.choices.clear()) }

@@ -8,3 +8,12 @@ circle { fill: none }
 
 .underside { display: none; stroke: #d9964a; stroke-width: 29.5 }
 :global(.upside-down) .underside { display: inline }
+
+/* A sprinkle drops into place when it's served or traded. */
+@media (prefers-reduced-motion: no-preference) {
+  .sprinkle { animation: drop 0.6s cubic-bezier(0.3, 1.3, 0.6, 1) }
+}
+
+@keyframes drop {
+  from { scale: 3.5; rotate: 140deg; opacity: 0 }
+}

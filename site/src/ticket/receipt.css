@@ -1,4 +1,5 @@
-.summary, .promise { color: var(--faint-ink) }
+.summary { color: var(--faint-ink) }
+.promise { padding-bottom: 6px }
 
 .captions, dl > div {
   display: grid;

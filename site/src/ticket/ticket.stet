@@ -5,6 +5,7 @@ import ../sharing { Sharing }
 import ../shop
 import ../words
 import ./chain { Chain }
+import ./decisions { Decisions, Offer }
 import ./receipt { Receipt }
 
 pub view Ticket() {
@@ -14,6 +15,7 @@ pub view Ticket() {
         <Explanation sharing={shop.sharing} figure={figure}/>
       } else {
         <Receipt sharing={shop.sharing}/>
+        <Decisions/>
       }
     </div>
   </aside>
@@ -31,6 +33,7 @@ view Explanation(sharing: Sharing, figure: Figure) {
   <p class="verdict">{verdict(sharing, figure)}</p>
   if attention.alternative is some(alternative) {
     <Chain sharing={sharing} figure={figure} alternative={alternative}/>
+    <Offer figure={figure} alternative={alternative}/>
   }
 }
 

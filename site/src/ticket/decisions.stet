@@ -1,0 +1,60 @@
+// The parts of the ticket for making a chain's trades, and for taking them back.
+import ../attention
+import ../poll { Figure }
+import ../shop
+import ../trades { Alternative }
+import ../words
+
+pub view Offer(figure: Figure, alternative: Alternative) {
+  for earlier in shop.kept key earlier {
+    if earlier != figure and alternative.changed.has(earlier) {
+      <p class="caution">
+        "This would reverse your choice for {words.name(shop.sharing.poll, earlier)}."
+      </p>
+    }
+  }
+  <div class="buttons">
+    if attention.held == figure {
+      <button class="primary" on.click={accept(figure)}>
+        if alternative.trades.size == 1 { "Make this trade" } else { "Make these trades" }
+      </button>
+    } else {
+      <p class="hint">"Prefer that? Click the figure to hold it here."</p>
+    }
+  </div>
+}
+
+// The button goes with the chain, so the focus moves to the ticket.
+fn accept(figure: Figure) {
+  shop.choose(figure)
+  attention.clear()
+  Window.focus("ticket")
+}
+
+pub view Decisions() {
+  if shop.kept.is_empty() {
+    <p class="hint">"No honest table is closer to the truth than this one."</p>
+    return
+  }
+
+  sharing = shop.sharing
+  extra = sharing.distance() - shop.closest.distance()
+
+  <h3>"Your choices"</h3>
+  <ul class="choices">
+    for figure in shop.kept key figure {
+      <li>"{words.name(sharing.poll, figure)} is " <b>"{sharing.sprinkles(figure)}"</b></li>
+    }
+  </ul>
+  <p class="hint">
+    if extra == 0 {
+      "No honest table is closer to the truth than this one."
+    } else {
+      "In all, that's {words.points(sharing.poll, extra)} further from the truth than the closest table."
+    }
+  </p>
+  <div class="buttons">
+    <button on.click={shop.undo_choice()}>"Undo"</button>
+    <button on.click={shop.forget_choices()}>"Back to the closest"</button>
+  </div>
+}
