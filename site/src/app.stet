@@ -1,6 +1,8 @@
+import widgets/toasts
 import ./attention
 import ./counter/counter { Counter, GroupingButtons }
 import ./counter/marks { Legend }
+import ./newsletter/newsletter { Newsletter }
 import ./paste/order_form { OrderButton, OrderForm }
 import ./ticket/ticket { Ticket }
 
@@ -20,8 +22,10 @@ view Page() {
         <Counter/>
       </section>
       <Ticket/>
+      <Newsletter/>
     </main>
     <OrderForm/>
+    <toasts.ToastList/>
   </div>
 }
 

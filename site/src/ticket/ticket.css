@@ -1,4 +1,5 @@
 aside {
+  grid-area: 1 / 2 / span 2;
   position: sticky;
   top: 16px;
   outline: none;

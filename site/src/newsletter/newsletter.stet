@@ -1,0 +1,129 @@
+// The table that goes in the newsletter, with the other versions of it to check against.
+import browser
+import csv
+import fields
+import icons { Icon }
+import extra/data_table { Query }
+import extra/data_table/clipboard_text
+import widgets/tabs
+import widgets/toasts
+import ../attention
+import ../audit { Audit, ordinary_percent }
+import ../counter/fryer
+import ../poll { Figure, max_answers }
+import ../shop
+import ./layout { Version }
+
+var version = Version.honest
+
+live lines = layout.lines(shop.sharing.poll, fryer.grouping)
+
+// The totals that ordinary rounding gets wrong. The grand total is one if either set of subtotals
+// doesn't add up to it.
+live wrong_totals = {
+  poll = shop.sharing.poll
+  found = Audit.of(poll, figure => ordinary_percent(poll, figure))
+  if (found.rows, found.columns) == (100, 100) {
+    found.mismatches
+  } else {
+    found.mismatches + [:everyone]
+  }
+}
+
+pub view Newsletter() {
+  <section class="case newsletter" aria-labelledby="newsletter-title">
+    <header>
+      <h2 id="newsletter-title">"For the newsletter"</h2>
+      <div class="row">
+        <button on.click={copy_table()}>
+          <Icon name={icons.clipboard_copy}/>"Copy the honest table"
+        </button>
+        <button on.click={download_table()}><Icon name={icons.download}/>"Save it as CSV"</button>
+      </div>
+    </header>
+    <tabs.Tabs
+      id="versions"
+      aria-label="Version"
+      items={Version.all}
+      selected={@version}
+      on.select={@version = value}
+    >
+      view label(item) { {item.title} }
+    </tabs.Tabs>
+    <tabs.Panel id="versions">
+      <Sheet/>
+      <p class="footnote">{footnote(@version)}</p>
+    </tabs.Panel>
+  </section>
+}
+
+table footnote(shown: Version) -> Str {
+  :honest   => "Percentages of everyone. Each is rounded up (▲) or down so that the totals add up."
+  :ordinary => "Each figure at its nearest whole number. A total is underlined if its row or column doesn't add up to it."
+  :truth    => "The true percentages of everyone, cut off after two places."
+  :counts   => "The number of people in each cell."
+}
+
+// The table's columns depend on the poll, so a row is only a position in `lines`.
+data Row { line: Int }
+Row is fields.Fields
+
+view Sheet() {
+  live rows = List.filled_by(@lines.size, line => Row { line })
+  live columns = {
+    headings = layout.headings(shop.sharing.poll, fryer.grouping)
+    List.filled_by(
+      headings.size,
+      at => data_table.column("{at}", headings[at], numeric: at > 0, has_data: false),
+    )
+  }
+
+  live table =
+    data_table.table(@rows, row => "{row.line}", @columns, Query { page_size: max_answers + 1 })
+
+  <data_table.Table table={@table} label="The poll" cards={false} class="pin-first">
+    view cell(row, field) {
+      line = @lines.get(row.line) else return
+      match field.to_int() {
+        0 => <b>{line.name}</b>
+        some(place) if line.figures.get(place - 1) is some(figure) => <Entry figure={figure}/>
+        else => {}
+      }
+    }
+  </data_table.Table>
+}
+
+// The keyboard reaches each figure on the counter, so Tab doesn't stop at them again here.
+view Entry(figure: Figure) {
+  <button
+    class="plain entry"
+    tabindex="-1"
+    class.total={figure is not :cell(_)}
+    class.up={@version == :honest and shop.sharing.rounded(figure) == :up}
+    class.wrong={@version == :ordinary and @wrong_totals.has(figure)}
+    class.shown={attention.shown == figure}
+    on.pointerenter={attention.point_at(figure)}
+    on.pointerleave={attention.leave(figure)}
+    on.click={attention.toggle_hold(figure)}
+  >
+    {@version.entry(shop.sharing, figure)}
+  </button>
+}
+
+action copy_table() {
+  skip if running
+
+  if await Clipboard.write(clipboard_text.write(layout.texts(shop.sharing, fryer.grouping))) {
+    toasts.show("Copied. Paste it into a spreadsheet or a document.", kind: :success)
+  } else {
+    toasts.show("This browser wouldn't copy it. Save it as CSV instead.", kind: :error)
+  }
+}
+
+fn download_table() {
+  var writer = csv.Writer.for_people(',')
+  for row in layout.texts(shop.sharing, fryer.grouping) { writer.write_row(row) }
+
+  // Excel needs the mark at the start to read the file as UTF-8.
+  Files.download(File(["\u{feff}{writer.take_text()}"], "honest-sprinkles.csv"))
+}
