@@ -15,7 +15,7 @@
   --font-heading: "Iowan Old Style", "Palatino Linotype", Georgia, "Liberation Serif", serif;
 }
 
-body { background: var(--cream) }
+html, body { background: var(--cream) }
 
 .shopfront { min-height: 100dvh; color: var(--ink); background: var(--cream) }
 
@@ -72,4 +72,15 @@ hgroup p { margin: 2px 0 0; color: var(--faint-ink) }
   align-items: center;
   justify-content: space-between;
   margin-bottom: 4px;
+}
+
+@media (width < 1040px) {
+  html { scroll-padding-bottom: 46dvh }
+  .shopfront > main { display: flex; flex-direction: column; align-items: stretch }
+}
+
+@media (width < 640px) {
+  .shopfront > header { padding-inline: 14px }
+  .shopfront > main { gap: 14px; padding-inline: 6px }
+  .case { padding: 12px 8px }
 }

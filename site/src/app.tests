@@ -59,3 +59,31 @@ test "someone who wants less motion gets the new trays at once" {
   tab.click("Flavor")
   expect tab.count(css(".tray")) == 5 and tab.count(css(".frying")) == 0
 }
+
+test "the keyboard moves among the figures as they're grouped, and can make a trade" {
+  tab = open_tab("/")
+  tab.set_frame_rate(4)
+  tab.click("Flavor")
+  wait(4s)
+  for key in ["tab", "left", "right", "down", "end"] { tab.press(key) }
+  expect tab.texts(css("aside h2")) == ["65 and up · Glazed"]
+  expect tab.count(css(".label[tabindex='0']")) == 1
+  for key in ["enter", "tab", "tab", "enter"] { tab.press(key) }
+  expect tab.texts(css(".choices li")) == ["65 and up · Glazed is 9"]
+}
+
+test "on a phone, the page fits, and a tap brings the ticket into view" {
+  tab = open_blank_tab()
+  tab.add_touch_screen()
+  tab.resize(390, 800)
+  tab.visit("/")
+  expect not tab.overflows_horizontally(css("html"))
+  expect not tab.overflows_horizontally(css(".scroller"))
+  tab.tap(label("65 and up · Glazed"))
+  ticket = tab.bounding_box(css("aside"))
+  expect ticket.y + ticket.height <= 801.0
+  expect not ticket.overlaps(tab.bounding_box(label("65 and up · Glazed")))
+  expect tab.texts(css("aside h2")) == ["65 and up · Glazed"]
+  tab.tap("Let go")
+  expect tab.texts(css("aside h2")) == ["1,200 people, 100 sprinkles"]
+}

@@ -13,3 +13,4 @@ text { text-anchor: middle; dominant-baseline: central; fill: var(--ink); user-s
 .frame { fill: none; stroke-width: 2 }
 .shown .frame { fill: #fff; stroke: #e7a9b9 }
 .label[aria-pressed="true"] .frame { fill: #fff; stroke: var(--berry) }
+.label:focus-visible .frame { stroke: var(--ink); stroke-width: 3 }

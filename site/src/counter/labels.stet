@@ -1,31 +1,69 @@
 // The numbers on the counter: one in each doughnut's hole, and a tag for each total.
+import extra/data_table/cells
 import ../attention
-import ../poll { Figure }
+import ../poll { Figure, Poll }
 import ../sharing { Sharing }
+import ../trays { Seat, seat_of }
 import ../words
 import ./recipe
 import ./stage { Stage }
 
+// Tab stops at only one figure, and the arrow keys reach the rest.
+var last_focused = Figure.everyone
+
+fn is_tab_stop(poll: Poll, figure: Figure) -> Bool {
+  figure == if poll.has(@last_focused) { @last_focused } else { :everyone }
+}
+
+fn hear_focus(figure: Figure) {
+  @last_focused = figure
+  attention.point_at(figure)
+}
+
+fn id_of(seat: Seat) -> HtmlName { "seat-{seat.tray}-{seat.place}" }
+
+// On a small screen the ticket comes up from below, and mustn't hide what was tapped.
+fn hear_click(event: PointerEvent, figure: Figure, seat: Seat) {
+  attention.toggle_hold(figure)
+  if event.touch { Window.scroll_into_view(id_of(seat)) }
+}
+
+fn hear_key(event: KeyEvent, figure: Figure, stage: Stage) {
+  if event.alt { return }
+  if event.key is "Enter" | " " {
+    attention.toggle_hold(figure)
+  } else {
+    move = cells.move_for(event.key, event.ctrl or event.meta, false) else return
+    seat = seat_of(figure, stage.grouping)
+    last = cells.Cell { line: stage.trays, column: stage.places }
+    next = cells.Cell { line: seat.tray, column: seat.place }.after(move, last, stage.trays)
+    Window.focus(id_of(Seat { tray: next.line, place: next.column }))
+  }
+
+  event.prevent_default()
+}
+
 pub view Label(sharing: Sharing, figure: Figure, stage: Stage) {
   area = stage.area(figure)
   center = area.center()
+  seat = seat_of(figure, stage.grouping)
   sprinkles = sharing.sprinkles(figure)
 
   <g
+    id={id_of(seat)}
     class="label"
     class.shown={attention.shown == figure}
     role="button"
-    tabindex="0"
+    tabindex={if is_tab_stop(sharing.poll, figure) { 0 } else { -1 }}
     transform="translate({center.x} {center.y})"
     aria-label="{words.name(sharing.poll, figure)}: {sprinkles}%"
     aria-pressed={attention.held == figure}
     on.pointerenter={attention.point_at(figure)}
     on.pointerleave={attention.leave(figure)}
-    on.focus={attention.point_at(figure)}
+    on.focus={hear_focus(figure)}
     on.blur={attention.leave(figure)}
-    on.click={attention.toggle_hold(figure)}
-    on.keydown.enter={attention.toggle_hold(figure)}
-    on.keydown.space.prevent={attention.toggle_hold(figure)}
+    on.click={hear_click(event, figure, seat)}
+    on.keydown={hear_key(event, figure, stage)}
   >
     <rect
       class="target"

@@ -2,7 +2,9 @@
 .gold { fill: #ffd23f; stroke: #fff; stroke-width: 2 }
 .triangle { fill: var(--ink) }
 
-.legend { display: flex; gap: 6px; align-items: center; min-height: 22px; margin: 0; color: var(--faint-ink) }
+.legend { display: grid; justify-items: center; color: var(--faint-ink) }
+.legend p { grid-area: 1 / 1; display: flex; gap: 6px; align-items: center; margin: 0 }
+.away { visibility: hidden }
 
 .changes rect { fill: var(--loss); stroke: #fff; stroke-width: 2 }
 .changes .gains rect { fill: var(--gain) }

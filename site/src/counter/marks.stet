@@ -63,13 +63,15 @@ view UpMark() {
   <path class="triangle" d="M0 -5L5 3.5H-5Z"/>
 }
 
+// Both lines always take up their room, so that the doughnuts don't shift under the pointer.
 pub view Legend() {
-  <p class="legend">
-    if attention.shown is none {
-      "Point at a doughnut or a total to see how it was rounded."
-    } else {
+  <div class="legend">
+    <p class.away={attention.shown is not none}>
+      "Point at or tap any figure to see how it was rounded."
+    </p>
+    <p class.away={attention.shown is none}>
       <svg viewBox="-11 -11 22 22" width="20" aria-hidden="true"><UpMark/></svg>
       "These were rounded up."
-    }
-  </p>
+    </p>
+  </div>
 }

@@ -1,5 +1,6 @@
 h2 { margin: 0; font-size: 1.45rem }
-.newsletter { --background: #fff; padding: 18px 20px }
+.newsletter { padding: 18px clamp(12px, 2vw, 20px) }
+.newsletter :global(tr) { --row-background: #fff }
 .footnote { margin: 10px 0 0; color: var(--faint-ink) }
 
 .entry { display: inline-block; width: auto; margin-right: -6px; padding: 2px 6px; border-radius: 6px; font-variant-numeric: tabular-nums }
@@ -7,3 +8,8 @@ h2 { margin: 0; font-size: 1.45rem }
 .up::before { content: "▲" / "rounded up to"; margin-right: 4px; font-size: 0.7em; color: #b87a00 }
 .wrong { color: var(--loss); text-decoration: underline wavy 1.5px; text-underline-offset: 4px }
 .shown { background: var(--tray); box-shadow: inset 0 0 0 1.5px var(--berry) }
+
+/* Here the ticket is above the table, which would jump about as the ticket changed. */
+@media (width < 1040px) {
+  .entry { pointer-events: none }
+}

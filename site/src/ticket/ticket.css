@@ -33,3 +33,14 @@ aside {
 .whole text { font-size: 15px; font-weight: 700; text-anchor: middle; dominant-baseline: central; fill: var(--faint-ink) }
 .chosen circle { fill: var(--berry); stroke: var(--berry) }
 .chosen text { fill: #fff }
+
+.let-go { float: right; margin: -4px -8px 0 4px }
+
+/* With no room beside the counter, the ticket for a held figure rises from the bottom edge. */
+@media (width < 1040px) {
+  aside { position: static }
+  aside.held { position: sticky; inset: auto 0 0; z-index: 5; filter: drop-shadow(0 -4px 10px #43231a40) }
+  .paper { max-height: none }
+  .held .paper { max-height: 40dvh; padding-block: 12px 16px; border-radius: 14px 14px 0 0; mask: none }
+  .held .ruler { display: none }
+}

@@ -1,4 +1,5 @@
 // The slip beside the counter. It explains the figure that's being looked at, or else sums up.
+import icons { Icon }
 import ../attention
 import ../poll { Figure }
 import ../sharing { Sharing }
@@ -9,9 +10,14 @@ import ./decisions { Decisions, Offer }
 import ./receipt { Receipt }
 
 pub view Ticket() {
-  <aside id="ticket" aria-label="Ticket" tabindex="-1">
+  <aside id="ticket" aria-label="Ticket" tabindex="-1" class.held={attention.held is not none}>
     <div class="paper">
       if attention.shown is some(figure) {
+        if attention.held == figure {
+          <button class="ghost icon small let-go" aria-label="Let go" on.click={let_go()}>
+            <Icon name={icons.x}/>
+          </button>
+        }
         <Explanation sharing={shop.sharing} figure={figure}/>
       } else {
         <Receipt sharing={shop.sharing}/>
@@ -19,6 +25,11 @@ pub view Ticket() {
       }
     </div>
   </aside>
+}
+
+fn let_go() {
+  attention.clear()
+  Window.focus("ticket")
 }
 
 view Explanation(sharing: Sharing, figure: Figure) {
