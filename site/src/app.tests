@@ -1,5 +1,5 @@
 import test_tabs { css, open_blank_tab, open_tab, wait }
-import ./reading_back { doughnut, label, position, sprinkles }
+import ./reading_back { doughnut, label, position, serve, sprinkles }
 
 with test_tabs
 
@@ -86,4 +86,34 @@ test "on a phone, the page fits, and a tap brings the ticket into view" {
   expect tab.texts(css("aside h2")) == ["65 and up · Glazed"]
   tab.tap("Let go")
   expect tab.texts(css("aside h2")) == ["1,200 people, 100 sprinkles"]
+}
+
+// The counts are scattered, so that few cells tie.
+fn large_poll(height: Int, width: Int) -> Text {
+  rows = List.filled_by(height, row => {
+    List.filled_by(width, column => "{(row * 7919 + column * 104_729 + row * column * 613) % 997}")
+  })
+
+  rows.map(row => row.join(",")).join("\n")
+}
+
+test "the largest polls are served in full, and have their chains" {
+  set_time_limit(120s)
+  (height, width) = each((30, 30), (30, 2), (1, 30))
+  tab = open_tab("/")
+  serve(tab, large_poll(height, width))
+  expect tab.count(css(".doughnut")) == height * width and tab.count(css(".sprinkle")) == 100
+  expect tab.count(css(".entry")) == (height + 1) * (width + 1)
+  tab.hover(label("Row 1 · Column 2"))
+  expect tab.count(css(".trades li")) > 0
+}
+
+test "whatever is done to the page, it has a hundred sprinkles" {
+  set_time_limit(120s)
+  tab = open_tab("/")
+  tab.set_frame_rate(4)
+  for _ in 0..12 {
+    tab.run_random_steps(8)
+    expect tab.count(css(".sprinkle")) == 100
+  }
 }

@@ -3,7 +3,7 @@ import test_tabs { BrowserTab, css }
 
 pub fn serve(tab: BrowserTab, counts: Str) {
   tab.click("Paste your counts")
-  tab.type("Counts", counts)
+  tab.paste("Counts", counts)
   tab.click("Serve the doughnuts")
 }
 

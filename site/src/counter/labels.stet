@@ -99,7 +99,7 @@ pub view Label(sharing: Sharing, figure: Figure, stage: Stage) {
 const letter_width = 7.6
 
 view Tag(figure: Figure, name: Str, percent: Int, width: F64, scale: F64) {
-  lines = words.wrapped(name, (width / scale / letter_width).to_int_clamped(4, 40))
+  lines = words.wrapped(name, ((width / scale - 6.0) / letter_width).to_int_clamped(4, 40))
 
   <g transform="scale({scale})">
     for at, line in lines key at {

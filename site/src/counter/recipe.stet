@@ -13,7 +13,7 @@ const icings: List<Literal> = [
 ]
 
 const sprinkle_colors: List<Literal> = [
-  "#e3203f", "#1668e3", "#ffb400", "#0a9a52", "#8a2be2", "#ff6a00", "#00a7b5", "#2d2340", "#f032b4",
+  "#e3203f", "#1668e3", "#f09c00", "#0a9a52", "#8a2be2", "#ff6a00", "#00a7b5", "#2d2340", "#f032b4",
 ]
 
 pub fn icing(column: Int) -> Literal { icings[column % icings.size] }

@@ -13,3 +13,6 @@ h2 { margin: 0; font-size: 1.45rem }
 @media (width < 1040px) {
   .entry { pointer-events: none }
 }
+
+/* The first column stays in view, so a long name there mustn't fill the screen. */
+.newsletter :global(tr > :first-child) { max-width: min(16rem, 34vw); overflow: hidden; text-overflow: ellipsis }

@@ -4,3 +4,6 @@ h3 { margin: 14px 0 4px; font-size: 1rem }
 .caution { padding-top: 8px; font-weight: 600; color: var(--loss) }
 .buttons { display: flex; flex-wrap: wrap; gap: 8px; align-items: center; min-height: 32px; margin-top: 10px }
 .buttons .hint { color: var(--berry) }
+
+/* The ticket scrolls if a chain is long, and its button stays in reach. */
+.buttons:has(.primary) { position: sticky; bottom: 0; justify-content: end }
