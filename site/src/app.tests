@@ -104,6 +104,8 @@ test "the largest polls are served in full, and have their chains" {
   serve(tab, large_poll(height, width))
   expect tab.count(css(".doughnut")) == height * width and tab.count(css(".sprinkle")) == 100
   expect tab.count(css(".entry")) == (height + 1) * (width + 1)
+  expect tab.is_visible("Each tray has 30 doughnuts. Scroll sideways for the rest →")
+    == (width == 30)
   tab.hover(label("Row 1 · Column 2"))
   expect tab.count(css(".trades li")) > 0
 }

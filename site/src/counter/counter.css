@@ -8,3 +8,5 @@
 .grouping span { white-space: nowrap }
 .grouping button { display: block; flex: none; max-width: min(12rem, 28vw); overflow: hidden; text-overflow: ellipsis }
 .grouping button[aria-pressed="true"] { color: #fff; background: var(--ink) }
+
+.more { margin: 0; text-align: right; color: var(--berry) }

@@ -30,6 +30,9 @@ live doughnuts = trays.doughnuts(shop.sharing)
 pub view Counter() {
   size = @scene.size()
 
+  if @stage.width > @screen.width {
+    <p class="more">"Each tray has {@stage.places} doughnuts. Scroll sideways for the rest →"</p>
+  }
   <div class="scroller">
     <svg
       class="counter"

@@ -6,7 +6,7 @@ pub view Pastry(doughnut: Doughnut) {
   cell = doughnut.cell
 
   // On a crowded doughnut the sprinkles are smaller, so that they don't hide each other.
-  size = (24.0 / F64(max(doughnut.sprinkles, 24))).sqrt().to_fixed(2)
+  size = (11.0 / F64(max(doughnut.sprinkles, 11))).sqrt().to_fixed(2)
 
   <circle class="shadow" r="33.5" cy="4"/>
   <circle class="crust" r="33.5"/>

@@ -38,7 +38,7 @@ aside {
 
 /* With no room beside the counter, the ticket for a held figure rises from the bottom edge. */
 @media (width < 1040px) {
-  aside { position: static }
+  aside { position: static; align-self: center; width: min(100%, 34rem) }
   aside.held { position: sticky; inset: auto 0 0; z-index: 5; filter: drop-shadow(0 -4px 10px #43231a40) }
   .paper { max-height: none }
   .held .paper { max-height: 40dvh; padding-block: 12px 16px; border-radius: 14px 14px 0 0; mask: none }
