@@ -13,24 +13,40 @@ data Sheet { rows: List<Text>, columns: List<Text>, counts: List<List<Count>> }
 pub fn read(text: Str) -> Reading fails Problem {
   var lines = without_blank_columns(splitting.split(text)), notes = List<Text>()
   if lines.is_empty() { fail Problem.nothing }
-  if lines.all(line => line.all(entry => read_count(entry) is not none))
-      and is_number(lines[0][0]) {
-    lines = [List.filled(lines[0].size + 1, Text(""))] + lines.map(line => [Text("")] + line)
-  } else if lines[0].size > 1 and lines[0][1..].all(entry => is_number(entry)) {
-    notes.push("The numbers on the first line are taken as the columns' names.")
-  }
+  drop_title(edit lines, edit notes)
+  find_names(edit lines, edit notes)
 
-  // The blank corner is easily lost in copying. Between commas, a long row more likely has a count
-  // such as 1,200 in it.
-  is_short = lines.size > 1 and lines[1..].all(line => line.size == lines[0].size + 1)
-  if is_short and not text.lines().all(line => line.is_blank() or line.has(',')) {
-    lines[0].insert(0, "")
-  }
+  // Between commas, rows that are too long more likely have counts such as 1,200 in them.
+  if not text.lines().all(line => line.is_blank() or line.has(',')) { restore_corner(edit lines) }
 
   var sheet = read_sheet(lines)
   sheet = sheet.without_totals("row", edit notes).transposed()
   sheet = sheet.without_totals("column", edit notes).transposed()
   Reading { poll: sheet.poll(lines[0][0]), notes }
+}
+
+// A title is alone on its line, above the columns' names.
+fn drop_title(edit lines: Lines, edit notes: List<Text>) {
+  if lines.size < 3 or lines[0][1..].any(entry => not entry.is_empty()) { return }
+  if are_counts(lines[1][1..]) { return }
+  notes.push("“{lines[0][0]}” is taken for a title, and left out.")
+  _ = lines.remove(0)
+}
+
+// A table of bare numbers gets blank names, which are filled in later.
+fn find_names(edit lines: Lines, edit notes: List<Text>) {
+  if is_number(lines[0][0]) and lines.all(line => are_counts(line)) {
+    lines = [List.filled(lines[0].size + 1, Text(""))] + lines.map(line => [Text("")] + line)
+  } else if lines[0].size > 1 and lines[0][1..].all(entry => is_number(entry)) {
+    notes.push("The numbers on the first line are taken as the columns' names.")
+  }
+}
+
+// A blank corner is easily lost in copying, which leaves the first line one entry short.
+fn restore_corner(edit lines: Lines) {
+  if lines.size > 1 and lines[1..].all(line => line.size == lines[0].size + 1) {
+    lines[0].insert(0, "")
+  }
 }
 
 // A selection in a spreadsheet often takes in an empty column or two.
@@ -65,6 +81,8 @@ fn read_sheet(lines: Lines) -> Sheet {
 fn named(names: [Text], kind: Str) -> List<Text> {
   List.filled_by(names.size, at => if names[at].is_empty() { "{kind} {at + 1}" } else { names[at] })
 }
+
+fn are_counts(entries: [Text]) -> Bool { entries.all(entry => read_count(entry) is not none) }
 
 fn is_number(entry: Str) -> Bool {
   not entry.is_empty() and entry[0].is_digit() and read_count(entry) is not none

@@ -39,6 +39,13 @@ test "a first line of numbers is taken for names, with a note" {
   expect reading.notes == ["The numbers on the first line are taken as the columns' names."]
 }
 
+test "a title above the table is left out" {
+  reading = read("Spring poll\t\t\n\tA\tB\nX\t1200\t0\nY\t7\t35")
+  expect reading.poll.counts == expected and reading.poll.columns.answers == ["A", "B"]
+  expect reading.notes == ["“Spring poll” is taken for a title, and left out."]
+  expect read("Age,,\nX,1200,0\nY,7,35").poll.counts == expected
+}
+
 test "pasted totals aren't counted as people" {
   reading = read(",All,A,B\nX,1200,1200,0\nY,42,7,35\nTOTAL,1242,1207,35")
   expect reading.poll.counts == expected
