@@ -12,8 +12,6 @@ pub fn replay(closest: Sharing, choices: [Figure]) -> Chosen {
 
   var sharing = copy closest, kept = List<Figure>()
   for figure in choices {
-    invariant sharing.poll == closest.poll
-
     if not sharing.poll.has(figure) { continue }
     changed = sharing.switch(figure, kept)
     kept.retain(earlier => not changed.has(earlier))

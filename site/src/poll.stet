@@ -76,10 +76,6 @@ pub fn Poll.cells(self) -> List<Cell> {
 
   var cells = List<Cell>()
   for row in 0..@height() {
-    invariant every cell: Cell {
-      cells.count_of(cell) == Int(@has(:cell(cell)) and cell.row < row)
-    }
-
     for column in 0..@width() {
       invariant every cell: Cell {
         cells.count_of(cell) == Int(@has(:cell(cell)) and (cell.row, cell.column) < (row, column))

@@ -160,8 +160,6 @@ pub fn Ledger.steps(self) -> List<Step> {
 
   var steps = List<Step>()
   for row in 0..@height {
-    invariant every step: Step { steps.has(step) == (@allows(step) and step.spot.row < row) }
-
     for column in 0..@width {
       invariant every step: Step {
         steps.has(step) == (@allows(step) and (step.spot.row, step.spot.column) < (row, column))

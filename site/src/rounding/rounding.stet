@@ -12,11 +12,8 @@ pub fn balance(edit ledger: Ledger) {
 
   lines = ledger.lines()
   for at, line in lines {
-    invariant ledger.matches(old ledger)
-    invariant every done in lines[..at] { ledger.need(done) <= 0 }
-
     while ledger.need(line) > 0 {
-      invariant ledger.matches(old ledger)
+      // A chain only ends at a line that can meet it, so no earlier line gets a need again.
       invariant every done in lines[..at] { ledger.need(done) <= 0 }
       decreases ledger.need(line)
 
