@@ -119,3 +119,12 @@ test "whatever is done to the page, it has a hundred sprinkles" {
     expect tab.count(css(".sprinkle")) == 100
   }
 }
+
+test "a doughnut's icing matches its column's tag, and its sprinkles match its row's" {
+  tab = open_tab("/")
+  (icing, color) =
+    (".label[aria-label^='Strawberry:'] .swatch", ".label[aria-label^='25 to 44:'] [fill]")
+  expect tab.attribute(css("{doughnut(1, 2)} .icing"), "fill")
+    == tab.attribute(css(icing), "stroke")
+  expect tab.attribute(css("{doughnut(1, 2)} g[fill]"), "fill") == tab.attribute(css(color), "fill")
+}

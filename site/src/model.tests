@@ -29,3 +29,42 @@ pub fn honest_tables(counts: [List<Count>]) -> List<Honest> {
 
   found
 }
+
+// For a table that's too large to try every rounding of. Any two honest tables differ by loops of
+// changes, so one is closest just if no loop lowers its distance. This finds the cheapest loops by
+// Floyd and Warshall's method.
+pub fn has_closer_table(counts: [List<Count>], figures: [Int]) -> Bool {
+  people = with_totals(counts.map(row => row.map(count => Int(count))))
+  total = people[people.size - 1]
+  ends = ends_of_figures(counts.size, counts[0].size)
+  size = counts.size + counts[0].size + 2
+  var cost = List.filled(size, List.filled(size, 1000 * total))
+  for at, (from, to) in ends {
+    excess = figures[at] * total - 100 * people[at]
+    if excess < 0 { cost[from][to] = total + 2 * excess }
+    if excess > 0 { cost[to][from] = total - 2 * excess }
+  }
+
+  for via in 0..size {
+    for from in 0..size {
+      for to in 0..size {
+        cost[from][to] = min(cost[from][to], cost[from][via] + cost[via][to])
+      }
+
+      if cost[from][from] < 0 { return true }
+    }
+  }
+
+  false
+}
+
+// Sprinkles flow from a jar to the rows, through the cells to the columns, and on to a box.
+fn ends_of_figures(height: Int, width: Int) -> List<(Int, Int)> {
+  (jar, box) = (height + width, height + width + 1)
+  List.filled_by(height * width, at => (at / width, height + at % width))
+    + List.filled_by(height, row => (jar, Int(row)))
+    + List.filled_by(width, column => (height + column, box))
+}
+
+expect not has_closer_table([[104, 896]], [10, 90, 100, 10, 90, 100])
+expect has_closer_table([[104, 896]], [11, 89, 100, 11, 89, 100])

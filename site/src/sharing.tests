@@ -1,3 +1,4 @@
+import random
 import ./model
 import ./poll { Cell, Count, max_answers, max_count }
 import ./samples { SmallPoll, poll_of }
@@ -30,6 +31,17 @@ test "the sharing is a closest one of all the honest tables" (small: SmallPoll) 
   tables = model.honest_tables(sharing.poll.counts)
   expect tables.has(model.Honest { figures: figures_of(sharing), distance: sharing.distance() })
   expect tables.all(other => other.distance >= sharing.distance())
+}
+
+test "no honest table is closer, for larger polls either" {
+  var rng = random.new(each(0..60))
+  (height, width, most) = (2 + rng.below(9), 2 + rng.below(9), 2 + rng.below(500))
+  var counts = List.filled(height, List.filled(width, Count(1)))
+  for edit row in counts {
+    for edit count in row[1..] { count = rng.below(most) }
+  }
+
+  expect not model.has_closer_table(counts, figures_of(Sharing(poll_of(counts))))
 }
 
 test "the largest poll is shared, though every cell is nearest to no sprinkles" {

@@ -38,7 +38,9 @@ test "the trades that were shown are made, saved, and can be undone" {
 test "a later chain goes round an earlier choice" {
   tab = open_tab("/")
   choose(tab, "65 and up · Glazed")
-  choose(tab, "25 to 44 · Glazed")
+  tab.click(label("25 to 44 · Glazed"))
+  expect tab.texts(css(".trades .change")).all(line => not line.contains("65 and up · Glazed"))
+  tab.click(css("aside .primary"))
   expect tab.texts(css(".choices li")) == ["65 and up · Glazed is 9", "25 to 44 · Glazed is 6"]
   tab.click("Undo")
   expect sprinkles(tab, 4, 5) == traded
@@ -83,4 +85,13 @@ test "choices made in two tabs are both kept" {
   other.click(css("aside .primary"))
   expect tab.texts(css(".choices li")) == ["65 and up · Glazed is 9", "45 to 64 · Blueberry is 3"]
   expect sprinkles(tab, 4, 5) == sprinkles(other, 4, 5)
+}
+
+test "serving the same counts again keeps the choices" {
+  tab = open_tab("/")
+  choose(tab, "65 and up · Glazed")
+  tab.click("Paste your counts")
+  tab.click("What's on the counter")
+  tab.click("Serve the doughnuts")
+  expect sprinkles(tab, 4, 5) == traded
 }

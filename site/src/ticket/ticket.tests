@@ -1,5 +1,5 @@
 import test_tabs { css, open_tab }
-import ../reading_back { label }
+import ../reading_back { label, serve }
 
 with test_tabs
 
@@ -42,4 +42,17 @@ test "a click holds a figure until it's clicked again, or Escape is pressed" {
   if each(true, false) { tab.click(label("Glazed")) } else { tab.press("escape") }
   tab.hover(css("h1"))
   expect tab.texts(css("aside h2")) == ["1,200 people, 100 sprinkles"]
+}
+
+test "the ruler puts 26.75 three quarters of the way from 26 to 27" {
+  tab = open_tab("/")
+  tab.hover(label("45 to 64"))
+  expect tab.attribute(css(".truth"), "cx")?.to_float() == 44.0 + 212.0 * 0.75
+}
+
+test "the receipt marks a sum that's too small, as well as one that's too large" {
+  tab = open_tab("/")
+  serve(tab, "1,1,1\n1,1,1")
+  expect tab.texts(css("dd.ordinary b")) == ["102", "100", "99", "5"]
+  expect tab.texts(css("dd.wrong b")) == ["102", "99", "5"]
 }
