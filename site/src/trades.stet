@@ -21,6 +21,12 @@ pub fn alternative(sharing: Sharing, figure: Figure, kept: [Figure]) -> Alternat
     found.after.poll == sharing.poll and found.after.sprinkles(figure) != sharing.sprinkles(figure)
   }
 
+  claim every other: Figure {
+    if result is some(found) and sharing.poll.has(other) {
+      found.changed.has(other) == (found.after.sprinkles(other) != sharing.sprinkles(other))
+    }
+  }
+
   var after = copy sharing
   changed = after.switch(figure, kept)
   if changed.is_empty() { return none }
