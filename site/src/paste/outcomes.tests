@@ -1,0 +1,81 @@
+// What the form says of pastes that have more in them than counts, and what's then served.
+import test_tabs { css, open_tab }
+import ../examples { Example }
+
+with test_tabs
+
+data Served { said: List<Text>, table: Text }
+
+fn served(text: Str) -> Served {
+  tab = open_tab("/")
+  tab.click("Paste your counts")
+  tab.type("Counts", text)
+  said = tab.texts(css("#outcome p"))
+  if tab.is_disabled("Serve the doughnuts") { return Served { said, table: "" } }
+  tab.click("Serve the doughnuts")
+  Served { said, table: tab.texts(css(".entry")).join(" ") }
+}
+
+// Young has 10 and 20 people, and Old has 5 and 6.
+fn small_poll(notes: [Text]) -> Served {
+  Served {
+    said: [Text("41 people, in 2 rows and 2 columns.")] + notes,
+    table: "24% 49% 73% 12% 15% 27% 36% 64% 100%",
+  }
+}
+
+fn left_out(kind: Str, name: Str) -> Text {
+  "The {kind} “{name}” is left out, since totals are worked out afresh."
+}
+
+fn warning(kind: Str, name: Str) -> Text {
+  "The {kind} “{name}” is the sum of the rest. If it's a total, delete it, or everyone is counted twice."
+}
+
+test "totals are left out under any name like a total's" {
+  (row, column) = each(
+    ("All ages", "All flavors"),
+    ("Total:", "Total:"),
+    ("Total respondents", "Total respondents"),
+    ("**Total**", "**Total**"),
+  )
+  expect served("Age,Glazed,Jam,{column}\nYoung,10,20,30\nOld,5,6,11\n{row},15,26,41")
+    == small_poll([left_out("row", row), left_out("column", column)])
+}
+
+test "totals that have no name are left out" {
+  expect served("Age,Glazed,Jam,\nYoung,10,20,30\nOld,5,6,11\n,15,26,{each("41", "")}")
+    == small_poll([left_out("row", "Row 3"), left_out("column", "Column 3")])
+}
+
+test "any other sum of the rest is served, with a warning" {
+  (text, size, kind, name) = each(
+    (
+      "Age,Glazed,Jam,N\nYoung,10,20,30\nOld,5,6,11",
+      "82 people, in 2 rows and 3 columns.",
+      "column",
+      "N",
+    ),
+    ("1,2\n2,3\n3,5", "16 people, in 3 rows and 2 columns.", "row", "Row 3"),
+    (
+      "Nuts,Yes,No\nLike,3,2\nDislike,2,3\nAllergic,5,5",
+      "20 people, in 3 rows and 2 columns.",
+      "row",
+      "Allergic",
+    ),
+  )
+  Served { said, table } = served(text)
+  expect said == [size, warning(kind, name)] and table.ends_with("100%")
+}
+
+test "two equal rows get no note, and nor does an answer that only sounds like a total" {
+  expect served(Example.tie.text).said == ["60 people, in 2 rows and 3 columns."]
+  expect served("Read,Yes,No\nAll of it,4,1\nSome,3,2\nNone,2,3").said
+    == ["15 people, in 3 rows and 2 columns."]
+}
+
+test "a wrong total is pointed out, even with punctuation round its name" {
+  expect served("Age,Glazed,Jam\nYoung,10,20\nOld,5,6\nTotal:,15,27") == small_poll([
+    "The row “Total:” is left out. It isn't the sum of the rest, so check the counts.",
+  ])
+}
