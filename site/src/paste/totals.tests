@@ -1,0 +1,121 @@
+// The rules about totals, tried on drawn tables.
+import unicode
+import ../samples { SmallPoll }
+import ./reading { read }
+import ./writing { Entries, Style, entries_of }
+
+fn flipped(lines: Entries) -> Entries {
+  List.filled_by(lines[0].size, column => lines.map(line => line[column]))
+}
+
+fn number(entry: Str) -> Int { entry.to_int() else panic("it's a count") }
+
+// The true totals of all the rows.
+fn sums(lines: Entries) -> List<Text> {
+  flipped(lines)[1..].map(column => "{column[1..].sum(entry => number(entry))}")
+}
+
+fn pick(choices: [Str], choice: u8) -> Text { choices[Int(choice) % choices.size] }
+
+// A row or column of true totals, under any name like a total's, at any place in the table.
+data Added { word: u8, marks: u8, rest: u8, capitals: u8, has_name: Bool, place: u8 }
+
+fn Added.name(self, style: Style) -> Text {
+  if style.keeps_blanks and not @has_name { return "" }
+  word = pick(["Total", "Totals", "All", "Overall", "Everyone", "Sum", "Base"], @word)
+  rest = if style == :spaces { Text("") } else { pick(["", " ages", " (n = 41)"], @rest) }
+  name = pick(["W+", "W:+", "**W+**", "_W_+", "(W)+", "“W+”", "`W+`."], @marks)
+    .replace("W", word)
+    .replace("+", rest)
+  [name, unicode.upper(name), unicode.lower(name)][Int(@capitals) % 3]
+}
+
+// Adds the row, and returns where it went.
+fn Added.add_to(self, edit lines: Entries, style: Style) -> Int {
+  at = lines.size - Int(@place) % lines.size
+  lines.insert(at, [@name(style)] + sums(lines))
+  at
+}
+
+fn left_out(kind: Str, name: Str, at: Int) -> Text {
+  shown = if name.is_empty() { "{if kind == "row" { "Row" } else { "Column" }} {at}" } else { name }
+  "The {kind} “{shown}” is left out, since totals are worked out afresh."
+}
+
+test "adding true totals changes no figure, and the form says that they're left out" (
+  small: SmallPoll,
+  row: Added,
+  column: Added,
+) {
+  (style, has_row, has_column) =
+    (Style.all[each(0..Style.all.size)], each(true, false), each(true, false))
+  var lines = entries_of(small.poll())
+  var notes = read(style.write(lines)).notes
+  row_at = if has_row { row.add_to(edit lines, style) } else { 0 }
+  if has_row { notes.push(left_out("row", row.name(style), row_at)) }
+  if has_column {
+    lines = flipped(lines)
+    at = column.add_to(edit lines, style)
+    notes.push(left_out("column", column.name(style), at))
+    if has_row and style.keeps_blanks and each(false, true) { lines[at][row_at] = "" }
+    lines = flipped(lines)
+  }
+
+  reading = read(style.write(lines))
+  expect reading.poll == small.poll()
+  expect reading.notes.sorted() == notes.sorted()
+}
+
+// Each name is an answer's or a total's, whatever its counts turn out to be.
+const answer_names: List<Str> = ["Young", "N", "Allergic", "Not at all", "Subtotal", "All-nighters"]
+const total_names: List<Str> = ["All ages", "Base", "Everyone:", "Total", "**Totals**"]
+
+// A row may repeat the one above it, or add up all that are above it.
+type Filling = own([u8; 3]) | repeat | sum
+data Drawn { name: u8, filling: Filling, goes_first: Bool }
+type DrawnRows = List<Drawn> where 1 <= it.size <= 6
+
+fn table_of(rows: DrawnRows) -> Entries {
+  var lines: Entries = [["Age", "A", "B", "C"], ["Old", "1", "2", "4"]]
+  var names = answer_names + total_names
+  for row in rows {
+    counts: List<Text> = match row.filling {
+      :own(own) => own.map(count => "{count % 3}")
+      :repeat => lines[lines.size - 1][1..]
+      :sum => sums(lines)
+    }
+
+    name = Text(names.remove(Int(row.name) % names.size))
+    lines.insert(if row.goes_first { 1 } else { lines.size }, [name] + counts)
+  }
+
+  lines
+}
+
+fn adds_up_the_rest(lines: Entries, name: Str) -> Bool {
+  rest = lines.filter(line => line[0] != name)
+  lines.any(line => line[0] == name and line[1..] == sums(rest))
+}
+
+test "nothing is left out, or counted twice, without the form saying so" (rows: DrawnRows) {
+  (pasted, kind) = (table_of(rows), each("row", "column"))
+  reading = read(Style.commas.write(if kind == "row" { pasted } else { flipped(pasted) }))
+  kept = if kind == "row" { entries_of(reading.poll) } else { flipped(entries_of(reading.poll)) }
+  for line in pasted[1..] {
+    name = line[0]
+    said = reading.notes.filter(note => note.starts_with("The {kind} “{name}”"))
+    if not kept.has(line) {
+      expect total_names.has(name) and said.size == 1 and said[0].contains("is left out")
+    } else if [pasted, kept].any(lines => lines.size > 3 and adds_up_the_rest(lines, name)) {
+      // A row isn't a total just because it equals its own total, which was left out.
+      is_alone = kept[1..].all(other => other == line or other[1..].all(entry => entry == "0"))
+      expect is_alone or said.size == 1 and said[0].contains("counted twice")
+    } else {
+      // It can only have been the sum of the rest at some point between two totals' removal.
+      expect said.is_empty() or pasted.size - kept.size >= 2 and said[0].contains("counted twice")
+    }
+  }
+
+  // What's left has no total in it.
+  expect kept.size == 2 or not total_names.any(name => adds_up_the_rest(kept, name))
+}
