@@ -13,8 +13,8 @@ with a screen reader.
 
 - **Paste your counts** from a spreadsheet, CSV, Markdown or lined-up text. The top left corner can
   name the two questions, as in `Age / Flavor`. A blank or a dash is zero. Pasted totals and titles
-  are left out, and the form says so. There can be 30 rows and 30 columns of whole numbers, each
-  under ten billion. At that size, serving takes a few seconds and the fryer stutters.
+  are left out by the rules below, and the form says so. There can be 30 rows and 30 columns of whole
+  numbers, each under ten billion. At that size, serving takes a few seconds and the fryer stutters.
 - **Each doughnut is a cell,** and each sprinkle is one percent of everyone. The icing stands for
   its column, and the sprinkles' color for its row.
 - **Group by** either question, and the doughnuts flip through the fryer onto new trays.
@@ -27,6 +27,27 @@ A poll usually has many honest tables. The page starts with a closest one, which
 of distances from the truth, counting cells and totals alike. So a total isn't always at its nearest
 whole number, and two equal counts may differ by a point. A chain changes as few figures as it can
 and then stays closest, except that it goes round your earlier choices wherever there's a way.
+
+### Pasted totals
+
+All that's said here of rows goes for columns too.
+
+- A row is **left out,** with a note, if each of its counts is the sum of the other rows' and it's
+  named like a total. That means that its first word is total, totals, all, overall, everyone, sum or
+  base, or that it has no name while some other row has one. Capitals, and punctuation round a name
+  or its first word, make no difference, but "All-nighters" is one word.
+- The entry where a total row meets a total column may be blank or a dash. In lined-up text, which
+  has no blanks, it takes a dash.
+- A row called just Total, Totals, Grand total, Row total or Column total is left out even if it
+  isn't the sum, and the note then says to check the counts.
+- Any other row that's the sum of all the others, where there are at least two others, is **kept** as
+  an answer. The form warns that everyone may be counted twice, and the poll can still be served.
+- Once a total is left out, the rest are looked at again. A total that's given twice, as by "Base"
+  and "All ages", is left out both times if there are at least two other rows.
+
+A paste can't always settle what's a total, so read the form's notes. An answer such as "All of it"
+is left out if it happens to be the sum of the rest. And these are counted as people with no warning:
+a subtotal, an "All ages" that doesn't add up, and an "N" that has only one other row to add up.
 
 ## The rules
 

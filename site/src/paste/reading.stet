@@ -3,12 +3,10 @@ import unicode
 import ../poll { Count, Poll, Question, max_answers }
 import ./problems { Problem }
 import ./splitting { Lines }
+import ./totals { Heading, Sheet }
 
 // The notes tell the person what was assumed or left out.
 pub data Reading { poll: Poll, notes: List<Text> }
-
-// A table whose counts have been read, and whose size hasn't been checked yet.
-data Sheet { rows: List<Text>, columns: List<Text>, counts: List<List<Count>> }
 
 pub fn read(text: Str) -> Reading fails Problem {
   var lines = without_blank_columns(splitting.split(text)), notes = List<Text>()
@@ -19,10 +17,8 @@ pub fn read(text: Str) -> Reading fails Problem {
   // Between commas, rows that are too long more likely have counts such as 1,200 in them.
   if not text.lines().all(line => line.is_blank() or line.has(',')) { restore_corner(edit lines) }
 
-  var sheet = read_sheet(lines)
-  sheet = sheet.without_totals("row", edit notes).transposed()
-  sheet = sheet.without_totals("column", edit notes).transposed()
-  Reading { poll: sheet.poll(lines[0][0]), notes }
+  sheet = read_sheet(lines).without_totals(edit notes)
+  Reading { poll: poll_in(sheet, lines[0][0]), notes }
 }
 
 // A title is alone on its line, above the columns' names.
@@ -66,20 +62,25 @@ fn read_sheet(lines: Lines) -> Sheet {
   if lines.size < 2 or lines[0].size < 2 { fail Problem.no_table }
   columns = named(lines[0][1..], "Column")
   rows = named(lines[1..].map(line => line[0]), "Row")
-  var counts = List<List<Count>>()
+  var counts = List<List<Count?>>()
   for at, row in rows {
     entries = lines[at + 1][1..]
-    if entries.size != columns.size { fail Problem.uneven(row, entries.size, columns.size) }
+    if entries.size != columns.size { fail Problem.uneven(row.name, entries.size, columns.size) }
     counts.push(List.filled_by(entries.size, column => {
-      read_count(entries[column]) else fail Problem.bad_count(row, columns[column], entries[column])
+      entry = entries[column]
+      count = read_count(entry) else fail Problem.bad_count(row.name, columns[column].name, entry)
+      if is_blank(entry) { none } else { some(count) }
     }))
   }
 
   Sheet { rows, columns, counts }
 }
 
-fn named(names: [Text], kind: Str) -> List<Text> {
-  List.filled_by(names.size, at => if names[at].is_empty() { "{kind} {at + 1}" } else { names[at] })
+fn named(names: [Text], kind: Str) -> List<Heading> {
+  List.filled_by(names.size, at => {
+    is_given = not names[at].is_empty()
+    Heading { name: if is_given { names[at] } else { "{kind} {at + 1}" }, is_given }
+  })
 }
 
 fn are_counts(entries: [Text]) -> Bool { entries.all(entry => read_count(entry) is not none) }
@@ -88,9 +89,11 @@ fn is_number(entry: Str) -> Bool {
   not entry.is_empty() and entry[0].is_digit() and read_count(entry) is not none
 }
 
+fn is_blank(entry: Str) -> Bool { entry is "" | "-" | "–" | "—" }
+
 // A point is never taken to group thousands, since 1.250 may be a weighted count.
 fn read_count(entry: Str) -> Count? {
-  if entry is "" | "-" | "–" | "—" { return 0 }
+  if is_blank(entry) { return 0 }
   var grouped = Text(entry)
   for mark in [" ", "\u{a0}", "\u{202f}", "'", "’"] { grouped = grouped.replace(mark, ",") }
   groups = grouped.split(',').list()
@@ -99,49 +102,17 @@ fn read_count(entry: Str) -> Count? {
   Count.of(try groups.join("").parse_digits(10))
 }
 
-fn Sheet.transposed(self) -> Sheet {
-  counts = List.filled_by(@columns.size, column => @counts.map(row => row[column]))
-  Sheet { rows: @columns, columns: @rows, counts }
-}
-
-// Totals that were pasted would count everybody twice. "All" can also be an answer, as in "All,
-// some or none", so it's only taken for a total if it's the sum of the rest.
-fn Sheet.without_totals(take self, kind: Str, edit notes: List<Text>) -> Sheet {
-  for at in reverse 0..@rows.size {
-    name = unicode.name_key(@rows[at])
-    is_total = name is "total" | "totals" | "grand total" | "row total" | "column total"
-    may_be_total = is_total or name is "all" | "overall" | "everyone" | "sum" | "base"
-    if @rows.size < 2 or not may_be_total { continue }
-    if @is_sum_of_rest(at) {
-      notes.push("The {kind} “{@rows[at]}” is left out, since totals are worked out afresh.")
-    } else if is_total {
-      notes.push(
-        "The {kind} “{@rows[at]}” is left out. It isn't the sum of the rest, so check the counts."
-      )
-    } else {
-      continue
-    }
-
-    _ = @rows.remove(at)
-    _ = @counts.remove(at)
-  }
-
-  self
-}
-
-fn Sheet.is_sum_of_rest(self, at: Int) -> Bool {
-  @transposed().counts.all(column => column.sum(count => Int(count)) == 2 * column[at])
-}
-
 // The corner of the table may name the two questions, as in "Age / Flavor".
-fn Sheet.poll(self, corner: Str) -> Poll {
+fn poll_in(sheet: Sheet, corner: Str) -> Poll {
   (first, second) = corner.cut(if corner.has('\\') { '\\' } else { '/' })
-  rows = question(first, "Row", @rows)
-  columns = question(second else "", "Column", @columns)
-  Poll.of(rows, columns, @counts) else fail Problem.nobody
+  rows = question(first, "Row", sheet.rows)
+  columns = question(second else "", "Column", sheet.columns)
+  counts = sheet.counts.map(row => row.map(count => Count(count else 0)))
+  Poll.of(rows, columns, counts) else fail Problem.nobody
 }
 
-fn question(title: Str, fallback: Str, answers: List<Text>) -> Question {
+fn question(title: Str, fallback: Str, headings: [Heading]) -> Question {
+  answers = headings.map(heading => heading.name)
   if answers.size > max_answers { fail Problem.too_many }
   var seen = Set<Text>()
   for answer in answers {

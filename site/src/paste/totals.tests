@@ -1,7 +1,7 @@
 // The rules about totals, tried on drawn tables.
 import unicode
 import ../samples { SmallPoll }
-import ./reading { read }
+import ./reading { Reading, read }
 import ./writing { Entries, Style, entries_of }
 
 fn flipped(lines: Entries) -> Entries {
@@ -118,4 +118,54 @@ test "nothing is left out, or counted twice, without the form saying so" (rows: 
 
   // What's left has no total in it.
   expect kept.size == 2 or not total_names.any(name => adds_up_the_rest(kept, name))
+}
+
+// Tells in brief what becomes of a paste whose lines are separated by " / ".
+fn outcome(paste: Str) -> Text {
+  Reading { poll, notes } = read(paste.replace(" / ", "\n"))
+  told = notes.map(note => {
+    name = (note.cut_text("“").1 else "").cut_text("”").0
+    if note.contains("afresh") {
+      "-{name}"
+    } else if note.contains("isn't") {
+      "-{name}?"
+    } else {
+      "{name}!"
+    }
+  })
+
+  (["{poll.total()}"] + told).join(", ")
+}
+
+// After the number of people, "-" marks what's left out, "?" a wrong total and "!" a warning.
+test outcome {
+  ",A,B,Total / X,1,2,3 / Y,4,6,10 / Total,5,8,"          => "13, -Total, -Total"
+  ",A,B,Total / X,1,2,3 / Y,4,6,10 / Total,5,8,-"         => "13, -Total, -Total"
+  ",A,B,Total / X,1,2,3 / Y,4,6,10 / Total,5,8,0"         => "13, -Total?, -Total"
+  ",A,All day / X,1,2 / Y,4,6 / All ages,5,"              => "18"
+  ",A,B / X,1,1 / Y,4,4 / All ages,5,"                    => "15"
+  ",A,B,N / X,1,2,3 / Y,4,6,10 / All ages,5,8,"           => "39, All ages!, N!"
+  ",A,B,N / X,1,2,3 / Y,4,6,10 / Total,5,8,"              => "26, -Total?, N!"
+  ",A,B,Total / X,1,2,3 / Y,4,6,11 / All ages,5,8,13"     => "13, -Total?, -All ages"
+  ",A / X,1 / Y,4 / **Grand total**,6"                    => "5, -**Grand total**?"
+  ",A / X,1 / Y,4 / Total respondents,6"                  => "11"
+  ",A / X,1 / Y,4 / Total(n),5"                           => "5, -Total(n)"
+  ",A / X,1 / Y,4 / All-nighters,5"                       => "10, All-nighters!"
+  ",A / X,1 / Y,4 / ★★★,5"                                => "10, ★★★!"
+  ",A / Total,5 / X,1 / Y,4 / All ages,5"                 => "5, -Total?, -All ages"
+  ",A / Base,5 / X,1 / Y,4 / All ages,5"                  => "5, -All ages, -Base"
+  ",A / All day,5 / All night,5 / Never,5"                => "15"
+  ",A / All who looked,12 / Partial,3 / Total,4 / None,5" => "8, -All who looked, -Total?"
+  ",A / N,12 / Partial,3 / Total,4 / None,5"              => "20, -Total?, N!"
+  ",A / Total,5 / All adults,5"                           => "5, -Total"
+  ",A / All of it,5 / None,0 / All readers,5"             => "5, -All readers"
+  "Age,A / ,1 / ,2 / ,3"                                  => "6, Row 3!"
+  "Age,A / ,1 / ,2 / ,3 / Total,6"                        => "6, -Total, Row 3!"
+}
+
+test "totals don't count toward the limit of thirty rows and columns" {
+  names = List.filled_by(30, at => "No. {at + 1}")
+  rows = names.map(name => "{name}{",10000000".repeat(30)},300000000")
+  reading = read(",{names.join(",")},All\n{rows.join("\n")}\nAll ages{",300000000".repeat(30)},")
+  expect reading.poll.total() == 9_000_000_000 and reading.notes.size == 2
 }

@@ -4,13 +4,13 @@ import ../poll { Poll }
 pub type Entries = List<List<Text>>
 
 pub table Style | gap: Str | keeps_blanks: Bool {
-  tabs | "\t" | true
-  commas | "," | true
-  padded_commas | ",  " | true
-  semicolons | ";" | true
-  markdown | " | " | true
-  wide_gaps | "   " | false
-  spaces | " " | false
+  tabs          | "\t"     | true
+  commas        | ","      | true
+  padded_commas | ",  "    | true
+  semicolons    | ";"      | true
+  markdown      | " | "    | true
+  wide_gaps     | "   "    | false
+  spaces        | " "      | false
 }
 
 pub fn Style.write(self, lines: Entries) -> Text {

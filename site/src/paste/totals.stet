@@ -1,0 +1,136 @@
+// Finds the totals in a pasted table, which would otherwise count everybody twice.
+import unicode
+import ../poll { Count }
+
+// A name that wasn't given is made up, as "Row 3" is.
+pub data Heading { name: Text, is_given: Bool }
+
+// A table whose counts have been read, and whose size hasn't been checked yet. A blank is none.
+pub data Sheet { rows: List<Heading>, columns: List<Heading>, counts: List<List<Count?>> }
+
+// A total hides whether another one adds up, so this looks again after any is left out.
+pub fn Sheet.without_totals(take self, edit notes: List<Text>) -> Sheet {
+  var sheet = self, warnings = Set<Text>()
+  loop {
+    notes_before = notes.size
+    for kind in ["row", "column"] {
+      sheet.drop_total_rows(kind, edit notes, edit warnings)
+      sheet = sheet.transposed()
+    }
+
+    if notes.size == notes_before { break }
+  }
+
+  for warning in warnings { notes.push(warning) }
+  sheet
+}
+
+fn Sheet.drop_total_rows(edit self, kind: Str, edit notes: List<Text>, edit warnings: Set<Text>) {
+  while @rows.size >= 2 {
+    (rows, columns) = (likenesses(@rows), likenesses(@columns))
+    totals = @sums_of_rest(column => columns[column] != :unlike).filter(at => rows[at] != :unlike)
+
+    // Two rows can each be the sum of the rest. Then the plainer name is the total, or the later.
+    if totals.max_by(at => (rows[at] is :whole_name | :certain, at)) is some(at) {
+      notes.push(afresh(kind, @remove_row(at)))
+      continue
+    }
+
+    // This comes before a wrong total goes, since "Total" may be an answer that a sum takes in.
+    for at in @sums_of_rest(column => columns[column] != :unlike or columns.size > 2) {
+      if rows.size > 2 and rows[at] != :certain { _ = warnings.add(warning(kind, @rows[at].name)) }
+    }
+
+    if rows.find_last_where(row => row == :certain) is some(at) {
+      notes.push(doubted(kind, @remove_row(at)))
+    } else {
+      notes.push(afresh(kind, @remove_row(@repeated_total(rows) else return)))
+    }
+  }
+}
+
+// The rows that are the sum of all the others. One may be blank where it meets a column that's
+// such a sum too, and that `may_be_total`.
+fn Sheet.sums_of_rest(self, may_be_total: fn(Int) -> Bool) -> List<Int> {
+  (of_rows, of_columns) = (@misses(), @transposed().misses())
+  places(@rows.size).filter(row => match of_rows[row] {
+    [] => true
+    [column] =>
+      @counts[row][column] is none and of_columns[column] == [row] and may_be_total(column)
+    else => false
+  })
+}
+
+// For each row, the columns in which it isn't the sum of the other rows.
+fn Sheet.misses(self) -> List<List<Int>> {
+  sums = add_up(@counts, @columns.size)
+  @counts.map(row => places(row.size).filter(at => sums[at] != 2 * (row[at] else 0)))
+}
+
+// A total that's given twice, as by "Base" and "All ages", is the sum of the rest but for its copy.
+fn Sheet.repeated_total(self, rows: [Likeness]) -> Int? {
+  sums = add_up(@counts, @columns.size)
+  named = places(rows.size).filter(at => rows[at] != :unlike)
+  named.last_where(at => {
+    copies = named.count(other => @counts[other] == @counts[at])
+    rows.size - copies >= 2 and sums == @counts[at].map(count => (copies + 1) * (count else 0))
+  })
+}
+
+fn add_up(counts: [List<Count?>], width: Size) -> List<Int> {
+  List.filled_by(width, column => counts.sum(row => Int(row[column] else 0)))
+}
+
+fn places(size: Size) -> List<Int> { List.filled_by(size, at => at) }
+
+// Returns the row's name.
+fn Sheet.remove_row(edit self, at: Int) -> Text {
+  _ = @counts.remove(at)
+  @rows.remove(at).name
+}
+
+fn Sheet.transposed(take self) -> Sheet {
+  counts = List.filled_by(@columns.size, column => @counts.map(row => row[column]))
+  Sheet { rows: @columns, columns: @rows, counts }
+}
+
+// How much a name is like a total's. "All" can also be an answer, as in "All, some or none", so
+// only a name that's certain is left out whatever its counts are.
+type Likeness = unlike | slight | whole_name | certain
+
+fn likenesses(headings: [Heading]) -> List<Likeness> {
+  if_unnamed: Likeness = if headings.any(heading => heading.is_given) { :slight } else { :unlike }
+  headings.map(heading => if heading.is_given { likeness(heading.name) } else { if_unnamed })
+}
+
+fn likeness(name: Str) -> Likeness {
+  match plain_words(name) {
+    ["total" | "totals"] | ["grand" | "row" | "column", "total"] => :certain
+    ["all" | "overall" | "everyone" | "sum" | "base"] => :whole_name
+    ["total" | "totals" | "all" | "overall" | "everyone" | "sum" | "base", ..] => :slight
+    else => :unlike
+  }
+}
+
+// Words without capitals or punctuation. "All-nighters" and "Everyone's" are one word each.
+fn plain_words(name: Str) -> List<Text> {
+  key = unicode.name_key(name)
+  unicode
+    .split_where(key, char => is_mark(char) and char is not '-' | '\'' | '’')
+    .map(word => Text(unicode.trim_where(word, is_mark)))
+    .filter(word => not word.is_empty())
+}
+
+fn is_mark(char: Char) -> Bool { char.is_space() or unicode.is_punctuation_or_symbol(char) }
+
+fn afresh(kind: Str, name: Str) -> Text {
+  "The {kind} “{name}” is left out, since totals are worked out afresh."
+}
+
+fn doubted(kind: Str, name: Str) -> Text {
+  "The {kind} “{name}” is left out. It isn't the sum of the rest, so check the counts."
+}
+
+fn warning(kind: Str, name: Str) -> Text {
+  "The {kind} “{name}” is the sum of the rest. If it's a total, delete it, or everyone is counted twice."
+}
