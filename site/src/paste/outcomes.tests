@@ -79,3 +79,19 @@ test "a wrong total is pointed out, even with punctuation round its name" {
     "The row “Total:” is left out. It isn't the sum of the rest, so check the counts.",
   ])
 }
+
+fn title_note(title: Str) -> Text { "“{title}” is taken for a title, and left out." }
+
+test "a title is left out, above a table of any form" {
+  table = each(
+    "Age,Glazed,Jam\nYoung,10,20\nOld,5,6",
+    "\n| Age | Glazed | Jam |\n|---|--:|--:|\n| Young | 10 | 20 |\n| Old | 5 | 6 |",
+    "Age    Glazed  Jam\nYoung  10      20\nOld    5       6",
+  )
+  expect served("Reader poll\n{table}") == small_poll([title_note("Reader poll")])
+}
+
+test "a title may hold a comma if the table isn't split by commas" {
+  expect served("Poll, 2026\nAge;Glazed;Jam\nYoung;10;20\nOld;5;6\nAll ages;15;26")
+    == small_poll([title_note("Poll, 2026"), left_out("row", "All ages")])
+}
