@@ -49,6 +49,18 @@ A paste can't always settle what's a total, so read the form's notes. An answer 
 is left out if it happens to be the sum of the rest. And these are counted as people with no warning:
 a subtotal, an "All ages" that doesn't add up, and an "N" that has only one other row to add up.
 
+### Titles
+
+A title is left out, with a note, above any form of table, with or without a blank line under it.
+It's a first line that would be a single entry in the table below, and that has the columns' names
+under it. So it may hold a comma unless the table is split by commas, and likewise for semicolons,
+bars, tabs and wide gaps. Above text that's split by single spaces, it has to be one word.
+
+There's no title above bare numbers. And columns' names that are all numbers, such as 2025 and 2026,
+look like a row of counts. They're read as one, unless their corner is blank, if the first line could
+head it: with a spreadsheet's empty cells after it, with a word for each lined-up column, or above
+just one column. Delete such a title before you serve the poll.
+
 ## The rules
 
 These are **proved** for every poll, and after any trades. The first four are in
@@ -72,7 +84,9 @@ These are **only tested**.
   choices. Polls of up to 3 by 3 are compared with a model that tries every rounding, and closeness
   is checked by another method up to 10 by 10.
 - Telling a chain as numbered trades, and how much further from the truth it would go.
-- Reading a paste, and the comparison with rounding one by one.
+- Reading a paste. Drawn tables check that adding a title or true totals changes no figure, and that
+  no total is left out, or sum of the rest counted, without a note.
+- The comparison with rounding one by one.
 - All that's drawn, copied and saved. Page tests read back the sprinkles, numbers, marks, arrows and
   tables, and count each doughnut's sprinkles all through a regrouping.
 

@@ -2,36 +2,88 @@
 import unicode
 import ../poll { Count, Poll, Question, max_answers }
 import ./problems { Problem }
-import ./splitting { Lines }
+import ./splitting { Form, Lines }
 import ./totals { Heading, Sheet }
 
 // The notes tell the person what was assumed or left out.
 pub data Reading { poll: Poll, notes: List<Text> }
 
 pub fn read(text: Str) -> Reading fails Problem {
-  var lines = without_blank_columns(splitting.split(text)), notes = List<Text>()
+  written = splitting.written_lines(text)
+  in_table = if has_title_of_other_form(text, written) { written[1..] } else { written[..] }
+  var lines = entries_in(text, splitting.form_of(in_table)), notes = List<Text>()
   if lines.is_empty() { fail Problem.nothing }
   drop_title(edit lines, edit notes)
   find_names(edit lines, edit notes)
 
   // Between commas, rows that are too long more likely have counts such as 1,200 in them.
-  if not text.lines().all(line => line.is_blank() or line.has(',')) { restore_corner(edit lines) }
+  if not in_table.all(line => line.has(',')) { restore_corner(edit lines) }
 
   sheet = read_sheet(lines).without_totals(edit notes)
   Reading { poll: poll_in(sheet, lines[0][0]), notes }
 }
 
-// A title is alone on its line, above the columns' names.
+fn entries_in(text: Str, form: Form) -> Lines { without_blank_columns(splitting.split(text, form)) }
+
+// The first line usually says how a table is split, but a title that was typed above it doesn't.
+fn has_title_of_other_form(text: Str, written: [Str]) -> Bool {
+  if written.size < 3 { return false }
+  (own_form, form_below) = (splitting.form_of(written), splitting.form_of(written[1..]))
+  if own_form == form_below { return false }
+
+  // A quotation mark that's out of place is reported later, once the form is settled.
+  own = entries_in(text, own_form) catch _ { Lines() }
+  below = entries_in(text, form_below) catch _ { entries_in(text.replace("\"", ""), form_below) }
+
+  // The second line may mislead too, with a comma in a count or a semicolon in a name.
+  if starts_with_names(own, own_form) or not has_title(below) { return false }
+  if has_title(own) and are_rows(own[2..]) { return are_rows(below[2..]) }
+  below[2..].any(line => line.size > 1)
+}
+
+// Any title may have spaces, so a line that's split by those needs counts that fit right under it.
+fn starts_with_names(lines: Lines, form: Form) -> Bool {
+  [first, second, ..] = lines else return false
+  if are_rows([second]) and 0 <= second.size - first.size <= 1 { return true }
+  have_numbers = lines[1..].all(line => line[1..].any(entry => starts_with_digit(entry)))
+  form != :spaces and not is_alone(first) and have_numbers
+}
+
 fn drop_title(edit lines: Lines, edit notes: List<Text>) {
-  if lines.size < 3 or lines[0][1..].any(entry => not entry.is_empty()) { return }
-  if are_counts(lines[1][1..]) { return }
+  if not has_title(lines) { return }
   notes.push("“{lines[0][0]}” is taken for a title, and left out.")
   _ = lines.remove(0)
+
+  // A table may start to the right of its title. But a lone row of counts may just have no name.
+  if lines.size > 2 or not are_counts(lines[1]) { lines = without_blank_columns(lines) }
+}
+
+// A title is alone on its line, above the columns' names.
+fn has_title(lines: Lines) -> Bool {
+  [title, names, row, ..] = lines else return false
+  if not is_alone(title) { return false }
+  if not are_counts(names[1..]) { return true }
+  if row.size < 2 or is_bare(without_blank_columns(lines[1..])) { return false }
+
+  // Names such as 2025 and 2026 could be a row of counts. They're taken for one unless they have a
+  // blank corner, or the first line can't name their columns: as "Age,," does, or "Votes" for one.
+  has_blank_corner = names[0].is_empty() and not row[0].is_empty()
+  has_blank_corner or title.size == 1 and (names.size, row.size) != (2, 2)
+}
+
+fn is_alone(line: [Text]) -> Bool { line[1..].all(entry => entry.is_empty()) }
+
+fn are_rows(lines: [List<Text>]) -> Bool {
+  lines.all(line => line.size > 1 and are_counts(line[1..]))
+}
+
+fn is_bare(lines: Lines) -> Bool {
+  is_number(lines[0][0]) and lines.all(line => are_counts(line))
 }
 
 // A table of bare numbers gets blank names, which are filled in later.
 fn find_names(edit lines: Lines, edit notes: List<Text>) {
-  if is_number(lines[0][0]) and lines.all(line => are_counts(line)) {
+  if is_bare(lines) {
     lines = [List.filled(lines[0].size + 1, Text(""))] + lines.map(line => [Text("")] + line)
   } else if lines[0].size > 1 and lines[0][1..].all(entry => is_number(entry)) {
     notes.push("The numbers on the first line are taken as the columns' names.")
@@ -85,9 +137,9 @@ fn named(names: [Text], kind: Str) -> List<Heading> {
 
 fn are_counts(entries: [Text]) -> Bool { entries.all(entry => read_count(entry) is not none) }
 
-fn is_number(entry: Str) -> Bool {
-  not entry.is_empty() and entry[0].is_digit() and read_count(entry) is not none
-}
+fn is_number(entry: Str) -> Bool { starts_with_digit(entry) and read_count(entry) is not none }
+
+fn starts_with_digit(entry: Str) -> Bool { not entry.is_empty() and entry[0].is_digit() }
 
 fn is_blank(entry: Str) -> Bool { entry is "" | "-" | "–" | "—" }
 

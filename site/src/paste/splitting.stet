@@ -5,20 +5,31 @@ import ./problems { Problem }
 
 pub type Lines = List<List<Text>>
 
+// Lined-up text has wide gaps or single spaces.
+pub type Form = separated(csv.Separator) | bars | wide_gaps | spaces
+
+pub fn written_lines(text: Str) -> List<Str> {
+  text.lines().filter(line => not unicode.trim(line).is_empty())
+}
+
+// If every line has a wide gap, a single space is part of a name.
+pub fn form_of(lines: [Str]) -> Form {
+  first = lines.first() else return :spaces
+  if lines.any(line => line.has('\t')) { return :separated('\t') }
+  if first.has('|') { return :bars }
+  if first.has(';') { return :separated(';') }
+  if first.has(',') { return :separated(',') }
+  if lines.all(line => line.contains("  ")) { :wide_gaps } else { :spaces }
+}
+
 // The entries are trimmed, and lines that have nothing in them are left out.
-pub fn split(text: Str) -> Lines {
-  lines = text.lines().filter(line => not unicode.trim(line).is_empty())
-  first = lines.first() else return []
-  entries = if lines.any(line => line.has('\t')) {
-    separated(text, '\t')
-  } else if first.has('|') {
-    lines.filter(line => not is_ruler(line)).map(line => between_bars(line))
-  } else if first.has(';') {
-    separated(text, ';')
-  } else if first.has(',') {
-    separated(text, ',')
-  } else {
-    lined_up(lines)
+pub fn split(text: Str, form: Form) -> Lines {
+  lines = written_lines(text)
+  entries = match form {
+    :separated(separator) => separated(text, separator)
+    :bars => lines.filter(line => not is_ruler(line)).map(line => between_bars(line))
+    :wide_gaps => lined_up(lines, "  ")
+    :spaces => lined_up(lines, " ")
   }
 
   trimmed: Lines = entries.map(line => line.map(entry => one_line(entry)))
@@ -30,9 +41,16 @@ fn one_line(entry: Str) -> Text { unicode.trim(entry).words().list().join(" ") }
 
 fn separated(text: Str, separator: csv.Separator) -> Lines {
   leniency = csv.Leniency { quotes: :allow_bare, trim_around_quotes: separator != '\t' }
-  csv.rows(csv.repair(text, separator, leniency), separator) catch error {
-    fail Problem.bad_quotes(error.line)
-  }
+  repaired = csv.repair(with_title_quoted(text, separator, leniency), separator, leniency)
+  csv.rows(repaired, separator) catch error { fail Problem.bad_quotes(error.line) }
+}
+
+// A title may start with a quotation, as in `"Best doughnut" poll`, which an entry otherwise can't.
+fn with_title_quoted(text: Str, separator: csv.Separator, leniency: csv.Leniency) -> Text {
+  first = written_lines(text).first() else return text
+  if first.split(separator).list()[1..].any(entry => not entry.is_blank()) { return text }
+  quoted = csv.repair(first, separator, csv.Leniency { ..leniency, quotes: :allow_stray })
+  text.replace_first(first, quoted)
 }
 
 // Markdown has a line such as |---|--:| under the names.
@@ -45,8 +63,6 @@ fn between_bars(line: Str) -> List<Text> {
   inner.split('|').list().map(entry => Text(entry))
 }
 
-// If every line has a wide gap, a single space is part of a name.
-fn lined_up(lines: [Str]) -> Lines {
-  gap = if lines.all(line => line.contains("  ")) { "  " } else { " " }
+fn lined_up(lines: [Str], gap: Str) -> Lines {
   lines.map(line => line.split_text(gap).list().filter(it => not it.is_blank()).map(it => Text(it)))
 }
