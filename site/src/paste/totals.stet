@@ -2,51 +2,70 @@
 import unicode
 import ../poll { Count }
 
-// A name that wasn't given is made up, as "Row 3" is.
-pub data Heading { name: Text, is_given: Bool }
+// A name that wasn't given is made up, as "Row 3" is. The rest is what `mark_sums` has found.
+pub data Heading { name: Text, is_given: Bool, is_sum: Bool = false, is_total: Bool = false }
 
 // A table whose counts have been read, and whose size hasn't been checked yet. A blank is none.
 pub data Sheet { rows: List<Heading>, columns: List<Heading>, counts: List<List<Count?>> }
 
 // A total hides whether another one adds up, so this looks again after any is left out.
 pub fn Sheet.without_totals(take self, edit notes: List<Text>) -> Sheet {
-  var sheet = self, warnings = Set<Text>()
+  var sheet = self
   loop {
     notes_before = notes.size
     for kind in ["row", "column"] {
-      sheet.drop_total_rows(kind, edit notes, edit warnings)
+      sheet.drop_plainly_named(kind, edit notes)
+      while sheet.next_total() is some(at) { notes.push(afresh(kind, sheet.remove_row(at))) }
+      sheet.mark_sums()
       sheet = sheet.transposed()
     }
 
     if notes.size == notes_before { break }
   }
 
-  for warning in warnings { notes.push(warning) }
+  for (kind, headings) in [("row", sheet.rows[..]), ("column", sheet.columns[..])] {
+    for heading in headings {
+      if heading.is_sum { notes.push(warning(kind, heading.name)) }
+    }
+  }
+
   sheet
 }
 
-fn Sheet.drop_total_rows(edit self, kind: Str, edit notes: List<Text>, edit warnings: Set<Text>) {
-  while @rows.size >= 2 {
-    (rows, columns) = (likenesses(@rows), likenesses(@columns))
-    totals = @sums_of_rest(column => columns[column] != :unlike).filter(at => rows[at] != :unlike)
-
-    // Two rows can each be the sum of the rest. Then the plainer name is the total, or the later.
-    if totals.max_by(at => (rows[at] is :whole_name | :certain, at)) is some(at) {
+// Two rows can each be the sum of the rest, so the likeliest totals go first, from the last up.
+fn Sheet.drop_plainly_named(edit self, kind: Str, edit notes: List<Text>) {
+  rows = likenesses(@rows)
+  for at in reverse 0..rows.size {
+    if @rows.size < 2 or rows[at] is :unlike | :slight { continue }
+    if @totals().has(at) {
       notes.push(afresh(kind, @remove_row(at)))
-      continue
-    }
-
-    // This comes before a wrong total goes, since "Total" may be an answer that a sum takes in.
-    for at in @sums_of_rest(column => columns[column] != :unlike or columns.size > 2) {
-      if rows.size > 2 and rows[at] != :certain { _ = warnings.add(warning(kind, @rows[at].name)) }
-    }
-
-    if rows.find_last_where(row => row == :certain) is some(at) {
+    } else if rows[at] == :certain {
+      // This may be an answer, as for an eclipse, and another row's sum may take it in.
+      @mark_sums()
       notes.push(doubted(kind, @remove_row(at)))
-    } else {
-      notes.push(afresh(kind, @remove_row(@repeated_total(rows) else return)))
     }
   }
+}
+
+fn Sheet.next_total(self) -> Int? {
+  if @rows.size < 2 { return none }
+  if @totals().last() is some(at) { return at }
+  if @rows.find_last_where(row => row.is_total) is some(at) { return at }
+  @repeated_total()
+}
+
+fn Sheet.mark_sums(edit self) {
+  columns = likenesses(@columns)
+  for at in @totals() { @rows[at].is_total = true }
+  for at in @sums_of_rest(column => columns[column] != :unlike or columns.size > 2) {
+    if @rows.size > 2 { @rows[at].is_sum = true }
+  }
+}
+
+// The rows that are the sum of the rest, and named like totals.
+fn Sheet.totals(self) -> List<Int> {
+  (rows, columns) = (likenesses(@rows), likenesses(@columns))
+  @sums_of_rest(column => columns[column] != :unlike).filter(at => rows[at] != :unlike)
 }
 
 // The rows that are the sum of all the others. One may be blank where it meets a column that's
@@ -68,8 +87,8 @@ fn Sheet.misses(self) -> List<List<Int>> {
 }
 
 // A total that's given twice, as by "Base" and "All ages", is the sum of the rest but for its copy.
-fn Sheet.repeated_total(self, rows: [Likeness]) -> Int? {
-  sums = add_up(@counts, @columns.size)
+fn Sheet.repeated_total(self) -> Int? {
+  (rows, sums) = (likenesses(@rows), add_up(@counts, @columns.size))
   named = places(rows.size).filter(at => rows[at] != :unlike)
   named.last_where(at => {
     copies = named.count(other => @counts[other] == @counts[at])

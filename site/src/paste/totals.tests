@@ -155,7 +155,10 @@ test outcome {
   ",A / Total,5 / X,1 / Y,4 / All ages,5"                 => "5, -Total?, -All ages"
   ",A / Base,5 / X,1 / Y,4 / All ages,5"                  => "5, -All ages, -Base"
   ",A / All day,5 / All night,5 / Never,5"                => "15"
-  ",A / All who looked,12 / Partial,3 / Total,4 / None,5" => "8, -All who looked, -Total?"
+  ",A / All who looked,12 / Partial,3 / Total,4 / None,5" => "8, -Total?, -All who looked"
+  ",A / Grand total,12 / Partial,3 / Total,4 / None,5"    => "8, -Total?, -Grand total?"
+  ",A / X,1 / Y,4 / Total,5 / All ages,10"                => "5, -Total?, -All ages"
+  ",A / Total,2 / Grand total,2 / All,2 / None,0"         => "2, -Grand total?, -Total"
   ",A / N,12 / Partial,3 / Total,4 / None,5"              => "20, -Total?, N!"
   ",A / Total,5 / All adults,5"                           => "5, -Total"
   ",A / All of it,5 / None,0 / All readers,5"             => "5, -All readers"
