@@ -48,6 +48,7 @@ All that's said here of rows goes for columns too.
 A paste can't always settle what's a total, so read the form's notes. An answer such as "All of it"
 is left out if it happens to be the sum of the rest. And these are counted as people with no warning:
 a subtotal, an "All ages" that doesn't add up, and an "N" that has only one other row to add up.
+Totals don't count toward the 30 rows and columns, but each has to be under ten billion.
 
 ### Titles
 
@@ -56,10 +57,11 @@ It's a first line that would be a single entry in the table below, and that has 
 under it. So it may hold a comma unless the table is split by commas, and likewise for semicolons,
 bars, tabs and wide gaps. Above text that's split by single spaces, it has to be one word.
 
-There's no title above bare numbers. And columns' names that are all numbers, such as 2025 and 2026,
-look like a row of counts. They're read as one, unless their corner is blank, if the first line could
-head it: with a spreadsheet's empty cells after it, with a word for each lined-up column, or above
-just one column. Delete such a title before you serve the poll.
+Columns' names that are all numbers, such as 2025 and 2026, look like a row of counts. Unless their
+corner is blank, a line above them isn't taken for a title if it could be the names itself. That's so
+if it has a spreadsheet's empty cells after it, a word for each lined-up column, or just one column
+under it. The years may then be counted as people, so delete such a title. Any other title makes the
+line under it the names, and the form says when those are numbers. Bare numbers can't have a title.
 
 ## The rules
 
