@@ -4,7 +4,17 @@ import ./counter/counter { Counter, GroupingButtons }
 import ./counter/marks { Legend }
 import ./newsletter/newsletter { Newsletter }
 import ./paste/order_form { OrderButton, OrderForm }
+import ./shop
+import ./ticket/decisions
 import ./ticket/ticket { Ticket }
+
+// What's served follows from the saved order, and only the form and the ticket's buttons can change
+// that. So regrouping, pointing and copying all leave every sprinkle where it is.
+claim never uses Storage.set except [shop.serve, shop.choose, shop.undo_choice, shop.forget_choices]
+claim never uses shop.serve except [order_form.OrderForm]
+claim never uses shop.choose except [decisions.Offer]
+claim never uses shop.undo_choice except [decisions.Decisions]
+claim never uses shop.forget_choices except [decisions.Decisions]
 
 view Page() {
   <div class="shopfront light" on.keydown.escape={attention.clear()} on.paste={hear_paste(event)}>

@@ -1,10 +1,22 @@
 // Reads what the page has drawn, for page tests to compare with their own answers.
-import test_tabs { BrowserTab, css }
+import json
+import test_tabs { BrowserTab, css, open_tab }
+import ./paste/writing { Style, entries_of }
+import ./poll { Figure, Poll }
 
 pub fn serve(tab: BrowserTab, counts: Str) {
   tab.click("Paste your counts")
   tab.paste("Counts", counts)
   tab.click("Serve the doughnuts")
+}
+
+// Opens the page as someone would find it who had served this poll and made these choices.
+pub fn open_saved(poll: Poll, choices: List<Figure>) -> BrowserTab {
+  tab = open_tab("/")
+  text = json.encode(Style.tabs.write(entries_of(poll)))
+  tab.store(:local, "order", "\{\"text\":{text},\"choices\":{json.encode(choices)}}")
+  tab.set_frame_rate(4)
+  tab
 }
 
 pub fn doughnut(row: Int, column: Int) -> Text {

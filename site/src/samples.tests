@@ -1,5 +1,6 @@
 // Polls for tests to share.
-import ./poll { Count, Poll, Question }
+import random
+import ./poll { Count, Figure, Poll, Question, max_count }
 
 // The rows are named "R1", "R2" and so on, and the columns "C1", "C2".
 pub fn poll_of(counts: List<List<Count>>) -> Poll {
@@ -22,4 +23,37 @@ pub fn SmallPoll.poll(self) -> Poll {
 
   if counts.all(row => row.all(count => count == 0)) { counts[0][0] = 1 }
   poll_of(counts)
+}
+
+// How a poll's counts are scattered. `near_ties` differ by only a few people in billions.
+pub type Spread = few | hundreds | billions | near_ties | lopsided
+
+pub fn scattered(height: Int, width: Int, spread: Spread, seed: u16) -> Poll {
+  var rng = random.new(seed)
+  var counts = List.filled(height, List.filled(width, Count(0)))
+  for edit row in counts {
+    for edit count in row {
+      count = match spread {
+        :few => rng.below(4)
+        :hundreds => rng.below(500)
+        :billions => rng.below(max_count + 1)
+        :near_ties => max_count - rng.below(4)
+        :lopsided => rng.below(10.pow(rng.below(11)))
+      }
+    }
+  }
+
+  if counts.all(row => row.all(count => count == 0)) { counts[0][0] = 1 }
+  poll_of(counts)
+}
+
+// Too large to try every rounding of, and small enough to draw many.
+pub type LongerSide = Int where 1 <= it <= 7
+pub data MediumPoll { height: LongerSide, width: LongerSide, spread: Spread, seed: u16 }
+
+pub fn MediumPoll.poll(self) -> Poll { scattered(@height, @width, @spread, @seed) }
+
+pub fn picked(poll: Poll, pick: u8) -> Figure {
+  figures = poll.figures()
+  figures[Int(pick) % figures.size]
 }

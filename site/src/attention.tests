@@ -1,0 +1,53 @@
+// Looking at a poll, in any way, leaves it as it was served.
+import test_tabs { BrowserTab, css, wait }
+import ./choices
+import ./poll { Cell }
+import ./reading_back { label, open_saved, sprinkles }
+import ./samples { MediumPoll, picked }
+import ./sharing { Sharing }
+import ./words
+
+with test_tabs
+
+type Look = by_row | by_column | point(u8) | hold(u8) | arrow_key | escape | short_wait | long_wait
+type Looks = List<Look> where it.size <= 8
+
+fn expect_served(tab: BrowserTab, served: Sharing) {
+  poll = served.poll
+  expect sprinkles(tab, poll.height(), poll.width()) == List.filled_by(poll.height(), row => {
+    List.filled_by(poll.width(), column => served.sprinkles(:cell(Cell { row, column })))
+  })
+
+  expect tab.texts(css(".label .number"))
+    == poll.figures().map(it => "{served.sprinkles(it)}{if it is :cell(_) { "" } else { "%" }}")
+}
+
+test "regrouping and pointing move no sprinkle, and save nothing" (
+  drawn: MediumPoll,
+  picks: [u8; 2],
+  looks: Looks,
+) {
+  set_time_limit(120s)
+  poll = drawn.poll()
+  made = picks.map(pick => picked(poll, pick))
+  served = choices.replay(Sharing(poll), made).sharing
+  tab = open_saved(poll, made)
+  saved = tab.stored(:local, "order")
+  for look in looks + [:by_column, :long_wait] {
+    match look {
+      :by_row => tab.click(css(".grouping button", text: "Row"))
+      :by_column => tab.click(css(".grouping button", text: "Column"))
+      :point(pick) => tab.hover(label(words.name(poll, picked(poll, pick))))
+      :hold(pick) => tab.click(label(words.name(poll, picked(poll, pick))))
+      :arrow_key => tab.press_in(label("Everyone"), "right")
+      :escape => tab.press("escape")
+      :short_wait => wait(700ms)
+      :long_wait => wait(3s)
+    }
+
+    expect_served(tab, served)
+    expect tab.stored(:local, "order") == saved
+  }
+
+  expect tab.count(css(".tray")) == poll.width() and tab.count(css(".frying")) == 0
+}
