@@ -27,7 +27,6 @@ test "regrouping and pointing move no sprinkle, and save nothing" (
   picks: [u8; 2],
   looks: Looks,
 ) {
-  set_time_limit(120s)
   poll = drawn.poll()
   made = picks.map(pick => picked(poll, pick))
   served = choices.replay(Sharing(poll), made).sharing

@@ -1,7 +1,7 @@
 // Lays out a poll as a table for print, with its totals at the right and along the bottom.
 import ../audit { ordinary_percent }
 import ../bookkeeping { figure_at }
-import ../poll { Figure, Poll }
+import ../poll { Cell, Figure, Poll }
 import ../rounding/ledger { Spot }
 import ../sharing { Sharing }
 import ../trays { Grouping }
@@ -43,11 +43,39 @@ pub fn lines(poll: Poll, grouping: Grouping) -> List<Line> {
   })
 }
 
-// The honest table, for another program to take.
+// The honest table, for another program to take. Each figure is printed once, with the number that
+// it has on the counter, in the line and under the heading that have its own names.
 pub fn texts(sharing: Sharing, grouping: Grouping) -> List<List<Text>> {
+  claim is_printed(result, sharing, grouping)
+  claim never panics
+
   body = lines(sharing.poll, grouping).map(line => {
     [line.name] + line.figures.map(figure => Version.honest.entry(sharing, figure))
   })
 
   [headings(sharing.poll, grouping)] + body
+}
+
+// This is written from a reader's side, so it shares none of the code above.
+pub spec fn is_printed(printed: [List<Text>], sharing: Sharing, grouping: Grouping) -> Bool {
+  (rows, columns) = (sharing.poll.rows, sharing.poll.columns)
+  (down, across) = if grouping == :by_rows { (rows, columns) } else { (columns, rows) }
+  printed.size == down.answers.size + 2
+    and (every line in printed { line.size == across.answers.size + 2 })
+    and printed[0][0] == "{down.title} / {across.title}"
+    and every row in 0..=rows.answers.size {
+      every column in 0..=columns.answers.size {
+        (line, place) = if grouping == :by_rows { (row, column) } else { (column, row) }
+        printed[line + 1][0] == (down.answers.get(line) else "Total")
+          and printed[0][place + 1] == (across.answers.get(place) else "Total")
+          and printed[line + 1][place + 1]
+            == "{sharing.sprinkles(meeting(sharing.poll, row, column))}%"
+      }
+    }
+}
+
+spec fn meeting(poll: Poll, row: Size, column: Size) -> Figure {
+  if row < poll.height() and column < poll.width() { return :cell(Cell { row, column }) }
+  if row < poll.height() { return :row(row) }
+  if column < poll.width() { :column(column) } else { :everyone }
 }

@@ -11,7 +11,9 @@ import ../attention
 import ../audit { Audit, ordinary_percent }
 import ../counter/fryer
 import ../poll { Figure, max_answers }
+import ../sharing { Sharing }
 import ../shop
+import ../trays { Grouping }
 import ./layout { Version }
 
 var version = Version.honest
@@ -35,10 +37,12 @@ pub view Newsletter() {
     <header>
       <h2 id="newsletter-title">"For the newsletter"</h2>
       <div class="row">
-        <button on.click={copy_table()}>
+        <button on.click={copy_table(shop.sharing, fryer.grouping)}>
           <Icon name={icons.clipboard_copy}/>"Copy the honest table"
         </button>
-        <button on.click={download_table()}><Icon name={icons.download}/>"Save it as CSV"</button>
+        <button on.click={download_table(shop.sharing, fryer.grouping)}>
+          <Icon name={icons.download}/>"Save it as CSV"
+        </button>
       </div>
     </header>
     <tabs.Tabs
@@ -110,19 +114,29 @@ view Entry(figure: Figure) {
   </button>
 }
 
-action copy_table() {
+action copy_table(sharing: Sharing, grouping: Grouping) {
   skip if running
 
-  if await Clipboard.write(clipboard_text.write(layout.texts(shop.sharing, fryer.grouping))) {
+  claim before Clipboard.write(text) {
+    last layout.texts(sharing, grouping) returned printed and text == clipboard_text.write(printed)
+  }
+
+  if await Clipboard.write(clipboard_text.write(layout.texts(sharing, grouping))) {
     toasts.show("Copied. Paste it into a spreadsheet or a document.", kind: :success)
   } else {
     toasts.show("This browser wouldn't copy it. Save it as CSV instead.", kind: :error)
   }
 }
 
-fn download_table() {
+fn download_table(sharing: Sharing, grouping: Grouping) {
+  claim before save_as_csv(printed) { last layout.texts(sharing, grouping) returned printed }
+
+  save_as_csv(layout.texts(sharing, grouping))
+}
+
+fn save_as_csv(printed: List<List<Text>>) {
   var writer = csv.Writer.for_people(',')
-  for row in layout.texts(shop.sharing, fryer.grouping) { writer.write_row(row) }
+  for row in printed { writer.write_row(row) }
 
   // Excel needs the mark at the start to read the file as UTF-8.
   Files.download(File(["\u{feff}{writer.take_text()}"], "honest-sprinkles.csv"))

@@ -1,5 +1,9 @@
+import csv
 import test_tabs { BrowserTab, css, open_tab }
-import ../reading_back { label, serve }
+import extra/data_table/clipboard_text
+import ../reading_back { label, open_saved, serve }
+import ../samples { MediumPoll, picked, scattered }
+import ../words
 
 with test_tabs
 
@@ -51,6 +55,72 @@ test "the saved file has the same table, and no formula for a spreadsheet to run
   tab.click("Save it as CSV")
   expect tab.downloads()[0].text()
     == "\u{feff}\"Q / Column\",\"'=1+1\",\"No, thanks\",\"Total\"\r\nCafé,33%,67%,100%\r\nTotal,33%,67%,100%\r\n"
+}
+
+// Copies and saves the table, and returns it if those two and the one on the page all agree.
+fn printed(tab: BrowserTab) -> List<List<Text>> {
+  (headings, names) = (tab.texts(css("thead th")), tab.texts(css("tbody b")))
+  figures = tab.texts(css(".entry")).chunks(headings.size - 1).map(line => line.list())
+  shown = [headings] + List.filled_by(names.size, at => [names[at]] + figures[at])
+  tab.click("Counts")
+  tab.click("Copy the honest table")
+  tab.click("Save it as CSV")
+  file = tab.downloads()[0].text()
+  expect clipboard_text.read(tab.copied() else "") == shown
+  expect csv.rows(file, ',').map(line => line.map(it => csv.unescape_formula(it))) == shown
+  shown
+}
+
+// Each figure's name and number, in the counter's words.
+fn read_out(table: [List<Text>], is_by_rows: Bool) -> List<Text> {
+  var found = List<Text>()
+  for line in table[1..] {
+    for at in 1..line.size {
+      both = if is_by_rows { [line[0], table[0][at]] } else { [table[0][at], line[0]] }
+      names = both.filter(name => name != "Total")
+      found.push("{if names.is_empty() { "Everyone" } else { names.join(" · ") }}: {line[at]}")
+    }
+  }
+
+  found.sorted()
+}
+
+fn on_counter(tab: BrowserTab) -> List<Text> {
+  List
+    .filled_by(tab.count(css(".label")), at => {
+      tab.attribute(css(".label:nth-of-type({at + 1})"), "aria-label") else ""
+    })
+    .sorted()
+}
+
+test "what's shown, copied and saved has the counter's figures, by name" (
+  drawn: MediumPoll,
+  picks: [u8; 3],
+  is_by_rows: Bool,
+) {
+  poll = drawn.poll()
+  tab = open_saved(poll, picks.map(pick => picked(poll, pick)))
+  tab.click(css(".grouping button", text: if is_by_rows { "Row" } else { "Column" }))
+  table = printed(tab)
+  expect table[0][0] == if is_by_rows { "Row / Column" } else { "Column / Row" }
+  expect read_out(table, is_by_rows) == on_counter(tab)
+}
+
+test "the largest table is copied and saved in full" {
+  set_time_limit(120s)
+  poll = scattered(30, 30, :billions, 1)
+  served = Sharing(poll)
+  expect read_out(printed(open_saved(poll, [])), true)
+    == poll.figures().map(it => "{words.name(poll, it)}: {served.sprinkles(it)}%").sorted()
+}
+
+test "awkward names are copied and saved as they are on the counter" {
+  tab = open_tab("/")
+  serve(tab, "|Q|=1+1|No, thanks|5\" ring|-ish|\n|\"Café\"|1|2|3|5|\n|'90s; @home|8|13|21|34|")
+  is_by_rows = each(true, false)
+  tab.click(if is_by_rows { "Q" } else { "Column" })
+  expect read_out(printed(tab), is_by_rows) == on_counter(tab)
+  expect on_counter(tab).has("\"Café\" · 5\" ring: 4%")
 }
 
 test "pointing at an entry explains it on the ticket" {
