@@ -4,6 +4,7 @@ import ./bookkeeping { figure_at, is_ledger_of, ledger_of, sign, spot_of }
 import ./poll { Figure, Poll }
 import ./rounding/ledger { Ledger }
 import ./rounding/rounding
+import ./turns { cells_among, chain_alternates, take_turns }
 
 pub type Rounded = down | exactly | up
 
@@ -58,10 +59,13 @@ pub fn Sharing.switch(edit self, figure: Figure, kept: [Figure]) -> List<Figure>
     }
   }
 
+  claim every other: Figure { result.count_of(other) <= 1 }
+  claim take_turns(old self, cells_among(result))
   claim terminates
   claim never panics
 
   first = @ledger.step_at(spot_of(@poll, figure)) else return []
   steps = rounding.switch(edit @ledger, first, kept.map(other => spot_of(@poll, other)))
+  proof chain_alternates(old self, steps, first.from(), first.from())
   steps.map(step => figure_at(@poll, step.spot))
 }

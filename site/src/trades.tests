@@ -1,5 +1,6 @@
 import ./model
-import ./samples { SmallPoll, poll_of }
+import ./poll { Count }
+import ./samples { MediumPoll, SmallPoll, poll_of }
 
 fn figures_of(sharing: Sharing) -> List<Int> {
   sharing.poll.figures().map(figure => sharing.sprinkles(figure))
@@ -76,20 +77,40 @@ test "a chain leaves an earlier choice alone whenever it can" (small: SmallPoll,
   }
 }
 
+// Returns how many trades there were.
+fn expect_trades_work(sharing: Sharing, figure: Figure) -> Int {
+  found = alternative(sharing, figure, []) else return 0
+  (height, width) = (sharing.poll.height(), sharing.poll.width())
+  var cells = figures_of(sharing)[..height * width].chunks(width).map(row => row.list())
+  for trade in found.trades {
+    if trade.mends is some(upset) { expect_upset(upset, model.with_totals(cells), found.after) }
+    cells[trade.giver.row][trade.giver.column] -= 1
+    cells[trade.taker.row][trade.taker.column] += 1
+  }
+
+  expect model.with_totals(cells) == figures_of(found.after)
+  found.trades.size
+}
+
 test "making the trades, one by one, gives the new table" (small: SmallPoll, picks: [u8; 2]) {
   sharing = after_choices(small, picks)
-  (poll, width) = (sharing.poll, sharing.poll.width())
-  for figure in poll.figures() {
-    found = alternative(sharing, figure, []) else continue
-    var cells = figures_of(sharing)[..poll.height() * width].chunks(width).map(row => row.list())
-    for trade in found.trades {
-      if trade.mends is some(upset) { expect_upset(upset, model.with_totals(cells), found.after) }
-      cells[trade.giver.row][trade.giver.column] -= 1
-      cells[trade.taker.row][trade.taker.column] += 1
-    }
+  for figure in sharing.poll.figures() { _ = expect_trades_work(sharing, figure) }
+}
 
-    expect model.with_totals(cells) == figures_of(found.after)
+test "so it does for larger polls" (drawn: MediumPoll) {
+  sharing = Sharing(drawn.poll())
+  for figure in sharing.poll.figures() { _ = expect_trades_work(sharing, figure) }
+}
+
+// The only people are on a staircase that wraps round, and every total is whole.
+test "the longest chain goes through every row and every column" {
+  var counts = List.filled(25, List.filled(25, Count(0)))
+  for at in 0..25 {
+    counts[at][at] = 3
+    counts[at][(at + 1) % 25] = 7
   }
+
+  expect expect_trades_work(Sharing(poll_of(counts)), :cell(top_left)) == 25
 }
 
 fn expect_upset(upset: Upset, so_far: [Int], after: Sharing) {

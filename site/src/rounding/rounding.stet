@@ -30,7 +30,7 @@ pub fn switch(edit ledger: Ledger, first: Step, kept: List<Spot>) -> List<Step> 
   proved require ledger.is_balanced() and ledger.allows(first)
   claim ledger.matches(old ledger) and ledger.is_balanced()
   claim result.first() == first
-  claim every step in result { (old ledger).allows(step) }
+  claim chains.is_chain(old ledger, result, first.from(), first.from())
   claim ledger.differs_just_at(old ledger, result)
   claim terminates
   claim never panics
