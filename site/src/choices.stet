@@ -2,21 +2,62 @@
 // round the other way.
 import ./poll { Figure }
 import ./sharing { Sharing }
+import ./trades { alternative }
 
 // `kept` has the figures that are still as she chose them.
 pub data Chosen { sharing: Sharing, kept: List<Figure> }
 
-// Choices come back from storage, so any that makes no sense for this poll is skipped.
 pub fn replay(closest: Sharing, choices: [Figure]) -> Chosen {
   claim result.sharing.poll == closest.poll
+  claim result == replayed(closest, choices)
+  claim every figure in result.kept { closest.poll.has(figure) }
 
-  var sharing = copy closest, kept = List<Figure>()
+  // The ticket relies on this when it says that no table is closer.
+  claim if result.kept.is_empty() { result.sharing == closest }
+  claim terminates
+  claim never panics
+
+  var chosen = Chosen { sharing: closest, kept: [] }
   for figure in choices {
-    if not sharing.poll.has(figure) { continue }
-    changed = sharing.switch(figure, kept)
-    kept.retain(earlier => not changed.has(earlier))
-    if not changed.is_empty() { kept.push(figure) }
+    invariant every kept in chosen.kept { closest.poll.has(kept) }
+
+    chosen = chosen.after(figure)
   }
 
+  chosen
+}
+
+// A choice is made on the table that the ones before it left, so Undo gives that table back.
+spec fn replayed(closest: Sharing, choices: [Figure]) -> Chosen {
+  last = choices.last() else return Chosen { sharing: closest, kept: [] }
+  replayed(closest, choices[..choices.size - 1]).after(last)
+}
+
+// Choices come back from storage, so any that makes no sense for this poll is skipped.
+fn Chosen.after(take self, figure: Figure) -> Chosen {
+  // She gets just the table that the ticket offered.
+  claim if @sharing.poll.has(figure) and alternative(@sharing, figure, @kept) is some(offer) {
+    result.sharing == offer.after
+      and result.kept == @kept.filter(earlier => not offer.changed.has(earlier)) + [figure]
+  } else {
+    result == self
+  }
+
+  claim result.sharing.poll == @sharing.poll
+  claim every listed in result.kept { @kept.has(listed) or @sharing.poll.has(listed) }
+
+  // An earlier choice stays on her list for just as long as its figure hasn't moved.
+  claim every earlier: Figure {
+    if earlier != figure and @sharing.poll.has(earlier) {
+      result.kept.has(earlier)
+        == (@kept.has(earlier) and result.sharing.sprinkles(earlier) == @sharing.sprinkles(earlier))
+    }
+  }
+
+  if not @sharing.poll.has(figure) { return self }
+  var sharing = @sharing, kept = @kept
+  changed = sharing.switch(figure, kept)
+  kept.retain(earlier => not changed.has(earlier))
+  if not changed.is_empty() { kept.push(figure) }
   Chosen { sharing, kept }
 }

@@ -1,7 +1,78 @@
-import ./samples { poll_of }
+import ./model { Rank }
+import ./samples { MediumPoll, SmallPoll, picked, poll_of }
 
 test "choices that aren't in the poll, or have no other rounding, are skipped" {
   closest = Sharing(poll_of([[1, 2]]))
   chosen = replay(closest, [:row(5), :everyone, :column(0), :column(2)])
   expect chosen.kept == [:column(0)] and chosen.sharing.sprinkles(:column(0)) == 34
+}
+
+fn figures_of(sharing: Sharing) -> List<Int> {
+  sharing.poll.figures().map(figure => sharing.sprinkles(figure))
+}
+
+fn places(sharing: Sharing, figures: [Figure]) -> List<Int> {
+  figures.map(figure => sharing.poll.figures().find(figure) else panic("it's in the poll"))
+}
+
+fn rank(before: [Int], after: [Int], kept: [Int], added_distance: Int) -> Rank {
+  moved = List.filled_by(before.size, at => Int(at)).filter(at => before[at] != after[at])
+  (moved.count(at => kept.has(at)), moved.size, added_distance)
+}
+
+// How good the change is that choosing `figure` makes, or none if it makes none.
+fn rank_of_choice(now: Chosen, figure: Figure) -> Rank? {
+  (before, after) = (now.sharing, now.after(figure).sharing)
+  if after == before { return none }
+  kept = places(before, now.kept)
+  rank(figures_of(before), figures_of(after), kept, after.distance() - before.distance())
+}
+
+type Picks = List<u8> where it.size <= 12
+
+test "after any choices, the next spares as many as any honest table can" (
+  small: SmallPoll,
+  picks: Picks,
+) {
+  poll = small.poll()
+  now = replay(Sharing(poll), picks.map(pick => picked(poll, pick)))
+  (before, kept) = (figures_of(now.sharing), places(now.sharing, now.kept))
+  tables = model.honest_tables(poll.counts)
+  for at, figure in poll.figures() {
+    best = tables
+      .filter(table => table.figures[at] != before[at])
+      .map(table => rank(before, table.figures, kept, table.distance - now.sharing.distance()))
+      .min_by(found => found)
+    expect rank_of_choice(now, figure) == best
+    expect model.best_change(poll.counts, before, at, kept) == best
+  }
+}
+
+test "and so it does in a larger poll, with a short chain that stays close" (
+  drawn: MediumPoll,
+  picks: List<u8>,
+) {
+  poll = drawn.poll()
+  now = replay(Sharing(poll), picks.map(pick => picked(poll, pick)))
+  (before, kept) = (figures_of(now.sharing), places(now.sharing, now.kept))
+  for at, figure in poll.figures() {
+    expect rank_of_choice(now, figure) == model.best_change(poll.counts, before, at, kept)
+  }
+}
+
+test "the list has each choice that has stood ever since she last made it" (
+  drawn: MediumPoll,
+  picks: Picks,
+) {
+  closest = Sharing(drawn.poll())
+  made = picks.map(pick => picked(closest.poll, pick))
+  tables = List.filled_by(made.size + 1, count => replay(closest, made[..count]).sharing)
+  var standing = List<Figure>()
+  for at, figure in made {
+    chosen = tables[at + 1].sprinkles(figure)
+    has_stood = tables[at + 1..].all(table => table.sprinkles(figure) == chosen)
+    if chosen != tables[at].sprinkles(figure) and has_stood { standing.push(figure) }
+  }
+
+  expect replay(closest, made).kept == standing
 }

@@ -58,6 +58,39 @@ pub fn has_closer_table(counts: [List<Count>], figures: [Int]) -> Bool {
   false
 }
 
+// How many kept figures a change moves, how many figures in all, and how much distance it adds.
+pub type Rank = (Int, Int, Int)
+
+// The rank of the best loop of changes that rounds one figure the other way, in a table of any
+// size. It keeps finding better ways from one end of that figure to the other until there are none.
+pub fn best_change(counts: [List<Count>], figures: [Int], wanted: Int, kept: [Int]) -> Rank? {
+  people = with_totals(counts.map(row => row.map(count => Int(count))))
+  total = people[people.size - 1]
+  var changes = Map<Int, (Int, Int, Rank)>()
+  for at, (from, to) in ends_of_figures(counts.size, counts[0].size) {
+    excess = figures[at] * total - 100 * people[at]
+    rank = (Int(kept.has(at)), 1, total - 2 * excess.abs())
+    if excess < 0 { changes[at] = (from, to, rank) }
+    if excess > 0 { changes[at] = (to, from, rank) }
+  }
+
+  (end, start, first) = try changes.swap_remove(wanted)
+  var best = Map<Int, Rank>(), is_settled = false
+  best[start] = first
+  while not is_settled {
+    is_settled = true
+    for _, (from, to, rank) in changes {
+      so_far = best.get(from) else continue
+      further = (so_far.0 + rank.0, so_far.1 + rank.1, so_far.2 + rank.2)
+      if best.get(to) is some(known) and known <= further { continue }
+      best[to] = further
+      is_settled = false
+    }
+  }
+
+  best.get(end)
+}
+
 // Sprinkles flow from a jar to the rows, through the cells to the columns, and on to a box.
 fn ends_of_figures(height: Int, width: Int) -> List<(Int, Int)> {
   (jar, box) = (height + width, height + width + 1)

@@ -1,5 +1,6 @@
 import test_tabs { BrowserTab, css, open_tab }
-import ../reading_back { label, serve, sprinkles }
+import ../reading_back { label, open_saved, serve, sprinkles }
+import ../samples { MediumPoll, picked }
 
 with test_tabs
 
@@ -94,4 +95,73 @@ test "serving the same counts again keeps the choices" {
   tab.click("What's on the counter")
   tab.click("Serve the doughnuts")
   expect sprinkles(tab, 4, 5) == traded
+}
+
+// The number that the counter shows for each name.
+fn on_counter(tab: BrowserTab, names: [Text]) -> Map<Text, Text> {
+  numbers = tab.texts(css(".label .number"))
+  Map.of(List.filled_by(names.size, at => at), at => (names[at], numbers[at].replace("%", "")))
+}
+
+// Follows the ticket's lines, such as "From R1 · C2 10 → 9", as someone with a pencil would.
+fn pencilled(tab: BrowserTab, take table: Map<Text, Text>) -> Map<Text, Text> {
+  for line in tab.texts(css("aside .change")) {
+    (start, some(to)) = line.cut_text(" → ") else panic("it has an arrow")
+    (subject, some(from)) = start.cut_last(' ') else panic("it has a name")
+    name = subject.replace("From ", "").replace("to ", "")
+    expect table.get(name) == from
+    if subject.starts_with("From ") {
+      expect to.to_int() == from.to_int().map(number => number - 1)
+    }
+
+    if subject.starts_with("to ") {
+      expect to.to_int() == from.to_int().map(number => number + 1)
+    }
+
+    table[name] = to
+  }
+
+  table
+}
+
+type Move = choose(u8) | undo | reload
+type Moves = List<Move> where it.size <= 5
+
+test "whatever was chosen before, the ticket's trades are the ones that are made" (
+  drawn: MediumPoll,
+  picks: [u8; 4],
+  moves: Moves,
+) {
+  poll = drawn.poll()
+  names = poll.figures().map(figure => words.name(poll, figure))
+  tab = open_saved(poll, picks.map(pick => picked(poll, pick)))
+  var table = on_counter(tab, names), earlier = List<Map<Text, Text>>()
+  for move in moves {
+    match move {
+      :choose(pick) => {
+        name = names[Int(pick) % names.size]
+        listed = tab.texts(css(".choices li")).map(line => Text(line.cut_text(" is ").0))
+        tab.click(label(name))
+        after = pencilled(tab, table)
+        expect tab.texts(css(".caution"))
+          == listed
+            .filter(other => other != name and after.get(other) != table.get(other))
+            .map(other => "This would reverse your choice for {other}.")
+        if after == table {
+          tab.click("Let go")
+        } else {
+          tab.click(css("aside .primary"))
+          expect after.get(name) != table.get(name)
+          earlier.push(replace(edit table, after))
+        }
+      }
+      :undo => if earlier.pop() is some(before) {
+        tab.click("Undo")
+        table = before
+      }
+      :reload => tab.reload()
+    }
+
+    expect on_counter(tab, names) == table
+  }
 }
