@@ -1,5 +1,5 @@
 import ./model { Rank }
-import ./samples { MediumPoll, SmallPoll, picked, poll_of }
+import ./samples { MediumPoll, SmallPoll, Spread, picked, poll_of, scattered }
 
 test "choices that aren't in the poll, or have no other rounding, are skipped" {
   closest = Sharing(poll_of([[1, 2]]))
@@ -12,7 +12,8 @@ fn figures_of(sharing: Sharing) -> List<Int> {
 }
 
 fn places(sharing: Sharing, figures: [Figure]) -> List<Int> {
-  figures.map(figure => sharing.poll.figures().find(figure) else panic("it's in the poll"))
+  all = sharing.poll.figures()
+  figures.map(figure => all.find(figure) else panic("it's in the poll"))
 }
 
 fn rank(before: [Int], after: [Int], kept: [Int], added_distance: Int) -> Rank {
@@ -75,4 +76,18 @@ test "the list has each choice that has stood ever since she last made it" (
   }
 
   expect replay(closest, made).kept == standing
+}
+
+// Costs are at their highest when there are billions of people, and no way round what's kept.
+test "and so it does in the largest polls, however much is kept" {
+  set_time_limit(120s)
+  poll = scattered(30, 30, each(Spread.billions, :near_ties, :lopsided), 1)
+  (closest, figures) = (Sharing(poll), poll.figures())
+  for kept in [[], figures.filter(figure => closest.rounded(figure) == :up), figures] {
+    now = Chosen { sharing: closest, kept }
+    for at in 0..figures.size by 118 {
+      expect rank_of_choice(now, figures[at])
+        == model.best_change(poll.counts, figures_of(closest), at, places(closest, kept))
+    }
+  }
 }

@@ -1,7 +1,7 @@
 import random
 import ./model
 import ./poll { Cell, Count, max_answers, max_count }
-import ./samples { SmallPoll, poll_of }
+import ./samples { MediumPoll, SmallPoll, Spread, poll_of, scattered }
 
 fn figures_of(sharing: Sharing) -> List<Int> {
   sharing.poll.figures().map(figure => sharing.sprinkles(figure))
@@ -42,6 +42,24 @@ test "no honest table is closer, for larger polls either" {
   }
 
   expect not model.has_closer_table(counts, figures_of(Sharing(poll_of(counts))))
+}
+
+test "nor is one closer when the counts are huge, lopsided or nearly tied" (drawn: MediumPoll) {
+  poll = drawn.poll()
+  expect not model.has_closer_table(poll.counts, figures_of(Sharing(poll)))
+}
+
+test "nor for the largest polls" {
+  set_time_limit(120s)
+  (height, width) = each((30, 30), (30, 4), (11, 30))
+  poll = scattered(height, width, each(Spread.all), each(1, 2))
+  expect not model.has_closer_table(poll.counts, figures_of(Sharing(poll)))
+}
+
+test "one person in billions decides which cell is rounded up" {
+  largest = each(0..30)
+  counts = List.filled_by(30, at => Count(max_count - Int(at != largest)))
+  expect Sharing(poll_of([counts])).sprinkles(:column(largest)) == 4
 }
 
 test "the largest poll is shared, though every cell is nearest to no sprinkles" {
