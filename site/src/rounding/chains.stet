@@ -40,7 +40,7 @@ pub fn find(ledger: Ledger, start: Line, locked: Spot?, aim: Aim) -> Chain {
 
     proof can_go_on(open, routes, ledger, start, locked)
     ways_out = open.filter(step => routes.has(step.from()))
-    step = ways_out.min_by(step => detours.get(step) else 0.0) else never
+    step = ways_out.min_by(step => detours.get(step) else 0) else never
     route = (routes.get(step.from()) else never) + [step]
     if ledger.need(step.to()) < 0 { return Chain { steps: route, end: step.to() } }
     routes[step.to()] = route

@@ -2,7 +2,9 @@
 // becomes one if its totals are written in as negative numbers. Totals are then rounded just as
 // cells are, and "every subtotal works" means that the rounded lines add up to zero too.
 
+// These have room for the largest poll and its totals.
 pub const max_unit = 10_000_000_000_000
+pub const max_side = 31
 
 // How much of an exact amount makes one whole.
 pub type Unit = Int where 1 <= it <= max_unit
@@ -19,6 +21,7 @@ pub type Ledger {
   pub readonly exact: List<List<Exact>>,
   pub readonly rounded: List<List<Whole>>,
 }
+  claim @height <= max_side and @width <= max_side
   claim is_zero_sum(@exact, @height, @width, @unit)
   claim @rounded.size == @height and (every row in @rounded { row.size == @width })
   // Every amount is rounded either down or up, and one that's already whole is left alone.
@@ -39,6 +42,7 @@ pub spec fn is_zero_sum(exact: [List<Exact>], height: Int, width: Int, unit: Int
 
 // Rounds each amount to the nearest whole by itself, which may leave lines out of balance.
 pub fn Ledger.new(take exact: List<List<Exact>>, width: Size, unit: Unit) -> Ledger {
+  proved require exact.size <= max_side and width <= max_side
   proved require is_zero_sum(exact, exact.size, width, unit)
   claim result.exact == exact and result.width == width and result.unit == unit
 
@@ -157,10 +161,14 @@ pub fn Ledger.allows(self, step: Step) -> Bool { @has(step.spot) and @step_at(st
 
 pub fn Ledger.steps(self) -> List<Step> {
   claim every step: Step { result.has(step) == @allows(step) }
+  claim result.size <= max_side * max_side
 
   var steps = List<Step>()
   for row in 0..@height {
+    invariant steps.size <= row * max_side
+
     for column in 0..@width {
+      invariant steps.size <= row * max_side + column
       invariant every step: Step {
         steps.has(step) == (@allows(step) and (step.spot.row, step.spot.column) < (row, column))
       }

@@ -1,0 +1,52 @@
+// Finds the least that it costs to get to each line.
+import ./ledger { Line, Step, max_side, max_unit }
+
+const max_lines = 2 * max_side
+const max_steps = max_side * max_side
+const max_price = max_unit * (1 + 2 * max_lines * max_lines)
+
+pub type Price = Int where -max_unit <= it <= max_price
+
+// These limits are loose, and only there to show that no sum overflows.
+pub type Fare = Int where -max_unit * max_steps * max_lines <= it <= max_price * max_lines
+
+pub type Fares = Map<Line, Fare>
+
+// This is Bellman and Ford's method, since a step that takes back an earlier one has a negative
+// cost.
+pub fn cheapest_ways(priced: [(Step, Price)], start: Line, lines: [Line]) -> Fares {
+  proved require priced.size <= max_steps and lines.size <= max_lines
+  proved require lines.has(start) and every (step, _) in priced { lines.has(step.to()) }
+  claim never panics
+
+  var cheapest = Fares()
+  cheapest[start] = 0
+  for round in 0..lines.size {
+    invariant are_bounded(cheapest, lines, round * max_steps)
+
+    var is_settled = true
+    for at, (step, price) in priced {
+      invariant are_bounded(cheapest, lines, round * max_steps + at)
+
+      total = (cheapest.get(step.from()) else continue) + price
+      if cheapest.get(step.to()) is some(known) and known <= total { continue }
+      proof pigeonhole(
+        cheapest.keys() + if cheapest.has(step.to()) { [] } else { [step.to()] },
+        line => line,
+        lines,
+      )
+      cheapest[step.to()] = total
+      is_settled = false
+    }
+
+    if is_settled { break }
+  }
+
+  cheapest
+}
+
+spec fn are_bounded(fares: Fares, lines: [Line], changes: Int) -> Bool {
+  every line, fare in fares {
+    lines.has(line) and -max_unit * changes <= fare <= max_price * (fares.size - 1)
+  }
+}
