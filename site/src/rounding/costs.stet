@@ -1,5 +1,9 @@
 // Advice on which chain is best. Every chain keeps the rules, so only closeness relies on it.
-import ./ledger { Ledger, Line, Spot, Step, max_side, max_unit }
+import ./cheapest {
+  are_all_priced, are_detours, are_sound, fares_give_sound_detours, has_no_better_loop, suit,
+}
+import ./levels { Levels }
+import ./ledger { Ledger, Line, Spot, Step, max_side }
 import ./ways { Price, cheapest_ways }
 
 // `closest` leaves the least error. `shortest` changes the fewest amounts, and then leaves the
@@ -11,15 +15,33 @@ pub type Aim = closest | shortest(kept: List<Spot>)
 pub fn detours(ledger: Ledger, steps: [Step], start: Line, aim: Aim) -> Map<Step, Int> {
   proved require ledger.has_line(start) and steps.size <= max_side * max_side
   proved require every step in steps { ledger.allows(step) }
+  spec has_all = every step: Step {
+    if ledger.allows(step) and step.to() != start { steps.has(step) }
+  }
+
+  claim if aim == :closest and has_all and has_no_better_loop(ledger) {
+    are_sound(result, ledger, start)
+  }
+
   claim never panics
 
   priced = steps.map(step => (step, cost(ledger, step, aim)))
-  cheapest = cheapest_ways(priced, start, ledger.lines())
+  fares = cheapest_ways(priced, start, ledger.lines())
   var found = Map<Step, Int>()
-  for (step, price) in priced {
-    before = cheapest.get(step.from()) else continue
-    after = cheapest.get(step.to()) else continue
+  for at, (step, price) in priced {
+    invariant are_detours(found, fares, priced[..at])
+
+    before = fares.get(step.from()) else continue
+    after = fares.get(step.to()) else continue
     found[step] = before + price - after
+  }
+
+  prove every levels: Levels {
+    if aim == :closest and has_all and suit(levels, ledger) { are_sound(found, ledger, start) }
+  } by {
+    prove are_all_priced(priced, ledger, start)
+    prove levels.fit(priced)
+    fares_give_sound_detours(found, fares, priced, ledger, start, levels)
   }
 
   found
