@@ -53,7 +53,7 @@ spec fn has_amounts(exact: [List<Exact>], poll: Poll) -> Bool {
 }
 
 pub fn ledger_of(poll: Poll) -> Ledger {
-  claim is_ledger_of(result, poll)
+  claim is_ledger_of(result, poll) and result.is_nearest()
   claim never panics
 
   exact = List.filled_by(poll.height() + 1, row => {

@@ -73,10 +73,14 @@ pub fn Poll.people(self, figure: Figure) -> Int {
 
 pub fn Poll.cells(self) -> List<Cell> {
   claim every cell: Cell { result.count_of(cell) == Int(@has(:cell(cell))) }
+  claim result == cells_in(@height(), @width())
 
   var cells = List<Cell>()
   for row in 0..@height() {
+    invariant cells == cells_in(row, @width())
+
     for column in 0..@width() {
+      invariant cells == cells_in(row, @width()) + cells_in_row(row, column)
       invariant every cell: Cell {
         cells.count_of(cell) == Int(@has(:cell(cell)) and (cell.row, cell.column) < (row, column))
       }
@@ -88,7 +92,32 @@ pub fn Poll.cells(self) -> List<Cell> {
   cells
 }
 
+pub spec fn cells_in(height: Size, width: Size) -> [Cell] {
+  require height <= max_answers and width <= max_answers
+  claim result.size <= height * max_answers
+
+  if height == 0 {
+    []
+  } else {
+    cells_in(height - 1, width) + cells_in_row(height - 1, width)
+  }
+}
+
+pub spec fn cells_in_row(row: Answer, width: Size) -> [Cell] {
+  require width <= max_answers
+
+  range_list(0, width).map(column => Cell { row, column })
+}
+
 pub fn Poll.figures(self) -> List<Figure> {
+  claim every figure in result { @has(figure) }
+  claim result.size <= (max_answers + 1) * (max_answers + 1)
+  claim result
+    == cells_in(@height(), @width()).map(cell => Figure.cell(cell))
+      + range_list(0, @height()).map(row => Figure.row(row))
+      + range_list(0, @width()).map(column => Figure.column(column))
+      + [Figure.everyone]
+
   @cells().map(cell => Figure.cell(cell))
     + List.filled_by(@height(), row => Figure.row(row))
     + List.filled_by(@width(), column => Figure.column(column))

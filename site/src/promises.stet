@@ -73,3 +73,9 @@ pub proof fn nothing_looks_absurd(sharing: Sharing, larger: Figure, smaller: Fig
   claim 0 <= sharing.sprinkles(larger) <= 100
   claim sharing.sprinkles(larger) >= sharing.sprinkles(smaller) - 1
 }
+
+// Every table that keeps the rules is a Sharing, and the page starts with one that's as close to
+// the truth as any of them.
+pub proof fn none_is_closer_than_the_first(other: Sharing) {
+  claim Sharing(other.poll).distance() <= other.distance()
+}

@@ -2,8 +2,10 @@
 // every such value.
 import ./bookkeeping { figure_at, is_ledger_of, ledger_of, sign, spot_of }
 import ./poll { Figure, Poll }
-import ./rounding/ledger { Ledger }
+import ./rounding/closest
+import ./rounding/ledger { Ledger, max_unit }
 import ./rounding/rounding
+import ./tally
 import ./turns { cells_among, chain_alternates, take_turns }
 
 pub type Rounded = down | exactly | up
@@ -14,6 +16,12 @@ pub type Sharing { pub readonly poll: Poll, pub readonly ledger: Ledger }
 // Of all the sharings that keep the rules, this is one whose figures are closest to the truth.
 pub fn Sharing.new(take poll: Poll) -> Sharing {
   claim result.poll == poll
+  claim every other: Sharing {
+    if other.poll == poll {
+      closest.distance(result.ledger) <= closest.distance(other.ledger)
+    }
+  }
+
   claim terminates
   claim never panics
 
@@ -37,14 +45,21 @@ pub fn Sharing.rounded(self, figure: Figure) -> Rounded {
 }
 
 // How far a figure is above its true percentage, multiplied by the poll's total.
-fn Sharing.excess(self, figure: Figure) -> Int {
+pub fn Sharing.excess(self, figure: Figure) -> Int {
   require @poll.has(figure)
+  claim result.abs() < max_unit
 
   @sprinkles(figure) * @poll.total() - 100 * @poll.people(figure)
 }
 
 // The distances of all the figures from the truth, added up, and multiplied by the poll's total.
-pub fn Sharing.distance(self) -> Int { @poll.figures().sum(figure => @excess(figure).abs()) }
+pub fn Sharing.distance(self) -> Int {
+  claim result == closest.distance(@ledger)
+  claim never panics
+
+  proof tally.figures_cover_ledger(self)
+  @poll.figures().sum(figure => @excess(figure).abs())
+}
 
 // Rounds a figure the other way, along with as few others as it takes to keep the rules. Those in
 // `kept` are left alone if they can be. Returns what changed, in the order of the chain.

@@ -45,6 +45,7 @@ pub fn Ledger.new(take exact: List<List<Exact>>, width: Size, unit: Unit) -> Led
   proved require exact.size <= max_side and width <= max_side
   proved require is_zero_sum(exact, exact.size, width, unit)
   claim result.exact == exact and result.width == width and result.unit == unit
+  claim result.is_nearest()
 
   rounded = exact.map(row => row.map(amount => nearest(amount, unit)))
   Ledger { unit, height: exact.size, width, exact, rounded }
@@ -95,6 +96,12 @@ pub fn Ledger.need(self, line: Line) -> Int {
   match line {
     :row(row) => -@rounded[row].sum(whole => Int(whole))
     :column(column) => @rounded.sum(row => Int(row[column]))
+  }
+}
+
+pub spec fn Ledger.is_nearest(self) -> Bool {
+  every spot: Spot {
+    if @has(spot) { 2 * @error(spot).abs() <= @unit }
   }
 }
 
