@@ -3,6 +3,9 @@ import ./poll { Cell, Figure, Poll }
 
 // What a spreadsheet would show: the nearest whole percentage, with a half going up.
 pub fn ordinary_percent(poll: Poll, figure: Figure) -> Int {
+  require poll.has(figure)
+  claim -poll.total() < 2 * (result * poll.total() - 100 * poll.people(figure)) <= poll.total()
+
   (200 * poll.people(figure) + poll.total()) / (2 * poll.total())
 }
 

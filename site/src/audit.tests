@@ -1,4 +1,5 @@
-import ./samples { SmallPoll, poll_of }
+import ./model
+import ./samples { MediumPoll, SmallPoll, poll_of }
 import ./sharing { Sharing }
 
 test "six equal cells, rounded one by one, break every subtotal" {
@@ -14,4 +15,15 @@ expect ordinary_percent(poll_of([[1, 7]]), :column(0)) == 13
 test "a sharing passes the audit" (small: SmallPoll) {
   sharing = Sharing(small.poll())
   expect Audit.of(sharing.poll, figure => sharing.sprinkles(figure)).adds_up()
+}
+
+test "an audit finds just the totals that aren't the sum of their cells" (drawn: MediumPoll) {
+  poll = drawn.poll()
+  shown = poll.figures().map(figure => ordinary_percent(poll, figure))
+  cells = shown[..poll.height() * poll.width()].chunks(poll.width()).map(row => row.list())
+  sums = model.with_totals(cells)
+  wrong = List.filled_by(sums.size - 1, at => at).filter(at => shown[at] != sums[at])
+  audit = Audit.of(poll, figure => ordinary_percent(poll, figure))
+  expect audit.mismatches == wrong.map(at => poll.figures()[at])
+  expect audit.adds_up() == (shown == sums)
 }

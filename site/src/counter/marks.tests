@@ -1,5 +1,7 @@
 import test_tabs { css, open_tab, wait }
-import ../reading_back { label, marked, name_near, point, position }
+import ../reading_back { label, marked, name_near, open_saved, point, position }
+import ../samples { SmallPoll, picked }
+import ../words
 
 with test_tabs
 
@@ -14,6 +16,24 @@ test "pointing at anything marks every figure that was rounded up" {
   ]
   tab.hover(css("h1"))
   expect marked(tab, ".rounded-up").is_empty()
+}
+
+test "after any choices, the marks are on the numbers that are above the truth" (
+  small: SmallPoll,
+  picks: [u8; 2],
+) {
+  poll = small.poll()
+  tab = open_saved(poll, picks.map(pick => picked(poll, pick)))
+  tab.hover(label("Everyone"))
+  numbers = tab.texts(css(".label .number")).map(text => text.replace("%", "").to_int() else 0)
+  var above = List<Text>()
+  for at, figure in poll.figures() {
+    if numbers[at] * poll.total() > 100 * poll.people(figure) {
+      above.push(words.name(poll, figure))
+    }
+  }
+
+  expect marked(tab, ".rounded-up") == above and tab.count(css(".entry.up")) == above.size
 }
 
 test "a chain is drawn on the right doughnuts and totals, under either grouping" {

@@ -33,6 +33,15 @@ test "each version of the table has its own figures" {
   expect entries(tab) == "106 207 55 368 304 328 0 632 410 535 55 1,000"
 }
 
+// The percentages are 10.4, 39.4, 20.4 and 29.8, and each set of totals is right by itself.
+test "the grand total isn't underlined if both sets of totals add up to it" {
+  tab = open_tab("/")
+  serve(tab, "104,394\n204,298")
+  tab.click("One by one")
+  expect entries(tab) == "10% 39% 50% 20% 30% 50% 31% 69% 100%"
+  expect entries(tab, ".wrong") == "50% 31%"
+}
+
 test "the honest table is what's copied, as it's grouped and with the editor's choices" {
   tab = open_drinks()
   tab.click(label("Dusk"))
