@@ -18,12 +18,7 @@ pub fn replay(closest: Sharing, choices: [Figure]) -> Chosen {
   claim never panics
 
   var chosen = Chosen { sharing: closest, kept: [] }
-  for figure in choices {
-    invariant every kept in chosen.kept { closest.poll.has(kept) }
-
-    chosen = chosen.after(figure)
-  }
-
+  for figure in choices { chosen = chosen.after(figure) }
   chosen
 }
 

@@ -1,6 +1,6 @@
 // Why a chain that takes no detour leaves no loop that would lower the error. The fares from its
 // start become the new levels. Nothing in this file runs.
-import ./ledger { Ledger, Line, Spot, Step }
+import ./ledger { Ledger, Line, Step }
 import ./levels { Levels, are_paid_in_full }
 import ./settling { are_settled }
 import ./ways { Fares, Price }
@@ -108,14 +108,12 @@ pub proof fn fares_give_sound_detours(
   lift = highest(fares.keys(), fares, levels)
   lifted = Levels.raised(levels, lift, [])
   next = Levels.set(lifted, fares)
-  prove every line: Line { lifted.at(line) == levels.at(line) + lift }
   prove every line: Line {
     next.at(line) == if fares.get(line) is some(fare) { fare } else { levels.at(line) + lift }
   }
 
   prove levels.fit(priced)
   prove suit(next, ledger)
-  prove are_measured_from_levels(detours, ledger)
   prove cover_all_ways(detours, ledger, start)
   prove every inside: List<Line> { has_direct_way_out(detours, inside, start) } by {
     some_way_out_is_direct(detours, fares, priced, next, inside, start)
@@ -151,7 +149,6 @@ proof fn some_way_out_is_direct(
   }
 
   prove higher.fit(priced)
-  prove every line, fare in fares { fare >= higher.at(line) - higher.at(start) }
 }
 
 // A chain that's made of steps that aren't detours is a cheapest one.

@@ -34,16 +34,6 @@ pub proof fn cheapest_leaves_no_better_loop(before: Ledger, after: Ledger, steps
         }) {
       suit(levels, after)
     }
-  } by {
-    prove every step: Step {
-      if after.allows(step) { levels.climb(step) <= added_error(after, step) }
-    } by {
-      if after.whole(step.spot) != before.whole(step.spot) {
-        back = Step { spot: step.spot, is_up: not step.is_up }
-        prove before.allows(back) and added_error(before, back) == -added_error(after, step)
-        prove steps.has(back)
-      }
-    }
   }
 }
 
@@ -59,6 +49,7 @@ pub proof fn none_is_closer(ledger: Ledger, other: Ledger) {
   }
 }
 
+// A change from one balanced rounding to another.
 spec data Change { from: Ledger, to: Ledger, levels: Levels }
 
 spec fn Change.is_sound(self) -> Bool {
@@ -78,6 +69,7 @@ spec fn Change.lift(self, line: Line, row: Int, column: Int) -> Int {
   (@to.rounded[row][column] - @from.rounded[row][column]) * @levels.at(line)
 }
 
+// Each of these sums stops after `count` rows or columns, for the sake of induction.
 spec fn Change.row_lift(self, row: Size, count: Size) -> Int {
   range_list(0, count).sum(column => @lift(:row(row), row, column))
 }
@@ -118,6 +110,7 @@ proof fn column_lift_so_far(change: Change, column: Size, count: Size) {
   if count > 0 { column_lift_so_far(change, column, count - 1) }
 }
 
+// As many spots in a line are raised as are lowered, since it balances both before and after.
 proof fn column_lift_is_zero(change: Change, column: Size) {
   require change.is_sound() and column < change.from.width
   claim change.column_lift(column, change.from.height) == 0
@@ -187,6 +180,4 @@ proof fn climbs_cancel(change: Change) {
   prove every column in 0..width { change.column_lift(column, height) == 0 } by {
     column_lift_is_zero(change, column)
   }
-
-  prove change.columns_lift(width, height) == 0
 }

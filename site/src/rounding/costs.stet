@@ -2,8 +2,8 @@
 import ./cheapest {
   are_all_priced, are_detours, are_sound, fares_give_sound_detours, has_no_better_loop, suit,
 }
-import ./levels { Levels }
 import ./ledger { Ledger, Line, Spot, Step, max_side }
+import ./levels { Levels }
 import ./ways { Price, cheapest_ways }
 
 // `closest` leaves the least error. `shortest` changes the fewest amounts, and then leaves the
@@ -39,7 +39,6 @@ pub fn detours(ledger: Ledger, steps: [Step], start: Line, aim: Aim) -> Map<Step
   prove every levels: Levels {
     if aim == :closest and has_all and suit(levels, ledger) { are_sound(found, ledger, start) }
   } by {
-    prove are_all_priced(priced, ledger, start)
     prove levels.fit(priced)
     fares_give_sound_detours(found, fares, priced, ledger, start, levels)
   }

@@ -118,10 +118,6 @@ pub proof fn Ledger.row_cancels(self, row: Size) {
     == -@rounded[row][@width - 1]
 
   prove @need(:row(row)) == 0
-  prove every count in 0..=@width {
-    range_list(0, count).sum(column => Int(@rounded[row][column]))
-      == @rounded[row][..count].sum(whole => Int(whole))
-  }
 }
 
 pub proof fn Ledger.column_cancels(self, column: Size) {
@@ -175,7 +171,6 @@ pub fn Ledger.steps(self) -> List<Step> {
     invariant steps.size <= row * max_side
 
     for column in 0..@width {
-      invariant steps.size <= row * max_side + column
       invariant every step: Step {
         steps.has(step) == (@allows(step) and (step.spot.row, step.spot.column) < (row, column))
       }

@@ -24,11 +24,11 @@ pub fn balance(edit ledger: Ledger) {
   proof nearest_has_no_better_loop(ledger)
   lines = ledger.lines()
   for at, line in lines {
-    invariant has_no_better_loop(ledger)
-
     while ledger.need(line) > 0 {
       // A chain only ends at a line that can meet it, so no earlier line gets a need again.
       invariant every done in lines[..at] { ledger.need(done) <= 0 }
+
+      // And the rounding is always a closest one for the needs that have been met so far.
       invariant has_no_better_loop(ledger)
       decreases ledger.need(line)
 
