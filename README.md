@@ -65,32 +65,58 @@ line under it the names, and the form says when those are numbers. Bare numbers 
 
 ## The rules
 
-These are **proved** for every poll, and after any trades. The first four are in
-[promises.stet](site/src/promises.stet).
+### Proved
 
-- The cells have exactly one hundred sprinkles between them.
+These hold for every poll that has been read, and after any trades.
+
+- The cells have exactly one hundred sprinkles between them. This and the next four are in
+  [promises.stet](site/src/promises.stet).
 - Every cell, row total and column total is its true percentage, rounded either down or up. A whole
   percentage is left as it is, so an empty cell gets none.
 - Each total is the sum of its cells, and each set of totals adds up to 100.
 - No figure is negative or over 100, or more than a point below one that has no more people.
-- Such a table is always found. The search ends, can't panic and has no way to give up.
+- No honest table is closer to the truth than the first one, however large the counts are.
+- Such a table is always found. The search ends, can't overflow or panic, and has no way to give up.
 - Any figure that isn't whole can be rounded the other way, and the search for that always succeeds
   too. The figures that it lists as changed are just those that did change.
+- Making a chain's numbered trades gives the table that it offers. Each takes one sprinkle from a
+  cell and gives it to another, and no cell is in two of them ([trades.stet](site/src/trades.stet)).
+- Saved choices are replayed in order, and each gives just the table that its chain offered. One
+  stays on your list for as long as its figure hasn't moved, and if the list is empty, the table is
+  the first one ([choices.stet](site/src/choices.stet)).
 - Regrouping never changes a sprinkle's cell. Each cell has one doughnut with that cell's sprinkles,
   and the grouping plays no part in making them. It only gives each doughnut a seat of its own, in
   line with its two totals ([trays.stet](site/src/trays.stet)).
+- Regrouping, pointing, holding and copying can't change your saved counts or choices. Only the form
+  and the ticket's buttons can ([app.stet](site/src/app.stet)).
+- The table that's handed over to be copied or saved has each figure's sprinkles once, beside and
+  under its own names, under either grouping ([layout.stet](site/src/newsletter/layout.stet)).
+- A figure that's rounded "one by one" is at its nearest whole number.
 
-These are **only tested**.
+### Only tested
 
-- That the first table is a closest one, and that a chain is a shortest one and spares earlier
-  choices. Polls of up to 3 by 3 are compared with a model that tries every rounding, and closeness
-  is checked by another method up to 10 by 10.
-- Telling a chain as numbered trades, and how much further from the truth it would go.
-- Reading a paste. Drawn tables check that adding a title or true totals changes no figure, and that
-  no total is left out, or sum of the rest counted, without a note.
-- The comparison with rounding one by one.
-- All that's drawn, copied and saved. Page tests read back the sprinkles, numbers, marks, arrows and
-  tables, and count each doughnut's sprinkles all through a regrouping.
+The proofs start once a paste has been read, and stop at the values that the page draws from. Those
+about what the page does also rest on Stet's experimental model of a page.
+
+- **Reading a paste.** Drawn tables check that adding a title or true totals changes no figure, and
+  that no total is left out, or sum of the rest counted, without a note.
+- **That a chain spares your earlier choices, is a shortest one, and then stays closest.** After up
+  to twelve choices, polls of up to 3 by 3 are compared with a model that tries every rounding. A
+  second model checks drawn polls of up to 7 by 7, and a few of 30 by 30, with counts in the billions.
+- **That the proof of closeness leaves out no honest table.** It compares all those that the program
+  can hold. Models that are written from the rules alone agree with it, up to 30 by 30.
+- **The reasons between trades,** as in "Now Glazed is one over", and the sentence that says how much
+  further from the truth they would go.
+- **That every part of the page is given the same table, and draws it rightly.** Page tests open
+  drawn polls with choices made. They count each doughnut's sprinkles all through regrouping and
+  pointing, read back the rounded-up marks, and follow the ticket's trades by hand, through Undo and
+  reloads. Arrows, colors and the ticket's other sentences are read back for a few fixed polls.
+- **The clipboard's text and the CSV file,** which Stet's libraries write. Both are read back and
+  compared with the counter by name, for drawn polls, a 30 by 30 one and awkward names.
+- **The sums on the receipt,** and the newsletter's other three versions of the table.
+
+No rule is left to a check at run time. The views and the reading of a paste aren't proved never to
+panic, and keep Stet's usual guards.
 
 ## How it works
 
@@ -100,11 +126,17 @@ are raised and lowered in turn, and that ends at a line with the opposite fault.
 [border.stet](site/src/rounding/border.stet) proves that there always is one. To round a figure the
 other way, change it, lock it, and mend the table again.
 
+Each chain is a cheapest one, so no loop of changes is ever left that would bring the table closer.
+The proof gives each line a level, such that no step climbs more than it costs. Read it in the order
+[levels](site/src/rounding/levels.stet), [settling](site/src/rounding/settling.stet),
+[cheapest](site/src/rounding/cheapest.stet) and [closest](site/src/rounding/closest.stet).
+
 | In site/src | |
 |-|-|
-| rounding/ | The ledger, the search for chains, and its proof |
+| rounding/ | The ledger, the search for chains, and their proofs |
 | poll, bookkeeping, sharing, promises | A poll, its hundred sprinkles, and their rules |
 | trades, choices, trays, audit, words | Other plain functions that the views draw from |
+| turns, tally | Proofs that trades pair up, and that distance counts each figure once |
 | shop, attention | The state: what's served, and what's being looked at |
 | paste/, counter/, ticket/, newsletter/ | The four parts of the page |
 
