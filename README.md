@@ -87,8 +87,9 @@ These hold for every poll that has been read, and after any trades.
 - Regrouping never changes a sprinkle's cell. Each cell has one doughnut with that cell's sprinkles,
   and the grouping plays no part in making them. It only gives each doughnut a seat of its own, in
   line with its two totals ([trays.stet](site/src/trays.stet)).
-- Regrouping, pointing, holding and copying can't change your saved counts or choices. Only the form
-  and the ticket's buttons can ([app.stet](site/src/app.stet)).
+- Nothing on the counter or in the newsletter can change your saved counts or choices, so regrouping
+  and pointing at a figure leave them alone. Only the form can, and the parts of the ticket that make
+  and undo trades ([app.stet](site/src/app.stet)).
 - The table that's handed over to be copied or saved has each figure's sprinkles once, beside and
   under its own names, under either grouping ([layout.stet](site/src/newsletter/layout.stet)).
 - A figure that's rounded "one by one" is at its nearest whole number.
