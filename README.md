@@ -74,16 +74,16 @@ These hold for every poll that has been read, and after any trades.
 - Every cell, row total and column total is its true percentage, rounded either down or up. A whole
   percentage is left as it is, so an empty cell gets none.
 - Each total is the sum of its cells, and each set of totals adds up to 100.
-- No figure is negative or over 100, or more than a point below one that has no more people.
+- No figure is negative or over 100. A larger group is never shown over a point below a smaller one.
 - No honest table is closer to the truth than the first one, however large the counts are.
 - Such a table is always found. The search ends, can't overflow or panic, and has no way to give up.
 - Any figure that isn't whole can be rounded the other way, and the search for that always succeeds
   too. The figures that it lists as changed are just those that did change.
 - Making a chain's numbered trades gives the table that it offers. Each takes one sprinkle from a
   cell and gives it to another, and no cell is in two of them ([trades.stet](site/src/trades.stet)).
-- Saved choices are replayed in order, and each gives just the table that its chain offered. One
-  stays on your list for as long as its figure hasn't moved, and if the list is empty, the table is
-  the first one ([choices.stet](site/src/choices.stet)).
+- Each choice that's saved gives just the table that its chain offered. It stays on your list until
+  a later trade moves its figure. With no choices, the table is the first one
+  ([choices.stet](site/src/choices.stet)).
 - Regrouping never changes a sprinkle's cell. Each cell has one doughnut with that cell's sprinkles,
   and the grouping plays no part in making them. It only gives each doughnut a seat of its own, in
   line with its two totals ([trays.stet](site/src/trays.stet)).
@@ -96,11 +96,13 @@ These hold for every poll that has been read, and after any trades.
 
 ### Only tested
 
-The proofs start once a paste has been read, and stop at the values that the page draws from. Those
-about what the page does also rest on Stet's experimental model of a page.
+The proofs start once a paste has been read, and stop at the values that the page draws from. So a
+paste that's misread gives a table that adds up, and is wrong. The proofs about what the page does
+also rest on Stet's experimental model of a page.
 
 - **Reading a paste.** Drawn tables check that adding a title or true totals changes no figure, and
   that no total is left out, or sum of the rest counted, without a note.
+- **What the form and the ticket's buttons save,** and so which choices are kept or taken back.
 - **That a chain spares your earlier choices, is a shortest one, and then stays closest.** After up
   to twelve choices, polls of up to 3 by 3 are compared with a model that tries every rounding. A
   second model checks drawn polls of up to 7 by 7, and a few of 30 by 30, with counts in the billions.
@@ -113,7 +115,8 @@ about what the page does also rest on Stet's experimental model of a page.
   pointing, read back the rounded-up marks, and follow the ticket's trades by hand, through Undo and
   reloads. Arrows, colors and the ticket's other sentences are read back for a few fixed polls.
 - **The clipboard's text and the CSV file,** which Stet's libraries write. Both are read back and
-  compared with the counter by name, for drawn polls, a 30 by 30 one and awkward names.
+  compared with the counter by name, for drawn polls, a 30 by 30 one and awkward names. A name that
+  looks like a formula gets a ' before it. A spreadsheet may still turn one such as 3-4 into a date.
 - **The sums on the receipt,** and the newsletter's other three versions of the table.
 
 No rule is left to a check at run time. The views and the reading of a paste aren't proved never to
