@@ -95,3 +95,46 @@ test "a title may hold a comma if the table isn't split by commas" {
   expect served("Poll, 2026\nAge;Glazed;Jam\nYoung;10;20\nOld;5;6\nAll ages;15;26")
     == small_poll([title_note("Poll, 2026"), left_out("row", "All ages")])
 }
+
+test "lined-up text may have commas in its counts and names" {
+  paste = each(
+    "1,200  300\n2,400  500",
+    "Age    Yes, please  No\nYoung  1,200        300\nOld    2,400        500",
+  )
+  expect served(paste).said == ["4,400 people, in 2 rows and 2 columns."]
+}
+
+test "a name in a CSV may have a semicolon or a bar" {
+  expect served("Age,{each("\"Yes; often\"", "Jam | jelly")},No\nYoung,10,20\nOld,5,6")
+    == small_poll([])
+}
+
+fn spaces_note(first_count: Str) -> Text {
+  "Single spaces are taken for gaps, so {first_count}. If that's wrong, put semicolons between the columns."
+}
+
+test "columns that line up may be only one space apart" {
+  expect served("      Glazed Jam\nYoung    100 200\nOld      150 600").said
+    == ["1,050 people, in 2 rows and 2 columns.", spaces_note("“Young” has 100 under “Glazed”")]
+}
+
+test "the form says how it has split a paste that could be split another way" {
+  (paste, note) = each(
+    ("Age Yes No\nUnder 25 10 20\nOver 25 30 40", spaces_note("“Under” has 25 under “Age”")),
+    (
+      "Age  Glazed Jam\nYoung  100 200\nOld  150 600",
+      Text("“100 200” is taken for one count. If it's more, put semicolons between the columns."),
+    ),
+    (
+      "      Yes  No\nYoung  10\nOld        40",
+      Text(
+        "“Yes” is taken for the table's corner. If it names a column, put a dash in each blank."
+      ),
+    ),
+    (
+      "1,200\n3,050",
+      Text("“1,200” is split at each comma. If it's one count, take its commas out."),
+    ),
+  )
+  expect served(paste).said[1..] == [note]
+}
