@@ -28,6 +28,12 @@ of distances from the truth, counting cells and totals alike. So a total isn't a
 whole number, and two equal counts may differ by a point. A chain changes as few figures as it can
 and then stays closest, except that it goes round your earlier choices wherever there's a way.
 
+### Lined-up text
+
+Columns are two or more spaces apart, and a zero takes a 0 or a dash, since a blank can't be seen.
+One space will do if every name is one word. Where a space or a comma could be read in two ways, as
+in `100 200`, the form says which it took. But it can't always tell if there are blanks too.
+
 ### Pasted totals
 
 All that's said here of rows goes for columns too.
@@ -101,7 +107,8 @@ paste that's misread gives a table that adds up, and is wrong. The proofs about 
 also rest on Stet's experimental model of a page.
 
 - **Reading a paste.** Drawn tables check that adding a title or true totals changes no figure, and
-  that no total is left out, or sum of the rest counted, without a note.
+  that no total is left out, or sum of the rest counted, without a note. Others, in every alignment,
+  check that no count is joined, cut or moved without one.
 - **What the form and the ticket's buttons save,** and so which choices are kept or taken back.
 - **That a chain spares your earlier choices, is a shortest one, and then stays closest.** After up
   to twelve choices, polls of up to 3 by 3 are compared with a model that tries every rounding. A

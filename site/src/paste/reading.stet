@@ -1,6 +1,8 @@
 // Reads a poll from the text that someone pasted.
 import unicode
 import ../poll { Count, Poll, Question, max_answers }
+import ./counts { are_counts, is_blank, is_number, read_count, starts_with_digit }
+import ./doubts
 import ./problems { Problem }
 import ./splitting { Form, Lines }
 import ./totals { Heading, Sheet }
@@ -11,16 +13,20 @@ pub data Reading { poll: Poll, notes: List<Text> }
 pub fn read(text: Str) -> Reading fails Problem {
   written = splitting.written_lines(text)
   in_table = if has_title_of_other_form(text, written) { written[1..] } else { written[..] }
-  var lines = entries_in(text, splitting.form_of(in_table)), notes = List<Text>()
+  form = splitting.form_of(in_table)
+  var lines = entries_in(text, form), notes = List<Text>()
   if lines.is_empty() { fail Problem.nothing }
   drop_title(edit lines, edit notes)
+  is_indented = written.get(written.size - lines.size) is some(names) and names.starts_with(" ")
   find_names(edit lines, edit notes)
 
   // Between commas, rows that are too long more likely have counts such as 1,200 in them.
-  if not in_table.all(line => line.has(',')) { restore_corner(edit lines) }
+  if form != :separated(',') { restore_corner(edit lines) }
 
   sheet = read_sheet(lines).without_totals(edit notes)
-  Reading { poll: poll_in(sheet, lines[0][0]), notes }
+  poll = poll_in(sheet, lines[0][0])
+  if doubts.about_splitting(form, lines, poll, is_indented) is some(doubt) { notes.push(doubt) }
+  Reading { poll, notes }
 }
 
 fn entries_in(text: Str, form: Form) -> Lines { without_blank_columns(splitting.split(text, form)) }
@@ -133,25 +139,6 @@ fn named(names: [Text], kind: Str) -> List<Heading> {
     is_given = not names[at].is_empty()
     Heading { name: if is_given { names[at] } else { "{kind} {at + 1}" }, is_given }
   })
-}
-
-fn are_counts(entries: [Text]) -> Bool { entries.all(entry => read_count(entry) is not none) }
-
-fn is_number(entry: Str) -> Bool { starts_with_digit(entry) and read_count(entry) is not none }
-
-fn starts_with_digit(entry: Str) -> Bool { not entry.is_empty() and entry[0].is_digit() }
-
-fn is_blank(entry: Str) -> Bool { entry is "" | "-" | "–" | "—" }
-
-// A point is never taken to group thousands, since 1.250 may be a weighted count.
-fn read_count(entry: Str) -> Count? {
-  if is_blank(entry) { return 0 }
-  var grouped = Text(entry)
-  for mark in [" ", "\u{a0}", "\u{202f}", "'", "’"] { grouped = grouped.replace(mark, ",") }
-  groups = grouped.split(',').list()
-  is_grouped = 1 <= groups[0].size <= 3 and groups[1..].all(group => group.size == 3)
-  if groups.size > 1 and not is_grouped { return none }
-  Count.of(try groups.join("").parse_digits(10))
 }
 
 // The corner of the table may name the two questions, as in "Age / Flavor".

@@ -1,6 +1,7 @@
 // Splits pasted text into lines of entries, whichever program it was copied from.
 import csv
 import unicode
+import ./counts { are_counts }
 import ./problems { Problem }
 
 pub type Lines = List<List<Text>>
@@ -12,14 +13,62 @@ pub fn written_lines(text: Str) -> List<Str> {
   text.lines().filter(line => not unicode.trim(line).is_empty())
 }
 
-// If every line has a wide gap, a single space is part of a name.
+const marks: List<csv.Separator> = ['|', ';', ',']
+
 pub fn form_of(lines: [Str]) -> Form {
   first = lines.first() else return :spaces
   if lines.any(line => line.has('\t')) { return :separated('\t') }
-  if first.has('|') { return :bars }
-  if first.has(';') { return :separated(';') }
-  if first.has(',') { return :separated(',') }
-  if lines.all(line => line.contains("  ")) { :wide_gaps } else { :spaces }
+  if first.contains("  ") and lines[min(1, lines.size - 1)..].all(row => ends_in_lone_count(row)) {
+    return gaps_in(lines)
+  }
+
+  match likeliest_mark(lines) {
+    none => gaps_in(lines)
+    some('|') => :bars
+    some(mark) => :separated(mark)
+  }
+}
+
+// The first line may have other marks in its names, but only one is all through every line.
+fn likeliest_mark(lines: [Str]) -> csv.Separator? {
+  found = marks.filter(mark => lines[0].has(mark))
+  found.max_by(mark => lines.map(line => line.bytes.count(byte => byte == mark)).min() else 0)
+}
+
+// Nothing but spaces comes before the last count, so a mark elsewhere is part of a name or a count.
+fn ends_in_lone_count(line: Str) -> Bool {
+  (before, some(last)) = line.trim_end().cut_last(' ') else return false
+  are_counts([last])
+    and line.contains("  ")
+    and not marks.any(mark => before.contains("{Char(mark)}  ") or before.trim().ends_with([mark]))
+}
+
+// If every line has a wide gap, a single space is part of a name or a count.
+fn gaps_in(lines: [Str]) -> Form {
+  if lines.all(line => line.contains("  ")) and not is_squeezed(lines) {
+    :wide_gaps
+  } else {
+    :spaces
+  }
+}
+
+// A program may print columns only one space apart, with each count ending under its column's name.
+fn is_squeezed(lines: [Str]) -> Bool {
+  words = lined_up(lines, " ")
+  corner = if lines[0].starts_with(" ") { 0 } else { 1 }
+  words.map(line => line.size) != lined_up(lines, "  ").map(line => line.size)
+    and words[1..].all(row => are_counts(row[1..]))
+    and lines[1..].all(row => word_ends(row)[1..] == word_ends(lines[0])[corner..])
+}
+
+fn word_ends(line: Str) -> List<Int> {
+  var ends = List<Int>(), at = 0
+  for word in line.split(' ') {
+    at += word.char_count() + 1
+    if not word.is_empty() { ends.push(at) }
+  }
+
+  ends
 }
 
 // The entries are trimmed, and lines that have nothing in them are left out.

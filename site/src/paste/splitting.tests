@@ -82,8 +82,12 @@ test "lined-up text that isn't read as it was written is refused, or has a note"
   alignment: Alignment,
 ) {
   table = drawn(seed)
-  lines = table.entries(each("", "Age", "Year / Flavor"), each("", ",", " "), each("0", "-", ""))
-  paste = alignment.write(lines, each(" ", "  "))
+
+  // With both blanks and single spaces, a paste can be the very text of another sound table.
+  (zero, gap) = each(("0", " "), ("-", " "), ("0", "  "), ("-", "  "), ("", "  "))
+  lines = table.entries(each("", "Age", "Year / Flavor"), each("", ",", " "), zero)
+  paste = alignment.write(lines, gap)
+  trace(paste)
   reading = read(paste) catch _ { return }
   if reading.notes.all(note => note.contains("sum of the rest")) {
     expect (paste, table_in(reading.poll)) == (paste, table)
