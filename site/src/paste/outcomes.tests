@@ -138,3 +138,20 @@ test "the form says how it has split a paste that could be split another way" {
   )
   expect served(paste).said[1..] == [note]
 }
+
+test "a row of counts isn't taken for names unseen, even if it has a blank or a dash" {
+  expect served("Young\t10\t{each("-", "")}\nOld\t5\t6\nMid\t3\t3").said == [
+    "17 people, in 2 rows and 2 columns.",
+    "The numbers on the first line are taken as the columns' names.",
+  ]
+}
+
+test "names that are numbers aren't counted as people unseen" {
+  paste = each(
+    "Reader poll\t\t\nTown\t2025\t2026\nAyr\t30\t40\nOban\t20\t10",
+    "\tRating\t\t\nTown\t1\t2\t3\nAyr\t4\t5\t7\nOban\t8\t1\t1",
+    "Reader poll\nTown\t2025\nAyr\t30\nOban\t20",
+  )
+  expect served(paste).said[1..]
+    == ["The row “Town” is counted as people. If it names the columns, delete the line above it."]
+}
