@@ -1,4 +1,5 @@
 import ../samples { SmallPoll }
+import ./writing { Entries, Style, entries_of }
 
 const expected: List<List<Count>> = [[1200, 0], [7, 35]]
 
@@ -96,4 +97,32 @@ const scraps: List<Text> = [
 test "any jumble is read or refused, and never panics" (picks: List<u8>) {
   text = picks.map(pick => scraps[Int(pick) % scraps.size]).join("")
   _ = read(text) catch problem { expect not problem.sentence().is_empty() }
+}
+
+// What's pasted above the counts. `years` may have a title over them, or their question.
+type Top = nothing | years | title | title_in_cell | question
+
+test "whatever is above the counts, the form has the right people or says what it assumed" (
+  small: SmallPoll,
+  top: Top,
+  style: Style,
+) {
+  poll = small.poll()
+  zero = each("0", "-", if style.keeps_blanks { "" } else { "–" })
+  rows = entries_of(poll)[1..].map(line => line.map(it => if it == "0" { Text(zero) } else { it }))
+  years = [Text("Town")] + List.filled_by(poll.width(), at => "{2025 + at}")
+  blanks = List.filled(poll.width(), Text(""))
+  above: Entries = match top {
+    :nothing => []
+    :years => [years]
+    :title => [[each("Poll", "Reader poll")], years]
+    :title_in_cell => [[Text("Poll")] + blanks, years]
+    :question if poll.width() == 1 => [years]  // It takes two columns to have a question over them.
+    :question => [[Text(""), "Year"] + blanks[1..], years]
+  }
+
+  reading = read(style.write(above + rows)) catch _ { return }
+  assumed =
+    reading.notes.filter(note => not note.contains("left out") and not note.contains("sum of"))
+  expect reading.poll.total() == poll.total() or not assumed.is_empty()
 }
