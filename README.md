@@ -66,7 +66,7 @@ bars, tabs and wide gaps. Above text that's split by single spaces, it has to be
 Columns' names that are all numbers, such as 2025 and 2026, look like a row of counts. Unless their
 corner is blank, a line above them isn't taken for a title if it could be the names itself. That's so
 if it has a spreadsheet's empty cells after it, a word for each lined-up column, or just one column
-under it. The years may then be counted as people, so delete such a title. Any other title makes the
+under it. The years are then counted as people, and the form says so. Any other title makes the
 line under it the names, and the form says when those are numbers. Bare numbers can't have a title.
 
 ## The rules
@@ -108,7 +108,7 @@ also rest on Stet's experimental model of a page.
 
 - **Reading a paste.** Drawn tables check that adding a title or true totals changes no figure, and
   that no total is left out, or sum of the rest counted, without a note. Others, in every alignment,
-  check that no count is joined, cut or moved without one.
+  check that no count is joined, cut or moved without one, nor a row mistaken for names or names for a row.
 - **What the form and the ticket's buttons save,** and so which choices are kept or taken back.
 - **That a chain spares your earlier choices, is a shortest one, and then stays closest.** After up
   to twelve choices, polls of up to 3 by 3 are compared with a model that tries every rounding. A

@@ -3,6 +3,20 @@
 import ../poll { Poll }
 import ./counts { are_counts, is_number }
 import ./splitting { Form, Lines }
+import ./totals { Sheet }
+
+// Counts may be taken for names. Or the line may be a title or a question, and the names under it
+// numbers such as 2025 and 2026.
+pub fn about_names(first_line: [Text], sheet: Sheet) -> Text? {
+  names = first_line[1..].filter(name => not name.is_empty())
+  if not names.is_empty() and are_counts(names) {
+    "The numbers on the first line are taken as the columns' names."
+  } else if first_line.size == 1 or sheet.columns.any(column => not column.is_given) {
+    "The row “{sheet.rows[0].name}” is counted as people. If it names the columns, delete the line above it."
+  } else {
+    none
+  }
+}
 
 // The first of `lines` has the columns' names, and `is_indented` if it was pasted with a space
 // first.

@@ -18,13 +18,18 @@ pub fn read(text: Str) -> Reading fails Problem {
   if lines.is_empty() { fail Problem.nothing }
   drop_title(edit lines, edit notes)
   is_indented = written.get(written.size - lines.size) is some(names) and names.starts_with(" ")
-  find_names(edit lines, edit notes)
+  pasted_names = if is_bare(lines) { none } else { some(lines[0]) }
+  if pasted_names is none { lines = with_blank_names(lines) }
 
   // Between commas, rows that are too long more likely have counts such as 1,200 in them.
   if form != :separated(',') { restore_corner(edit lines) }
 
   sheet = read_sheet(lines).without_totals(edit notes)
   poll = poll_in(sheet, lines[0][0])
+  if pasted_names is some(names) and doubts.about_names(names, sheet) is some(doubt) {
+    notes.push(doubt)
+  }
+
   if doubts.about_splitting(form, lines, poll, is_indented) is some(doubt) { notes.push(doubt) }
   Reading { poll, notes }
 }
@@ -88,12 +93,8 @@ fn is_bare(lines: Lines) -> Bool {
 }
 
 // A table of bare numbers gets blank names, which are filled in later.
-fn find_names(edit lines: Lines, edit notes: List<Text>) {
-  if is_bare(lines) {
-    lines = [List.filled(lines[0].size + 1, Text(""))] + lines.map(line => [Text("")] + line)
-  } else if lines[0].size > 1 and lines[0][1..].all(entry => is_number(entry)) {
-    notes.push("The numbers on the first line are taken as the columns' names.")
-  }
+fn with_blank_names(lines: Lines) -> Lines {
+  [List.filled(lines[0].size + 1, Text(""))] + lines.map(line => [Text("")] + line)
 }
 
 // A blank corner is easily lost in copying, which leaves the first line one entry short.
