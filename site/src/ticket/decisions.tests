@@ -165,3 +165,12 @@ test "whatever was chosen before, the ticket's trades are the ones that are made
     expect on_counter(tab, names) == table
   }
 }
+
+test "the choices outlast a paste with other line endings, or a name that's corrected" {
+  tab = open_tab("/")
+  tab.paste(label("Glazed"), "Age\tGlazde\tJam\r\nYoung\t10\t20\r\nOld\t5\t6\r\n")
+  tab.click("Serve the doughnuts")
+  choose(tab, "Young · Jam")
+  serve(tab, "Age\t{each("Glazde", "Glazed")}\tJam\nYoung\t10\t20\nOld\t5\t6\n")
+  expect tab.texts(css(".choices li")) == ["Young · Jam is 48"]
+}
