@@ -22,6 +22,8 @@ with a screen reader.
   that would round this one the other way. A tap or the arrow keys do the same.
 - **Click it** to hold the chain, and make the trades if you prefer that table. Undo takes them back.
 - **Copy or save** the table for the newsletter. Your counts and choices stay in this browser.
+- **Serve it again** to correct a name, and your choices are kept. They're cleared if a count changes
+  or the answers are reordered, and the form warns of that first.
 
 A poll usually has many honest tables. The page starts with a closest one, which has the least sum
 of distances from the truth, counting cells and totals alike. So a total isn't always at its nearest

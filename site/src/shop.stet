@@ -26,8 +26,15 @@ fn poll_in(text: Str) -> Poll {
   (reading.read(text) catch _ { return poll_in(Example.flavors.text) }).poll
 }
 
+pub fn would_lose_choices(next: Poll) -> Bool {
+  not @kept.is_empty() and not choices.carry_over(@served, next)
+}
+
 pub fn serve(text: Str) {
-  if text != @text { @order.set(Order { text }) }
+  @order.change(it => {
+    if not choices.carry_over(poll_in(it.text), poll_in(text)) { it.choices.clear() }
+    it.text = text
+  })
 }
 
 pub fn choose(figure: Figure) { @order.change(it => it.choices.push(figure)) }

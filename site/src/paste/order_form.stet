@@ -94,4 +94,7 @@ view Summary(found: Reading) {
     "{words.people(poll.total())}, in {poll.height().with_noun("row")} and {poll.width().with_noun("column")}."
   </p>
   for note in found.notes key note { <p class="note">{note}</p> }
+  if shop.would_lose_choices(poll) {
+    <p class="note">"This isn't the poll on the counter, so serving it clears your choices."</p>
+  }
 }
