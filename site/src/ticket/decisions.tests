@@ -174,3 +174,14 @@ test "the choices outlast a paste with other line endings, or a name that's corr
   serve(tab, "Age\t{each("Glazde", "Glazed")}\tJam\nYoung\t10\t20\nOld\t5\t6\n")
   expect tab.texts(css(".choices li")) == ["Young · Jam is 48"]
 }
+
+test "a row and a column with the same answer are told apart by their questions" {
+  tab = open_tab("/")
+  serve(tab, "Member / Likes jam,Yes,No\nYes,10,20\nNo,5,6")
+  for seat in ["#seat-0-1", "#seat-1-0"] {
+    tab.click(css(seat))
+    tab.click("Make this trade")
+  }
+
+  expect tab.texts(css(".choices li")) == ["Yes (Likes jam) is 37", "Yes (Member) is 74"]
+}
