@@ -1,13 +1,20 @@
 // How figures are named and numbers are written.
-import ./poll { Figure, Poll }
+import ./poll { Figure, Poll, Question }
 
 pub fn name(poll: Poll, figure: Figure) -> Text {
   match figure {
     :cell(cell) => "{poll.rows.answers[cell.row]} · {poll.columns.answers[cell.column]}"
-    :row(row) => poll.rows.answers[row]
-    :column(column) => poll.columns.answers[column]
+    :row(row) => total_name(poll.rows, row, poll.columns, "row")
+    :column(column) => total_name(poll.columns, column, poll.rows, "column")
     :everyone => "Everyone"
   }
+}
+
+// Both questions may have an answer such as Yes, and its totals then say which is meant.
+fn total_name(question: Question, at: Int, other: Question, kind: Str) -> Text {
+  answer = question.answers[at]
+  if answer != "Everyone" and not other.answers.has(answer) { return answer }
+  "{answer} ({if question.title == other.title { kind } else { question.title }})"
 }
 
 // Writes a quotient to two places. It's cut off and not rounded, so that 6.999 never looks like 7,
