@@ -1,6 +1,7 @@
 // The rules about totals, tried on drawn tables.
 import unicode
 import ../samples { SmallPoll }
+import ./problems { Problem }
 import ./reading { Reading, read }
 import ./writing { Entries, Style, entries_of }
 
@@ -171,4 +172,9 @@ test "totals don't count toward the limit of thirty rows and columns" {
   rows = names.map(name => "{name}{",10000000".repeat(30)},300000000")
   reading = read(",{names.join(",")},All\n{rows.join("\n")}\nAll ages{",300000000".repeat(30)},")
   expect reading.poll.total() == 9_000_000_000 and reading.notes.size == 2
+}
+
+test "a long export with many totals is refused without a long search" {
+  rows = List.filled_by(10_000, at => "Men,{at},3\nWomen,2,{at}\nTotal,{at + 2},{at + 3}")
+  expect read("Sex,Yes,No\n{rows.join("\n")}") fails Problem.too_many
 }
