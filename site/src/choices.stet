@@ -10,11 +10,15 @@ pub data Chosen { sharing: Sharing, kept: List<Figure> }
 // A choice is a place in the table. It still means the same if a name has been corrected, but not
 // if an answer has moved to another place.
 pub fn carry_over(from: Poll, to: Poll) -> Bool {
-  from.counts == to.counts and none_moved(from.rows, to.rows) and none_moved(from.columns, to.columns)
+  from.counts == to.counts
+    and none_moved(from.rows, to.rows)
+    and none_moved(from.columns, to.columns)
 }
 
 fn none_moved(from: Question, to: Question) -> Bool {
-  to.answers.all(name => not from.answers.has(name) or from.answers.find(name) == to.answers.find(name))
+  to.answers.all(
+    name => not from.answers.has(name) or from.answers.find(name) == to.answers.find(name)
+  )
 }
 
 pub fn replay(closest: Sharing, choices: [Figure]) -> Chosen {
