@@ -5,8 +5,13 @@ import ../poll { Count }
 // A name that wasn't given is made up, as "Row 3" is. The rest is what `mark_sums` has found.
 pub data Heading { name: Text, is_given: Bool, is_sum: Bool = false, is_total: Bool = false }
 
-// A table whose counts have been read, and whose size hasn't been checked yet. A blank is none.
+// Each total takes another pass over the table, so a long one would take minutes. This has room for
+// the most answers, with two totals for each.
+pub const max_pasted = 100
+
+// A table whose counts have been read, and which may still have its totals. A blank is none.
 pub data Sheet { rows: List<Heading>, columns: List<Heading>, counts: List<List<Count?>> }
+  where rows.size <= max_pasted and columns.size <= max_pasted
 
 // A total hides whether another one adds up, so this looks again after any is left out.
 pub fn Sheet.without_totals(take self, edit notes: List<Text>) -> Sheet {
