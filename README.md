@@ -56,7 +56,8 @@ All that's said here of rows goes for columns too.
 A paste can't always settle what's a total, so read the form's notes. An answer such as "All of it"
 is left out if it happens to be the sum of the rest. And these are counted as people with no warning:
 a subtotal, an "All ages" that doesn't add up, and an "N" that has only one other row to add up.
-Totals don't count toward the 30 rows and columns, but each has to be under ten billion.
+Totals don't count toward the 30 rows and columns, but each has to be under ten billion. With them,
+there can be 100 rows and 100 columns.
 
 ### Titles
 

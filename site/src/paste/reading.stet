@@ -5,7 +5,7 @@ import ./counts { are_counts, is_blank, is_number, read_count, starts_with_digit
 import ./doubts
 import ./problems { Problem }
 import ./splitting { Form, Lines }
-import ./totals { Heading, Sheet }
+import ./totals { Heading, Sheet, max_pasted }
 
 // The notes tell the person what was assumed or left out.
 pub data Reading { poll: Poll, notes: List<Text> }
@@ -132,6 +132,7 @@ fn read_sheet(lines: Lines) -> Sheet {
     }))
   }
 
+  if max(rows.size, columns.size) > max_pasted { fail Problem.too_many }
   Sheet { rows, columns, counts }
 }
 
