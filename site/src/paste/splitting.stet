@@ -18,9 +18,8 @@ const marks: List<csv.Separator> = ['|', ';', ',']
 pub fn form_of(lines: [Str]) -> Form {
   first = lines.first() else return :spaces
   if lines.any(line => line.has('\t')) { return :separated('\t') }
-  if first.contains("  ") and lines[min(1, lines.size - 1)..].all(row => ends_in_lone_count(row)) {
-    return gaps_in(lines)
-  }
+  rows = if lines.size > 1 { lines[1..] } else { lines }
+  if first.contains("  ") and rows.all(row => is_lined_up(row)) { return gaps_in(lines) }
 
   match likeliest_mark(lines) {
     none => gaps_in(lines)
@@ -35,12 +34,11 @@ fn likeliest_mark(lines: [Str]) -> csv.Separator? {
   found.max_by(mark => lines.map(line => line.bytes.count(byte => byte == mark)).min() else 0)
 }
 
-// Nothing but spaces comes before the last count, so a mark elsewhere is part of a name or a count.
-fn ends_in_lone_count(line: Str) -> Bool {
-  (before, some(last)) = line.trim_end().cut_last(' ') else return false
-  are_counts([last])
-    and line.contains("  ")
-    and not marks.any(mark => before.contains("{Char(mark)}  ") or before.trim().ends_with([mark]))
+// If only a gap comes before a row's last counts, any mark in it is part of a name or a count.
+fn is_lined_up(row: Str) -> Bool {
+  (before, some(last)) = row.trim_end().cut_last_text("  ") else return false
+  are_counts(last.words().list().map(word => Text(word)))
+    and not marks.any(mark => before.trim().ends_with([mark]))
 }
 
 // If every line has a wide gap, a single space is part of a name or a count.

@@ -93,3 +93,9 @@ test "lined-up text that isn't read as it was written is refused, or has a note"
     expect (paste, table_in(reading.poll)) == (paste, table)
   }
 }
+
+test "a table that's padded before its separators isn't taken for lined-up text" {
+  mark = each("|", ";", ",")
+  poll = read("Age    {mark} Jam\nYoung  {mark} 1 200").poll
+  expect table_in(poll) == Table { rows: ["Young"], columns: ["Jam"], counts: [[1200]] }
+}
