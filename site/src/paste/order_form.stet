@@ -93,7 +93,7 @@ view Summary(found: Reading) {
   <p class="ready">
     "{words.people(poll.total())}, in {poll.height().with_noun("row")} and {poll.width().with_noun("column")}."
   </p>
-  for note in found.notes key note { <p class="note">{note}</p> }
+  for at, note in found.notes key at { <p class="note">{note}</p> }
   if shop.would_lose_choices(poll) {
     <p class="note">"This isn't the poll on the counter, so serving it clears your choices."</p>
   }
