@@ -113,6 +113,7 @@ also rest on Stet's experimental model of a page.
   that no total is left out, or sum of the rest counted, without a note. Others, in every alignment,
   check that no count is joined, cut or moved without one, nor a row mistaken for names or names for a row.
 - **What the form and the ticket's buttons save,** and so which choices are kept or taken back.
+  Drawn polls are served again in other forms, and with a name or a count changed.
 - **That a chain spares your earlier choices, is a shortest one, and then stays closest.** After up
   to twelve choices, polls of up to 3 by 3 are compared with a model that tries every rounding. A
   second model checks drawn polls of up to 7 by 7, and a few of 30 by 30, with counts in the billions.

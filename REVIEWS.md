@@ -12,6 +12,9 @@ narrow windows, full storage, and serving a poll again. No fault was found in th
 
 ### Bugs, worst first
 
+All five have since been fixed. Where a paste can fairly be read in two ways, as in 2 and parts of
+1, it's read as before, and the form now says what it assumed.
+
 1. **Lined-up text is split in the wrong places, and served with no warning.**
 
               Glazed Jam          1,200  300            Yes  No
@@ -48,6 +51,9 @@ narrow windows, full storage, and serving a poll again. No fault was found in th
 - **Should names such as 1-2 or 10-14 be marked in the CSV?** They're written bare, and a spreadsheet
   may turn them into dates. A mark would stop that, but Excel would show it as a '. There was no
   spreadsheet here to try.
+- **Should a doubtful paste be refused?** It gets a note, and can be served. Two kinds still get none,
+  since each is the very text of a sound table: lined-up text with both blanks and single spaces,
+  and a CSV in which an unquoted 1,200 makes up for a missing count in every row.
 - **Should there be a way back to the last poll?** Serving another, even an example, replaces the saved
   counts and choices for good. "Back to the closest" can't be undone either.
 - **Should a choice be tied to its poll?** If a tab hasn't yet heard that another served new counts,
