@@ -74,6 +74,51 @@ test "two equal rows get no note, and nor does an answer that only sounds like a
     == ["15 people, in 3 rows and 2 columns."]
 }
 
+fn counted(kind: Str, name: Str) -> Text {
+  "The {kind} “{name}” is counted as people. If it's a total or a subtotal, delete it."
+}
+
+test "a total that's one off is served as people, with a warning" {
+  (pasted, name) = each(("All ages", "All ages"), ("", "Row 3"))
+  expect served("Age,Glazed,Jam\nYoung,10,20\nOld,5,6\n{pasted},15,27") == Served {
+    said: ["83 people, in 3 rows and 2 columns.", counted("row", name)],
+    table: "12% 24% 36% 6% 7% 13% 18% 33% 51% 36% 64% 100%",
+  }
+}
+
+test "a row and a column that are one off each get a warning" {
+  paste = "Age,Glazed,Jam,All flavors\nYoung,10,20,31\nOld,5,6,11\nAll ages,15,27,42"
+  expect served(paste).said == [
+    "167 people, in 3 rows and 3 columns.",
+    counted("row", "All ages"),
+    counted("column", "All flavors"),
+  ]
+}
+
+fn with_subtotal(line: Str) -> Text { "Age,Glazed,Jam\nYoung,10,20\nMiddle,5,6\n{line}Old,4,5" }
+
+test "a subtotal is served as people, with a warning" {
+  name = each("Subtotal", "Under 45 total", "NET: Under 45")
+  expect served(with_subtotal("{name},15,26\n")).said
+    == ["91 people, in 4 rows and 2 columns.", counted("row", name)]
+}
+
+test "a subtotal under any other name gets no note, and nor does one that's been deleted" {
+  expect served(with_subtotal("Under 45,15,26\n")).said == ["91 people, in 4 rows and 2 columns."]
+  expect served(with_subtotal("")).said == ["50 people, in 3 rows and 2 columns."]
+}
+
+test "a subtotal that's the sum of the rest gets only the warning about that" {
+  expect served("Age,Glazed,Jam\nYoung,10,20\nOld,5,6\nSub-total,15,26").said
+    == ["82 people, in 3 rows and 2 columns.", warning("row", "Sub-total")]
+}
+
+test "a word that only starts like a total's gets no note, and nor does the only column" {
+  expect served("Sleep,Yes,No\nAll-nighters,4,1\nSubscribers,3,2\nTotally rested,2,3").said
+    == ["15 people, in 3 rows and 2 columns."]
+  expect served("Flavor,Total\nGlazed,10\nJam,20").said == ["30 people, in 2 rows and 1 column."]
+}
+
 test "a wrong total is pointed out, even with punctuation round its name" {
   expect served("Age,Glazed,Jam\nYoung,10,20\nOld,5,6\nTotal:,15,27") == small_poll([
     "The row “Total:” is left out. It isn't the sum of the rest, so check the counts.",
