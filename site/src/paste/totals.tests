@@ -24,6 +24,16 @@ data Added { word: u8, marks: u8, rest: u8, capitals: u8, has_name: Bool, place:
 fn Added.name(self, style: Style) -> Text {
   if style.keeps_blanks and not @has_name { return "" }
   word = pick(["Total", "Totals", "All", "Overall", "Everyone", "Sum", "Base"], @word)
+  @dressed(word, style)
+}
+
+// Any word of a subtotal's name may give it away.
+fn Added.subtotal_name(self, style: Style, is_first: Bool) -> Text {
+  name = @dressed(pick(["Total", "Totals", "Subtotal", "Sub-total", "Net"], @word), style)
+  if is_first { name } else { "Young{if style == :spaces { ":" } else { " " }}{name}" }
+}
+
+fn Added.dressed(self, word: Str, style: Style) -> Text {
   rest = if style == :spaces { Text("") } else { pick(["", " ages", " (n = 41)"], @rest) }
   name = pick(["W+", "W:+", "**W+**", "_W_+", "(W)+", "“W+”", "`W+`."], @marks)
     .replace("W", word)
@@ -38,9 +48,12 @@ fn Added.add_to(self, edit lines: Entries, style: Style) -> Int {
   at
 }
 
+fn shown(kind: Str, name: Str, at: Int) -> Text {
+  if name.is_empty() { "{if kind == "row" { "Row" } else { "Column" }} {at}" } else { name }
+}
+
 fn left_out(kind: Str, name: Str, at: Int) -> Text {
-  shown = if name.is_empty() { "{if kind == "row" { "Row" } else { "Column" }} {at}" } else { name }
-  "The {kind} “{shown}” is left out, since totals are worked out afresh."
+  "The {kind} “{shown(kind, name, at)}” is left out, since totals are worked out afresh."
 }
 
 test "adding true totals changes no figure, and the form says that they're left out" (
@@ -67,8 +80,32 @@ test "adding true totals changes no figure, and the form says that they're left 
   expect reading.notes.sorted() == notes.sorted()
 }
 
-// Each name is an answer's or a total's, whatever its counts turn out to be.
-const answer_names: List<Str> = ["Young", "N", "Allergic", "Not at all", "Subtotal", "All-nighters"]
+test "whatever its counts, nothing that's named like a total or a subtotal is added in unseen" (
+  small: SmallPoll,
+  added: Added,
+  style: Style,
+  error: u8,
+) {
+  kind = each("row", "column")
+  name =
+    each(added.name(style), added.subtotal_name(style, true), added.subtotal_name(style, false))
+  var lines = entries_of(small.poll())
+  if kind == "column" { lines = flipped(lines) }
+
+  // It adds up the rows above it, and may be a little off.
+  at = 2 + Int(added.place) % (lines.size - 1)
+  lines.insert(at, [name] + sums(lines[..at]))
+  lines[at][1] = "{number(lines[at][1]) + Int(error) % 3}"
+  reading = read(style.write(if kind == "row" { lines } else { flipped(lines) }))
+  is_added_in = reading.poll != small.poll()
+  [said] = reading.notes.filter(note => note.starts_with("The {kind} “{shown(kind, name, at)}”"))
+    else panic("“{name}” has one note")
+  expect said.contains(if is_added_in { "delete it" } else { "is left out" })
+}
+
+// Each name is an answer's, a subtotal's or a total's, whatever its counts turn out to be.
+const answer_names: List<Str> = ["Young", "N", "Allergic", "Not at all", "Netball", "All-nighters"]
+const subtotal_names: List<Str> = ["Subtotal", "Under 45 total", "NET: Under 45"]
 const total_names: List<Str> = ["All ages", "Base", "Everyone:", "Total", "**Totals**"]
 
 // A row may repeat the one above it, or add up all that are above it.
@@ -78,7 +115,7 @@ type DrawnRows = List<Drawn> where 1 <= it.size <= 6
 
 fn table_of(rows: DrawnRows) -> Entries {
   var lines: Entries = [["Age", "A", "B", "C"], ["Old", "1", "2", "4"]]
-  var names = answer_names + total_names
+  var names = answer_names + subtotal_names + total_names
   for row in rows {
     counts: List<Text> = match row.filling {
       :own(own) => own.map(count => "{count % 3}")
@@ -98,6 +135,10 @@ fn adds_up_the_rest(lines: Entries, name: Str) -> Bool {
   lines.any(line => line[0] == name and line[1..] == sums(rest))
 }
 
+fn counted(kind: Str, name: Str) -> Text {
+  "The {kind} “{name}” is counted as people. If it's a total or a subtotal, delete it."
+}
+
 test "nothing is left out, or counted twice, without the form saying so" (rows: DrawnRows) {
   (pasted, kind) = (table_of(rows), each("row", "column"))
   reading = read(Style.commas.write(if kind == "row" { pasted } else { flipped(pasted) }))
@@ -105,15 +146,19 @@ test "nothing is left out, or counted twice, without the form saying so" (rows: 
   for line in pasted[1..] {
     name = line[0]
     said = reading.notes.filter(note => note.starts_with("The {kind} “{name}”"))
+    is_suspect = kept.size > 2 and (total_names + subtotal_names).has(name)
     if not kept.has(line) {
       expect total_names.has(name) and said.size == 1 and said[0].contains("is left out")
     } else if [pasted, kept].any(lines => lines.size > 3 and adds_up_the_rest(lines, name)) {
       // A row isn't a total just because it equals its own total, which was left out.
       is_alone = kept[1..].all(other => other == line or other[1..].all(entry => entry == "0"))
       expect is_alone or said.size == 1 and said[0].contains("counted twice")
-    } else {
+      if is_suspect { expect said.size == 1 }
+    } else if said.any(note => note.contains("counted twice")) {
       // It can only have been the sum of the rest at some point between two totals' removal.
-      expect said.is_empty() or pasted.size - kept.size >= 2 and said[0].contains("counted twice")
+      expect said.size == 1 and pasted.size - kept.size >= 2
+    } else {
+      expect said == if is_suspect { [counted(kind, name)] } else { [] }
     }
   }
 
