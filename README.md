@@ -50,12 +50,16 @@ All that's said here of rows goes for columns too.
   isn't the sum, and the note then says to check the counts.
 - Any other row that's the sum of all the others, where there are at least two others, is **kept** as
   an answer. The form warns that everyone may be counted twice, and the poll can still be served.
+- Any other row that's kept, and isn't the only one kept, gets a **warning by its name** alone: if it's
+  named like a total, or any word of its name is total, totals, subtotal, sub-total or net. It's
+  counted as people, so delete it if it's a total or a subtotal.
 - Once a total is left out, the rest are looked at again. A total that's given twice, as by "Base"
   and "All ages", is left out both times if there are at least two other rows.
 
 A paste can't always settle what's a total, so read the form's notes. An answer such as "All of it"
-is left out if it happens to be the sum of the rest. And these are counted as people with no warning:
-a subtotal, an "All ages" that doesn't add up, and an "N" that has only one other row to add up.
+is left out if it happens to be the sum of the rest, and is otherwise warned of. A subtotal under any
+other name, such as "Under 45" or "Subtotals", is counted as people with no warning. So is an "N"
+that doesn't add up, or that has only one other row to add up.
 Totals don't count toward the 30 rows and columns, but each has to be under ten billion. With them,
 there can be 100 rows and 100 columns.
 
@@ -110,8 +114,9 @@ paste that's misread gives a table that adds up, and is wrong. The proofs about 
 also rest on Stet's experimental model of a page.
 
 - **Reading a paste.** Drawn tables check that adding a title or true totals changes no figure, and
-  that no total is left out, or sum of the rest counted, without a note. Others, in every alignment,
-  check that no count is joined, cut or moved without one, nor a row mistaken for names or names for a row.
+  that no total is left out without a note. They check that no sum of the rest, and nothing that's
+  named like a total or a subtotal, is counted without one. Others, in every alignment, check that no
+  count is joined, cut or moved without one, nor a row mistaken for names or names for a row.
 - **What the form and the ticket's buttons save,** and so which choices are kept or taken back.
   Drawn polls are served again in other forms, and with a name or a count changed.
 - **That a chain spares your earlier choices, is a shortest one, and then stays closest.** After up

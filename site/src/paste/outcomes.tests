@@ -68,10 +68,13 @@ test "any other sum of the rest is served, with a warning" {
   expect said == [size, warning(kind, name)] and table.ends_with("100%")
 }
 
-test "two equal rows get no note, and nor does an answer that only sounds like a total" {
+test "two equal rows get no note" {
   expect served(Example.tie.text).said == ["60 people, in 2 rows and 3 columns."]
+}
+
+test "an answer that only sounds like a total is kept, with a warning" {
   expect served("Read,Yes,No\nAll of it,4,1\nSome,3,2\nNone,2,3").said
-    == ["15 people, in 3 rows and 2 columns."]
+    == ["15 people, in 3 rows and 2 columns.", counted("row", "All of it")]
 }
 
 fn counted(kind: Str, name: Str) -> Text {
@@ -185,18 +188,24 @@ test "the form says how it has split a paste that could be split another way" {
 }
 
 test "a row of counts isn't taken for names unseen, even if it has a blank or a dash" {
-  expect served("Young\t10\t{each("-", "")}\nOld\t5\t6\nMid\t3\t3").said == [
-    "17 people, in 2 rows and 2 columns.",
-    "The numbers on the first line are taken as the columns' names.",
-  ]
+  zero = each("-", "")
+  unnamed: List<Text> = if zero.is_empty() { [counted("column", "Column 2")] } else { [] }
+  expect served("Young\t10\t{zero}\nOld\t5\t6\nMid\t3\t3").said
+    == [Text("17 people, in 2 rows and 2 columns.")]
+      + unnamed
+      + [Text("The numbers on the first line are taken as the columns' names.")]
 }
 
 test "names that are numbers aren't counted as people unseen" {
-  paste = each(
-    "Reader poll\t\t\nTown\t2025\t2026\nAyr\t30\t40\nOban\t20\t10",
-    "\tRating\t\t\nTown\t1\t2\t3\nAyr\t4\t5\t7\nOban\t8\t1\t1",
-    "Reader poll\nTown\t2025\nAyr\t30\nOban\t20",
+  (paste, unnamed_columns) = each(
+    ("Reader poll\t\t\nTown\t2025\t2026\nAyr\t30\t40\nOban\t20\t10", 0),
+    ("\tRating\t\t\nTown\t1\t2\t3\nAyr\t4\t5\t7\nOban\t8\t1\t1", 2),
+    ("Reader poll\nTown\t2025\nAyr\t30\nOban\t20", 0),
   )
   expect served(paste).said[1..]
-    == ["The row “Town” is counted as people. If it names the columns, delete the line above it."]
+    == List.filled_by(unnamed_columns, at => counted("column", "Column {at + 2}")) + [
+      Text(
+        "The row “Town” is counted as people. If it names the columns, delete the line above it."
+      ),
+    ]
 }

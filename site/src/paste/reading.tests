@@ -59,8 +59,10 @@ test "pasted totals aren't counted as people" {
 test "a wrong total is pointed out, and an answer called All is kept" {
   reading = read(",All,Some\nX,1200,0\nY,7,35\nTotal,1207,36")
   expect reading.poll.counts == expected
-  expect reading.notes
-    == ["The row “Total” is left out. It isn't the sum of the rest, so check the counts."]
+  expect reading.notes == [
+    "The row “Total” is left out. It isn't the sum of the rest, so check the counts.",
+    "The column “All” is counted as people. If it's a total or a subtotal, delete it.",
+  ]
 }
 
 test "a count that isn't a whole number of people is refused" {
@@ -122,7 +124,9 @@ test "whatever is above the counts, the form has the right people or says what i
   }
 
   reading = read(style.write(above + rows)) catch _ { return }
-  assumed =
-    reading.notes.filter(note => not note.contains("left out") and not note.contains("sum of"))
+  assumed = reading.notes.filter(note => {
+    not ["left out", "sum of", "subtotal"].any(words => note.contains(words))
+  })
+
   expect reading.poll.total() == poll.total() or not assumed.is_empty()
 }

@@ -89,7 +89,7 @@ test "lined-up text that isn't read as it was written is refused, or has a note"
   paste = alignment.write(lines, gap)
   trace(paste)
   reading = read(paste) catch _ { return }
-  if reading.notes.all(note => note.contains("sum of the rest")) {
+  if reading.notes.all(note => note.contains("sum of the rest") or note.contains("subtotal")) {
     expect (paste, table_in(reading.poll)) == (paste, table)
   }
 }

@@ -28,13 +28,22 @@ pub fn Sheet.without_totals(take self, edit notes: List<Text>) -> Sheet {
     if notes.size == notes_before { break }
   }
 
-  for (kind, headings) in [("row", sheet.rows[..]), ("column", sheet.columns[..])] {
-    for heading in headings {
-      if heading.is_sum { notes.push(warning(kind, heading.name)) }
+  warn_of_kept("row", sheet.rows, edit notes)
+  warn_of_kept("column", sheet.columns, edit notes)
+  sheet
+}
+
+// A total may be a little off, and a subtotal may add up any rows, so a name is enough to warn of.
+fn warn_of_kept(kind: Str, headings: [Heading], edit notes: List<Text>) {
+  likeness_of = likenesses(headings)
+  for at, heading in headings {
+    is_suspect = likeness_of[at] != :unlike or is_like_subtotal(heading.name)
+    if heading.is_sum {
+      notes.push(counted_twice(kind, heading.name))
+    } else if is_suspect and headings.size > 1 {
+      notes.push(counted_as_people(kind, heading.name))
     }
   }
-
-  sheet
 }
 
 // Two rows can each be the sum of the rest, so the likeliest totals go first, from the last up.
@@ -136,6 +145,11 @@ fn likeness(name: Str) -> Likeness {
   }
 }
 
+// Such a name is only warned of, and never gets its row left out.
+fn is_like_subtotal(name: Str) -> Bool {
+  plain_words(name).any(word => word is "total" | "totals" | "subtotal" | "sub-total" | "net")
+}
+
 // Words without capitals or punctuation. "All-nighters" and "Everyone's" are one word each.
 fn plain_words(name: Str) -> List<Text> {
   key = unicode.name_key(name)
@@ -155,6 +169,10 @@ fn doubted(kind: Str, name: Str) -> Text {
   "The {kind} “{name}” is left out. It isn't the sum of the rest, so check the counts."
 }
 
-fn warning(kind: Str, name: Str) -> Text {
+fn counted_twice(kind: Str, name: Str) -> Text {
   "The {kind} “{name}” is the sum of the rest. If it's a total, delete it, or everyone is counted twice."
+}
+
+fn counted_as_people(kind: Str, name: Str) -> Text {
+  "The {kind} “{name}” is counted as people. If it's a total or a subtotal, delete it."
 }

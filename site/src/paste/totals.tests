@@ -175,6 +175,8 @@ fn outcome(paste: Str) -> Text {
       "-{name}"
     } else if note.contains("isn't") {
       "-{name}?"
+    } else if note.contains("subtotal") {
+      "{name}?"
     } else {
       "{name}!"
     }
@@ -183,33 +185,40 @@ fn outcome(paste: Str) -> Text {
   (["{poll.total()}"] + told).join(", ")
 }
 
-// After the number of people, "-" marks what's left out, "?" a wrong total and "!" a warning.
+// After the number of people, "-" marks what's left out. "?" marks what's named like a total but
+// doesn't add up, and "!" a sum of the rest that's kept.
 test outcome {
   ",A,B,Total / X,1,2,3 / Y,4,6,10 / Total,5,8,"          => "13, -Total, -Total"
   ",A,B,Total / X,1,2,3 / Y,4,6,10 / Total,5,8,-"         => "13, -Total, -Total"
   ",A,B,Total / X,1,2,3 / Y,4,6,10 / Total,5,8,0"         => "13, -Total?, -Total"
-  ",A,All day / X,1,2 / Y,4,6 / All ages,5,"              => "18"
-  ",A,B / X,1,1 / Y,4,4 / All ages,5,"                    => "15"
+  ",A,All day / X,1,2 / Y,4,6 / All ages,5,"              => "18, All ages?, All day?"
+  ",A,B / X,1,1 / Y,4,4 / All ages,5,"                    => "15, All ages?"
   ",A,B,N / X,1,2,3 / Y,4,6,10 / All ages,5,8,"           => "39, All ages!, N!"
   ",A,B,N / X,1,2,3 / Y,4,6,10 / Total,5,8,"              => "26, -Total?, N!"
   ",A,B,Total / X,1,2,3 / Y,4,6,11 / All ages,5,8,13"     => "13, -Total?, -All ages"
   ",A / X,1 / Y,4 / **Grand total**,6"                    => "5, -**Grand total**?"
-  ",A / X,1 / Y,4 / Total respondents,6"                  => "11"
+  ",A / X,1 / Y,4 / Total respondents,6"                  => "11, Total respondents?"
   ",A / X,1 / Y,4 / Total(n),5"                           => "5, -Total(n)"
   ",A / X,1 / Y,4 / All-nighters,5"                       => "10, All-nighters!"
   ",A / X,1 / Y,4 / ★★★,5"                                => "10, ★★★!"
   ",A / Total,5 / X,1 / Y,4 / All ages,5"                 => "5, -Total?, -All ages"
   ",A / Base,5 / X,1 / Y,4 / All ages,5"                  => "5, -All ages, -Base"
-  ",A / All day,5 / All night,5 / Never,5"                => "15"
+  ",A / All day,5 / All night,5 / Never,5"                => "15, All day?, All night?"
   ",A / All who looked,12 / Partial,3 / Total,4 / None,5" => "8, -Total?, -All who looked"
   ",A / Grand total,12 / Partial,3 / Total,4 / None,5"    => "8, -Total?, -Grand total?"
   ",A / X,1 / Y,4 / Total,5 / All ages,10"                => "5, -Total?, -All ages"
-  ",A / Total,2 / Grand total,2 / All,2 / None,0"         => "2, -Grand total?, -Total"
+  ",A / Total,2 / Grand total,2 / All,2 / None,0"         => "2, -Grand total?, -Total, All?"
   ",A / N,12 / Partial,3 / Total,4 / None,5"              => "20, -Total?, N!"
   ",A / Total,5 / All adults,5"                           => "5, -Total"
-  ",A / All of it,5 / None,0 / All readers,5"             => "5, -All readers"
+  ",A / All of it,5 / None,0 / All readers,5"             => "5, -All readers, All of it?"
   "Age,A / ,1 / ,2 / ,3"                                  => "6, Row 3!"
   "Age,A / ,1 / ,2 / ,3 / Total,6"                        => "6, -Total, Row 3!"
+  "Age,A / ,1 / ,2 / ,4 / Total,7"                        => "7, -Total"
+  ",A / X,1 / Y,4 / Net,5"                                => "10, Net!"
+  ",A / X,5 / Subtotal,5"                                 => "10, Subtotal?"
+  ",A / Subtotal,5 / Total,5"                             => "5, -Total"
+  ",A / X,1 / Y,4 / Sub total,6"                          => "11, Sub total?"
+  ",A / X,1 / Y,4 / Net-zero,6"                           => "11"
 }
 
 test "totals don't count toward the limit of thirty rows and columns" {
