@@ -15,15 +15,26 @@ with a screen reader.
   name the two questions, as in `Age / Flavor`. A blank or a dash is zero. Pasted totals and titles
   are left out by the rules below, and the form says so. There can be 30 rows and 30 columns of whole
   numbers, each under ten billion. At that size, serving takes a few seconds and the fryer stutters.
+- **Read the warnings.** Only two of the form's notes are harmless: that a title was left out, and
+  that a total which adds up was. Every other is a warning. Those come first and say "Warning", and
+  the headline is only green when there are none. The poll can be served either way.
 - **Each doughnut is a cell,** and each sprinkle is one percent of everyone. The icing stands for
   its column, and the sprinkles' color for its row.
 - **Group by** either question, and the doughnuts flip through the fryer onto new trays.
 - **Point at a doughnut or a total** to see which figures were rounded up, and the chain of trades
   that would round this one the other way. A tap or the arrow keys do the same.
 - **Click it** to hold the chain, and make the trades if you prefer that table. Undo takes them back.
-- **Copy or save** the table for the newsletter. Your counts and choices stay in this browser.
+- **Copy or save** the table for the newsletter. Your counts and choices stay in this browser. Names
+  are kept as you typed them, so bring them into a spreadsheet as text, or 1-2 may become a date.
 - **Serve it again** to correct a name, and your choices are kept. They're cleared if a count changes
   or the answers are reordered, and the form warns of that first.
+- **Put it back** if you serve another poll, or press "Back to the closest", by mistake. The ticket
+  offers the counts, names and choices from just before, and Undo then works on those. It goes back
+  one step, so a later slip replaces an earlier one. The offer outlasts a reload, and serving the
+  same poll again or with a name corrected. It ends when you use it or make a trade.
+
+Tabs share one poll. A tab that hasn't yet heard that another has served a new poll makes its next
+trade on that new poll. The trade is listed and can be undone, but it ends the offer like any other.
 
 A poll usually has many honest tables. The page starts with a closest one, which has the least sum
 of distances from the truth, counting cells and totals alike. So a total isn't always at its nearest
@@ -34,7 +45,9 @@ and then stays closest, except that it goes round your earlier choices wherever 
 
 Columns are two or more spaces apart, and a zero takes a 0 or a dash, since a blank can't be seen.
 One space will do if every name is one word. Where a space or a comma could be read in two ways, as
-in `100 200`, the form says which it took. But it can't always tell if there are blanks too.
+in `100 200`, the form says which it took. Two kinds of paste can be misread with no note, since each
+is the very text of a sound table: lined-up text with both blanks and single spaces, and a CSV in
+which an unquoted 1,200 makes up for a missing count in every row.
 
 ### Pasted totals
 
@@ -56,10 +69,12 @@ All that's said here of rows goes for columns too.
 - Once a total is left out, the rest are looked at again. A total that's given twice, as by "Base"
   and "All ages", is left out both times if there are at least two other rows.
 
-A paste can't always settle what's a total, so read the form's notes. An answer such as "All of it"
-is left out if it happens to be the sum of the rest, and is otherwise warned of. A subtotal under any
-other name, such as "Under 45" or "Subtotals", is counted as people with no warning. So is an "N"
-that doesn't add up, or that has only one other row to add up.
+A paste can't always settle what's a total, so read the form's notes. An answer called Total is left
+out, and so is an "All" or "All of it" that happens to be the sum of the rest, or to equal the only
+other answer. Renaming it keeps it. A subtotal under any name but those above, such as "Under 45" or
+"Subtotals", is counted as people with no warning. So is an "N" that doesn't add up, or that has only
+one other row to add up.
+
 Totals don't count toward the 30 rows and columns, but each has to be under ten billion. With them,
 there can be 100 rows and 100 columns.
 
