@@ -17,5 +17,8 @@ textarea {
 .examples .ghost { margin-left: auto }
 
 #outcome { min-height: 2.9em; padding: 10px 12px; border-radius: 10px; background: var(--cream); overflow-wrap: anywhere }
-.ready { font-weight: 600; color: var(--gain) }
+.headline { font-weight: 600 }
+.ready { color: var(--gain) }
+.caution { display: flex; gap: 8px; margin-block: 6px; padding: 6px 10px; border-radius: 8px; background: #ffe6a8 }
+.caution :global(svg) { flex: none; margin-top: 0.2em }
 .problem { font-weight: 600; color: var(--loss) }

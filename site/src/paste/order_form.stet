@@ -4,6 +4,7 @@ import widgets/dialog
 import ../examples { Example }
 import ../shop
 import ../words
+import ./note { Note }
 import ./problems { Problem }
 import ./reading { Reading }
 
@@ -87,14 +88,22 @@ view Report(outcome: Outcome) {
   }
 }
 
+const clears_choices = Note {
+  text: "This isn't the poll on the counter, so serving it clears your choices.",
+}
+
 view Summary(found: Reading) {
   poll = found.poll
+  notes = found.notes + if shop.would_lose_choices(poll) { [clears_choices] } else { [] }
+  warnings = notes.filter(note => not note.is_harmless)
 
-  <p class="ready">
+  <p class="headline" class.ready={warnings.is_empty()}>
     "{words.people(poll.total())}, in {poll.height().with_noun("row")} and {poll.width().with_noun("column")}."
   </p>
-  for at, note in found.notes key at { <p class="note">{note}</p> }
-  if shop.would_lose_choices(poll) {
-    <p class="note">"This isn't the poll on the counter, so serving it clears your choices."</p>
+  for at, note in warnings key at {
+    <p class="caution">
+      <Icon name={icons.triangle_alert}/><span><b>"Warning: "</b>{note.text}</span>
+    </p>
   }
+  for at, note in notes.filter(note => note.is_harmless) key at { <p class="note">{note.text}</p> }
 }

@@ -27,6 +27,19 @@ test "pasted counts are served, and are still there after a reload" {
   expect tab.value("Counts") == pets
 }
 
+test "that her choices would be cleared is a warning too" {
+  tab = open_tab("/")
+  tab.click(label("65 and up · Glazed"))
+  tab.click("Make these trades")
+  tab.paste(css("h1"), pets)
+  expect tab.texts(css("#outcome p")) == [
+    "9 people, in 3 rows and 2 columns.",
+    "Warning: This isn't the poll on the counter, so serving it clears your choices.",
+    "The column “Total” is left out, since totals are worked out afresh.",
+  ]
+  expect tab.count(css("#outcome .ready")) == 0 and not tab.is_disabled("Serve the doughnuts")
+}
+
 test "a mistake is named, and can't be served" {
   tab = open_tab("/")
   tab.click("Paste your counts")

@@ -12,6 +12,12 @@ fn served(text: Str) -> Served {
   tab.type("Counts", text)
   said = tab.texts(css("#outcome p"))
   if tab.is_disabled("Serve the doughnuts") { return Served { said, table: "" } }
+
+  // Whatever is pasted, the warnings come first, and the headline is green just when there are
+  // none.
+  warnings = said.filter(line => line.starts_with("Warning: "))
+  expect said[1..].starts_with(warnings) and tab.texts(css("#outcome .caution")) == warnings
+  expect tab.count(css("#outcome .ready")) == Int(warnings.is_empty())
   tab.click("Serve the doughnuts")
   Served { said, table: tab.texts(css(".entry")).join(" ") }
 }
@@ -29,7 +35,7 @@ fn left_out(kind: Str, name: Str) -> Text {
 }
 
 fn warning(kind: Str, name: Str) -> Text {
-  "The {kind} “{name}” is the sum of the rest. If it's a total, delete it, or everyone is counted twice."
+  "Warning: The {kind} “{name}” is the sum of the rest. If it's a total, delete it, or everyone is counted twice."
 }
 
 test "totals are left out under any name like a total's" {
@@ -78,7 +84,7 @@ test "an answer that only sounds like a total is kept, with a warning" {
 }
 
 fn counted(kind: Str, name: Str) -> Text {
-  "The {kind} “{name}” is counted as people. If it's a total or a subtotal, delete it."
+  "Warning: The {kind} “{name}” is counted as people. If it's a total or a subtotal, delete it."
 }
 
 test "a total that's one off is served as people, with a warning" {
@@ -124,7 +130,7 @@ test "a word that only starts like a total's gets no note, and nor does the only
 
 test "a wrong total is pointed out, even with punctuation round its name" {
   expect served("Age,Glazed,Jam\nYoung,10,20\nOld,5,6\nTotal:,15,27") == small_poll([
-    "The row “Total:” is left out. It isn't the sum of the rest, so check the counts.",
+    "Warning: The row “Total:” is left out. It isn't the sum of the rest, so check the counts.",
   ])
 }
 
@@ -137,6 +143,18 @@ test "a title is left out, above a table of any form" {
     "Age    Glazed  Jam\nYoung  10      20\nOld    5       6",
   )
   expect served("Reader poll\n{table}") == small_poll([title_note("Reader poll")])
+}
+
+test "a total that adds up gets only a harmless note" {
+  expect served("Age,Glazed,Jam\nYoung,10,20\nOld,5,6\nAll ages,15,26")
+    == small_poll([left_out("row", "All ages")])
+}
+
+test "a warning comes before the harmless notes" {
+  table = "Age,Glazed,Jam,N\nYoung,10,20,30\nOld,5,6,11\nTotal,15,26,41"
+  (size, total) = (Text("82 people, in 2 rows and 3 columns."), left_out("row", "Total"))
+  expect served(table).said == [size, warning("column", "N"), total]
+  expect served("Poll\n{table}").said == [size, warning("column", "N"), title_note("Poll"), total]
 }
 
 test "a title may hold a comma if the table isn't split by commas" {
@@ -158,7 +176,7 @@ test "a name in a CSV may have a semicolon or a bar" {
 }
 
 fn spaces_note(first_count: Str) -> Text {
-  "Single spaces are taken for gaps, so {first_count}. If that's wrong, put semicolons between the columns."
+  "Warning: Single spaces are taken for gaps, so {first_count}. If that's wrong, put semicolons between the columns."
 }
 
 test "columns that line up may be only one space apart" {
@@ -171,17 +189,19 @@ test "the form says how it has split a paste that could be split another way" {
     ("Age Yes No\nUnder 25 10 20\nOver 25 30 40", spaces_note("“Under” has 25 under “Age”")),
     (
       "Age  Glazed Jam\nYoung  100 200\nOld  150 600",
-      Text("“100 200” is taken for one count. If it's more, put semicolons between the columns."),
+      Text(
+        "Warning: “100 200” is taken for one count. If it's more, put semicolons between the columns."
+      ),
     ),
     (
       "      Yes  No\nYoung  10\nOld        40",
       Text(
-        "“Yes” is taken for the table's corner. If it names a column, put a dash in each blank."
+        "Warning: “Yes” is taken for the table's corner. If it names a column, put a dash in each blank."
       ),
     ),
     (
       "1,200\n3,050",
-      Text("“1,200” is split at each comma. If it's one count, take its commas out."),
+      Text("Warning: “1,200” is split at each comma. If it's one count, take its commas out."),
     ),
   )
   expect served(paste).said[1..] == [note]
@@ -193,7 +213,7 @@ test "a row of counts isn't taken for names unseen, even if it has a blank or a 
   expect served("Young\t10\t{zero}\nOld\t5\t6\nMid\t3\t3").said
     == [Text("17 people, in 2 rows and 2 columns.")]
       + unnamed
-      + [Text("The numbers on the first line are taken as the columns' names.")]
+      + [Text("Warning: The numbers on the first line are taken as the columns' names.")]
 }
 
 test "names that are numbers aren't counted as people unseen" {
@@ -205,7 +225,7 @@ test "names that are numbers aren't counted as people unseen" {
   expect served(paste).said[1..]
     == List.filled_by(unnamed_columns, at => counted("column", "Column {at + 2}")) + [
       Text(
-        "The row “Town” is counted as people. If it names the columns, delete the line above it."
+        "Warning: The row “Town” is counted as people. If it names the columns, delete the line above it."
       ),
     ]
 }

@@ -3,18 +3,19 @@ import unicode
 import ../poll { Count, Poll, Question, max_answers }
 import ./counts { are_counts, is_blank, is_number, read_count, starts_with_digit }
 import ./doubts
+import ./note { Note }
 import ./problems { Problem }
 import ./splitting { Form, Lines }
 import ./totals { Heading, Sheet, max_pasted }
 
 // The notes tell the person what was assumed or left out.
-pub data Reading { poll: Poll, notes: List<Text> }
+pub data Reading { poll: Poll, notes: List<Note> }
 
 pub fn read(text: Str) -> Reading fails Problem {
   written = splitting.written_lines(text)
   in_table = if has_title_of_other_form(text, written) { written[1..] } else { written[..] }
   form = splitting.form_of(in_table)
-  var lines = entries_in(text, form), notes = List<Text>()
+  var lines = entries_in(text, form), notes = List<Note>()
   if lines.is_empty() { fail Problem.nothing }
   drop_title(edit lines, edit notes)
   is_indented = written.get(written.size - lines.size) is some(names) and names.starts_with(" ")
@@ -27,10 +28,13 @@ pub fn read(text: Str) -> Reading fails Problem {
   sheet = read_sheet(lines).without_totals(edit notes)
   poll = poll_in(sheet, lines[0][0])
   if pasted_names is some(names) and doubts.about_names(names, sheet) is some(doubt) {
-    notes.push(doubt)
+    notes.push(Note { text: doubt })
   }
 
-  if doubts.about_splitting(form, lines, poll, is_indented) is some(doubt) { notes.push(doubt) }
+  if doubts.about_splitting(form, lines, poll, is_indented) is some(doubt) {
+    notes.push(Note { text: doubt })
+  }
+
   Reading { poll, notes }
 }
 
@@ -60,9 +64,13 @@ fn starts_with_names(lines: Lines, form: Form) -> Bool {
   form != :spaces and not is_alone(first) and have_numbers
 }
 
-fn drop_title(edit lines: Lines, edit notes: List<Text>) {
+fn drop_title(edit lines: Lines, edit notes: List<Note>) {
   if not has_title(lines) { return }
-  notes.push("“{lines[0][0]}” is taken for a title, and left out.")
+  notes.push(Note {
+    text: "“{lines[0][0]}” is taken for a title, and left out.",
+    is_harmless: true,
+  })
+
   _ = lines.remove(0)
 
   // A table may start to the right of its title. But a lone row of counts may just have no name.

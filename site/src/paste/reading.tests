@@ -37,13 +37,15 @@ test "bare numbers are given names" {
 test "a first line of numbers is taken for names, with a note" {
   reading = read("Town,2025,2026\nAyr,3,4")
   expect reading.poll.columns.answers == ["2025", "2026"]
-  expect reading.notes == ["The numbers on the first line are taken as the columns' names."]
+  expect reading.notes
+    == [Note { text: "The numbers on the first line are taken as the columns' names." }]
 }
 
 test "a title above the table is left out" {
   reading = read("Spring poll\t\t\n\tA\tB\nX\t1200\t0\nY\t7\t35")
   expect reading.poll.counts == expected and reading.poll.columns.answers == ["A", "B"]
-  expect reading.notes == ["“Spring poll” is taken for a title, and left out."]
+  expect reading.notes
+    == [Note { text: "“Spring poll” is taken for a title, and left out.", is_harmless: true }]
   expect read("Age,,\nX,1200,0\nY,7,35").poll.counts == expected
 }
 
@@ -51,8 +53,14 @@ test "pasted totals aren't counted as people" {
   reading = read(",All,A,B\nX,1200,1200,0\nY,42,7,35\nTOTAL,1242,1207,35")
   expect reading.poll.counts == expected
   expect reading.notes == [
-    "The row “TOTAL” is left out, since totals are worked out afresh.",
-    "The column “All” is left out, since totals are worked out afresh.",
+    Note {
+      text: "The row “TOTAL” is left out, since totals are worked out afresh.",
+      is_harmless: true,
+    },
+    Note {
+      text: "The column “All” is left out, since totals are worked out afresh.",
+      is_harmless: true,
+    },
   ]
 }
 
@@ -60,8 +68,12 @@ test "a wrong total is pointed out, and an answer called All is kept" {
   reading = read(",All,Some\nX,1200,0\nY,7,35\nTotal,1207,36")
   expect reading.poll.counts == expected
   expect reading.notes == [
-    "The row “Total” is left out. It isn't the sum of the rest, so check the counts.",
-    "The column “All” is counted as people. If it's a total or a subtotal, delete it.",
+    Note {
+      text: "The row “Total” is left out. It isn't the sum of the rest, so check the counts.",
+    },
+    Note {
+      text: "The column “All” is counted as people. If it's a total or a subtotal, delete it.",
+    },
   ]
 }
 
@@ -125,7 +137,8 @@ test "whatever is above the counts, the form has the right people or says what i
 
   reading = read(style.write(above + rows)) catch _ { return }
   assumed = reading.notes.filter(note => {
-    not ["left out", "sum of", "subtotal"].any(words => note.contains(words))
+    not note.is_harmless
+      and not ["left out", "sum of", "subtotal"].any(words => note.text.contains(words))
   })
 
   expect reading.poll.total() == poll.total() or not assumed.is_empty()

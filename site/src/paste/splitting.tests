@@ -89,7 +89,8 @@ test "lined-up text that isn't read as it was written is refused, or has a note"
   paste = alignment.write(lines, gap)
   trace(paste)
   reading = read(paste) catch _ { return }
-  if reading.notes.all(note => note.contains("sum of the rest") or note.contains("subtotal")) {
+  warnings = reading.notes.filter(note => not note.is_harmless).map(note => note.text)
+  if warnings.all(text => text.contains("sum of the rest") or text.contains("subtotal")) {
     expect (paste, table_in(reading.poll)) == (paste, table)
   }
 }

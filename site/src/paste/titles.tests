@@ -1,5 +1,6 @@
 // The rule about titles, tried above drawn tables.
 import ../samples { SmallPoll }
+import ./note { Note }
 import ./problems { Problem }
 import ./reading { Reading, read }
 import ./writing { Entries, Style, entries_of }
@@ -65,7 +66,11 @@ test "a title changes nothing about how a table is read or refused, but for its 
 ) {
   (style, under) = (Style.all[each(0..Style.all.size)], each("\n", "\n\n", "\r\n \r\n"))
   (title, table) = (title_of(picks, style), variety.write(small, style))
-  note = "“{title.words().list().join(" ")}” is taken for a title, and left out."
+  note = Note {
+    text: "“{title.words().list().join(" ")}” is taken for a title, and left out.",
+    is_harmless: true,
+  }
+
   titled = outcome("{title}{under}{table}")
   match outcome(table) {
     :ready(alone) =>
@@ -84,13 +89,14 @@ test "a line of names is never taken for a title" (small: SmallPoll, picks: Pick
   // A bar or a semicolon in the first row doesn't say how the table is split.
   reading = read(style.write(lines))
   expect reading.poll.counts == small.poll().counts
-  expect not reading.notes.any(note => note.contains("title"))
+  expect not reading.notes.any(note => note.text.contains("title"))
 }
 
 // Tells in brief what becomes of a paste whose lines are separated by " / ".
 fn title_and_names(paste: Str) -> Text {
   Reading { poll, notes } = read(paste.replace(" / ", "\n"))
-  title = notes.first_where(note => note.contains("title"))?.cut_text(" is taken").0 else "none"
+  title =
+    notes.first_where(note => note.text.contains("title"))?.text.cut_text(" is taken").0 else "none"
   "{title}: {poll.columns.answers.join("+")}"
 }
 

@@ -1,6 +1,7 @@
 // Finds the totals in a pasted table, which would otherwise count everybody twice.
 import unicode
 import ../poll { Count }
+import ./note { Note }
 
 // A name that wasn't given is made up, as "Row 3" is. The rest is what `mark_sums` has found.
 pub data Heading { name: Text, is_given: Bool, is_sum: Bool = false, is_total: Bool = false }
@@ -14,7 +15,7 @@ pub data Sheet { rows: List<Heading>, columns: List<Heading>, counts: List<List<
   where rows.size <= max_pasted and columns.size <= max_pasted
 
 // A total hides whether another one adds up, so this looks again after any is left out.
-pub fn Sheet.without_totals(take self, edit notes: List<Text>) -> Sheet {
+pub fn Sheet.without_totals(take self, edit notes: List<Note>) -> Sheet {
   var sheet = self
   loop {
     notes_before = notes.size
@@ -34,7 +35,7 @@ pub fn Sheet.without_totals(take self, edit notes: List<Text>) -> Sheet {
 }
 
 // A total may be a little off, and a subtotal may add up any rows, so a name is enough to warn of.
-fn warn_of_kept(kind: Str, headings: [Heading], edit notes: List<Text>) {
+fn warn_of_kept(kind: Str, headings: [Heading], edit notes: List<Note>) {
   likeness_of = likenesses(headings)
   for at, heading in headings {
     is_suspect = likeness_of[at] != :unlike or is_like_subtotal(heading.name)
@@ -47,7 +48,7 @@ fn warn_of_kept(kind: Str, headings: [Heading], edit notes: List<Text>) {
 }
 
 // Two rows can each be the sum of the rest, so the likeliest totals go first, from the last up.
-fn Sheet.drop_plainly_named(edit self, kind: Str, edit notes: List<Text>) {
+fn Sheet.drop_plainly_named(edit self, kind: Str, edit notes: List<Note>) {
   rows = likenesses(@rows)
   for at in reverse 0..rows.size {
     if @rows.size < 2 or rows[at] is :unlike | :slight { continue }
@@ -161,18 +162,27 @@ fn plain_words(name: Str) -> List<Text> {
 
 fn is_mark(char: Char) -> Bool { char.is_space() or unicode.is_punctuation_or_symbol(char) }
 
-fn afresh(kind: Str, name: Str) -> Text {
-  "The {kind} “{name}” is left out, since totals are worked out afresh."
+fn afresh(kind: Str, name: Str) -> Note {
+  Note {
+    text: "The {kind} “{name}” is left out, since totals are worked out afresh.",
+    is_harmless: true,
+  }
 }
 
-fn doubted(kind: Str, name: Str) -> Text {
-  "The {kind} “{name}” is left out. It isn't the sum of the rest, so check the counts."
+fn doubted(kind: Str, name: Str) -> Note {
+  Note {
+    text: "The {kind} “{name}” is left out. It isn't the sum of the rest, so check the counts.",
+  }
 }
 
-fn counted_twice(kind: Str, name: Str) -> Text {
-  "The {kind} “{name}” is the sum of the rest. If it's a total, delete it, or everyone is counted twice."
+fn counted_twice(kind: Str, name: Str) -> Note {
+  Note {
+    text: "The {kind} “{name}” is the sum of the rest. If it's a total, delete it, or everyone is counted twice.",
+  }
 }
 
-fn counted_as_people(kind: Str, name: Str) -> Text {
-  "The {kind} “{name}” is counted as people. If it's a total or a subtotal, delete it."
+fn counted_as_people(kind: Str, name: Str) -> Note {
+  Note {
+    text: "The {kind} “{name}” is counted as people. If it's a total or a subtotal, delete it.",
+  }
 }

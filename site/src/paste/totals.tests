@@ -52,8 +52,11 @@ fn shown(kind: Str, name: Str, at: Int) -> Text {
   if name.is_empty() { "{if kind == "row" { "Row" } else { "Column" }} {at}" } else { name }
 }
 
-fn left_out(kind: Str, name: Str, at: Int) -> Text {
-  "The {kind} “{shown(kind, name, at)}” is left out, since totals are worked out afresh."
+fn left_out(kind: Str, name: Str, at: Int) -> Note {
+  Note {
+    text: "The {kind} “{shown(kind, name, at)}” is left out, since totals are worked out afresh.",
+    is_harmless: true,
+  }
 }
 
 test "adding true totals changes no figure, and the form says that they're left out" (
@@ -77,7 +80,7 @@ test "adding true totals changes no figure, and the form says that they're left 
 
   reading = read(style.write(lines))
   expect reading.poll == small.poll()
-  expect reading.notes.sorted() == notes.sorted()
+  expect reading.notes.sorted_by(note => note.text) == notes.sorted_by(note => note.text)
 }
 
 test "whatever its counts, nothing that's named like a total or a subtotal is added in unseen" (
@@ -97,10 +100,13 @@ test "whatever its counts, nothing that's named like a total or a subtotal is ad
   lines.insert(at, [name] + sums(lines[..at]))
   lines[at][1] = "{number(lines[at][1]) + Int(error) % 3}"
   reading = read(style.write(if kind == "row" { lines } else { flipped(lines) }))
+  adds_up = lines[at][1..] == sums(lines[..at] + lines[at + 1..])
   is_added_in = reading.poll != small.poll()
-  [said] = reading.notes.filter(note => note.starts_with("The {kind} “{shown(kind, name, at)}”"))
-    else panic("“{name}” has one note")
-  expect said.contains(if is_added_in { "delete it" } else { "is left out" })
+  [said] = reading.notes.filter(
+    note => note.text.starts_with("The {kind} “{shown(kind, name, at)}”")
+  ) else panic("“{name}” has one note")
+  expect said.text.contains(if is_added_in { "delete it" } else { "is left out" })
+  expect said.is_harmless == (not is_added_in and adds_up)
 }
 
 // Each name is an answer's, a subtotal's or a total's, whatever its counts turn out to be.
@@ -135,8 +141,10 @@ fn adds_up_the_rest(lines: Entries, name: Str) -> Bool {
   lines.any(line => line[0] == name and line[1..] == sums(rest))
 }
 
-fn counted(kind: Str, name: Str) -> Text {
-  "The {kind} “{name}” is counted as people. If it's a total or a subtotal, delete it."
+fn counted(kind: Str, name: Str) -> Note {
+  Note {
+    text: "The {kind} “{name}” is counted as people. If it's a total or a subtotal, delete it.",
+  }
 }
 
 test "nothing is left out, or counted twice, without the form saying so" (rows: DrawnRows) {
@@ -145,16 +153,16 @@ test "nothing is left out, or counted twice, without the form saying so" (rows: 
   kept = if kind == "row" { entries_of(reading.poll) } else { flipped(entries_of(reading.poll)) }
   for line in pasted[1..] {
     name = line[0]
-    said = reading.notes.filter(note => note.starts_with("The {kind} “{name}”"))
+    said = reading.notes.filter(note => note.text.starts_with("The {kind} “{name}”"))
     is_suspect = kept.size > 2 and (total_names + subtotal_names).has(name)
     if not kept.has(line) {
-      expect total_names.has(name) and said.size == 1 and said[0].contains("is left out")
+      expect total_names.has(name) and said.size == 1 and said[0].text.contains("is left out")
     } else if [pasted, kept].any(lines => lines.size > 3 and adds_up_the_rest(lines, name)) {
       // A row isn't a total just because it equals its own total, which was left out.
       is_alone = kept[1..].all(other => other == line or other[1..].all(entry => entry == "0"))
-      expect is_alone or said.size == 1 and said[0].contains("counted twice")
+      expect is_alone or said.size == 1 and said[0].text.contains("counted twice")
       if is_suspect { expect said.size == 1 }
-    } else if said.any(note => note.contains("counted twice")) {
+    } else if said.any(note => note.text.contains("counted twice")) {
       // It can only have been the sum of the rest at some point between two totals' removal.
       expect said.size == 1 and pasted.size - kept.size >= 2
     } else {
@@ -170,12 +178,12 @@ test "nothing is left out, or counted twice, without the form saying so" (rows: 
 fn outcome(paste: Str) -> Text {
   Reading { poll, notes } = read(paste.replace(" / ", "\n"))
   told = notes.map(note => {
-    name = (note.cut_text("“").1 else "").cut_text("”").0
-    if note.contains("afresh") {
+    name = (note.text.cut_text("“").1 else "").cut_text("”").0
+    if note.text.contains("afresh") {
       "-{name}"
-    } else if note.contains("isn't") {
+    } else if note.text.contains("isn't") {
       "-{name}?"
-    } else if note.contains("subtotal") {
+    } else if note.text.contains("subtotal") {
       "{name}?"
     } else {
       "{name}!"
