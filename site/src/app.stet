@@ -10,11 +10,19 @@ import ./ticket/ticket { Ticket }
 
 // What's served follows from the saved order, and only the form and the ticket's buttons can change
 // that. So regrouping, pointing and copying all leave every sprinkle where it is.
-claim never uses Storage.set except [shop.serve, shop.choose, shop.undo_choice, shop.forget_choices]
+claim never uses Storage.set except [
+  shop.serve,
+  shop.choose,
+  shop.undo_choice,
+  shop.forget_choices,
+  shop.put_back,
+]
+
 claim never uses shop.serve except [order_form.OrderForm]
 claim never uses shop.choose except [decisions.Offer]
 claim never uses shop.undo_choice except [decisions.Decisions]
 claim never uses shop.forget_choices except [decisions.Decisions]
+claim never uses shop.put_back except [decisions.WayBack]
 
 view Page() {
   <div class="shopfront light" on.keydown.escape={attention.clear()} on.paste={hear_paste(event)}>

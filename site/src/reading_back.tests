@@ -10,6 +10,11 @@ pub fn serve(tab: BrowserTab, counts: Str) {
   tab.click("Serve the doughnuts")
 }
 
+pub fn choose(tab: BrowserTab, name: Str) {
+  tab.click(label(name))
+  tab.click(css("aside .primary"))
+}
+
 // Opens the page as someone would find it who had served this poll and made these choices.
 pub fn open_saved(poll: Poll, choices: List<Figure>) -> BrowserTab {
   tab = open_tab("/")

@@ -1,17 +1,13 @@
 // The poll that's being served, and how its sprinkles are shared.
-import json { Json }
 import storage
 import ./choices
 import ./examples { Example }
+import ./order { Order }
 import ./paste/reading
 import ./poll { Figure, Poll }
 import ./sharing { Sharing }
 
-// The counts are kept as they were pasted, so that they can be edited again.
-data Order { text: Text = Example.flavors.text, choices: List<Figure> = [] }
-Order is Json
-
-live order = storage.slot("order", Order {})
+live order = storage.slot("order", Order())
 
 pub live text = @order.value.text
 live served = poll_in(@text)
@@ -21,8 +17,11 @@ live chosen = choices.replay(@closest, @order.value.choices)
 pub live sharing = @chosen.sharing
 pub live kept = @chosen.kept
 
+// What her last slip replaced, for as long as it can be put back.
+pub live earlier = @order.value.earlier
+
 // Only text that can be read is ever saved, unless someone has changed the browser's storage.
-fn poll_in(text: Str) -> Poll {
+pub fn poll_in(text: Str) -> Poll {
   (reading.read(text) catch _ { return poll_in(Example.flavors.text) }).poll
 }
 
@@ -31,16 +30,13 @@ pub fn would_lose_choices(next: Poll) -> Bool {
 }
 
 pub fn serve(text: Str) {
-  @order.change(it => {
-    if not choices.carry_over(poll_in(it.text), poll_in(text)) { it.choices.clear() }
-    it.text = text
-  })
+  @order.change(it => it.serve(text, choices.carry_over(poll_in(it.text), poll_in(text))))
 }
 
-pub fn choose(figure: Figure) { @order.change(it => it.choices.push(figure)) }
+pub fn choose(figure: Figure) { @order.change(it => it.choose(figure)) }
 
-pub fn undo_choice() {
-  @order.change(it => { _ = it.choices.pop() })
-}
+pub fn undo_choice() { @order.change(it => it.undo_choice()) }
 
-pub fn forget_choices() { @order.change(it => it.choices.clear()) }
+pub fn forget_choices() { @order.change(it => it.forget_choices()) }
+
+pub fn put_back() { @order.change(it => it.put_back()) }

@@ -5,5 +5,8 @@ h3 { margin: 14px 0 4px; font-size: 1rem }
 .buttons { display: flex; flex-wrap: wrap; gap: 8px; align-items: center; min-height: 32px; margin-top: 10px }
 .buttons .hint { color: var(--berry) }
 
+.way-back { display: flex; gap: 10px; align-items: center; justify-content: space-between; margin-bottom: 12px; padding-bottom: 12px; border-bottom: 2px dashed var(--tray-edge) }
+.way-back button { flex: none }
+
 /* The ticket scrolls if a chain is long, and its button stays in reach. */
 .buttons:has(.primary) { position: sticky; bottom: 0; justify-content: end }

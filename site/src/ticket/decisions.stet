@@ -1,4 +1,4 @@
-// The parts of the ticket for making a chain's trades, and for taking them back.
+// The parts of the ticket for making a chain's trades, and for taking them or a slip back.
 import ../attention
 import ../poll { Figure }
 import ../shop
@@ -57,4 +57,22 @@ pub view Decisions() {
     <button on.click={shop.undo_choice()}>"Undo"</button>
     <button on.click={shop.forget_choices()}>"Back to the closest"</button>
   </div>
+}
+
+// This heads the ticket whatever else it shows, since serving may leave the pointer on a doughnut.
+pub view WayBack() {
+  earlier = shop.earlier else return
+  people = words.people(shop.poll_in(earlier.text).total())
+
+  <div class="way-back">
+    <p class="hint">
+      "You had a poll of {people}{if earlier.choices.is_empty() { "" } else { ", with your choices" }}."
+    </p>
+    <button on.click={put_back()}>"Put it back"</button>
+  </div>
+}
+
+fn put_back() {
+  shop.put_back()
+  Window.focus("ticket")
 }

@@ -1,13 +1,8 @@
 import test_tabs { BrowserTab, css, open_tab }
-import ../reading_back { label, open_saved, serve, sprinkles }
+import ../reading_back { choose, label, open_saved, serve, sprinkles }
 import ../samples { MediumPoll, picked }
 
 with test_tabs
-
-fn choose(tab: BrowserTab, name: Str) {
-  tab.click(label(name))
-  tab.click(css("aside .primary"))
-}
 
 const closest: List<List<Int>> = [
   [5, 7, 8, 1, 4],

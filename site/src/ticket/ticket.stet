@@ -6,12 +6,13 @@ import ../sharing { Sharing }
 import ../shop
 import ../words
 import ./chain { Chain }
-import ./decisions { Decisions, Offer }
+import ./decisions { Decisions, Offer, WayBack }
 import ./receipt { Receipt }
 
 pub view Ticket() {
   <aside id="ticket" aria-label="Ticket" tabindex="-1" class.held={attention.held is not none}>
     <div class="paper">
+      <WayBack/>
       if attention.shown is some(figure) {
         if attention.held == figure {
           <button class="ghost icon small let-go" aria-label="Let go" on.click={let_go()}>
