@@ -1,4 +1,5 @@
 // Putting back what a slip has replaced.
+import random
 import test_tabs { BrowserTab, css, open_tab }
 import ./reading_back { choose, label, serve, sprinkles }
 
@@ -75,4 +76,88 @@ test "a poll is put back even if the browser won't save it" {
   serve(tab, Example.tie.text)
   tab.click("Put it back")
   expect_her_choice(tab)
+}
+
+test "a tab that's behind can't wipe out the offer, or a trade that has ended it" {
+  (tab, other) = (with_a_choice(), open_tab("/"))
+  chosen = tab.stored(:local, "order")
+  other.click("Back to the closest")
+  cleared = tab.stored(:local, "order")
+
+  // The first tab still shows her choice, and she clears it there too.
+  tab.store(:local, "order", chosen)
+  tab.store(:local, "order", cleared, is_heard: false)
+  tab.click("Back to the closest")
+  tab.click("Put it back")
+  expect_her_choice(tab)
+
+  // Now it still shows the offer, though a trade has since been made.
+  tab.store(:local, "order", cleared)
+  tab.store(:local, "order", chosen, is_heard: false)
+  tab.click("Put it back")
+  expect_her_choice(tab)
+}
+
+// No cell of these is whole, so each has a trade. The first row's name goes in place of the #.
+const polls: List<Str> = [
+  "Age,Glazed,Jam\n#,10,20\nOld,5,6",
+  "Age,Jam,Glazed\n#,10,20\nOld,5,6",
+  "Age,Glazed,Jam,Plain\n#,3,8,1\nOld,7,2,2",
+]
+
+// What the page has shown of a poll: a table for each trade that Undo can take back, and its first.
+data Work { poll: Int, name: Text, tables: List<List<Text>> }
+
+fn shown(tab: BrowserTab, name: Str) -> List<Text> {
+  tab.texts(css(".entry, .choices li")).map(line => line.replace(name, "#"))
+}
+
+type Move = serve | trade | undo | closest | put_back | reload
+
+test "whatever she does in two tabs, the offer gives just what she had before her last slip" {
+  set_time_limit(120s)
+  var rng = random.new(each(0..8))
+  tabs = [open_tab("/"), open_tab("/")]
+  tabs[0].store(:local, "order", json.encode(Order { text: small_poll }))
+  tabs[1].reload()
+  var work = Work { poll: 0, name: "Young", tables: [shown(tabs[0], "Young")] }
+  var offer: Work? = none
+  for _ in 0..50 {
+    tab = tabs[rng.below(2)]
+    match Move.all[rng.below(Move.all.size)] {
+      :serve => {
+        (poll, name) = (rng.below(polls.size), Text(["Young", "Junior"][rng.below(2)]))
+        serve(tab, polls[poll].replace("#", name))
+        if poll != work.poll {
+          offer = replace(edit work, Work { poll, name, tables: [shown(tab, name)] })
+        }
+
+        work.name = name
+      }
+      :trade => for _ in 0..=rng.below(3) {
+        choose(tab, "Old · {["Glazed", "Jam"][rng.below(2)]}")
+        work.tables.push(shown(tab, work.name))
+        offer = none
+      }
+      :undo => if work.tables.size > 1 {
+        tab.click("Undo")
+        _ = work.tables.pop()
+      }
+      :closest => if work.tables.size > 1 {
+        tab.click("Back to the closest")
+        offer = work
+        work.tables.truncate(1)
+      }
+      :put_back => if offer.take() is some(had) {
+        tab.click("Put it back")
+        work = had
+      }
+      :reload => tab.reload()
+    }
+
+    for either in tabs {
+      expect shown(either, work.name) == work.tables.last() and either.is_visible(label(work.name))
+      expect either.is_visible("Put it back") == (offer is not none)
+    }
+  }
 }
