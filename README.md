@@ -30,8 +30,9 @@ with a screen reader.
   or the answers are reordered, and the form warns of that first.
 - **Put it back** if you serve another poll, or press "Back to the closest", by mistake. The ticket
   offers the counts, names and choices from just before, and Undo then works on those. It goes back
-  one step, so a later slip replaces an earlier one. The offer outlasts a reload, and serving the
-  same poll again or with a name corrected. It ends when you use it or make a trade.
+  one step, so a later slip replaces an earlier one, and the poll that you leave isn't kept. The offer
+  stays if you reload, or serve the same poll again, even with a name corrected. It ends when you use
+  it or make a trade.
 
 Tabs share one poll. A tab that hasn't yet heard that another has served a new poll makes its next
 trade on that new poll. The trade is listed and can be undone, but it ends the offer like any other.
@@ -117,7 +118,10 @@ These hold for every poll that has been read, and after any trades.
   line with its two totals ([trays.stet](site/src/trays.stet)).
 - Nothing on the counter or in the newsletter can change your saved counts or choices, so regrouping
   and pointing at a figure leave them alone. Only the form can, and the parts of the ticket that make
-  and undo trades ([app.stet](site/src/app.stet)).
+  and undo trades or put a poll back ([app.stet](site/src/app.stet)).
+- A slip sets aside exactly your pasted text and all your choices, and putting them back restores
+  just those. It never costs a choice that you've made since. Serving the same poll leaves them set
+  aside ([order.stet](site/src/order.stet)). Telling whether it's the same poll is only tested.
 - The table that's handed over to be copied or saved has each figure's sprinkles once, beside and
   under its own names, under either grouping ([layout.stet](site/src/newsletter/layout.stet)).
 - A figure that's rounded "one by one" is at its nearest whole number.
@@ -132,8 +136,10 @@ also rest on Stet's experimental model of a page.
   that no total is left out without a note. They check that no sum of the rest, and nothing that's
   named like a total or a subtotal, is counted without one. Others, in every alignment, check that no
   count is joined, cut or moved without one, nor a row mistaken for names or names for a row.
-- **What the form and the ticket's buttons save,** and so which choices are kept or taken back.
-  Drawn polls are served again in other forms, and with a name or a count changed.
+- **Which notes are warnings,** and that those come first, marked, with no green headline.
+- **That the form and the ticket's buttons make the right change to what's saved.** Drawn polls are
+  served again in other forms, and with a name or a count changed. Drawn sessions in two tabs mix
+  trades, slips, Undo and reloads, and check that "Put it back" shows what was there before.
 - **That a chain spares your earlier choices, is a shortest one, and then stays closest.** After up
   to twelve choices, polls of up to 3 by 3 are compared with a model that tries every rounding. A
   second model checks drawn polls of up to 7 by 7, and a few of 30 by 30, with counts in the billions.
@@ -170,7 +176,7 @@ The proof gives each line a level, such that no step climbs more than it costs. 
 |-|-|
 | rounding/ | The ledger, the search for chains, and their proofs |
 | poll, bookkeeping, sharing, promises | A poll, its hundred sprinkles, and their rules |
-| trades, choices, trays, audit, words | Other plain functions that the views draw from |
+| order, trades, choices, trays, audit, words | Other plain functions that the views draw from |
 | turns, tally | Proofs that trades pair up, and that distance counts each figure once |
 | shop, attention | The state: what's served, and what's being looked at |
 | paste/, counter/, ticket/, newsletter/ | The four parts of the page |
@@ -179,6 +185,7 @@ It uses Stet's look, data table, dialog, tabs, toasts and icons. These parts wer
 
 - Tooltips and hover cards, since one would cover the doughnuts that its chain runs through.
 - The data table's grid, since it edits a record's fields, and a poll's columns aren't known ahead.
-- extra/undo, since the saved list of choices is already the history.
+- extra/undo, since the saved list of choices is already the history, and a slip has one step back.
+- A toast for "Put it back", since the offer can stand for days, and would cover part of the page.
 - extra/zoomable, since a wide counter only needs to scroll.
 - uploads, since counts are pasted and nothing is sent anywhere.

@@ -41,6 +41,9 @@ All five have since been fixed. Where a paste can fairly be read in two ways, as
 
 ### For the owner to decide
 
+The owner has since answered these. The first now gets a warning, and the fifth has "Put it back".
+The rest stay as they are, and README.md gives each as a limit.
+
 - **Should a total that's slightly off, or a subtotal, get a warning?** By your rule neither does.
   `,A,B ⏎ Young,10,20 ⏎ Old,5,6 ⏎ All ages,15,27` is served as 83 people and not 41, which halves
   every figure. A weighted poll's totals are often one off like that. A row called Subtotal is
