@@ -19,11 +19,13 @@ with a screen reader.
   that a total which adds up was. Every other is a warning. Those come first and say "Warning", and
   the headline is only green when there are none. The poll can be served either way.
 - **Each doughnut is a cell,** and each sprinkle is one percent of everyone. The icing stands for
-  its column, and the sprinkles' color for its row.
+  its column, and the sprinkles' color for its row. An empty cell's doughnut has no icing.
 - **Group by** either question, and the doughnuts flip through the fryer onto new trays.
 - **Point at a doughnut or a total** to see which figures were rounded up, and the chain of trades
   that would round this one the other way. A tap or the arrow keys do the same.
 - **Click it** to hold the chain, and make the trades if you prefer that table. Undo takes them back.
+- **Switch the newsletter to "Each group"** for figures such as "31% of under 25s", as below. It
+  opens at "Everyone", and the switch isn't saved.
 - **Copy or save** the table for the newsletter. Your counts and choices stay in this browser. Names
   are kept as you typed them, so bring them into a spreadsheet as text, or 1-2 may become a date.
 - **Serve it again** to correct a name, and your choices are kept. They're cleared if a count changes
@@ -41,6 +43,37 @@ A poll usually has many honest tables. The page starts with a closest one, which
 of distances from the truth, counting cells and totals alike. So a total isn't always at its nearest
 whole number, and two equal counts may differ by a point. A chain changes as few figures as it can
 and then stays closest, except that it goes round your earlier choices wherever there's a way.
+
+### Each group
+
+The groups are the trays, so they follow "Group by". Each has a line with its shares, their total of
+100%, and its number under "People". The four versions, copying and saving all follow the switch.
+
+- A **share** is a cell's true percentage of its group. Those that aren't whole are ranked by their
+  fractions, largest first. Ties go to the larger count, and then to the earlier answer. They're
+  rounded up from the top until the line makes 100, and the rest are rounded down.
+- The last line, **Everyone,** has the counter's own totals, after any trades. So does a group whose
+  true shares are all exactly everyone's. A figure in such a line offers the counter's chain.
+- A group with **nobody** has dashes in every version, and 0 people. One with 1 to 29 has an asterisk,
+  and a footnote warns that it's **small.** The Everyone line isn't a group, and never has one.
+- **Point at any other share,** tap it, or reach it by Tab and the arrow keys, to see its people, its
+  true value and the one trade that would round it the other way. Going up, it takes from the
+  lowest-ranked share that's rounded up. Going down, it gives to the highest-ranked that's rounded
+  down. It passes over your earlier choices if it can, and otherwise says which it would reverse.
+- That trade joins your **one list of choices,** until a later trade moves it. It's undone, cleared,
+  put back and saved like any other, and it never moves a sprinkle. Regrouping and the switch keep
+  it, though they let go of a figure that you were holding in this table.
+- The ticket tells **closeness** apart: once for the counter, and once for each group with a choice.
+
+### Fit to print
+
+These go for both tables.
+
+- A figure that has somebody in it but is rounded to 0 is written "<1%" in the honest version, and
+  when it's copied or saved. It counts as 0 in its line's total.
+- A copied or saved table ends with a line that says what it's a percentage of, how many people
+  answered, and that figures are rounded down or up. Any footnote on small groups follows.
+- The corner has only the questions that you named, and is blank if you named none.
 
 ### Lined-up text
 
@@ -65,16 +98,16 @@ All that's said here of rows goes for columns too.
 - Any other row that's the sum of all the others, where there are at least two others, is **kept** as
   an answer. The form warns that everyone may be counted twice, and the poll can still be served.
 - Any other row that's kept, and isn't the only one kept, gets a **warning by its name** alone: if it's
-  named like a total, or any word of its name is total, totals, subtotal, sub-total or net. It's
-  counted as people, so delete it if it's a total or a subtotal.
+  named like a total, or any word of its name is total, totals, subtotal, subtotals, sub-total,
+  sub-totals or net. It's counted as people, so delete it if it's a total or a subtotal.
 - Once a total is left out, the rest are looked at again. A total that's given twice, as by "Base"
   and "All ages", is left out both times if there are at least two other rows.
 
 A paste can't always settle what's a total, so read the form's notes. An answer called Total is left
 out, and so is an "All" or "All of it" that happens to be the sum of the rest, or to equal the only
-other answer. Renaming it keeps it. A subtotal under any name but those above, such as "Under 45" or
-"Subtotals", is counted as people with no warning. So is an "N" that doesn't add up, or that has only
-one other row to add up.
+other answer. Renaming it keeps it. A subtotal under any name but those above, such as "Under 45", is
+counted as people with no warning. So is an "N" that doesn't add up, or that has only one other row
+to add up.
 
 Totals don't count toward the 30 rows and columns, but each has to be under ten billion. With them,
 there can be 100 rows and 100 columns.
