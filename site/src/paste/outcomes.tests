@@ -107,7 +107,7 @@ test "a row and a column that are one off each get a warning" {
 fn with_subtotal(line: Str) -> Text { "Age,Glazed,Jam\nYoung,10,20\nMiddle,5,6\n{line}Old,4,5" }
 
 test "a subtotal is served as people, with a warning" {
-  name = each("Subtotal", "Under 45 total", "NET: Under 45")
+  name = each("Subtotal", "Subtotals", "Sub-totals", "Under 45 total", "NET: Under 45")
   expect served(with_subtotal("{name},15,26\n")).said
     == ["91 people, in 4 rows and 2 columns.", counted("row", name)]
 }

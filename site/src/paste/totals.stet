@@ -147,9 +147,11 @@ fn likeness(name: Str) -> Likeness {
 }
 
 // Such a name is only warned of, and never gets its row left out.
-fn is_like_subtotal(name: Str) -> Bool {
-  plain_words(name).any(word => word is "total" | "totals" | "subtotal" | "sub-total" | "net")
-}
+fn is_like_subtotal(name: Str) -> Bool { plain_words(name).any(word => subtotal_words.has(word)) }
+
+const subtotal_words: List<Text> = [
+  "total", "totals", "subtotal", "subtotals", "sub-total", "sub-totals", "net",
+]
 
 // Words without capitals or punctuation. "All-nighters" and "Everyone's" are one word each.
 fn plain_words(name: Str) -> List<Text> {

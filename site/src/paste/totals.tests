@@ -29,7 +29,8 @@ fn Added.name(self, style: Style) -> Text {
 
 // Any word of a subtotal's name may give it away.
 fn Added.subtotal_name(self, style: Style, is_first: Bool) -> Text {
-  name = @dressed(pick(["Total", "Totals", "Subtotal", "Sub-total", "Net"], @word), style)
+  words = ["Total", "Totals", "Subtotal", "Subtotals", "Sub-total", "Sub-totals", "Net"]
+  name = @dressed(pick(words, @word), style)
   if is_first { name } else { "Young{if style == :spaces { ":" } else { " " }}{name}" }
 }
 
