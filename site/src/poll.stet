@@ -8,7 +8,9 @@ pub const max_count = 9_999_999_999
 pub type Count = Int where 0 <= it <= max_count
 pub type Answer = Int where 0 <= it < max_answers
 
-pub data Question { title: Text, answers: List<Text> } where 1 <= answers.size <= max_answers
+// A question that wasn't named in the paste has a title that's made up, such as "Column".
+pub data Question { title: Text, answers: List<Text>, is_named: Bool = true }
+  where 1 <= answers.size <= max_answers
 
 pub data Cell { row: Answer, column: Answer }
 pub Cell is Json

@@ -1,7 +1,7 @@
 // Lays out a poll as a table for print, with its totals at the right and along the bottom.
 import ../audit { ordinary_percent }
 import ../bookkeeping { figure_at }
-import ../poll { Cell, Figure, Poll }
+import ../poll { Cell, Figure, Poll, Question }
 import ../rounding/ledger { Spot }
 import ../sharing { Sharing }
 import ../trays { Grouping }
@@ -25,7 +25,16 @@ pub fn Version.entry(self, sharing: Sharing, figure: Figure) -> Text {
 
 pub fn headings(poll: Poll, grouping: Grouping) -> List<Text> {
   (down, across) = (grouping.down(poll), grouping.across(poll))
-  ["{down.title} / {across.title}"] + across.answers + ["Total"]
+  [corner(down, across)] + across.answers + ["Total"]
+}
+
+fn corner(down: Question, across: Question) -> Text {
+  match (down.is_named, across.is_named) {
+    (true, true) => "{down.title} / {across.title}"
+    (true, false) => down.title
+    (false, true) => across.title
+    (false, false) => ""
+  }
 }
 
 pub data Line { name: Text, figures: List<Figure> }
@@ -62,7 +71,7 @@ pub spec fn is_printed(printed: [List<Text>], sharing: Sharing, grouping: Groupi
   (down, across) = if grouping == :by_rows { (rows, columns) } else { (columns, rows) }
   printed.size == down.answers.size + 2
     and (every line in printed { line.size == across.answers.size + 2 })
-    and printed[0][0] == "{down.title} / {across.title}"
+    and printed[0][0] == named_questions(down, across)
     and every row in 0..=rows.answers.size {
       every column in 0..=columns.answers.size {
         (line, place) = if grouping == :by_rows { (row, column) } else { (column, row) }
@@ -72,6 +81,11 @@ pub spec fn is_printed(printed: [List<Text>], sharing: Sharing, grouping: Groupi
             == "{sharing.sprinkles(meeting(sharing.poll, row, column))}%"
       }
     }
+}
+
+spec fn named_questions(down: Question, across: Question) -> Str {
+  if not down.is_named { return if across.is_named { across.title } else { "" } }
+  if across.is_named { "{down.title} / {across.title}" } else { down.title }
 }
 
 spec fn meeting(poll: Poll, row: Size, column: Size) -> Figure {

@@ -63,7 +63,7 @@ test "the saved file has the same table, and no formula for a spreadsheet to run
   serve(tab, "Q;=1+1;No, thanks\nCafé;1;2")
   tab.click("Save it as CSV")
   expect tab.downloads()[0].text()
-    == "\u{feff}\"Q / Column\",\"'=1+1\",\"No, thanks\",\"Total\"\r\nCafé,33%,67%,100%\r\nTotal,33%,67%,100%\r\n"
+    == "\u{feff}\"Q\",\"'=1+1\",\"No, thanks\",\"Total\"\r\nCafé,33%,67%,100%\r\nTotal,33%,67%,100%\r\n"
 }
 
 // Copies and saves the table, and returns it if those two and the one on the page all agree.
@@ -130,6 +130,20 @@ test "awkward names are copied and saved as they are on the counter" {
   tab.click(if is_by_rows { "Q" } else { "Column" })
   expect read_out(printed(tab), is_by_rows) == on_counter(tab)
   expect on_counter(tab).has("\"Café\" · 5\" ring: 4%")
+}
+
+test "the corner has only the questions that were named" {
+  (corner, by_rows, by_columns) = each(
+    ("Age", "Age", "Age"),
+    ("/ Flavor", "Flavor", "Flavor"),
+    ("", "", ""),
+    ("Age / Column", "Age / Column", "Column / Age"),
+  )
+  tab = open_tab("/")
+  serve(tab, "{corner},Glazed,Jam\nYoung,10,20\nOld,5,6")
+  is_by_rows = each(true, false)
+  tab.click(css(".grouping button:{if is_by_rows { "first" } else { "last" }}-child"))
+  expect printed(tab)[0][0] == if is_by_rows { by_rows } else { by_columns }
 }
 
 test "pointing at an entry explains it on the ticket" {

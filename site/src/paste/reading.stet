@@ -168,5 +168,6 @@ fn question(title: Str, fallback: Str, headings: [Heading]) -> Question {
     if not seen.add(unicode.name_key(answer)) { fail Problem.repeated(answer) }
   }
 
-  Question { title: if title.is_blank() { fallback } else { title.trim() }, answers }
+  is_named = not title.is_blank()
+  Question { title: if is_named { title.trim() } else { fallback }, answers, is_named }
 }

@@ -22,8 +22,8 @@ test "the corner can be blank or missing" {
   poll = read(
     each("\tA\tB\nX\t1200\t0\nY\t7\t35", "A\tB\nX\t1200\t0\nY\t7\t35", "A B\nX 1200 0\nY 7 35")
   ).poll
-  expect poll.rows == Question { title: "Row", answers: ["X", "Y"] }
-  expect poll.columns == Question { title: "Column", answers: ["A", "B"] }
+  expect poll.rows == Question { title: "Row", answers: ["X", "Y"], is_named: false }
+  expect poll.columns == Question { title: "Column", answers: ["A", "B"], is_named: false }
   expect poll.counts == expected
 }
 
