@@ -3,15 +3,20 @@
 import ./poll { Cell, Figure, Poll, Question }
 import ./sharing { Sharing }
 
-pub data Doughnut { key cell: Cell, sprinkles: Int }
+pub data Doughnut { key cell: Cell, sprinkles: Int, is_iced: Bool }
 
 pub fn doughnuts(sharing: Sharing) -> List<Doughnut> {
   claim result.map(doughnut => doughnut.cell) == sharing.poll.cells()
   claim every doughnut in result {
     doughnut.sprinkles == sharing.sprinkles(:cell(doughnut.cell))
+      and doughnut.is_iced == (sharing.poll.counts[doughnut.cell.row][doughnut.cell.column] != 0)
   }
 
-  sharing.poll.cells().map(cell => Doughnut { cell, sprinkles: sharing.sprinkles(:cell(cell)) })
+  sharing.poll.cells().map(cell => Doughnut {
+    cell,
+    sprinkles: sharing.sprinkles(:cell(cell)),
+    is_iced: sharing.poll.people(:cell(cell)) > 0,
+  })
 }
 
 pub type Grouping = by_rows | by_columns

@@ -34,6 +34,11 @@ pub fn true_percent(poll: Poll, figure: Figure) -> Text {
   "{decimal(100 * poll.people(figure), poll.total())}%"
 }
 
+// A figure that has somebody in it mustn't look like an empty one.
+pub fn honest_percent(percent: Int, count: Int) -> Text {
+  if percent == 0 and count > 0 { "<1%" } else { "{percent}%" }
+}
+
 // A difference between two distances from the truth, which are multiplied by the poll's total.
 pub fn points(poll: Poll, distance: Int) -> Text {
   "{decimal(distance, poll.total())} {if distance == poll.total() { "point" } else { "points" }}"

@@ -11,10 +11,12 @@ pub view Pastry(doughnut: Doughnut) {
   <circle class="shadow" r="33.5" cy="4"/>
   <circle class="crust" r="33.5"/>
   <circle class="dough" r="33.5"/>
-  <g transform="rotate({recipe.twist(cell)})">
-    <path class="icing" d={recipe.icing_shape} fill={recipe.icing(cell.column)}/>
-  </g>
-  <path class="shine" d="M-35 -13A37 37 0 0 1 -13 -35"/>
+  if doughnut.is_iced {
+    <g transform="rotate({recipe.twist(cell)})">
+      <path class="icing" d={recipe.icing_shape} fill={recipe.icing(cell.column)}/>
+    </g>
+    <path class="shine" d="M-35 -13A37 37 0 0 1 -13 -35"/>
+  }
   <g transform="rotate({recipe.twist(cell)})" fill={recipe.sprinkle_color(cell.row)}>
     for at, perch in recipe.perches[..doughnut.sprinkles] key at {
       <g transform="translate({perch.at.pair()}) rotate({perch.degrees}) scale({size})">

@@ -16,7 +16,7 @@ pub table Version | title: Str {
 
 pub fn Version.entry(self, sharing: Sharing, figure: Figure) -> Text {
   match self {
-    :honest => "{sharing.sprinkles(figure)}%"
+    :honest => words.honest_percent(sharing.sprinkles(figure), sharing.poll.people(figure))
     :ordinary => "{ordinary_percent(sharing.poll, figure)}%"
     :truth => words.true_percent(sharing.poll, figure)
     :counts => sharing.poll.people(figure).with_commas()
@@ -75,12 +75,17 @@ pub spec fn is_printed(printed: [List<Text>], sharing: Sharing, grouping: Groupi
     and every row in 0..=rows.answers.size {
       every column in 0..=columns.answers.size {
         (line, place) = if grouping == :by_rows { (row, column) } else { (column, row) }
+        figure = meeting(sharing.poll, row, column)
         printed[line + 1][0] == (down.answers.get(line) else "Total")
           and printed[0][place + 1] == (across.answers.get(place) else "Total")
           and printed[line + 1][place + 1]
-            == "{sharing.sprinkles(meeting(sharing.poll, row, column))}%"
+            == in_print(sharing.sprinkles(figure), sharing.poll.people(figure))
       }
     }
+}
+
+spec fn in_print(percent: Int, people: Int) -> Str {
+  if percent != 0 or people == 0 { "{percent}%" } else { "<1%" }
 }
 
 spec fn named_questions(down: Question, across: Question) -> Str {

@@ -1,7 +1,8 @@
 import csv
 import test_tabs { BrowserTab, css, open_tab }
 import extra/data_table/clipboard_text
-import ../reading_back { label, open_saved, serve }
+import ../poll { Poll }
+import ../reading_back { doughnut, label, open_saved, serve }
 import ../samples { MediumPoll, picked, scattered }
 import ../words
 
@@ -102,6 +103,12 @@ fn on_counter(tab: BrowserTab) -> List<Text> {
     .sorted()
 }
 
+// In print, a figure is only 0% if nobody is in it.
+fn fit_to_print(poll: Poll, figures: [Text]) -> List<Text> {
+  empty = poll.figures().filter(it => poll.people(it) == 0).map(it => "{words.name(poll, it)}: 0%")
+  figures.map(it => if empty.has(it) { it } else { it.replace(": 0%", ": <1%") }).sorted()
+}
+
 test "what's shown, copied and saved has the counter's figures, by name" (
   drawn: MediumPoll,
   picks: [u8; 3],
@@ -112,15 +119,15 @@ test "what's shown, copied and saved has the counter's figures, by name" (
   tab.click(css(".grouping button", text: if is_by_rows { "Row" } else { "Column" }))
   table = printed(tab)
   expect table[0][0] == if is_by_rows { "Row / Column" } else { "Column / Row" }
-  expect read_out(table, is_by_rows) == on_counter(tab)
+  expect read_out(table, is_by_rows) == fit_to_print(poll, on_counter(tab))
 }
 
 test "the largest table is copied and saved in full" {
   set_time_limit(120s)
   poll = scattered(30, 30, :billions, 1)
   served = Sharing(poll)
-  expect read_out(printed(open_saved(poll, [])), true)
-    == poll.figures().map(it => "{words.name(poll, it)}: {served.sprinkles(it)}%").sorted()
+  figures = poll.figures().map(it => "{words.name(poll, it)}: {served.sprinkles(it)}%")
+  expect read_out(printed(open_saved(poll, [])), true) == fit_to_print(poll, figures)
 }
 
 test "awkward names are copied and saved as they are on the counter" {
@@ -144,6 +151,21 @@ test "the corner has only the questions that were named" {
   is_by_rows = each(true, false)
   tab.click(css(".grouping button:{if is_by_rows { "first" } else { "last" }}-child"))
   expect printed(tab)[0][0] == if is_by_rows { by_rows } else { by_columns }
+}
+
+test "a cell that's rounded to 0 is told from an empty one, in print and on the counter" {
+  tab = open_tab("/")
+  serve(tab, "Age,Glazed,Jam,Plain\nYoung,1,0,299\nOld,50,70,80")
+  expect printed(tab)[1] == ["Young", "<1%", "0%", "60%", "60%"]
+  tab.click("One by one")
+  expect entries(tab).starts_with("0% 0% 60% 60% ")
+  expect tab.count(css(".icing")) == 5 and tab.count(css("{doughnut(0, 1)} .icing")) == 0
+}
+
+test "so is a total" {
+  tab = open_tab("/")
+  serve(tab, "1,0,0\n0,0,999")
+  expect entries(tab) == "<1% 0% 0% <1% 0% 0% 100% 100% <1% 0% 100% 100%"
 }
 
 test "pointing at an entry explains it on the ticket" {
