@@ -62,15 +62,20 @@ pub fn texts(sharing: Sharing, grouping: Grouping) -> List<List<Text>> {
     [line.name] + line.figures.map(figure => Version.honest.entry(sharing, figure))
   })
 
-  [headings(sharing.poll, grouping)] + body
+  [headings(sharing.poll, grouping)] + body + [[source_line(sharing.poll, "everyone")]]
 }
 
-// This is written from a reader's side, so it shares none of the code above.
+pub fn source_line(poll: Poll, base: Str) -> Text {
+  "Percentages of {base}. {words.people(poll.total())} answered. Figures are rounded down or up so that they add up."
+}
+
+// This is written from a reader's side, so it shares only the last line's words with the code above.
 pub spec fn is_printed(printed: [List<Text>], sharing: Sharing, grouping: Grouping) -> Bool {
   (rows, columns) = (sharing.poll.rows, sharing.poll.columns)
   (down, across) = if grouping == :by_rows { (rows, columns) } else { (columns, rows) }
-  printed.size == down.answers.size + 2
-    and (every line in printed { line.size == across.answers.size + 2 })
+  printed.size == down.answers.size + 3
+    and (every line in printed[..printed.size - 1] { line.size == across.answers.size + 2 })
+    and printed[printed.size - 1] == [source_line(sharing.poll, "everyone")]
     and printed[0][0] == named_questions(down, across)
     and every row in 0..=rows.answers.size {
       every column in 0..=columns.answers.size {

@@ -4,7 +4,6 @@ import csv
 import fields
 import icons { Icon }
 import extra/data_table { Query }
-import extra/data_table/clipboard_text
 import widgets/tabs
 import widgets/toasts
 import ../attention
@@ -14,6 +13,7 @@ import ../poll { Figure, max_answers }
 import ../sharing { Sharing }
 import ../shop
 import ../trays { Grouping }
+import ./clipboard
 import ./layout { Version }
 
 var version = Version.honest
@@ -118,10 +118,10 @@ action copy_table(sharing: Sharing, grouping: Grouping) {
   skip if running
 
   claim before Clipboard.write(text) {
-    last layout.texts(sharing, grouping) returned printed and text == clipboard_text.write(printed)
+    last layout.texts(sharing, grouping) returned printed and text == clipboard.write(printed)
   }
 
-  if await Clipboard.write(clipboard_text.write(layout.texts(sharing, grouping))) {
+  if await Clipboard.write(clipboard.write(layout.texts(sharing, grouping))) {
     toasts.show("Copied. Paste it into a spreadsheet or a document.", kind: :success)
   } else {
     toasts.show("This browser wouldn't copy it. Save it as CSV instead.", kind: :error)

@@ -56,6 +56,7 @@ test "the honest table is what's copied, as it's grouped and with the editor's c
     "Noon\t20%\t33%\t53%",
     "Dusk\t6%\t0%\t6%",
     "Total\t37%\t63%\t100%",
+    "Percentages of everyone. 1,000 people answered. Figures are rounded down or up so that they add up.",
   ]
 }
 
@@ -64,11 +65,16 @@ test "the saved file has the same table, and no formula for a spreadsheet to run
   serve(tab, "Q;=1+1;No, thanks\nCafé;1;2")
   tab.click("Save it as CSV")
   expect tab.downloads()[0].text()
-    == "\u{feff}\"Q\",\"'=1+1\",\"No, thanks\",\"Total\"\r\nCafé,33%,67%,100%\r\nTotal,33%,67%,100%\r\n"
+    == "\u{feff}\"Q\",\"'=1+1\",\"No, thanks\",\"Total\"\r\nCafé,33%,67%,100%\r\nTotal,33%,67%,100%\r\n{source("everyone", "3 people")}\r\n"
+}
+
+fn source(base: Str, people: Str) -> Text {
+  "Percentages of {base}. {people} answered. Figures are rounded down or up so that they add up."
 }
 
 // Copies and saves the table, and returns it if those two and the one on the page all agree.
 fn printed(tab: BrowserTab) -> List<List<Text>> {
+  people = tab.texts(css("aside h2"))[0].cut_text(", 100 sprinkles").0
   (headings, names) = (tab.texts(css("thead th")), tab.texts(css("tbody b")))
   figures = tab.texts(css(".entry")).chunks(headings.size - 1).map(line => line.list())
   shown = [headings] + List.filled_by(names.size, at => [names[at]] + figures[at])
@@ -76,8 +82,9 @@ fn printed(tab: BrowserTab) -> List<List<Text>> {
   tab.click("Copy the honest table")
   tab.click("Save it as CSV")
   file = tab.downloads()[0].text()
-  expect clipboard_text.read(tab.copied() else "") == shown
-  expect csv.rows(file, ',').map(line => line.map(it => csv.unescape_formula(it))) == shown
+  in_full = shown + [[source("everyone", people)]]
+  expect clipboard_text.read(tab.copied() else "") == in_full
+  expect csv.rows(file, ',').map(line => line.map(it => csv.unescape_formula(it))) == in_full
   shown
 }
 
