@@ -128,3 +128,13 @@ test "a doughnut's icing matches its column's tag, and its sprinkles match its r
     == tab.attribute(css(icing), "stroke")
   expect tab.attribute(css("{doughnut(1, 2)} g[fill]"), "fill") == tab.attribute(css(color), "fill")
 }
+
+test "the fryer has its baskets and controls, and is no taller than the room above the trays" {
+  (width, room) = each((1300, 76.0 / 840.0), (390, 50.0 / 370.0))
+  tab = open_blank_tab()
+  tab.resize(width, 800)
+  tab.visit("/")
+  expect tab.count(css(".fryer .grip")) == 2 and tab.count(css(".fryer .dial")) == 2
+  expect tab.bounding_box(css(".fryer")).height
+    <= room * tab.bounding_box(css(".counter")).width + 1.0
+}

@@ -42,7 +42,7 @@ pub view Counter() {
       role="group"
       aria-label="Doughnuts"
     >
-      <Fryer area={@screen.fryer()}/>
+      <Fryer screen={@screen}/>
       <g opacity={@scene.tray_opacity()}>
         <Trays stage={@stage}/>
         <Labels/>

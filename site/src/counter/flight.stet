@@ -61,12 +61,12 @@ fn seated(stage: Stage, cell: Cell) -> Pose {
 
 // Doughnuts take the fryer's slots in turn, so their flips run along it as a wave.
 fn in_fryer(screen: Screen, turn: Int, count: Int) -> Pose {
-  fryer = screen.fryer()
-  radius = fryer.height * 0.34
-  length = fryer.width - fryer.height * 0.6
+  oil = screen.oil()
+  radius = oil.height * 0.42
+  length = oil.width - oil.height * 0.3
   slots = (length / (2.0 * radius)).to_int_clamped(1, count)
   across = (F64(turn % slots) + 0.5) / F64(slots) - 0.5
-  Pose { at: Point { x: fryer.center().x + across * length, y: fryer.center().y }, radius }
+  Pose { at: Point { x: oil.center().x + across * length, y: oil.center().y }, radius }
 }
 
 fn flipping(frying: Pose, share: F64) -> Pose {

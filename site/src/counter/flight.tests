@@ -16,6 +16,11 @@ test "every doughnut leaves its seat, turns over in the fryer and lands" (small:
     expect poses[0].facing == 1.0 and poses[100].facing == 1.0
     expect poses.any(pose => pose.facing < -0.9)
     expect poses.all(pose => pose.facing == 1.0 or pose.at.y < screen.fryer_height)
+    oil = screen.oil()
+    expect poses.all(pose => {
+      pose.facing == 1.0 or (pose.at.x - oil.center().x).abs() + pose.radius <= oil.width / 2.0
+    })
+
     for step in 1..=100 { expect is_near(poses[step - 1].at, poses[step].at, 75.0) }
   }
 }

@@ -1,5 +1,17 @@
-.vat { stroke: #8f97a3; stroke-width: 1 }
-.wire { stroke: #a8640a; stroke-opacity: 0.13; stroke-width: 1.5 }
+.steel { stroke: #8f97a3; stroke-width: 1 }
+.feet { stroke: #3d4149; stroke-width: 7; stroke-linecap: round }
+
+.mesh { stroke: #6b4a1c; stroke-opacity: 0.5; stroke-width: 1 }
+.wire { fill: none; stroke: #5f6672; stroke-width: 4.5; stroke-linecap: round }
+.gleam { stroke: #eef1f5; stroke-width: 2.2 }
+.grip { fill: var(--berry) }
+.eye { fill: #fff }
+
+.gauge, .dial { fill: #2f333a }
+text { font-size: 11px; font-weight: 700; text-anchor: middle; dominant-baseline: central; fill: #ffb347; user-select: none }
+.pointer { stroke: #fff; stroke-width: 2; stroke-linecap: round }
+.lamp { fill: #3aa76d; stroke: #5f6672 }
+.hot .lamp { fill: #ff4d2e }
 
 .bubble {
   fill: #fff3c455;

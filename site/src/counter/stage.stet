@@ -63,6 +63,13 @@ pub fn Screen.fryer(self) -> Area {
   Area { x: 1.0, y: 6.0, width: @width - 2.0, height: @fryer_height - 8.0 }
 }
 
+// The baskets' handles stick out at either end of the oil, and the controls are below it.
+pub fn Screen.oil(self) -> Area {
+  Area { x, y, width, height } = @fryer()
+  handle = height * 1.1
+  Area { x: x + handle, y, width: width - 2.0 * handle, height: height * 0.68 }
+}
+
 fn Stage.left_of(self, place: Int) -> F64 {
   if place == 0 { 0.0 } else { @screen.tag_width + @pitch.x * F64(place - 1) }
 }
