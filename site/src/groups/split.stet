@@ -1,0 +1,140 @@
+// Splits one hundred points among a group's answers. Each line is rounded by itself, so this needs
+// none of the counter's chains.
+import ../poll { Answer, max_answers, max_count }
+import ../sharing { Rounded }
+
+pub type People = Int where 0 <= it <= max_count * max_answers * max_answers
+pub type Percent = Int where 0 <= it <= 100
+
+pub type Split {
+  pub readonly counts: List<People>,
+  pub readonly percents: List<Percent>,
+  pub readonly people: People,
+}
+  claim @counts.size <= max_answers and @people == @counts.sum() and @people > 0
+  claim is_honest(@percents, @counts, @people)
+
+// The shares add up to 100, and each is less than a point from the truth.
+pub spec fn is_honest(percents: [Percent], counts: [People], people: Int) -> Bool {
+  percents.sum() == 100 and are_near(percents, counts, people)
+}
+
+spec fn are_near(percents: [Percent], counts: [People], people: Int) -> Bool {
+  percents.size == counts.size
+    and every at in 0..counts.size { -people < percents[at] * people - 100 * counts[at] < people }
+}
+
+// Of two shares, the one with the larger rank has the better case for being rounded up.
+type Rank = (Int, Int, Int)
+
+fn rank(counts: [People], people: People, at: Answer) -> Rank {
+  require at < counts.size and people > 0
+
+  (100 * counts[at] % people, counts[at], -at)
+}
+
+fn places(size: Size) -> List<Answer> {
+  require size <= max_answers
+
+  List.filled_by(size, at => at)
+}
+
+pub fn Split.new(take counts: List<People>, people: People) -> Split {
+  require counts.size <= max_answers and people == counts.sum() and people > 0
+  claim result.counts == counts and result.is_by_rank()
+  claim terminates
+  claim never panics
+
+  var percents: List<Percent> = counts.map(count => 100 * count / people)
+  while percents.sum() < 100 {
+    next = places(counts.size)
+      .filter(at => percents[at] * people < 100 * counts[at])
+      .max_by(at => rank(counts, people, at))
+    percents[next else panic("a line that's short has a share that's rounded down")] += 1
+  }
+
+  Split { counts, percents, people }
+}
+
+// Every share that's rounded up outranks every one that's rounded down.
+pub spec fn Split.is_by_rank(self) -> Bool {
+  every up in 0..@counts.size {
+    every down in 0..@counts.size {
+      if @rounded(up) == :up and @rounded(down) == :down { @outranks(up, down) }
+    }
+  }
+}
+
+// This is the rule in the ticket's words, so it doesn't use `rank`.
+spec fn Split.outranks(self, a: Size, b: Size) -> Bool {
+  require a < @counts.size and b < @counts.size
+
+  (of_a, of_b) = (100 * @counts[a] % @people, 100 * @counts[b] % @people)
+  if of_a != of_b { return of_a > of_b }
+  if @counts[a] != @counts[b] { @counts[a] > @counts[b] } else { a < b }
+}
+
+// How far a share is above its true percentage, multiplied by the group's size.
+pub fn Split.excess(self, at: Size) -> Int {
+  require at < @counts.size
+
+  @percents[at] * @people - 100 * @counts[at]
+}
+
+pub fn Split.rounded(self, at: Size) -> Rounded {
+  require at < @counts.size
+
+  excess = @excess(at)
+  if excess > 0 { :up } else if excess < 0 { :down } else { :exactly }
+}
+
+// The distances of all the shares from the truth, added up, and multiplied by the group's size.
+pub fn Split.distance(self) -> Int { places(@counts.size).sum(at => @excess(at).abs()) }
+
+// Rounds a share the other way, and returns the one that it traded a point with. That's only in
+// `kept` if there's no other. A whole share has no trade.
+pub fn Split.switch(edit self, at: Answer, kept: [Answer]) -> Answer? {
+  require at < @counts.size
+  claim @counts == old @counts and @people == old @people
+  claim (result is none) == (old @rounded(at) == :exactly)
+  claim if result is some(partner) { (old self).is_partner(partner, at, kept) }
+  claim every other in 0..@counts.size {
+    (@percents[other] != old @percents[other])
+      == (result is some(partner) and (other == at or other == partner))
+  }
+
+  claim never panics
+
+  rounded = @rounded(at)
+  if rounded == :exactly { return none }
+  others =
+    places(@counts.size).filter(other => @rounded(other) != rounded and @rounded(other) != :exactly)
+  found = if rounded == :down {
+    others.min_by(other => (kept.has(other), rank(@counts, @people, other)))
+  } else {
+    others.max_by(other => (not kept.has(other), rank(@counts, @people, other)))
+  }
+
+  partner = found else panic("a line that adds up is rounded both ways, or not at all")
+  (giver, taker) = if rounded == :up { (at, partner) } else { (partner, at) }
+  @percents[giver] -= 1
+  @percents[taker] += 1
+  partner
+}
+
+// Going up, a share takes from the lowest-ranked that's rounded up. Going down, it gives to the
+// highest-ranked that's rounded down. Either way, it passes over those in `kept` if it can.
+spec fn Split.is_partner(self, partner: Answer, at: Answer, kept: [Answer]) -> Bool {
+  require at < @counts.size
+
+  opposite: Rounded = if @rounded(at) == :up { :down } else { :up }
+  partner < @counts.size and @rounded(partner) == opposite and every other in 0..@counts.size {
+    if other != partner and @rounded(other) == opposite {
+      if kept.has(other) != kept.has(partner) {
+        kept.has(other)
+      } else {
+        @outranks(other, partner) == (opposite == :up)
+      }
+    }
+  }
+}
