@@ -56,6 +56,14 @@ pub fn Split.new(take counts: List<People>, people: People) -> Split {
   Split { counts, percents, people }
 }
 
+// A line whose figures were settled elsewhere.
+pub fn Split.of(take counts: List<People>, take percents: List<Percent>, people: People) -> Split {
+  require counts.size <= max_answers and people == counts.sum() and people > 0
+  proved require is_honest(percents, counts, people)
+
+  Split { counts, percents, people }
+}
+
 // Every share that's rounded up outranks every one that's rounded down.
 pub spec fn Split.is_by_rank(self) -> Bool {
   every up in 0..@counts.size {
