@@ -6,7 +6,14 @@ pub fn ordinary_percent(poll: Poll, figure: Figure) -> Int {
   require poll.has(figure)
   claim -poll.total() < 2 * (result * poll.total() - 100 * poll.people(figure)) <= poll.total()
 
-  (200 * poll.people(figure) + poll.total()) / (2 * poll.total())
+  nearest_percent(poll.people(figure), poll.total())
+}
+
+pub fn nearest_percent(count: Int, people: Int) -> Int {
+  require 0 <= count <= people and people > 0
+  claim -people < 2 * (result * people - 100 * count) <= people
+
+  (200 * count + people) / (2 * people)
 }
 
 // `mismatches` are the totals of rows and columns that aren't the sum of their cells.

@@ -70,3 +70,19 @@ pub fn marked(tab: BrowserTab, group: Str) -> List<Text> {
     name_near(tab, position(tab, css("{group} > g:nth-of-type({at + 1})")))
   })
 }
+
+// The newsletter's table, with a line of text for each of its own.
+pub fn table_lines(tab: BrowserTab) -> List<Text> {
+  (names, entries) = (tab.texts(css("tbody b")), tab.texts(css(".entry")))
+  figures = entries.chunks(entries.size / names.size).map(line => line.join(" "))
+  List.filled_by(names.size, at => "{names[at]}: {figures[at]}")
+}
+
+// Opens the page with the switch at "Each group", and the readers' poll unless counts are given.
+pub fn open_groups(counts: Str = "") -> BrowserTab {
+  tab = open_tab("/")
+  tab.set_frame_rate(4)
+  if not counts.is_empty() { serve(tab, counts) }
+  tab.click("Each group")
+  tab
+}

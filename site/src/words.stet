@@ -31,8 +31,10 @@ pub fn decimal(amount: Int, divisor: Int) -> Text {
 }
 
 pub fn true_percent(poll: Poll, figure: Figure) -> Text {
-  "{decimal(100 * poll.people(figure), poll.total())}%"
+  percent_of(poll.people(figure), poll.total())
 }
+
+pub fn percent_of(count: Int, whole: Int) -> Text { "{decimal(100 * count, whole)}%" }
 
 // A figure that has somebody in it mustn't look like an empty one.
 pub fn honest_percent(percent: Int, count: Int) -> Text {

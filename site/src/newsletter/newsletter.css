@@ -1,13 +1,18 @@
 h2 { margin: 0; font-size: 1.45rem }
 .newsletter { padding: 18px clamp(12px, 2vw, 20px) }
 .newsletter :global(tr) { --row-background: #fff }
-.footnote { margin: 10px 0 0; color: var(--faint-ink) }
+.newsletter :global(.footnote) { margin: 10px 0 0; color: var(--faint-ink) }
 
-.entry { display: inline-block; width: auto; margin-right: -6px; padding: 2px 6px; border-radius: 6px; font-variant-numeric: tabular-nums }
-.total { font-weight: 700 }
-.up::before { content: "▲" / "rounded up to"; margin-right: 4px; font-size: 0.7em; color: #b87a00 }
-.wrong { color: var(--loss); text-decoration: underline wavy 1.5px; text-underline-offset: 4px }
-.shown { background: var(--tray); box-shadow: inset 0 0 0 1.5px var(--berry) }
+.base { display: flex; gap: 10px; align-items: center; margin: 8px 0; font-weight: 600 }
+.base button[aria-pressed="true"] { color: #fff; background: var(--ink) }
+
+/* Both tables have these. */
+.newsletter :global(.entry) { display: inline-block; width: auto; margin-right: -6px; padding: 2px 6px; border-radius: 6px; font-variant-numeric: tabular-nums }
+.newsletter :global(.total) { font-weight: 700 }
+.newsletter :global(.up)::before { content: "▲" / "rounded up to"; margin-right: 4px; font-size: 0.7em; color: #b87a00 }
+.newsletter :global(.people) { color: var(--faint-ink) }
+.newsletter :global(.wrong) { color: var(--loss); text-decoration: underline wavy 1.5px; text-underline-offset: 4px }
+.newsletter :global(.shown) { background: var(--tray); box-shadow: inset 0 0 0 1.5px var(--berry) }
 
 /* Here the ticket is above the table, which would jump about as the ticket changed. */
 @media (width < 1040px) {

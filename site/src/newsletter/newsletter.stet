@@ -1,21 +1,23 @@
 // The table that goes in the newsletter, with the other versions of it to check against.
 import browser
 import csv
-import fields
 import icons { Icon }
-import extra/data_table { Query }
 import widgets/tabs
 import widgets/toasts
 import ../attention
 import ../audit { Audit, ordinary_percent }
 import ../counter/fryer
-import ../poll { Figure, max_answers }
+import ../poll { Figure }
 import ../sharing { Sharing }
 import ../shop
 import ../trays { Grouping }
 import ./clipboard
+import ./group_sheet { GroupSheet }
 import ./layout { Version }
+import ./printing { Base }
+import ./sheet { Sheet }
 
+pub var base = Base.everyone
 var version = Version.honest
 
 live lines = layout.lines(shop.sharing.poll, fryer.grouping)
@@ -37,14 +39,22 @@ pub view Newsletter() {
     <header>
       <h2 id="newsletter-title">"For the newsletter"</h2>
       <div class="row">
-        <button on.click={copy_table(shop.sharing, fryer.grouping)}>
+        <button on.click={copy_table(shop.sharing, fryer.grouping, @base)}>
           <Icon name={icons.clipboard_copy}/>"Copy the honest table"
         </button>
-        <button on.click={download_table(shop.sharing, fryer.grouping)}>
+        <button on.click={download_table(shop.sharing, fryer.grouping, @base)}>
           <Icon name={icons.download}/>"Save it as CSV"
         </button>
       </div>
     </header>
+    <div class="base">
+      <span id="base">"Percentages of"</span>
+      <div class="segmented" role="group" aria-labelledby="base">
+        for item in Base.all {
+          <button aria-pressed={item == @base} on.click={@base = item}>{item.title}</button>
+        }
+      </div>
+    </div>
     <tabs.Tabs
       id="versions"
       aria-label="Version"
@@ -55,8 +65,10 @@ pub view Newsletter() {
       view label(item) { {item.title} }
     </tabs.Tabs>
     <tabs.Panel id="versions">
-      <Sheet/>
-      <p class="footnote">{footnote(@version)}</p>
+      match @base {
+        :everyone => <EveryoneSheet/>
+        :each_group => <GroupSheet version={@version}/>
+      }
     </tabs.Panel>
   </section>
 }
@@ -68,33 +80,17 @@ table footnote(shown: Version) -> Str {
   :counts   => "The number of people in each cell."
 }
 
-// The table's columns depend on the poll, so a row is only a position in `lines`.
-data Row { line: Int }
-Row is fields.Fields
-
-view Sheet() {
-  live rows = List.filled_by(@lines.size, line => Row { line })
-  live columns = {
-    headings = layout.headings(shop.sharing.poll, fryer.grouping)
-    List.filled_by(
-      headings.size,
-      at => data_table.column("{at}", headings[at], numeric: at > 0, has_data: false),
-    )
-  }
-
-  live table =
-    data_table.table(@rows, row => "{row.line}", @columns, Query { page_size: max_answers + 1 })
-
-  <data_table.Table table={@table} label="The poll" cards={false} class="pin-first">
-    view cell(row, field) {
-      line = @lines.get(row.line) else return
-      match field.to_int() {
-        0 => <b>{line.name}</b>
-        some(place) if line.figures.get(place - 1) is some(figure) => <Entry figure={figure}/>
-        else => {}
-      }
+view EveryoneSheet() {
+  <Sheet
+    headings={layout.headings(shop.sharing.poll, fryer.grouping)}
+    names={@lines.map(line => line.name)}
+  >
+    view entry(at, place) {
+      line = @lines.get(at) else return
+      if line.figures.get(place) is some(figure) { <Entry figure={figure}/> }
     }
-  </data_table.Table>
+  </Sheet>
+  <p class="footnote">{footnote(@version)}</p>
 }
 
 // The keyboard reaches each figure on the counter, so Tab doesn't stop at them again here.
@@ -114,24 +110,27 @@ view Entry(figure: Figure) {
   </button>
 }
 
-action copy_table(sharing: Sharing, grouping: Grouping) {
+action copy_table(sharing: Sharing, grouping: Grouping, base: Base) {
   skip if running
 
   claim before Clipboard.write(text) {
-    last layout.texts(sharing, grouping) returned printed and text == clipboard.write(printed)
+    last printing.texts(sharing, grouping, base) returned printed
+      and text == clipboard.write(printed)
   }
 
-  if await Clipboard.write(clipboard.write(layout.texts(sharing, grouping))) {
+  if await Clipboard.write(clipboard.write(printing.texts(sharing, grouping, base))) {
     toasts.show("Copied. Paste it into a spreadsheet or a document.", kind: :success)
   } else {
     toasts.show("This browser wouldn't copy it. Save it as CSV instead.", kind: :error)
   }
 }
 
-fn download_table(sharing: Sharing, grouping: Grouping) {
-  claim before save_as_csv(printed) { last layout.texts(sharing, grouping) returned printed }
+fn download_table(sharing: Sharing, grouping: Grouping, base: Base) {
+  claim before save_as_csv(printed) {
+    last printing.texts(sharing, grouping, base) returned printed
+  }
 
-  save_as_csv(layout.texts(sharing, grouping))
+  save_as_csv(printing.texts(sharing, grouping, base))
 }
 
 fn save_as_csv(printed: List<List<Text>>) {

@@ -1,0 +1,20 @@
+// Which of the two tables is handed over to be copied or saved.
+import ../sharing { Sharing }
+import ../trays { Grouping }
+import ./group_layout
+import ./layout
+
+// What the newsletter's figures are percentages of.
+pub table Base | title: Str {
+  everyone     | "Everyone"
+  each_group   | "Each group"
+}
+
+pub fn texts(sharing: Sharing, grouping: Grouping, base: Base) -> List<List<Text>> {
+  claim if base == :everyone { layout.is_printed(result, sharing, grouping) }
+
+  match base {
+    :everyone => layout.texts(sharing, grouping)
+    :each_group => group_layout.texts(sharing, grouping)
+  }
+}
