@@ -13,7 +13,7 @@ pub live shown: Figure? = {
 
 // What it would take to round that figure the other way.
 pub live alternative: Alternative? = if @shown is some(figure) {
-  trades.alternative(shop.sharing, figure, shop.kept)
+  trades.alternative(shop.sharing, figure, shop.kept_figures)
 } else {
   none
 }

@@ -1,5 +1,7 @@
-// An editor may prefer another honest table to the closest one. Each of her choices is a figure to
-// round the other way.
+// An editor may prefer another honest table to the closest one. Each of her choices is a figure or
+// a share to round the other way. Those on the counter are replayed apart from each group's.
+import ./choice { Choice }
+import ./groups/groups { Group, Shares }
 import ./poll { Figure, Poll, Question }
 import ./sharing { Sharing }
 import ./trades { alternative }
@@ -69,4 +71,32 @@ fn Chosen.after(take self, figure: Figure) -> Chosen {
   kept.retain(earlier => not changed.has(earlier))
   if not changed.is_empty() { kept.push(figure) }
   Chosen { sharing, kept }
+}
+
+// A group's line after her choices within it. It's none if nobody is in the group.
+pub fn shares(sharing: Sharing, group: Group, choices: [Choice]) -> Shares? {
+  require group.is_in(sharing.poll)
+
+  var line = try groups.first_shares(sharing, group)
+  for choice in choices {
+    if choice is :share(share) and share.group == group { line = line.after(share.answer) }
+  }
+
+  line
+}
+
+// Her one list, which has the choices that still stand, in the order that she last made them.
+pub fn standing(chosen: Chosen, choices: [Choice]) -> List<Choice> {
+  var made = List<Choice>()
+  for choice in choices {
+    made.retain(earlier => earlier != choice)
+    made.push(choice)
+  }
+
+  made.filter(choice => match choice {
+    :figure(figure) => chosen.kept.has(figure)
+    :share(share) => share.group.is_in(chosen.sharing.poll)
+      and shares(chosen.sharing, share.group, choices) is some(line)
+      and line.kept.has(share.answer)
+  })
 }

@@ -1,5 +1,8 @@
+import ./choice { figures_among }
+import ./groups/groups { Share }
+import ./groups/model as line_model
 import ./model { Rank }
-import ./samples { MediumPoll, SmallPoll, Spread, picked, poll_of, scattered }
+import ./samples { MediumPoll, SmallPoll, Spread, picked, picked_choice, poll_of, scattered }
 
 test "choices that aren't in the poll, or have no other rounding, are skipped" {
   closest = Sharing(poll_of([[1, 2]]))
@@ -88,6 +91,54 @@ test "and so it does in the largest polls, however much is kept" {
     for at in 0..figures.size by 118 {
       expect rank_of_choice(now, figures[at])
         == model.best_change(poll.counts, figures_of(closest), at, places(closest, kept))
+    }
+  }
+}
+
+test "a share that isn't in the poll, is whole, or has no rounding of its own is skipped" {
+  closest = Sharing(poll_of([[1, 1, 1], [1, 3, 4], [0, 0, 0], [7, 5, 4]]))
+  made = [(0, 1), (1, 2), (1, 3), (2, 0), (4, 0), (1, 0)].map(((row, answer)) => {
+    Choice.share(Share { group: Group { grouping: :by_rows, answer: row }, answer })
+  })
+
+  expect standing(replay(closest, figures_among(made)), made) == made[5..]
+}
+
+// The model's line for a group that's rounded by itself.
+fn modeled(poll: Poll, group: Group, made: [Choice]) -> line_model.Line? {
+  lines = poll.counts.map(row => row.map(count => Int(count)))
+  by_columns = List.filled_by(poll.width(), column => lines.map(row => row[column]))
+  (own, other) = if group.grouping == :by_rows { (lines, by_columns) } else { (by_columns, lines) }
+  counts = own[group.answer]
+  scaled = other.map(line => i128(line.sum()) * counts.sum())
+  if counts.map(count => i128(count) * poll.total()) == scaled { return none }
+  var line = line_model.Line(counts)
+  for choice in made {
+    if choice is :share(share) and share.group == group { _ = line.choose(share.answer) }
+  }
+
+  line
+}
+
+test "choices of both kinds make one list, and each group has just its own trades" (
+  small: SmallPoll,
+  picks: List<u8>,
+) {
+  poll = small.poll()
+  made = picks.map(pick => picked_choice(poll, pick))
+  var listed = List<Choice>()
+  for at, choice in made {
+    so_far = made[..=at]
+    chosen = replay(Sharing(poll), figures_among(so_far))
+    listed = (listed.filter(earlier => earlier != choice) + [choice]).filter(it => match it {
+      :figure(figure) => chosen.kept.has(figure)
+      :share(share) => modeled(poll, share.group, so_far)?.kept.has(share.answer) == true
+    })
+
+    expect standing(chosen, so_far) == listed and figures_among(listed) == chosen.kept
+    if choice is :share(share) and modeled(poll, share.group, so_far) is some(line) {
+      expect shares(chosen.sharing, share.group, so_far)?.split.percents.map(it => Int(it))
+        == line.percents
     }
   }
 }

@@ -1,15 +1,15 @@
 // What's saved of an editor's work: her counts, her choices, and what her last slip replaced.
 import json { Json }
+import ./choice { Choice }
 import ./examples { Example }
-import ./poll { Figure }
 
-pub data Earlier { text: Text, choices: List<Figure> }
+pub data Earlier { text: Text, choices: List<Choice> }
 pub Earlier is Json
 
 // The counts are kept as they were pasted, so that they can be edited again.
 pub type Order {
   pub readonly text: Text = Example.flavors.text,
-  pub readonly choices: List<Figure> = [],
+  pub readonly choices: List<Choice> = [],
   pub readonly earlier: Earlier? = none,
 }
   // Putting the earlier work back never costs her a choice that she has made since.
@@ -31,11 +31,11 @@ pub fn Order.serve(edit self, text: Str, is_same_poll: Bool) {
   @text = text
 }
 
-pub fn Order.choose(edit self, figure: Figure) {
-  claim self == Order { text: old @text, choices: old @choices + [figure], earlier: none }
+pub fn Order.choose(edit self, choice: Choice) {
+  claim self == Order { text: old @text, choices: old @choices + [choice], earlier: none }
 
   @earlier = none
-  @choices.push(figure)
+  @choices.push(choice)
 }
 
 pub fn Order.undo_choice(edit self) {

@@ -70,6 +70,20 @@ test "what the page saved before it had the offer still opens, with its choices"
   expect_her_choice(tab)
 }
 
+// The list and the table here are what that page showed.
+test "so does what it saved before there were shares, with each kind of figure set aside" {
+  tab = open_tab("/")
+  text = `"Age,Glazed,Jam,Plain\nYoung,10,20,8\nOld,5,6,4"`
+  choices = `[{"cell":{"row":0,"column":0}},"everyone",{"row":1},{"column":1}]`
+  earlier = "\{\"text\":{text},\"choices\":{choices}}"
+  tab.store(:local, "order", "\{\"text\":\"1,2\",\"choices\":[],\"earlier\":{earlier}}")
+  tab.reload()
+  tab.click("Put it back")
+  expect tab.texts(css(".choices li")) == ["Old is 28", "Jam is 50"]
+  expect tab.texts(css(".entry")).join(" ") == "19% 38% 15% 72% 9% 12% 7% 28% 28% 50% 22% 100%"
+  expect (tab.stored(:local, "order") else "").contains(choices)
+}
+
 test "a poll is put back even if the browser won't save it" {
   tab = with_a_choice()
   tab.set_storage_full(true)

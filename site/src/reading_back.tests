@@ -17,9 +17,13 @@ pub fn choose(tab: BrowserTab, name: Str) {
 
 // Opens the page as someone would find it who had served this poll and made these choices.
 pub fn open_saved(poll: Poll, choices: List<Figure>) -> BrowserTab {
+  open_with_choices(poll, json.encode(choices))
+}
+
+pub fn open_with_choices(poll: Poll, choices: Str) -> BrowserTab {
   tab = open_tab("/")
   text = json.encode(Style.tabs.write(entries_of(poll)))
-  tab.store(:local, "order", "\{\"text\":{text},\"choices\":{json.encode(choices)}}")
+  tab.store(:local, "order", "\{\"text\":{text},\"choices\":{choices}}")
   tab.set_frame_rate(4)
   tab
 }

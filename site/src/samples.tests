@@ -1,5 +1,7 @@
 // Polls for tests to share.
 import random
+import ./choice { Choice }
+import ./groups/groups { Group, Share }
 import ./poll { Count, Figure, Poll, Question, max_count }
 
 // The rows are named "R1", "R2" and so on, and the columns "C1", "C2".
@@ -56,4 +58,21 @@ pub fn MediumPoll.poll(self) -> Poll { scattered(@height, @width, @spread, @seed
 pub fn picked(poll: Poll, pick: u8) -> Figure {
   figures = poll.figures()
   figures[Int(pick) % figures.size]
+}
+
+// A figure on the counter, or a cell's share of its row or of its column.
+pub fn picked_choice(poll: Poll, pick: u8) -> Choice {
+  cells = poll.cells()
+  cell = cells[Int(pick / 3) % cells.size]
+  match pick % 3 {
+    0 => :share(Share {
+      group: Group { grouping: :by_rows, answer: cell.row },
+      answer: cell.column,
+    })
+    1 => :share(Share {
+      group: Group { grouping: :by_columns, answer: cell.column },
+      answer: cell.row,
+    })
+    else => :figure(picked(poll, pick / 3))
+  }
 }

@@ -1,10 +1,12 @@
 // The poll that's being served, and how its sprinkles are shared.
 import storage
+import ./choice { Choice, figures_among }
 import ./choices
 import ./examples { Example }
+import ./groups/groups { Group, Shares }
 import ./order { Order }
 import ./paste/reading
-import ./poll { Figure, Poll }
+import ./poll { Poll }
 import ./sharing { Sharing }
 
 live order = storage.slot("order", Order())
@@ -13,9 +15,13 @@ pub live text = @order.value.text
 live served = poll_in(@text)
 pub live closest = Sharing(@served)
 
-live chosen = choices.replay(@closest, @order.value.choices)
+pub live made = @order.value.choices
+live chosen = choices.replay(@closest, figures_among(@made))
 pub live sharing = @chosen.sharing
-pub live kept = @chosen.kept
+pub live kept_figures = @chosen.kept
+pub live kept = choices.standing(@chosen, @made)
+
+pub fn shares(group: Group) -> Shares? { choices.shares(@sharing, group, @made) }
 
 // What her last slip replaced, for as long as it can be put back.
 pub live earlier = @order.value.earlier
@@ -33,7 +39,7 @@ pub fn serve(text: Str) {
   @order.change(it => it.serve(text, choices.carry_over(poll_in(it.text), poll_in(text))))
 }
 
-pub fn choose(figure: Figure) { @order.change(it => it.choose(figure)) }
+pub fn choose(choice: Choice) { @order.change(it => it.choose(choice)) }
 
 pub fn undo_choice() { @order.change(it => it.undo_choice()) }
 

@@ -1,5 +1,6 @@
 // Each cell is one doughnut, and the doughnuts that share an answer sit on one tray. A grouping
 // only chooses where each one sits, so it has no way to move a sprinkle from one to another.
+import json { Json }
 import ./poll { Cell, Figure, Poll, Question }
 import ./sharing { Sharing }
 
@@ -20,6 +21,7 @@ pub fn doughnuts(sharing: Sharing) -> List<Doughnut> {
 }
 
 pub type Grouping = by_rows | by_columns
+pub Grouping is Json
 
 // The question that has a tray for each answer.
 pub fn Grouping.down(self, poll: Poll) -> read Question {

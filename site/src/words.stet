@@ -1,4 +1,5 @@
 // How figures are named and numbers are written.
+import ./groups/groups { Share, answer_total }
 import ./poll { Figure, Poll, Question }
 
 pub fn name(poll: Poll, figure: Figure) -> Text {
@@ -8,6 +9,10 @@ pub fn name(poll: Poll, figure: Figure) -> Text {
     :column(column) => total_name(poll.columns, column, poll.rows, "column")
     :everyone => "Everyone"
   }
+}
+
+pub fn answer_name(poll: Poll, share: Share) -> Text {
+  name(poll, answer_total(share.group.grouping, share.answer))
 }
 
 // Both questions may have an answer such as Yes, and its totals then say which is meant.

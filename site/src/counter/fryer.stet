@@ -70,8 +70,24 @@ pub view Fryer(screen: Screen) {
 // `half` is how far the oil reaches on each side of the middle.
 view Vat(half: F64) {
   <path class="feet" d="M{20.0 - half} 72h22M{half - 20.0} 72h-22"/>
-  <rect class="steel" x={-half - 7.0} y="44" width={2.0 * half + 14.0} height="28" rx="6" fill="url(#steel)"/>
-  <rect class="steel" x={-half - 10.0} y="0" width={2.0 * half + 20.0} height="52" rx="9" fill="#dfe3e9"/>
+  <rect
+    class="steel"
+    x={-half - 7.0}
+    y="44"
+    width={2.0 * half + 14.0}
+    height="28"
+    rx="6"
+    fill="url(#steel)"
+  />
+  <rect
+    class="steel"
+    x={-half - 10.0}
+    y="0"
+    width={2.0 * half + 20.0}
+    height="52"
+    rx="9"
+    fill="#dfe3e9"
+  />
   <rect class="steel" x={-half} y="4" width={2.0 * half} height="44" rx="6" fill="url(#oil)"/>
   for bubble in 0..(half / 12.0).to_int_clamped(0, 100) {
     <circle

@@ -1,13 +1,16 @@
 // A group is the people on one tray, and its shares are percentages of just those people.
+import json { Json }
 import ../poll { Answer, Cell, Figure, Poll }
 import ../sharing { Sharing }
 import ../trays { Grouping }
 import ./split { People, Percent, Split }
 
 pub data Group { grouping: Grouping, answer: Answer }
+pub Group is Json
 
 // The part of a group that gave an answer to the other question.
 pub data Share { group: Group, answer: Answer }
+pub Share is Json
 
 pub fn Group.is_in(self, poll: Poll) -> Bool { poll.has(@total()) }
 
@@ -20,6 +23,8 @@ pub fn Group.total(self) -> Figure {
 pub fn answer_total(grouping: Grouping, answer: Answer) -> Figure {
   if grouping == :by_rows { :column(answer) } else { :row(answer) }
 }
+
+pub fn Share.is_in(self, poll: Poll) -> Bool { poll.has(:cell(@cell())) }
 
 pub fn Share.cell(self) -> Cell {
   if @group.grouping == :by_rows {
@@ -48,11 +53,11 @@ fn counts_in(poll: Poll, group: Group) -> List<People> {
 }
 
 // A group whose true shares are all exactly everyone's `follows_counter`, and has no rounding of
-// its own.
-pub data Shares { split: Split, follows_counter: Bool }
+// its own. `kept` has the answers whose shares are still as she chose them.
+pub data Shares { split: Split, follows_counter: Bool, kept: List<Answer> = [] }
 
-// Returns none if nobody is in the group.
-pub fn shares(sharing: Sharing, group: Group) -> Shares? {
+// A group's line before any of its own trades. It's none if nobody is in the group.
+pub fn first_shares(sharing: Sharing, group: Group) -> Shares? {
   require group.is_in(sharing.poll)
 
   (counts, people) = (counts_in(sharing.poll, group), sharing.poll.people(group.total()))
@@ -63,6 +68,23 @@ pub fn shares(sharing: Sharing, group: Group) -> Shares? {
   }
 
   Shares { split: Split(counts, people), follows_counter: false }
+}
+
+pub data ShareTrade { partner: Answer, after: Split }
+
+// Returns none if the share is whole, or its rounding is the counter's.
+pub fn Shares.trade(self, answer: Answer) -> ShareTrade? {
+  if @follows_counter or answer >= @split.counts.size { return none }
+  var after = copy @split
+  partner = try after.switch(answer, @kept)
+  ShareTrade { partner, after }
+}
+
+// Choices come back from storage, so any that has no trade is skipped.
+pub fn Shares.after(take self, answer: Answer) -> Shares {
+  trade = @trade(answer) else return self
+  kept = @kept.filter(earlier => earlier != answer and earlier != trade.partner) + [answer]
+  Shares { ..self, split: trade.after, kept }
 }
 
 // With billions of people, these products are too large for an Int.

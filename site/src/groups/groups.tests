@@ -3,7 +3,7 @@ import ../samples { poll_of }
 
 fn percents(sharing: Sharing, grouping: Grouping) -> List<List<Percent>> {
   List.filled_by(grouping.down(sharing.poll).answers.size, answer => {
-    shares(sharing, Group { grouping, answer })?.split.percents else []
+    first_shares(sharing, Group { grouping, answer })?.split.percents else []
   })
 }
 
@@ -26,6 +26,6 @@ test "one person in billions makes a group unlike everyone" {
   short = each(0, 1)
   var counts = List.filled(30, List.filled(30, poll.Count(max_count)))
   counts[29][29] -= short
-  found = shares(Sharing(poll_of(counts)), Group { grouping: each(Grouping.all), answer: 0 })
+  found = first_shares(Sharing(poll_of(counts)), Group { grouping: each(Grouping.all), answer: 0 })
   expect found?.follows_counter == (short == 0)
 }

@@ -1,5 +1,7 @@
 // Lays out each group's own shares as a table for print, with everyone's along the bottom.
 import ../audit { nearest_percent }
+import ../choice { Choice }
+import ../choices
 import ../groups/groups { Group }
 import ../groups/split { Split }
 import ../poll { Poll }
@@ -8,7 +10,8 @@ import ../trays { Grouping }
 import ../words
 import ./layout { Version }
 
-pub const small_group_note = "* A small group, of fewer than 30 people. Treat its percentages with caution."
+pub const small_group_note =
+  "* A small group, of fewer than 30 people. Treat its percentages with caution."
 
 pub fn headings(poll: Poll, grouping: Grouping) -> List<Text> {
   layout.headings(poll, grouping) + ["People"]
@@ -17,13 +20,17 @@ pub fn headings(poll: Poll, grouping: Grouping) -> List<Text> {
 // `split` is none if nobody is in the group.
 pub data Line { name: Text, split: Split?, is_small: Bool = false }
 
-pub fn lines(sharing: Sharing, grouping: Grouping) -> List<Line> {
+pub fn lines(sharing: Sharing, made: [Choice], grouping: Grouping) -> List<Line> {
   names = grouping.down(sharing.poll).answers
   of_groups = List.filled_by(names.size, answer => {
-    shares = groups.shares(sharing, Group { grouping, answer })
+    shares = choices.shares(sharing, Group { grouping, answer }, made)
       else return Line { name: names[answer], split: none }
     is_small = shares.split.people < 30
-    Line { name: if is_small { "{names[answer]}*" } else { names[answer] }, split: shares.split, is_small }
+    Line {
+      name: if is_small { "{names[answer]}*" } else { names[answer] },
+      split: shares.split,
+      is_small,
+    }
   })
 
   of_groups + [Line { name: "Everyone", split: groups.everyone(sharing, grouping) }]
@@ -55,8 +62,8 @@ pub fn Line.adds_up_one_by_one(self) -> Bool {
 }
 
 // The honest table, for another program to take.
-pub fn texts(sharing: Sharing, grouping: Grouping) -> List<List<Text>> {
-  (all, width) = (lines(sharing, grouping), grouping.across(sharing.poll).answers.size)
+pub fn texts(sharing: Sharing, made: [Choice], grouping: Grouping) -> List<List<Text>> {
+  (all, width) = (lines(sharing, made, grouping), grouping.across(sharing.poll).answers.size)
   body = all.map(line => {
     shares = List.filled_by(width, at => line.share(:honest, at))
     [line.name] + shares + [line.total(:honest), line.people()]

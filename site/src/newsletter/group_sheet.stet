@@ -5,7 +5,7 @@ import ./group_layout { Line, small_group_note }
 import ./layout { Version }
 import ./sheet { Sheet }
 
-live lines = group_layout.lines(shop.sharing, fryer.grouping)
+live lines = group_layout.lines(shop.sharing, shop.made, fryer.grouping)
 live width = fryer.grouping.across(shop.sharing.poll).answers.size
 
 pub view GroupSheet(version: Version) {

@@ -1,7 +1,8 @@
 import csv
 import test_tabs { BrowserTab, css, open_tab }
 import ../examples { Example }
-import ../reading_back { choose, open_groups, table_lines }
+import ../reading_back { choose, open_groups, open_with_choices, table_lines }
+import ../samples { poll_of }
 
 with test_tabs
 
@@ -120,4 +121,13 @@ test "both tables tell a figure that's rounded to 0 from an empty one" {
     "Total|10%|14%|76%|100%",
     "Percentages of everyone. 500 people answered. Figures are rounded down or up so that they add up.",
   ]
+}
+
+test "a saved choice within a group is listed, shown and copied" {
+  saved = `[{"share":{"group":{"grouping":"by_rows","answer":1},"answer":0}}]`
+  tab = open_with_choices(poll_of([[10, 10, 10], [1, 3, 4]]), saved)
+  tab.click("Each group")
+  expect tab.texts(css(".choices li")) == ["C1 is 13% of R2"]
+  expect table_lines(tab)[1] == "R2*: 13% 37% 50% 100% 8"
+  expect handed_over(tab)[2] == "R2*|13%|37%|50%|100%|8"
 }

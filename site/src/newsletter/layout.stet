@@ -69,7 +69,8 @@ pub fn source_line(poll: Poll, base: Str) -> Text {
   "Percentages of {base}. {words.people(poll.total())} answered. Figures are rounded down or up so that they add up."
 }
 
-// This is written from a reader's side, so it shares only the last line's words with the code above.
+// This is written from a reader's side, so it shares only the last line's words with the code
+// above.
 pub spec fn is_printed(printed: [List<Text>], sharing: Sharing, grouping: Grouping) -> Bool {
   (rows, columns) = (sharing.poll.rows, sharing.poll.columns)
   (down, across) = if grouping == :by_rows { (rows, columns) } else { (columns, rows) }
@@ -94,7 +95,10 @@ spec fn in_print(percent: Int, people: Int) -> Str {
 }
 
 spec fn named_questions(down: Question, across: Question) -> Str {
-  if not down.is_named { return if across.is_named { across.title } else { "" } }
+  if not down.is_named {
+    return if across.is_named { across.title } else { "" }
+  }
+
   if across.is_named { "{down.title} / {across.title}" } else { down.title }
 }
 

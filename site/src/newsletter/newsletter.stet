@@ -6,6 +6,7 @@ import widgets/tabs
 import widgets/toasts
 import ../attention
 import ../audit { Audit, ordinary_percent }
+import ../choice { Choice }
 import ../counter/fryer
 import ../poll { Figure }
 import ../sharing { Sharing }
@@ -39,10 +40,10 @@ pub view Newsletter() {
     <header>
       <h2 id="newsletter-title">"For the newsletter"</h2>
       <div class="row">
-        <button on.click={copy_table(shop.sharing, fryer.grouping, @base)}>
+        <button on.click={copy_table(shop.sharing, shop.made, fryer.grouping, @base)}>
           <Icon name={icons.clipboard_copy}/>"Copy the honest table"
         </button>
-        <button on.click={download_table(shop.sharing, fryer.grouping, @base)}>
+        <button on.click={download_table(shop.sharing, shop.made, fryer.grouping, @base)}>
           <Icon name={icons.download}/>"Save it as CSV"
         </button>
       </div>
@@ -110,27 +111,27 @@ view Entry(figure: Figure) {
   </button>
 }
 
-action copy_table(sharing: Sharing, grouping: Grouping, base: Base) {
+action copy_table(sharing: Sharing, made: List<Choice>, grouping: Grouping, base: Base) {
   skip if running
 
   claim before Clipboard.write(text) {
-    last printing.texts(sharing, grouping, base) returned printed
+    last printing.texts(sharing, made, grouping, base) returned printed
       and text == clipboard.write(printed)
   }
 
-  if await Clipboard.write(clipboard.write(printing.texts(sharing, grouping, base))) {
+  if await Clipboard.write(clipboard.write(printing.texts(sharing, made, grouping, base))) {
     toasts.show("Copied. Paste it into a spreadsheet or a document.", kind: :success)
   } else {
     toasts.show("This browser wouldn't copy it. Save it as CSV instead.", kind: :error)
   }
 }
 
-fn download_table(sharing: Sharing, grouping: Grouping, base: Base) {
+fn download_table(sharing: Sharing, made: List<Choice>, grouping: Grouping, base: Base) {
   claim before save_as_csv(printed) {
-    last printing.texts(sharing, grouping, base) returned printed
+    last printing.texts(sharing, made, grouping, base) returned printed
   }
 
-  save_as_csv(printing.texts(sharing, grouping, base))
+  save_as_csv(printing.texts(sharing, made, grouping, base))
 }
 
 fn save_as_csv(printed: List<List<Text>>) {

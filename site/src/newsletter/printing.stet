@@ -1,4 +1,5 @@
 // Which of the two tables is handed over to be copied or saved.
+import ../choice { Choice }
 import ../sharing { Sharing }
 import ../trays { Grouping }
 import ./group_layout
@@ -10,11 +11,11 @@ pub table Base | title: Str {
   each_group   | "Each group"
 }
 
-pub fn texts(sharing: Sharing, grouping: Grouping, base: Base) -> List<List<Text>> {
+pub fn texts(sharing: Sharing, made: [Choice], grouping: Grouping, base: Base) -> List<List<Text>> {
   claim if base == :everyone { layout.is_printed(result, sharing, grouping) }
 
   match base {
     :everyone => layout.texts(sharing, grouping)
-    :each_group => group_layout.texts(sharing, grouping)
+    :each_group => group_layout.texts(sharing, made, grouping)
   }
 }

@@ -1,12 +1,13 @@
 // The parts of the ticket for making a chain's trades, and for taking them or a slip back.
 import ../attention
+import ../choice { Choice }
 import ../poll { Figure }
 import ../shop
 import ../trades { Alternative }
 import ../words
 
 pub view Offer(figure: Figure, alternative: Alternative) {
-  for earlier in shop.kept key earlier {
+  for earlier in shop.kept_figures key earlier {
     if earlier != figure and alternative.changed.has(earlier) {
       <p class="caution">
         "This would reverse your choice for {words.name(shop.sharing.poll, earlier)}."
@@ -26,7 +27,7 @@ pub view Offer(figure: Figure, alternative: Alternative) {
 
 // The button goes with the chain, so the focus moves to the ticket.
 fn accept(figure: Figure) {
-  shop.choose(figure)
+  shop.choose(:figure(figure))
   attention.clear()
   Window.focus("ticket")
 }
@@ -42,9 +43,7 @@ pub view Decisions() {
 
   <h3>"Your choices"</h3>
   <ul class="choices">
-    for figure in shop.kept key figure {
-      <li>"{words.name(sharing.poll, figure)} is " <b>"{sharing.sprinkles(figure)}"</b></li>
-    }
+    for choice in shop.kept key choice { <li><Decision choice={choice}/></li> }
   </ul>
   <p class="hint">
     if extra == 0 {
@@ -57,6 +56,22 @@ pub view Decisions() {
     <button on.click={shop.undo_choice()}>"Undo"</button>
     <button on.click={shop.forget_choices()}>"Back to the closest"</button>
   </div>
+}
+
+view Decision(choice: Choice) {
+  poll = shop.sharing.poll
+
+  match choice {
+    :figure(figure) => {
+      "{words.name(poll, figure)} is " <b>"{shop.sharing.sprinkles(figure)}"</b>
+    }
+    :share(share) => {
+      split = shop.shares(share.group)?.split else return
+      "{words.answer_name(poll, share)} is "
+      <b>{words.honest_percent(split.percents[share.answer], split.counts[share.answer])}</b>
+      " of {words.name(poll, share.group.total())}"
+    }
+  }
 }
 
 // This heads the ticket whatever else it shows, since serving may leave the pointer on a doughnut.

@@ -1,0 +1,36 @@
+// Something that she can round the other way: a figure on the counter, or a share of a group.
+import json { Json }
+import ./groups/groups { Share }
+import ./poll { Answer, Cell, Figure }
+
+pub type Choice = figure(Figure) | share(Share)
+
+// A figure is saved as it was before there were shares, so that older orders still open.
+pub type Saved = cell(Cell) | row(Answer) | column(Answer) | everyone | share(Share)
+pub Saved is Json
+
+pub Choice is StandIn {
+  fn stand_in(self) -> Saved {
+    match self {
+      :figure(:cell(cell)) => :cell(cell)
+      :figure(:row(row)) => :row(row)
+      :figure(:column(column)) => :column(column)
+      :figure(:everyone) => :everyone
+      :share(share) => :share(share)
+    }
+  }
+
+  fn from_stand_in(take saved: Saved) -> Choice? {
+    match saved {
+      :cell(cell) => Choice.figure(:cell(cell))
+      :row(row) => Choice.figure(:row(row))
+      :column(column) => Choice.figure(:column(column))
+      :everyone => Choice.figure(:everyone)
+      :share(share) => Choice.share(share)
+    }
+  }
+}
+
+pub fn figures_among(choices: [Choice]) -> List<Figure> {
+  choices.filter_map(choice => if choice is :figure(figure) { figure } else { none })
+}
