@@ -1,14 +1,27 @@
 // Which figure is being looked at. Pointing at one shows it for the moment, and a click holds it.
+import ./choice { Choice }
+import ./groups/groups { Share }
 import ./poll { Figure }
 import ./shop
 import ./trades { Alternative }
 
-var pointed: Figure? = none
-pub var held: Figure? = none
+// The table of each group's shares has some of the counter's totals too.
+pub type Target = figure(Figure) | in_groups(Choice)
 
-pub live shown: Figure? = {
-  figure = if @pointed is none { @held } else { @pointed }
-  if figure is some(it) and shop.sharing.poll.has(it) { it } else { none }
+var pointed: Target? = none
+pub var held: Target? = none
+
+live current = if @pointed is none { @held } else { @pointed }
+pub live is_held = @held is not none and @current == @held
+
+pub live shown: Figure? = match @current {
+  some(:figure(figure) | :in_groups(:figure(figure))) if shop.sharing.poll.has(figure) => figure
+  else => none
+}
+
+pub live shown_share: Share? = match @current {
+  some(:in_groups(:share(share))) if share.is_in(shop.sharing.poll) => share
+  else => none
 }
 
 // What it would take to round that figure the other way.
@@ -25,14 +38,19 @@ task forget_old_poll {
   clear()
 }
 
-pub fn point_at(figure: Figure) { @pointed = figure }
+pub fn point_at(target: Target) { @pointed = target }
 
-pub fn leave(figure: Figure) {
-  if @pointed == figure { @pointed = none }
+pub fn leave(target: Target) {
+  if @pointed == target { @pointed = none }
 }
 
-pub fn toggle_hold(figure: Figure) {
-  @held = if @held == figure { none } else { figure }
+pub fn toggle_hold(target: Target) {
+  @held = if @held == target { none } else { target }
+}
+
+pub fn leave_groups() {
+  if @pointed is some(:in_groups(_)) { @pointed = none }
+  if @held is some(:in_groups(_)) { @held = none }
 }
 
 pub fn clear() {

@@ -90,3 +90,13 @@ pub fn open_groups(counts: Str = "") -> BrowserTab {
   tab.click("Each group")
   tab
 }
+
+// A figure in the newsletter's table. Its line and its place there are counted from 0.
+pub fn entry(line: Int, place: Int) -> Text {
+  css("tbody tr:nth-child({line + 1}) > :nth-child({place + 2}) .entry")
+}
+
+pub fn choose_entry(tab: BrowserTab, line: Int, place: Int) {
+  tab.click(entry(line, place))
+  tab.click(css("aside .primary"))
+}

@@ -15,6 +15,10 @@ pub fn answer_name(poll: Poll, share: Share) -> Text {
   name(poll, answer_total(share.group.grouping, share.answer))
 }
 
+pub fn share_name(poll: Poll, share: Share) -> Text {
+  "{answer_name(poll, share)} within {name(poll, share.group.total())}"
+}
+
 // Both questions may have an answer such as Yes, and its totals then say which is meant.
 fn total_name(question: Question, at: Int, other: Question, kind: Str) -> Text {
   answer = question.answers[at]
@@ -35,10 +39,6 @@ pub fn decimal(amount: Int, divisor: Int) -> Text {
   }
 }
 
-pub fn true_percent(poll: Poll, figure: Figure) -> Text {
-  percent_of(poll.people(figure), poll.total())
-}
-
 pub fn percent_of(count: Int, whole: Int) -> Text { "{decimal(100 * count, whole)}%" }
 
 // A figure that has somebody in it mustn't look like an empty one.
@@ -46,9 +46,9 @@ pub fn honest_percent(percent: Int, count: Int) -> Text {
   if percent == 0 and count > 0 { "<1%" } else { "{percent}%" }
 }
 
-// A difference between two distances from the truth, which are multiplied by the poll's total.
-pub fn points(poll: Poll, distance: Int) -> Text {
-  "{decimal(distance, poll.total())} {if distance == poll.total() { "point" } else { "points" }}"
+// A difference between two distances from the truth, which are multiplied by `whole`.
+pub fn points(distance: Int, whole: Int) -> Text {
+  "{decimal(distance, whole)} {if distance == whole { "point" } else { "points" }}"
 }
 
 pub fn people(count: Int) -> Text { count.with_noun("person", "people") }

@@ -17,21 +17,21 @@ fn is_tab_stop(poll: Poll, figure: Figure) -> Bool {
 
 fn hear_focus(figure: Figure) {
   @last_focused = figure
-  attention.point_at(figure)
+  attention.point_at(:figure(figure))
 }
 
 fn id_of(seat: Seat) -> HtmlName { "seat-{seat.tray}-{seat.place}" }
 
 // On a small screen the ticket comes up from below, and mustn't hide what was tapped.
 fn hear_click(event: PointerEvent, figure: Figure, seat: Seat) {
-  attention.toggle_hold(figure)
+  attention.toggle_hold(:figure(figure))
   if event.touch { Window.scroll_into_view(id_of(seat)) }
 }
 
 fn hear_key(event: KeyEvent, figure: Figure, stage: Stage) {
   if event.alt { return }
   if event.key is "Enter" | " " {
-    attention.toggle_hold(figure)
+    attention.toggle_hold(:figure(figure))
   } else {
     move = cells.move_for(event.key, event.ctrl or event.meta, false) else return
     seat = seat_of(figure, stage.grouping)
@@ -57,11 +57,11 @@ pub view Label(sharing: Sharing, figure: Figure, stage: Stage) {
     tabindex={if is_tab_stop(sharing.poll, figure) { 0 } else { -1 }}
     transform="translate({center.x} {center.y})"
     aria-label="{words.name(sharing.poll, figure)}: {sprinkles}%"
-    aria-pressed={attention.held == figure}
-    on.pointerenter={attention.point_at(figure)}
-    on.pointerleave={attention.leave(figure)}
+    aria-pressed={attention.held == :figure(figure)}
+    on.pointerenter={attention.point_at(:figure(figure))}
+    on.pointerleave={attention.leave(:figure(figure))}
     on.focus={hear_focus(figure)}
-    on.blur={attention.leave(figure)}
+    on.blur={attention.leave(:figure(figure))}
     on.click={hear_click(event, figure, seat)}
     on.keydown={hear_key(event, figure, stage)}
   >

@@ -2,9 +2,9 @@
 import ../audit { nearest_percent }
 import ../choice { Choice }
 import ../choices
-import ../groups/groups { Group }
+import ../groups/groups { Group, Share }
 import ../groups/split { Split }
-import ../poll { Poll }
+import ../poll { Answer, Poll }
 import ../sharing { Sharing }
 import ../trays { Grouping }
 import ../words
@@ -17,23 +17,31 @@ pub fn headings(poll: Poll, grouping: Grouping) -> List<Text> {
   layout.headings(poll, grouping) + ["People"]
 }
 
-// `split` is none if nobody is in the group.
-pub data Line { name: Text, split: Split?, is_small: Bool = false }
+// `split` is none if nobody is in the group. `own` is none if the figures are the counter's.
+pub data Line { name: Text, split: Split?, own: Group? = none, is_small: Bool = false }
 
 pub fn lines(sharing: Sharing, made: [Choice], grouping: Grouping) -> List<Line> {
   names = grouping.down(sharing.poll).answers
   of_groups = List.filled_by(names.size, answer => {
-    shares = choices.shares(sharing, Group { grouping, answer }, made)
-      else return Line { name: names[answer], split: none }
+    group = Group { grouping, answer }
+    shares = choices.shares(sharing, group, made)
+      else return Line { name: names[answer], split: none, own: group }
     is_small = shares.split.people < 30
     Line {
       name: if is_small { "{names[answer]}*" } else { names[answer] },
       split: shares.split,
+      own: if shares.follows_counter { none } else { group },
       is_small,
     }
   })
 
   of_groups + [Line { name: "Everyone", split: groups.everyone(sharing, grouping) }]
+}
+
+// What she would be choosing, if she rounded a figure in this line the other way.
+pub fn Line.choice(self, grouping: Grouping, answer: Answer) -> Choice {
+  group = @own else return :figure(groups.answer_total(grouping, answer))
+  :share(Share { group, answer })
 }
 
 pub fn Line.share(self, version: Version, at: Size) -> Text {

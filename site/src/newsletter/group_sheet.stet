@@ -1,5 +1,8 @@
 // The table of each group's own shares.
+import ../attention { Target }
+import ../choice { Choice }
 import ../counter/fryer
+import ../poll { Answer }
 import ../shop
 import ./group_layout { Line, small_group_note }
 import ./layout { Version }
@@ -40,12 +43,27 @@ table footnote(shown: Version) -> Str {
   :counts   => "The number of people in each cell."
 }
 
-view Entry(line: Line, place: Size, is_last: Bool, version: Version) {
-  <span
-    class="entry"
+view Entry(line: Line, place: Answer, is_last: Bool, version: Version) {
+  choice = line.choice(fryer.grouping, place)
+  target = Target.in_groups(choice)
+
+  <button
+    class="plain entry"
     class.total={is_last}
     class.up={version == :honest and line.split?.rounded(place) == :up}
+    class.shown={is_shown(choice)}
+    aria-pressed={attention.held == target}
+    on.pointerenter={attention.point_at(target)}
+    on.pointerleave={attention.leave(target)}
+    on.click={attention.toggle_hold(target)}
   >
     {line.share(version, place)}
-  </span>
+  </button>
+}
+
+fn is_shown(choice: Choice) -> Bool {
+  match choice {
+    :figure(figure) => attention.shown == figure
+    :share(share) => attention.shown_share == share
+  }
 }

@@ -18,7 +18,7 @@ pub fn Version.entry(self, sharing: Sharing, figure: Figure) -> Text {
   match self {
     :honest => words.honest_percent(sharing.sprinkles(figure), sharing.poll.people(figure))
     :ordinary => "{ordinary_percent(sharing.poll, figure)}%"
-    :truth => words.true_percent(sharing.poll, figure)
+    :truth => words.percent_of(sharing.poll.people(figure), sharing.poll.total())
     :counts => sharing.poll.people(figure).with_commas()
   }
 }

@@ -21,6 +21,13 @@ import ./sheet { Sheet }
 pub var base = Base.everyone
 var version = Version.honest
 
+// What was being looked at in the table of groups is no longer there.
+task leave_old_groups {
+  restart on @base, fryer.grouping
+
+  attention.leave_groups()
+}
+
 live lines = layout.lines(shop.sharing.poll, fryer.grouping)
 
 // The totals that ordinary rounding gets wrong. The grand total is one if either set of subtotals
@@ -103,9 +110,9 @@ view Entry(figure: Figure) {
     class.up={@version == :honest and shop.sharing.rounded(figure) == :up}
     class.wrong={@version == :ordinary and @wrong_totals.has(figure)}
     class.shown={attention.shown == figure}
-    on.pointerenter={attention.point_at(figure)}
-    on.pointerleave={attention.leave(figure)}
-    on.click={attention.toggle_hold(figure)}
+    on.pointerenter={attention.point_at(:figure(figure))}
+    on.pointerleave={attention.leave(:figure(figure))}
+    on.click={attention.toggle_hold(:figure(figure))}
   >
     {@version.entry(shop.sharing, figure)}
   </button>

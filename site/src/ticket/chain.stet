@@ -1,4 +1,6 @@
-// Tells the trades that it would take to round a figure the other way.
+// Tells the trades that it would take to round a figure or a share the other way.
+import ../groups/groups { Share, ShareTrade }
+import ../groups/split { Split }
 import ../poll { Figure, Poll }
 import ../sharing { Sharing }
 import ../trades { Alternative, Upset }
@@ -31,16 +33,59 @@ pub view Chain(sharing: Sharing, figure: Figure, alternative: Alternative) {
       <Change verb="" figure={total} before={sharing} after={after}/>
     }
   </div>
-  <p class="price">{price(sharing.poll, after.distance() - sharing.distance())}</p>
+  <p class="price">
+    {price(after.distance() - sharing.distance(), sharing.poll.total(), "the figures", "the table")}
+  </p>
+}
+
+pub view TradeInGroup(poll: Poll, share: Share, before: Split, trade: ShareTrade) {
+  after = trade.after
+  (giver, taker) = if before.rounded(share.answer) == :up {
+    (share.answer, trade.partner)
+  } else {
+    (trade.partner, share.answer)
+  }
+
+  <h3>"To make it {after.percents[share.answer]} instead: 1 trade"</h3>
+  <ol class="trades">
+    <li>
+      for (verb, answer) in [("From", giver), ("to", taker)] key verb {
+        <Step
+          verb={verb}
+          name={words.answer_name(poll, Share { ..share, answer })}
+          from={before.percents[answer]}
+          to={after.percents[answer]}
+        />
+      }
+    </li>
+  </ol>
+  <div class="totals">
+    <p class="reason">"No other line would change, and no sprinkle would move."</p>
+  </div>
+  <p class="price">
+    {price(
+      after.distance() - before.distance(),
+      before.people,
+      "this group's shares",
+      "this group's line",
+    )}
+  </p>
 }
 
 view Change(verb: Str, figure: Figure, before: Sharing, after: Sharing) {
-  (from, to) = (before.sprinkles(figure), after.sprinkles(figure))
+  <Step
+    verb={verb}
+    name={words.name(before.poll, figure)}
+    from={before.sprinkles(figure)}
+    to={after.sprinkles(figure)}
+  />
+}
 
+view Step(verb: Str, name: Str, from: Int, to: Int) {
   <p class="change">
     <span>
       if not verb.is_empty() { <i>"{verb} "</i> }
-      {words.name(before.poll, figure)}
+      {name}
     </span>
     <b class.gains={to > from}>" {from} → {to}"</b>
   </p>
@@ -53,11 +98,11 @@ fn reason(poll: Poll, upset: Upset) -> Text {
   }
 }
 
-fn price(poll: Poll, extra: Int) -> Text {
+fn price(extra: Int, whole: Int, figures: Str, table: Str) -> Text {
   if extra == 0 {
-    return "It's a tie: the table would be just as close to the truth."
+    return "It's a tie: {table} would be just as close to the truth."
   }
 
   direction = if extra > 0 { "further from" } else { "closer to" }
-  "In all, the figures would be {words.points(poll, extra.abs())} {direction} the truth."
+  "In all, {figures} would be {words.points(extra.abs(), whole)} {direction} the truth."
 }

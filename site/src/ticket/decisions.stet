@@ -1,23 +1,20 @@
 // The parts of the ticket for making a chain's trades, and for taking them or a slip back.
 import ../attention
 import ../choice { Choice }
-import ../poll { Figure }
 import ../shop
-import ../trades { Alternative }
 import ../words
 
-pub view Offer(figure: Figure, alternative: Alternative) {
-  for earlier in shop.kept_figures key earlier {
-    if earlier != figure and alternative.changed.has(earlier) {
-      <p class="caution">
-        "This would reverse your choice for {words.name(shop.sharing.poll, earlier)}."
-      </p>
+// `moved` has all that the trades would change.
+pub view Offer(choice: Choice, moved: List<Choice>, trades: Int) {
+  for earlier in shop.kept key earlier {
+    if earlier != choice and moved.has(earlier) {
+      <p class="caution">"This would reverse your choice for {name_of(earlier)}."</p>
     }
   }
   <div class="buttons">
-    if attention.held == figure {
-      <button class="primary" on.click={accept(figure)}>
-        if alternative.trades.size == 1 { "Make this trade" } else { "Make these trades" }
+    if attention.is_held {
+      <button class="primary" on.click={accept(choice)}>
+        if trades == 1 { "Make this trade" } else { "Make these trades" }
       </button>
     } else {
       <p class="hint">"Prefer that? Click the figure to hold it here."</p>
@@ -25,9 +22,16 @@ pub view Offer(figure: Figure, alternative: Alternative) {
   </div>
 }
 
+fn name_of(choice: Choice) -> Text {
+  match choice {
+    :figure(figure) => words.name(shop.sharing.poll, figure)
+    :share(share) => words.share_name(shop.sharing.poll, share)
+  }
+}
+
 // The button goes with the chain, so the focus moves to the ticket.
-fn accept(figure: Figure) {
-  shop.choose(:figure(figure))
+fn accept(choice: Choice) {
+  shop.choose(choice)
   attention.clear()
   Window.focus("ticket")
 }
@@ -49,7 +53,7 @@ pub view Decisions() {
     if extra == 0 {
       "No honest table is closer to the truth than this one."
     } else {
-      "In all, that's {words.points(sharing.poll, extra)} further from the truth than the closest table."
+      "In all, that's {words.points(extra, sharing.poll.total())} further from the truth than the closest table."
     }
   </p>
   <div class="buttons">

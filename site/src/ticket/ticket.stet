@@ -1,11 +1,14 @@
 // The slip beside the counter. It explains the figure that's being looked at, or else sums up.
 import icons { Icon }
 import ../attention
-import ../poll { Figure }
-import ../sharing { Sharing }
+import ../choice { Choice }
+import ../groups/groups { Share }
+import ../groups/split { Split }
+import ../poll { Answer, Figure }
+import ../sharing { Rounded, Sharing }
 import ../shop
 import ../words
-import ./chain { Chain }
+import ./chain { Chain, TradeInGroup }
 import ./decisions { Decisions, Offer, WayBack }
 import ./receipt { Receipt }
 
@@ -13,19 +16,24 @@ pub view Ticket() {
   <aside id="ticket" aria-label="Ticket" tabindex="-1" class.held={attention.held is not none}>
     <div class="paper">
       <WayBack/>
-      if attention.shown is some(figure) {
-        if attention.held == figure {
-          <button class="ghost icon small let-go" aria-label="Let go" on.click={let_go()}>
-            <Icon name={icons.x}/>
-          </button>
-        }
-        <Explanation sharing={shop.sharing} figure={figure}/>
+      if attention.shown is not none or attention.shown_share is not none {
+        <Detail/>
       } else {
         <Receipt sharing={shop.sharing}/>
         <Decisions/>
       }
     </div>
   </aside>
+}
+
+view Detail() {
+  if attention.is_held {
+    <button class="ghost icon small let-go" aria-label="Let go" on.click={let_go()}>
+      <Icon name={icons.x}/>
+    </button>
+  }
+  if attention.shown is some(figure) { <Explanation sharing={shop.sharing} figure={figure}/> }
+  if attention.shown_share is some(share) { <ShareExplanation share={share}/> }
 }
 
 fn let_go() {
@@ -37,15 +45,15 @@ view Explanation(sharing: Sharing, figure: Figure) {
   poll = sharing.poll
 
   <h2>{words.name(poll, figure)}</h2>
-  <p class="share">
-    "{poll.people(figure).with_commas()} of {words.people(poll.total())} is "
-    <b>{words.true_percent(poll, figure)}</b>
-  </p>
-  if sharing.rounded(figure) != :exactly { <Ruler sharing={sharing} figure={figure}/> }
+  <Truth count={poll.people(figure)} whole={poll.total()} rounded={sharing.rounded(figure)}/>
   <p class="verdict">{verdict(sharing, figure)}</p>
   if attention.alternative is some(alternative) {
     <Chain sharing={sharing} figure={figure} alternative={alternative}/>
-    <Offer figure={figure} alternative={alternative}/>
+    <Offer
+      choice={:figure(figure)}
+      moved={alternative.changed.map(other => Choice.figure(other))}
+      trades={alternative.trades.size}
+    />
   }
 }
 
@@ -59,11 +67,49 @@ fn verdict(sharing: Sharing, figure: Figure) -> Text {
   }
 }
 
+view ShareExplanation(share: Share) {
+  (poll, answer) = (shop.sharing.poll, share.answer)
+
+  <h2>{words.share_name(poll, share)}</h2>
+  if shop.shares(share.group) is some(line) {
+    split = line.split
+    <Truth count={split.counts[answer]} whole={split.people} rounded={split.rounded(answer)}/>
+    <p class="verdict">{share_verdict(split, answer)}</p>
+    if line.trade(answer) is some(trade) {
+      <TradeInGroup poll={poll} share={share} before={split} trade={trade}/>
+      <Offer
+        choice={:share(share)}
+        moved={[:share(Share { ..share, answer: trade.partner })]}
+        trades={1}
+      />
+    }
+  } else {
+    <p class="verdict">"Nobody is in this group, so it has no shares."</p>
+  }
+}
+
+fn share_verdict(split: Split, answer: Answer) -> Text {
+  percent = split.percents[answer]
+  match split.rounded(answer) {
+    :up => "Rounded up to {percent}%."
+    :down if percent == 0 => "Rounded down to 0, and written <1%."
+    :down => "Rounded down to {percent}%."
+    :exactly => "Exactly {percent}%. There's nothing to round, so no trade can change it."
+  }
+}
+
+view Truth(count: Int, whole: Int, rounded: Rounded) {
+  <p class="share">
+    "{count.with_commas()} of {words.people(whole)} is " <b>{words.percent_of(count, whole)}</b>
+  </p>
+  if rounded != :exactly {
+    <Ruler share={100 * count} total={whole} is_up={rounded == :up}/>
+  }
+}
+
 // Shows where the truth lies between the two whole numbers that it could be rounded to.
-view Ruler(sharing: Sharing, figure: Figure) {
-  (share, total) = (100 * sharing.poll.people(figure), sharing.poll.total())
+view Ruler(share: Int, total: Int, is_up: Bool) {
   truth = 44.0 + 212.0 * F64(share % total) / F64(total)
-  is_up = sharing.rounded(figure) == :up
 
   <svg class="ruler" viewBox="0 0 300 40" aria-hidden="true">
     <path class="span" d="M36 20H264"/>
