@@ -99,6 +99,9 @@ pub fn Split.rounded(self, at: Size) -> Rounded {
 // The distances of all the shares from the truth, added up, and multiplied by the group's size.
 pub fn Split.distance(self) -> Int { places(@counts.size).sum(at => @excess(at).abs()) }
 
+// How much further from the truth this is than the line that's rounded by rank.
+pub fn Split.extra_distance(self) -> Int { @distance() - Split(@counts, @people).distance() }
+
 // Rounds a share the other way, and returns the one that it traded a point with. That's only in
 // `kept` if there's no other. A whole share has no trade.
 pub fn Split.switch(edit self, at: Answer, kept: [Answer]) -> Answer? {

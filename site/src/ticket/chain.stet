@@ -1,6 +1,7 @@
 // Tells the trades that it would take to round a figure or a share the other way.
 import ../groups/groups { Share, ShareTrade }
 import ../groups/split { Split }
+import ../newsletter/newsletter
 import ../poll { Figure, Poll }
 import ../sharing { Sharing }
 import ../trades { Alternative, Upset }
@@ -8,6 +9,13 @@ import ../words
 
 pub view Chain(sharing: Sharing, figure: Figure, alternative: Alternative) {
   (after, totals) = (alternative.after, alternative.changed_totals())
+
+  // What's a tie on the counter may not be one for the Everyone line.
+  (figures, table) = if newsletter.base == :everyone {
+    ("the figures", "the table")
+  } else {
+    ("the counter's figures", "the counter")
+  }
 
   <h3>
     "To make it {after.sprinkles(figure)} instead: {alternative.trades.size.with_noun("trade")}"
@@ -34,7 +42,7 @@ pub view Chain(sharing: Sharing, figure: Figure, alternative: Alternative) {
     }
   </div>
   <p class="price">
-    {price(after.distance() - sharing.distance(), sharing.poll.total(), "the figures", "the table")}
+    {price(after.distance() - sharing.distance(), sharing.poll.total(), figures, table)}
   </p>
 }
 

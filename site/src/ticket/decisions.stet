@@ -3,6 +3,7 @@ import ../attention
 import ../choice { Choice }
 import ../shop
 import ../words
+import ./closeness
 
 // `moved` has all that the trades would change.
 pub view Offer(choice: Choice, moved: List<Choice>, trades: Int) {
@@ -38,28 +39,23 @@ fn accept(choice: Choice) {
 
 pub view Decisions() {
   if shop.kept.is_empty() {
-    <p class="hint">"No honest table is closer to the truth than this one."</p>
+    <Closeness/>
     return
   }
-
-  sharing = shop.sharing
-  extra = sharing.distance() - shop.closest.distance()
 
   <h3>"Your choices"</h3>
   <ul class="choices">
     for choice in shop.kept key choice { <li><Decision choice={choice}/></li> }
   </ul>
-  <p class="hint">
-    if extra == 0 {
-      "No honest table is closer to the truth than this one."
-    } else {
-      "In all, that's {words.points(extra, sharing.poll.total())} further from the truth than the closest table."
-    }
-  </p>
+  <Closeness/>
   <div class="buttons">
     <button on.click={shop.undo_choice()}>"Undo"</button>
     <button on.click={shop.forget_choices()}>"Back to the closest"</button>
   </div>
+}
+
+view Closeness() {
+  for at, sentence in closeness.sentences() key at { <p class="hint closeness">{sentence}</p> }
 }
 
 view Decision(choice: Choice) {
