@@ -6,7 +6,7 @@ import ./newsletter/newsletter { Newsletter }
 import ./paste/order_form { OrderButton, OrderForm }
 import ./shop
 import ./ticket/decisions
-import ./ticket/ticket { Ticket }
+import ./ticket/ticket { GroupTicket, Ticket }
 
 // What's served follows from the saved order, and only the form and the ticket's buttons can change
 // that. So regrouping, pointing and copying all leave every sprinkle where it is.
@@ -41,6 +41,7 @@ view Page() {
       </section>
       <Ticket/>
       <Newsletter/>
+      <GroupTicket/>
     </main>
     <OrderForm/>
     <toasts.ToastList/>

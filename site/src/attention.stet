@@ -12,6 +12,7 @@ var pointed: Target? = none
 pub var held: Target? = none
 
 live current = if @pointed is none { @held } else { @pointed }
+pub live is_in_groups = @current is some(:in_groups(_))
 pub live is_held = @held is not none and @current == @held
 
 pub live shown: Figure? = match @current {

@@ -14,10 +14,15 @@ h2 { margin: 0; font-size: 1.45rem }
 .newsletter :global(.wrong) { color: var(--loss); text-decoration: underline wavy 1.5px; text-underline-offset: 4px }
 .newsletter :global(.shown) { background: var(--tray); box-shadow: inset 0 0 0 1.5px var(--berry) }
 
-/* Here the ticket is above the table, which would jump about as the ticket changed. */
+/* Here the ticket is above the table, which would jump about as the ticket changed. The table of
+   groups has a ticket of its own, which rises into the room that's left below it. */
 @media (width < 1040px) {
   .entry { pointer-events: none }
+  .of-groups { margin-bottom: calc(40dvh - 48px) }
 }
 
 /* The first column stays in view, so a long name there mustn't fill the screen. */
 .newsletter :global(tr > :first-child) { max-width: min(16rem, 34vw); overflow: hidden; text-overflow: ellipsis }
+
+/* Nor may it hide a share that the arrow keys have reached. */
+.newsletter :global(.data-table) { scroll-padding-left: calc(min(16rem, 34vw) + 4rem) }

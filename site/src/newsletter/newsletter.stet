@@ -43,7 +43,11 @@ live wrong_totals = {
 }
 
 pub view Newsletter() {
-  <section class="case newsletter" aria-labelledby="newsletter-title">
+  <section
+    class="case newsletter"
+    class.of-groups={@base == :each_group}
+    aria-labelledby="newsletter-title"
+  >
     <header>
       <h2 id="newsletter-title">"For the newsletter"</h2>
       <div class="row">

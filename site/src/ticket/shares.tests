@@ -1,5 +1,5 @@
 // Looking at a group's shares, and trading among them.
-import test_tabs { BrowserTab, css }
+import test_tabs { BrowserTab, css, open_blank_tab }
 import ../examples { Example }
 import ../reading_back { choose, choose_entry, entry, open_groups, serve, sprinkles, table_lines }
 
@@ -144,4 +144,65 @@ test "a share that's held is let go when it leaves the table" {
   expect tab.is_visible("Make this trade")
   tab.click(each("Flavor", "Everyone"))
   expect tab.texts(css("aside h2")) == ["1,200 people, 100 sprinkles"]
+}
+
+test "the keyboard moves among the shares, and can make a trade" {
+  tab = open_groups()
+  tab.focus("Honest")
+
+  // The versions' panel and the table's frame come first.
+  for key in ["tab", "tab", "tab", "up", "down", "end", "left"] { tab.press(key) }
+  expect tab.texts(css("aside h2")) == ["Pistachio within 25 to 44"]
+  expect tab.count(css(".entry[tabindex='0']")) == 1
+  for key in [each("enter", "space"), "tab", "tab", "enter"] { tab.press(key) }
+  expect listed(tab) == ["Pistachio is 16% of 25 to 44"] and tab.is_focused(css("aside"))
+  serve(tab, Example.tie.text)
+  expect tab.count(css(".entry[tabindex='0']")) == 1
+}
+
+test "on a phone, a tap brings a share's trade into view, and hides neither it nor the share" {
+  tab = open_blank_tab()
+  tab.add_touch_screen()
+  tab.resize(390, 800)
+  tab.visit("/")
+  tab.tap("Each group")
+  (line, choice) = each((0, "Glazed is 20% of Under 25"), (4, "Glazed is 28"))
+  tab.tap(entry(line, 0))
+  ticket = tab.bounding_box(css(".for-groups"))
+  expect ticket.y >= 0.0 and ticket.y + ticket.height <= 801.0
+  expect not ticket.overlaps(tab.bounding_box(entry(line, 0)))
+  expect not tab.overflows_horizontally(css("html"))
+  tab.tap(entry(line, 0))
+  expect tab.count(css(".for-groups")) == 0
+  tab.tap(entry(line, 0))
+  tab.tap(css("aside .primary"))
+  expect listed(tab) == [choice]
+}
+
+test "in a narrow window, the table stays still while a share is pointed at" {
+  tab = open_blank_tab()
+  tab.resize(800, 700)
+  tab.visit("/")
+  tab.click("Each group")
+  tab.hover(entry(4, 6))
+  before = (tab.bounding_box(css("main")), tab.bounding_box(css("tbody")))
+  for place, name in ["Glazed", "Chocolate"] {
+    tab.hover(entry(4, place))
+    expect tab.texts(css(".for-groups h2")) == [name]
+    expect (tab.bounding_box(css("main")), tab.bounding_box(css("tbody"))) == before
+  }
+}
+
+test "the arrow keys keep a share clear of the ticket, and of the names beside a wide table" {
+  tab = open_blank_tab()
+  tab.resize(390, 700)
+  tab.visit("/")
+  tab.click("Each group")
+  tab.focus(entry(0, 0))
+  for key in ["down", "down", "down", "down", "end", "left", "left", "left", "left"] {
+    tab.press(key)
+    share = tab.bounding_box(css(".entry:focus"))
+    expect not share.overlaps(tab.bounding_box(css(".for-groups")))
+    expect not share.overlaps(tab.bounding_box(css("tbody tr:last-child > :first-child")))
+  }
 }

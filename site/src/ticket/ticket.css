@@ -36,11 +36,19 @@ aside {
 
 .let-go { float: right; margin: -4px -8px 0 4px }
 
+@media (width >= 1040px) {
+  .covered { display: none }
+}
+
 /* With no room beside the counter, the ticket for a held figure rises from the bottom edge. */
 @media (width < 1040px) {
   aside { position: static; align-self: center; width: min(100%, 34rem) }
-  aside.held { position: sticky; inset: auto 0 0; z-index: 5; filter: drop-shadow(0 -4px 10px #43231a40) }
+  aside.held, aside.for-groups { position: sticky; inset: auto 0 0; z-index: 5; filter: drop-shadow(0 -4px 10px #43231a40) }
+  aside.for-groups { position: fixed; margin-inline: auto }
   .paper { max-height: none }
-  .held .paper { max-height: 40dvh; padding-block: 12px 16px; border-radius: 14px 14px 0 0; mask: none }
-  .held .ruler { display: none }
+  :is(.held, .for-groups) .paper { max-height: 40dvh; padding-block: 12px 16px; border-radius: 14px 14px 0 0; mask: none }
+  :is(.held, .for-groups) .ruler, .for-groups :global(.way-back) { display: none }
+
+  /* It may rise over the figure that's being pointed at, which mustn't lose the pointer. */
+  .for-groups:not(.held) { pointer-events: none }
 }

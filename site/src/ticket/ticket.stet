@@ -13,15 +13,38 @@ import ./decisions { Decisions, Offer, WayBack }
 import ./receipt { Receipt }
 
 pub view Ticket() {
-  <aside id="ticket" aria-label="Ticket" tabindex="-1" class.held={attention.held is not none}>
+  <aside
+    id="ticket"
+    aria-label="Ticket"
+    tabindex="-1"
+    class.held={attention.held is some(:figure(_))}
+    class.covered={attention.is_in_groups}
+  >
     <div class="paper">
       <WayBack/>
-      if attention.shown is not none or attention.shown_share is not none {
+      if attention.shown is not none and not attention.is_in_groups {
         <Detail/>
       } else {
         <Receipt sharing={shop.sharing}/>
         <Decisions/>
       }
+    </div>
+  </aside>
+}
+
+// This stands in for the ticket while she looks at the table of groups. It comes after that table,
+// so that Tab leads on to its trade, and so that on a narrow screen the table doesn't jump about.
+pub view GroupTicket() {
+  if not attention.is_in_groups { return }
+  <aside
+    class="for-groups"
+    aria-label="Ticket for the table"
+    tabindex="-1"
+    class.held={attention.is_held}
+  >
+    <div class="paper">
+      <WayBack/>
+      <Detail/>
     </div>
   </aside>
 }
