@@ -97,7 +97,7 @@ proof fn last_row_cancels(exact: [List<Exact>], poll: Poll) {
 }
 
 // The people in the first `height` rows and the first `width` columns.
-spec fn people_within(poll: Poll, height: Size, width: Size) -> Int {
+pub spec fn people_within(poll: Poll, height: Size, width: Size) -> Int {
   require height <= poll.height() and width <= poll.width()
 
   poll.counts[..height].sum(row => row[..width].sum(people => Int(people)))
@@ -114,7 +114,7 @@ proof fn last_row_so_far(exact: [List<Exact>], poll: Poll, width: Size) {
   prove poll.counts[..poll.height()] == poll.counts
 }
 
-proof fn one_more_column(poll: Poll, height: Size, column: Size) {
+pub proof fn one_more_column(poll: Poll, height: Size, column: Size) {
   require height <= poll.height() and column < poll.width()
   claim people_within(poll, height, column + 1)
     == people_within(poll, height, column) + poll.counts[..height].sum(row => Int(row[column]))

@@ -34,3 +34,8 @@ pub Choice is StandIn {
 pub fn figures_among(choices: [Choice]) -> List<Figure> {
   choices.filter_map(choice => if choice is :figure(figure) { figure } else { none })
 }
+
+test "a choice reads back, and a figure is saved as it always was" (choice: Choice) {
+  expect json.try_decode<Choice>(json.encode(choice)) == choice
+  if choice is :figure(figure) { expect json.encode(choice) == json.encode(figure) }
+}

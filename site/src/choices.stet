@@ -76,6 +76,11 @@ fn Chosen.after(take self, figure: Figure) -> Chosen {
 // A group's line after her choices within it. It's none if nobody is in the group.
 pub fn shares(sharing: Sharing, group: Group, choices: [Choice]) -> Shares? {
   require group.is_in(sharing.poll)
+  claim result
+    == groups.first_shares(sharing, group).map(first => replayed_in(group, first, choices))
+  claim (result is none) == (sharing.poll.people(group.total()) == 0)
+  claim if result is some(line) { line.is_of(sharing, group) }
+  claim never panics
 
   var line = try groups.first_shares(sharing, group)
   for choice in choices {
@@ -83,6 +88,13 @@ pub fn shares(sharing: Sharing, group: Group, choices: [Choice]) -> Shares? {
   }
 
   line
+}
+
+// Only a choice within the group changes its line, and Undo gives back the line before it.
+spec fn replayed_in(group: Group, first: Shares, choices: [Choice]) -> Shares {
+  last = choices.last() else return first
+  before = replayed_in(group, first, choices[..choices.size - 1])
+  if last is :share(share) and share.group == group { before.after(share.answer) } else { before }
 }
 
 // Her one list, which has the choices that still stand, in the order that she last made them.

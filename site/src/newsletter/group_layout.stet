@@ -4,11 +4,11 @@ import ../choice { Choice }
 import ../choices
 import ../groups/groups { Group, Share }
 import ../groups/split { Split }
-import ../poll { Answer, Poll }
+import ../poll { Answer, Figure, Poll, max_answers }
 import ../sharing { Sharing }
 import ../trays { Grouping }
 import ../words
-import ./layout { Version }
+import ./layout { Version, in_print, named_questions }
 
 pub const small_group_note =
   "* A small group, of fewer than 30 people. Treat its percentages with caution."
@@ -21,21 +21,28 @@ pub fn headings(poll: Poll, grouping: Grouping) -> List<Text> {
 pub data Line { name: Text, split: Split?, own: Group? = none, is_small: Bool = false }
 
 pub fn lines(sharing: Sharing, made: [Choice], grouping: Grouping) -> List<Line> {
-  names = grouping.down(sharing.poll).answers
-  of_groups = List.filled_by(names.size, answer => {
-    group = Group { grouping, answer }
-    shares = choices.shares(sharing, group, made)
-      else return Line { name: names[answer], split: none, own: group }
-    is_small = shares.split.people < 30
-    Line {
-      name: if is_small { "{names[answer]}*" } else { names[answer] },
-      split: shares.split,
-      own: if shares.follows_counter { none } else { group },
-      is_small,
-    }
-  })
+  height = grouping.down(sharing.poll).answers.size
+  List.filled_by(height, answer => line_of(sharing, made, Group { grouping, answer }))
+    + [Line { name: "Everyone", split: groups.everyone(sharing, grouping) }]
+}
 
-  of_groups + [Line { name: "Everyone", split: groups.everyone(sharing, grouping) }]
+fn line_of(sharing: Sharing, made: [Choice], group: Group) -> Line {
+  require group.is_in(sharing.poll)
+
+  spec width = group.grouping.across(sharing.poll).answers.size
+  claim is_line_of(result.texts(width), sharing, made, group)
+  claim result.is_small == (1 <= sharing.poll.people(group.total()) <= 29)
+  claim if result.split is some(split) { split.counts.size == width }
+
+  name = group.grouping.down(sharing.poll).answers[group.answer]
+  shares = choices.shares(sharing, group, made) else return Line { name, split: none, own: group }
+  is_small = shares.split.people < 30
+  Line {
+    name: if is_small { "{name}*" } else { name },
+    split: shares.split,
+    own: if shares.follows_counter { none } else { group },
+    is_small,
+  }
 }
 
 // What she would be choosing, if she rounded a figure in this line the other way.
@@ -69,16 +76,84 @@ pub fn Line.adds_up_one_by_one(self) -> Bool {
   split.counts.sum(count => nearest_percent(count, split.people)) == 100
 }
 
+fn Line.texts(self, width: Size) -> List<Text> {
+  require width <= max_answers
+    and if @split is some(split) { split.counts.size == width } else { true }
+  claim result.size == width + 3 and result[0] == @name
+  claim if @split is some(split) {
+    (every at in 0..width {
+      result[at + 1] == in_print(split.percents[at], split.counts[at])
+    })
+      and result[width + 1] == "100%"
+      and result[width + 2] == split.people.with_commas()
+  } else {
+    (every at in 0..=width { result[at + 1] == "–" }) and result[width + 2] == "0"
+  }
+
+  claim never panics
+
+  [@name] + List.filled_by(width, at => @share(:honest, at)) + [@total(:honest), @people()]
+}
+
 // The honest table, for another program to take.
 pub fn texts(sharing: Sharing, made: [Choice], grouping: Grouping) -> List<List<Text>> {
-  (all, width) = (lines(sharing, made, grouping), grouping.across(sharing.poll).answers.size)
-  body = all.map(line => {
-    shares = List.filled_by(width, at => line.share(:honest, at))
-    [line.name] + shares + [line.total(:honest), line.people()]
-  })
+  claim is_printed(result, sharing, made, grouping)
+  claim never panics
 
-  var printed = [headings(sharing.poll, grouping)] + body
+  (all, width) = (lines(sharing, made, grouping), grouping.across(sharing.poll).answers.size)
+  var printed = [headings(sharing.poll, grouping)] + all.map(line => line.texts(width))
   printed.push([layout.source_line(sharing.poll, "each group")])
   if all.any(line => line.is_small) { printed.push([small_group_note]) }
   printed
+}
+
+// This is written from a reader's side, so it shares only the notes' words with the code above.
+pub spec fn is_printed(
+  printed: [List<Text>],
+  sharing: Sharing,
+  made: [Choice],
+  grouping: Grouping,
+) -> Bool {
+  (poll, down, across) = (sharing.poll, grouping.down(sharing.poll), grouping.across(sharing.poll))
+  height = down.answers.size
+  has_small = any answer in 0..height { 1 <= poll.people(Group { grouping, answer }.total()) <= 29 }
+  printed.size == height + 3 + Int(has_small)
+    and printed[0] == [named_questions(down, across)] + across.answers + ["Total", "People"]
+    and (every answer in 0..height {
+      is_line_of(printed[answer + 1], sharing, made, Group { grouping, answer })
+    })
+    and is_everyones_line(printed[height + 1], sharing, grouping)
+    and printed[height + 2] == [layout.source_line(poll, "each group")]
+    and if has_small { printed[height + 3] == [small_group_note] }
+}
+
+spec fn is_line_of(line: [Text], sharing: Sharing, made: [Choice], group: Group) -> Bool {
+  require group.is_in(sharing.poll)
+
+  (poll, grouping) = (sharing.poll, group.grouping)
+  (name, width) = (grouping.down(poll).answers[group.answer], grouping.across(poll).answers.size)
+  people = poll.people(group.total())
+  line.size == width + 3
+    and line[0] == (if 1 <= people <= 29 { "{name}*" } else { name })
+    and if choices.shares(sharing, group, made) is some(shares) {
+      (every at in 0..width {
+        line[at + 1] == in_print(shares.split.percents[at], shares.split.counts[at])
+      })
+        and line[width + 1] == "100%"
+        and line[width + 2] == people.with_commas()
+    } else {
+      (every at in 0..=width { line[at + 1] == "–" }) and line[width + 2] == "0"
+    }
+}
+
+spec fn is_everyones_line(line: [Text], sharing: Sharing, grouping: Grouping) -> Bool {
+  width = grouping.across(sharing.poll).answers.size
+  line.size == width + 3
+    and line[0] == "Everyone"
+    and line[width + 1] == "100%"
+    and line[width + 2] == sharing.poll.total().with_commas()
+    and every at in 0..width {
+      total: Figure = if grouping == :by_rows { :column(at) } else { :row(at) }
+      line[at + 1] == in_print(sharing.sprinkles(total), sharing.poll.people(total))
+    }
 }

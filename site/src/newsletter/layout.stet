@@ -90,11 +90,11 @@ pub spec fn is_printed(printed: [List<Text>], sharing: Sharing, grouping: Groupi
     }
 }
 
-spec fn in_print(percent: Int, people: Int) -> Str {
+pub spec fn in_print(percent: Int, people: Int) -> Str {
   if percent != 0 or people == 0 { "{percent}%" } else { "<1%" }
 }
 
-spec fn named_questions(down: Question, across: Question) -> Str {
+pub spec fn named_questions(down: Question, across: Question) -> Str {
   if not down.is_named {
     return if across.is_named { across.title } else { "" }
   }

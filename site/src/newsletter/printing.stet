@@ -12,7 +12,13 @@ pub table Base | title: Str {
 }
 
 pub fn texts(sharing: Sharing, made: [Choice], grouping: Grouping, base: Base) -> List<List<Text>> {
-  claim if base == :everyone { layout.is_printed(result, sharing, grouping) }
+  claim if base == :everyone {
+    layout.is_printed(result, sharing, grouping)
+  } else {
+    group_layout.is_printed(result, sharing, made, grouping)
+  }
+
+  claim never panics
 
   match base {
     :everyone => layout.texts(sharing, grouping)
