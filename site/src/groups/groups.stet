@@ -60,47 +60,6 @@ pub fn everyone(sharing: Sharing, grouping: Grouping) -> Split {
   Split.of(counts, percents, sharing.poll.total())
 }
 
-proof fn answers_add_up(sharing: Sharing, grouping: Grouping, percents: [Percent]) {
-  require percents.size == grouping.across(sharing.poll).answers.size
-  require every at in 0..percents.size {
-    percents[at] == sharing.sprinkles(answer_total(grouping, at))
-  }
-
-  claim percents.sum() == 100
-
-  totals_add_up(sharing)
-  prove percents.sum() == range_list(0, percents.size).sum(at => percents[at])
-}
-
-proof fn answers_have_everyone(poll: Poll, grouping: Grouping, counts: [People]) {
-  require counts.size == grouping.across(poll).answers.size
-  require every at in 0..counts.size { counts[at] == poll.people(answer_total(grouping, at)) }
-  claim counts.sum() == poll.total()
-
-  if grouping == :by_rows {
-    columns_so_far(poll, counts, poll.width())
-    prove every height in 0..=poll.height() {
-      people_within(poll, height, poll.width())
-        == poll.counts[..height].sum(row => row.sum(people => Int(people)))
-    }
-  } else {
-    prove every height in 0..=poll.height() {
-      counts[..height].sum() == poll.counts[..height].sum(row => row.sum(people => Int(people)))
-    }
-  }
-}
-
-proof fn columns_so_far(poll: Poll, counts: [People], width: Size) {
-  require counts.size == poll.width() and width <= poll.width()
-  require every column in 0..counts.size { counts[column] == poll.people(:column(column)) }
-  claim counts[..width].sum() == people_within(poll, poll.height(), width)
-
-  if width == 0 { return }
-  columns_so_far(poll, counts, width - 1)
-  one_more_column(poll, poll.height(), width - 1)
-  prove poll.counts[..poll.height()] == poll.counts
-}
-
 fn counts_in(poll: Poll, group: Group) -> List<People> {
   require group.is_in(poll)
   claim are_counts_of(result, poll, group) and result.sum() == poll.people(group.total())
@@ -237,5 +196,46 @@ proof fn stays_near(percent: Int, part: Int, whole: Int, count: Int, people: Int
   require -whole < percent * whole - 100 * part < whole
   claim -people < percent * people - 100 * count < people
 
+  // Its distance from the truth is the same, over another denominator.
   prove (percent * people - 100 * count) * whole == (percent * whole - 100 * part) * people
+}
+
+proof fn answers_add_up(sharing: Sharing, grouping: Grouping, percents: [Percent]) {
+  require percents.size == grouping.across(sharing.poll).answers.size
+  require every at in 0..percents.size {
+    percents[at] == sharing.sprinkles(answer_total(grouping, at))
+  }
+
+  claim percents.sum() == 100
+
+  totals_add_up(sharing)
+}
+
+proof fn answers_have_everyone(poll: Poll, grouping: Grouping, counts: [People]) {
+  require counts.size == grouping.across(poll).answers.size
+  require every at in 0..counts.size { counts[at] == poll.people(answer_total(grouping, at)) }
+  claim counts.sum() == poll.total()
+
+  if grouping == :by_rows {
+    columns_so_far(poll, counts, poll.width())
+    prove every height in 0..=poll.height() {
+      people_within(poll, height, poll.width())
+        == poll.counts[..height].sum(row => row.sum(people => Int(people)))
+    }
+  } else {
+    prove every height in 0..=poll.height() {
+      counts[..height].sum() == poll.counts[..height].sum(row => row.sum(people => Int(people)))
+    }
+  }
+}
+
+proof fn columns_so_far(poll: Poll, counts: [People], width: Size) {
+  require counts.size == poll.width() and width <= poll.width()
+  require every column in 0..counts.size { counts[column] == poll.people(:column(column)) }
+  claim counts[..width].sum() == people_within(poll, poll.height(), width)
+
+  if width == 0 { return }
+  columns_so_far(poll, counts, width - 1)
+  one_more_column(poll, poll.height(), width - 1)
+  prove poll.counts[..poll.height()] == poll.counts
 }
