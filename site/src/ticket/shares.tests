@@ -1,5 +1,5 @@
 // Looking at a group's shares, and trading among them.
-import test_tabs { BrowserTab, css, open_blank_tab }
+import test_tabs { BrowserTab, css, open_blank_tab, open_tab }
 import ../examples { Example }
 import ../reading_back { choose, choose_entry, entry, open_groups, serve, sprinkles, table_lines }
 
@@ -115,6 +115,20 @@ test "a share that's rounded down to 0 is never called 0%" {
   expect listed(tab) == ["Glazed is <1% of Young"]
   tab.hover(entry(0, 0))
   expect tab.texts(css(".verdict")) == ["Rounded down to 0, and written <1%."]
+}
+
+test "trades in two tabs both stand, and a held share's trade passes over the other tab's" {
+  (tab, other) = (open_groups(), open_tab("/"))
+  other.click("Each group")
+  tab.click(entry(0, 0))
+  other.click(entry(0, 4))
+  tab.click("Make this trade")
+  expect other.texts(css(".change")) == ["From Pistachio 7 → 6", "to Blueberry 15 → 16"]
+  other.click("Make this trade")
+  for either in [tab, other] {
+    expect listed(either) == ["Glazed is 20% of Under 25", "Blueberry is 16% of Under 25"]
+    expect table_lines(either)[0] == "Under 25: 20% 27% 31% 6% 16% 100% 297"
+  }
 }
 
 test "serving again keeps a choice within a group, or warns that it won't" {
