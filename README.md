@@ -38,6 +38,8 @@ with a screen reader.
 
 Tabs share one poll. A tab that hasn't yet heard that another has served a new poll makes its next
 trade on that new poll. The trade is listed and can be undone, but it ends the offer like any other.
+A tab that's still running the page from before "Each group" can't read a choice within a group. It
+shows the readers' poll instead, so reload it before you use it.
 
 A poll usually has many honest tables. The page starts with a closest one, which has the least sum
 of distances from the truth, counting cells and totals alike. So a total isn't always at its nearest
@@ -156,8 +158,24 @@ These hold for every poll that has been read, and after any trades.
   just those. It never costs a choice that you've made since. Serving the same poll leaves them set
   aside ([order.stet](site/src/order.stet)). Telling whether it's the same poll is only tested.
 - The table that's handed over to be copied or saved has each figure's sprinkles once, beside and
-  under its own names, under either grouping ([layout.stet](site/src/newsletter/layout.stet)).
+  under its own names, under either grouping. It has "<1%" for just the zeros that have somebody in
+  them, and only the questions that were named ([layout.stet](site/src/newsletter/layout.stet)).
 - A figure that's rounded "one by one" is at its nearest whole number.
+
+And these hold for each group's shares, whatever has been chosen.
+
+- Each group with anybody in it adds up to exactly 100, and each share is its true percentage rounded
+  down or up. A whole one stays as it is. This and the next three are in
+  [groups/promises.stet](site/src/groups/promises.stet) and [groups.stet](site/src/groups/groups.stet).
+- The Everyone line has the counter's totals. So does each group that's exactly like everyone.
+- A trade within a group leaves the list of the counter's choices as it was, and the switch can't
+  change what's saved. That the sprinkles are drawn from just that list is only tested.
+- Any other group starts out rounded by rank, and no honest shares are closer to the truth than those.
+- In such a group, every share that isn't whole has a trade. It's with the share that the rules above
+  name, and moves just those two ([split.stet](site/src/groups/split.stet)). A saved choice gives
+  just the line that was offered, and stands until a later trade moves it.
+- The table that's handed over has each group's shares, total and people under their own names, with
+  its asterisks, dashes and footnote ([group_layout.stet](site/src/newsletter/group_layout.stet)).
 
 ### Only tested
 
@@ -184,10 +202,17 @@ also rest on Stet's experimental model of a page.
   drawn polls with choices made. They count each doughnut's sprinkles all through regrouping and
   pointing, read back the rounded-up marks, and follow the ticket's trades by hand, through Undo and
   reloads. Arrows, colors and the ticket's other sentences are read back for a few fixed polls.
-- **The clipboard's text and the CSV file,** which Stet's libraries write. Both are read back and
-  compared with the counter by name, for drawn polls, a 30 by 30 one and awkward names. A name that
-  looks like a formula gets a ' before it. A spreadsheet may still turn one such as 3-4 into a date.
-- **The sums on the receipt,** and the newsletter's other three versions of the table.
+- **That the page draws each group's line and makes its trades.** Drawn sessions mix trades of both
+  kinds with Undo, regrouping, the switch and reloads. They read back every line, compare Everyone
+  with the counter, and count the sprinkles. Taps and the arrow keys are tried in Chromium.
+- **That choices of both kinds make one list,** in order, which is compared with a plain model. Orders
+  that earlier pages saved are opened too.
+- **The clipboard's text and the CSV file.** Both are read back and compared with the counter by name,
+  for drawn polls, a 30 by 30 one and awkward names. A name that looks like a formula gets a ' before
+  it. A spreadsheet may still turn one such as 3-4 into a date. A copied line with an awkward name,
+  such as one with a comma, is in quotes, which a document will show.
+- **The sums on the receipt,** the ticket's sentences about each group's closeness, the words of the
+  notes under a table, and the newsletter's other three versions of each table.
 
 No rule is left to a check at run time. The views and the reading of a paste aren't proved never to
 panic, and keep Stet's usual guards.
@@ -209,7 +234,8 @@ The proof gives each line a level, such that no step climbs more than it costs. 
 |-|-|
 | rounding/ | The ledger, the search for chains, and their proofs |
 | poll, bookkeeping, sharing, promises | A poll, its hundred sprinkles, and their rules |
-| order, trades, choices, trays, audit, words | Other plain functions that the views draw from |
+| groups/ | Each group's shares, their trades, and their rules |
+| order, choice, choices, trades, trays, audit, words | Other plain functions that the views draw from |
 | turns, tally | Proofs that trades pair up, and that distance counts each figure once |
 | shop, attention | The state: what's served, and what's being looked at |
 | paste/, counter/, ticket/, newsletter/ | The four parts of the page |
@@ -218,6 +244,7 @@ It uses Stet's look, data table, dialog, tabs, toasts and icons. These parts wer
 
 - Tooltips and hover cards, since one would cover the doughnuts that its chain runs through.
 - The data table's grid, since it edits a record's fields, and a poll's columns aren't known ahead.
+  The arrow keys among the shares use its rules for moving.
 - extra/undo, since the saved list of choices is already the history, and a slip has one step back.
 - A toast for "Put it back", since the offer can stand for days, and would cover part of the page.
 - extra/zoomable, since a wide counter only needs to scroll.
