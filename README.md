@@ -26,20 +26,21 @@ with a screen reader.
 - **Click it** to hold the chain, and make the trades if you prefer that table. Undo takes them back.
 - **Switch the newsletter to "Each group"** for figures such as "31% of under 25s", as below. It
   opens at "Everyone", and the switch isn't saved.
+- **Gather a question's small answers** into "Other" with its box above the counter, as below.
 - **Copy or save** the table for the newsletter. Your counts and choices stay in this browser. Names
   are kept as you typed them, so bring them into a spreadsheet as text, or 1-2 may become a date.
 - **Serve it again** to correct a name, and your choices are kept. They're cleared if a count changes
   or the answers are reordered, and the form warns of that first.
 - **Put it back** if you serve another poll, or press "Back to the closest", by mistake. The ticket
-  offers the counts, names and choices from just before, and Undo then works on those. It goes back
-  one step, so a later slip replaces an earlier one, and the poll that you leave isn't kept. The offer
-  stays if you reload, or serve the same poll again, even with a name corrected. It ends when you use
-  it or make a trade.
+  offers the counts, names, boxes and choices from just before, and Undo then works on those. It goes
+  back one step, so a later slip replaces an earlier one, and the poll that you leave isn't kept. The
+  offer stays if you reload, change a box, or serve the same poll again, even with a name corrected.
+  It ends when you use it or make a trade.
 
 Tabs share one poll. A tab that hasn't yet heard that another has served a new poll makes its next
 trade on that new poll. The trade is listed and can be undone, but it ends the offer like any other.
-A tab that's still running the page from before "Each group" can't read a choice within a group. It
-shows the readers' poll instead, so reload it before you use it.
+A tab that's still running an older page doesn't show your boxes or newer choices, and drops them if
+it saves. So reload it before you use it.
 
 A poll usually has many honest tables. The page starts with a closest one, which has the least sum
 of distances from the truth, counting cells and totals alike. So a total isn't always at its nearest
@@ -67,6 +68,27 @@ The groups are the trays, so they follow "Group by". Each has a line with its sh
   it, though they let go of a figure that you were holding in this table.
 - The ticket tells **closeness** apart: once for the counter, and once for each group with a choice.
 
+### Other
+
+- An answer is **small** if fewer than 5% of everyone gave it. With its question's box ticked, the
+  small answers are shown as one, "Other", which comes last. An answer that's already called Other, in
+  any capitals, joins them whatever its size. If that makes fewer than two answers, or all of them,
+  the box is disabled.
+- Other takes their place on the counter and in both tables, and is pointed at and traded like any
+  answer. Everybody is counted once, and your pasted counts stay as you typed them.
+- A **note** under the table names its answers in your order, as in "Other in Flavor: Maple, Lemon,
+  Plain." If you didn't name the question, it begins with just "Other:". The rows' note comes first.
+- Your **choices carry over** when you tick or clear a box, with the numbers that you chose. One that
+  a later trade has reversed stays reversed. Ticking a box and clearing it again changes nothing.
+- A choice **doesn't carry over** if its answer isn't shown, if its group is now exactly like everyone,
+  or if no honest table has it along with the choices before it. It's then off the list until you
+  change the box back, or undo what's in its way.
+- **Undo** takes back the last choice that's listed. "Back to the closest" and serving another poll
+  clear those that are off the list too, and the form warns of them as of any others.
+- The **boxes** start clear, and are saved with your choices. Serving another poll clears them. Undo,
+  "Back to the closest" and serving the same poll leave them alone. If a corrected name disables a
+  ticked box, it shows as clear for as long as it's disabled.
+
 ### Fit to print
 
 These go for both tables.
@@ -74,7 +96,8 @@ These go for both tables.
 - A figure that has somebody in it but is rounded to 0 is written "<1%" in the honest version, and
   when it's copied or saved. It counts as 0 in its line's total.
 - A copied or saved table ends with a line that says what it's a percentage of, how many people
-  answered, and that figures are rounded down or up. Any footnote on small groups follows.
+  answered, and that figures are rounded down or up. Any footnote on small groups follows, and then
+  any notes on Other.
 - The corner has only the questions that you named, and is blank if you named none.
 
 ### Lined-up text
