@@ -3,9 +3,12 @@ import json { Json }
 
 // More doughnuts than this would be too many to draw, for only a hundred sprinkles.
 pub const max_answers = 30
-pub const max_count = 9_999_999_999
 
-pub type Count = Int where 0 <= it <= max_count
+// A pasted count can be no larger, but a cell may stand for many of those.
+pub const max_count = 9_999_999_999
+pub const max_people = max_count * max_answers * max_answers
+
+pub type Count = Int where 0 <= it <= max_people
 pub type Answer = Int where 0 <= it < max_answers
 
 // A question that wasn't named in the paste has a title that's made up, such as "Column".
@@ -26,7 +29,7 @@ pub type Poll {
 }
   claim @counts.size == @rows.answers.size
   claim every row in @counts { row.size == @columns.answers.size }
-  claim add_up(@counts) > 0
+  claim 0 < add_up(@counts) <= max_people
 
 // Returns none if nobody was counted, since there are then no percentages.
 pub fn Poll.of(
@@ -36,6 +39,7 @@ pub fn Poll.of(
 ) -> Poll? {
   require counts.size == rows.answers.size
   require counts.all(row => row.size == columns.answers.size)
+  require add_up(counts) <= max_people
   claim (result is none) == (add_up(counts) == 0)
   claim if result is some(poll) {
     (poll.rows, poll.columns, poll.counts) == (rows, columns, counts)
@@ -63,7 +67,7 @@ pub fn Poll.total(self) -> Int { add_up(@counts) }
 
 pub fn Poll.people(self, figure: Figure) -> Int {
   require @has(figure)
-  claim 0 <= result <= @total() <= max_count * max_answers * max_answers
+  claim 0 <= result <= @total() <= max_people
 
   match figure {
     :cell(cell) => @counts[cell.row][cell.column]

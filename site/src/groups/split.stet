@@ -1,9 +1,9 @@
 // Splits one hundred points among a group's answers. Each line is rounded by itself, so this needs
 // none of the counter's chains.
-import ../poll { Answer, max_answers, max_count }
+import ../poll { Answer, max_answers, max_people }
 import ../sharing { Rounded }
 
-pub type People = Int where 0 <= it <= max_count * max_answers * max_answers
+pub type People = Int where 0 <= it <= max_people
 pub type Percent = Int where 0 <= it <= 100
 
 pub type Split {

@@ -1,5 +1,5 @@
 // Reads counts as people write them.
-import ../poll { Count }
+import ../poll { Count, max_count }
 
 pub fn are_counts(entries: [Text]) -> Bool { entries.all(entry => read_count(entry) is not none) }
 
@@ -17,5 +17,6 @@ pub fn read_count(entry: Str) -> Count? {
   groups = grouped.split(',').list()
   is_grouped = 1 <= groups[0].size <= 3 and groups[1..].all(group => group.size == 3)
   if groups.size > 1 and not is_grouped { return none }
-  Count.of(try groups.join("").parse_digits(10))
+  count = try groups.join("").parse_digits(10)
+  if count <= max_count { Count(count) } else { none }
 }
