@@ -1,9 +1,8 @@
 // Looking at a poll, in any way, leaves it as it was served.
 import test_tabs { BrowserTab, css, wait }
-import ./choices
 import ./poll { Cell }
 import ./reading_back { label, open_saved, sprinkles }
-import ./samples { MediumPoll, picked }
+import ./samples { MediumPoll, picked, traded }
 import ./sharing { Sharing }
 import ./words
 
@@ -29,7 +28,7 @@ test "regrouping and pointing move no sprinkle, and save nothing" (
 ) {
   poll = drawn.poll()
   made = picks.map(pick => picked(poll, pick))
-  served = choices.replay(Sharing(poll), made).sharing
+  served = traded(Sharing(poll), made).sharing
   tab = open_saved(poll, made)
   saved = tab.stored(:local, "order")
   for look in looks + [:by_column, :long_wait] {

@@ -31,8 +31,13 @@ pub Choice is StandIn {
   }
 }
 
-pub fn figures_among(choices: [Choice]) -> List<Figure> {
-  choices.filter_map(choice => if choice is :figure(figure) { figure } else { none })
+// A choice with the number that she chose, and the earlier choices that she gave up for it. One that
+// `is_carried` was made with other boxes ticked, so she never agreed to what it would move here.
+pub data Wish {
+  choice: Choice,
+  percent: Int,
+  reversed: List<Choice> = [],
+  is_carried: Bool = false,
 }
 
 test "a choice reads back, and a figure is saved as it always was" (choice: Choice) {

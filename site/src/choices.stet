@@ -1,7 +1,7 @@
 // An editor may prefer another honest table to the closest one. Each of her choices is a figure or
 // a share to round the other way. Those on the counter are replayed apart from each group's.
-import ./choice { Choice }
-import ./groups/groups { Group, Shares }
+import ./choice { Choice, Wish }
+import ./groups/groups { Group, Share, Shares }
 import ./poll { Figure, Poll, Question }
 import ./sharing { Sharing }
 import ./trades { alternative }
@@ -23,9 +23,9 @@ fn none_moved(from: Question, to: Question) -> Bool {
   )
 }
 
-pub fn replay(closest: Sharing, choices: [Figure]) -> Chosen {
+pub fn replay(closest: Sharing, wishes: [Wish]) -> Chosen {
   claim result.sharing.poll == closest.poll
-  claim result == replayed(closest, choices)
+  claim result == replayed(closest, wishes)
   claim every figure in result.kept { closest.poll.has(figure) }
 
   // The ticket relies on this when it says that no table is closer.
@@ -34,14 +34,25 @@ pub fn replay(closest: Sharing, choices: [Figure]) -> Chosen {
   claim never panics
 
   var chosen = Chosen { sharing: closest, kept: [] }
-  for figure in choices { chosen = chosen.after(figure) }
+  for wish in wishes { chosen = chosen.granting(wish) }
   chosen
 }
 
 // A choice is made on the table that the ones before it left, so Undo gives that table back.
-spec fn replayed(closest: Sharing, choices: [Figure]) -> Chosen {
-  last = choices.last() else return Chosen { sharing: closest, kept: [] }
-  replayed(closest, choices[..choices.size - 1]).after(last)
+spec fn replayed(closest: Sharing, wishes: [Wish]) -> Chosen {
+  last = wishes.last() else return Chosen { sharing: closest, kept: [] }
+  replayed(closest, wishes[..wishes.size - 1]).granting(last)
+}
+
+// The figure may have her number already. A wish that can't be granted changes nothing.
+fn Chosen.granting(take self, wish: Wish) -> Chosen {
+  :figure(figure) = wish.choice else return self
+  if not @sharing.poll.has(figure) or @sharing.rounded(figure) == :exactly { return self }
+  next = if @sharing.sprinkles(figure) == wish.percent { self } else { @after(figure) }
+  is_in_the_way = wish.is_carried and @kept.any(earlier => not next.kept.has(earlier))
+  if is_in_the_way or next.sharing.sprinkles(figure) != wish.percent { return self }
+  kept = next.kept.filter(earlier => earlier != figure and not wish.reversed.has(:figure(earlier)))
+  Chosen { sharing: next.sharing, kept: kept + [figure] }
 }
 
 // Choices come back from storage, so any that makes no sense for this poll is skipped.
@@ -74,41 +85,85 @@ fn Chosen.after(take self, figure: Figure) -> Chosen {
 }
 
 // A group's line after her choices within it. It's none if nobody is in the group.
-pub fn shares(sharing: Sharing, group: Group, choices: [Choice]) -> Shares? {
+pub fn shares(sharing: Sharing, group: Group, wishes: [Wish]) -> Shares? {
   require group.is_in(sharing.poll)
   claim result
-    == groups.first_shares(sharing, group).map(first => replayed_in(group, first, choices))
+    == groups.first_shares(sharing, group).map(first => replayed_in(group, first, wishes))
   claim (result is none) == (sharing.poll.people(group.total()) == 0)
   claim if result is some(line) { line.is_of(sharing, group) }
   claim never panics
 
   var line = try groups.first_shares(sharing, group)
-  for choice in choices {
-    if choice is :share(share) and share.group == group { line = line.after(share.answer) }
-  }
-
+  for wish in wishes { line = granting_in(group, line, wish) }
   line
 }
 
-// Only a choice within the group changes its line, and Undo gives back the line before it.
-spec fn replayed_in(group: Group, first: Shares, choices: [Choice]) -> Shares {
-  last = choices.last() else return first
-  before = replayed_in(group, first, choices[..choices.size - 1])
-  if last is :share(share) and share.group == group { before.after(share.answer) } else { before }
+// Undo gives back the line before a choice.
+spec fn replayed_in(group: Group, first: Shares, wishes: [Wish]) -> Shares {
+  last = wishes.last() else return first
+  granting_in(group, replayed_in(group, first, wishes[..wishes.size - 1]), last)
+}
+
+// This does for a group's line what `granting` does for the counter.
+fn granting_in(group: Group, take line: Shares, wish: Wish) -> Shares {
+  :share(share) = wish.choice else return line
+  if share.group != group or line.trade(share.answer) is none { return line }
+  at = share.answer
+  next = if line.split.percents[at] == wish.percent { line } else { line.after(at) }
+  is_in_the_way = wish.is_carried and line.kept.any(earlier => not next.kept.has(earlier))
+  if is_in_the_way or next.split.percents[at] != wish.percent { return line }
+  kept = next.kept.filter(answer => {
+    answer != at and not wish.reversed.has(:share(Share { group, answer }))
+  })
+
+  Shares { ..next, kept: kept + [at] }
+}
+
+// Makes the trades that the ticket offers for a choice, and returns the wish that will make them
+// again after `made`. That's none if there are no trades.
+pub fn Chosen.choose(edit self, choice: Choice, made: [Wish]) -> Wish? {
+  match choice {
+    :figure(figure) => {
+      if not @sharing.poll.has(figure) or @sharing.rounded(figure) == :exactly { return none }
+      had = copy @kept
+      self = @after(figure)
+      reversed =
+        had.filter(earlier => not @kept.has(earlier)).map(earlier => Choice.figure(earlier))
+      Wish { choice, percent: @sharing.sprinkles(figure), reversed }
+    }
+    :share(share) => {
+      if not share.group.is_in(@sharing.poll) { return none }
+      line = try shares(@sharing, share.group, made)
+      trade = try line.trade(share.answer)
+      partner = Choice.share(Share { ..share, answer: trade.partner })
+      reversed: List<Choice> = if line.kept.has(trade.partner) { [partner] } else { [] }
+      Wish { choice, percent: trade.after.percents[share.answer], reversed }
+    }
+  }
+}
+
+// Finds the numbers of choices that were saved without them, by making their trades again.
+pub fn numbered(closest: Sharing, choices: [Choice]) -> List<Wish> {
+  var chosen = Chosen { sharing: closest, kept: [] }, made = List<Wish>()
+  for choice in choices {
+    if chosen.choose(choice, made) is some(wish) { made.push(wish) }
+  }
+
+  made
 }
 
 // Her one list, which has the choices that still stand, in the order that she last made them.
-pub fn standing(chosen: Chosen, choices: [Choice]) -> List<Choice> {
+pub fn standing(chosen: Chosen, wishes: [Wish]) -> List<Choice> {
   var made = List<Choice>()
-  for choice in choices {
-    made.retain(earlier => earlier != choice)
-    made.push(choice)
+  for wish in wishes {
+    made.retain(earlier => earlier != wish.choice)
+    made.push(wish.choice)
   }
 
   made.filter(choice => match choice {
     :figure(figure) => chosen.kept.has(figure)
     :share(share) => share.group.is_in(chosen.sharing.poll)
-      and shares(chosen.sharing, share.group, choices) is some(line)
+      and shares(chosen.sharing, share.group, wishes) is some(line)
       and line.kept.has(share.answer)
   })
 }

@@ -1,12 +1,12 @@
-import ./choice { figures_among }
-import ./groups/groups { Share }
 import ./groups/model as line_model
 import ./model { Rank }
-import ./samples { MediumPoll, SmallPoll, Spread, picked, picked_choice, poll_of, scattered }
+import ./samples {
+  MediumPoll, SmallPoll, Spread, picked, picked_choice, poll_of, scattered, traded,
+}
 
 test "choices that aren't in the poll, or have no other rounding, are skipped" {
   closest = Sharing(poll_of([[1, 2]]))
-  chosen = replay(closest, [:row(5), :everyone, :column(0), :column(2)])
+  chosen = traded(closest, [:row(5), :everyone, :column(0), :column(2)])
   expect chosen.kept == [:column(0)] and chosen.sharing.sprinkles(:column(0)) == 34
 }
 
@@ -39,7 +39,7 @@ test "after any choices, the next spares as many as any honest table can" (
   picks: Picks,
 ) {
   poll = small.poll()
-  now = replay(Sharing(poll), picks.map(pick => picked(poll, pick)))
+  now = traded(Sharing(poll), picks.map(pick => picked(poll, pick)))
   (before, kept) = (figures_of(now.sharing), places(now.sharing, now.kept))
   tables = model.honest_tables(poll.counts)
   for at, figure in poll.figures() {
@@ -57,7 +57,7 @@ test "and so it does in a larger poll, with a short chain that stays close" (
   picks: List<u8>,
 ) {
   poll = drawn.poll()
-  now = replay(Sharing(poll), picks.map(pick => picked(poll, pick)))
+  now = traded(Sharing(poll), picks.map(pick => picked(poll, pick)))
   (before, kept) = (figures_of(now.sharing), places(now.sharing, now.kept))
   for at, figure in poll.figures() {
     expect rank_of_choice(now, figure) == model.best_change(poll.counts, before, at, kept)
@@ -70,7 +70,7 @@ test "the list has each choice that has stood ever since she last made it" (
 ) {
   closest = Sharing(drawn.poll())
   made = picks.map(pick => picked(closest.poll, pick))
-  tables = List.filled_by(made.size + 1, count => replay(closest, made[..count]).sharing)
+  tables = List.filled_by(made.size + 1, count => traded(closest, made[..count]).sharing)
   var standing = List<Figure>()
   for at, figure in made {
     chosen = tables[at + 1].sprinkles(figure)
@@ -78,7 +78,7 @@ test "the list has each choice that has stood ever since she last made it" (
     if chosen != tables[at].sprinkles(figure) and has_stood { standing.push(figure) }
   }
 
-  expect replay(closest, made).kept == standing
+  expect traded(closest, made).kept == standing
 }
 
 // Costs are at their highest when there are billions of people, and no way round what's kept.
@@ -101,7 +101,8 @@ test "a share that isn't in the poll, is whole, or has no rounding of its own is
     Choice.share(Share { group: Group { grouping: :by_rows, answer: row }, answer })
   })
 
-  expect standing(replay(closest, figures_among(made)), made) == made[5..]
+  wishes = numbered(closest, made)
+  expect standing(replay(closest, wishes), wishes) == made[5..]
 }
 
 // The model's line for a group that's rounded by itself.
@@ -126,19 +127,60 @@ test "choices of both kinds make one list, and each group has just its own trade
 ) {
   poll = small.poll()
   made = picks.map(pick => picked_choice(poll, pick))
-  var listed = List<Choice>()
+  closest = Sharing(poll)
+  var listed = List<Choice>(), wishes = List<Wish>(), chosen = replay(closest, [])
   for at, choice in made {
     so_far = made[..=at]
-    chosen = replay(Sharing(poll), figures_among(so_far))
+    if chosen.choose(choice, wishes) is some(wish) { wishes.push(wish) }
+    chosen = replay(closest, wishes)
     listed = (listed.filter(earlier => earlier != choice) + [choice]).filter(it => match it {
       :figure(figure) => chosen.kept.has(figure)
       :share(share) => modeled(poll, share.group, so_far)?.kept.has(share.answer) == true
     })
 
-    expect standing(chosen, so_far) == listed and figures_among(listed) == chosen.kept
+    expect standing(chosen, wishes) == listed
+    expect listed.filter(it => it is :figure(_)) == chosen.kept.map(it => Choice.figure(it))
     if choice is :share(share) and modeled(poll, share.group, so_far) is some(line) {
-      expect shares(chosen.sharing, share.group, so_far)?.split.percents.map(it => Int(it))
+      expect shares(chosen.sharing, share.group, wishes)?.split.percents.map(it => Int(it))
         == line.percents
     }
   }
+}
+
+test "choices that are given their numbers make the same trades as they did without" (
+  drawn: MediumPoll,
+  picks: List<u8>,
+) {
+  closest = Sharing(drawn.poll())
+  made = picks.map(pick => picked(closest.poll, pick))
+  var plain = Chosen { sharing: closest, kept: [] }
+  for figure in made { plain = plain.after(figure) }
+  expect traded(closest, made) == plain
+}
+
+// Wishes for three answers that are 33.3…% each, on the counter or within the first group. Returns
+// their numbers, and the answers that are listed.
+fn granted(is_share: Bool, wanted: [(Int, Int)], is_carried: Bool) -> (List<Int>, List<Int>) {
+  group = Group { grouping: :by_rows, answer: 0 }
+  closest = Sharing(poll_of(if is_share { [[1, 1, 1], [0, 1, 9]] } else { [[1, 1, 1]] }))
+  all: List<Choice> = List.filled_by(3, answer => {
+    if is_share { :share(Share { group, answer }) } else { :figure(:column(answer)) }
+  })
+
+  wishes = wanted.map(((at, percent)) => Wish { choice: all[at], percent, is_carried })
+  chosen = replay(closest, wishes)
+  line = shares(chosen.sharing, group, wishes) else panic("the group has people")
+  listed = standing(chosen, wishes).filter_map(choice => all.find(choice))
+  (line.split.percents.map(it => Int(it)), listed.map(it => Int(it)))
+}
+
+test "a wish is listed if its figure has her number already, and not if it never could" {
+  (is_share, is_carried) = (each(true, false), each(true, false))
+  expect granted(is_share, [(0, 34), (1, 33), (2, 35)], is_carried) == ([34, 33, 33], [0, 1])
+}
+
+test "a wish that's carried over never reverses another" {
+  is_share = each(true, false)
+  expect granted(is_share, [(1, 34), (2, 34)], true) == ([33, 34, 33], [1])
+  expect granted(is_share, [(1, 34), (2, 34)], false) == ([33, 33, 34], [2])
 }

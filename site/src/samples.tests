@@ -1,8 +1,10 @@
 // Polls for tests to share.
 import random
 import ./choice { Choice }
+import ./choices { Chosen }
 import ./groups/groups { Group, Share }
 import ./poll { Count, Figure, Poll, Question, max_count }
+import ./sharing { Sharing }
 
 // The rows are named "R1", "R2" and so on, and the columns "C1", "C2".
 pub fn poll_of(counts: List<List<Count>>) -> Poll {
@@ -58,6 +60,11 @@ pub fn MediumPoll.poll(self) -> Poll { scattered(@height, @width, @spread, @seed
 pub fn picked(poll: Poll, pick: u8) -> Figure {
   figures = poll.figures()
   figures[Int(pick) % figures.size]
+}
+
+// The counter after she has chosen each of these figures in turn.
+pub fn traded(closest: Sharing, figures: [Figure]) -> Chosen {
+  choices.replay(closest, choices.numbered(closest, figures.map(figure => Choice.figure(figure))))
 }
 
 // A figure on the counter, or a cell's share of its row or of its column.

@@ -1,6 +1,6 @@
 // The poll that's being served, and how its sprinkles are shared.
 import storage
-import ./choice { Choice, figures_among }
+import ./choice { Choice }
 import ./choices
 import ./examples { Example }
 import ./groups/groups { Group, Shares }
@@ -15,8 +15,8 @@ pub live text = @order.value.text
 live served = poll_in(@text)
 pub live closest = Sharing(@served)
 
-pub live made = @order.value.choices
-live chosen = choices.replay(@closest, figures_among(@made))
+pub live made = choices.numbered(@closest, @order.value.choices)
+live chosen = choices.replay(@closest, @made)
 pub live sharing = @chosen.sharing
 pub live kept_figures = @chosen.kept
 pub live kept = choices.standing(@chosen, @made)

@@ -1,19 +1,19 @@
 // What must hold of each group's shares, proved for every poll and whatever she has chosen.
-import ../choice { Choice, figures_among }
+import ../choice { Wish }
 import ../choices
 import ../sharing { Sharing }
 import ./closest { by_rank_is_closest }
 import ./groups { Group, Share }
 import ./split { Split }
 
-pub proof fn each_group_makes_100(sharing: Sharing, group: Group, made: [Choice]) {
+pub proof fn each_group_makes_100(sharing: Sharing, group: Group, made: [Wish]) {
   require group.is_in(sharing.poll) and sharing.poll.people(group.total()) > 0
   claim choices.shares(sharing, group, made) is some(line)
     and line.split.percents.size == group.grouping.across(sharing.poll).answers.size
     and line.split.percents.sum() == 100
 }
 
-pub proof fn share_is_rounded_down_or_up(sharing: Sharing, share: Share, made: [Choice]) {
+pub proof fn share_is_rounded_down_or_up(sharing: Sharing, share: Share, made: [Wish]) {
   require share.is_in(sharing.poll) and sharing.poll.people(share.group.total()) > 0
 
   spec count = sharing.poll.people(:cell(share.cell()))
@@ -34,10 +34,10 @@ pub proof fn everyone_matches_the_counter(sharing: Sharing) {
   }
 }
 
-// The counter is replayed from these figures alone, wherever in her list a share comes.
-pub proof fn no_share_moves_a_sprinkle(made: [Choice], at: Size) {
-  require at < made.size and made[at] is :share(_)
-  claim figures_among(made) == figures_among(made.without(at))
+// The counter is the same without a share, wherever in her list it comes.
+pub proof fn no_share_moves_a_sprinkle(closest: Sharing, made: [Wish], at: Size) {
+  require at < made.size and made[at].choice is :share(_)
+  claim choices.replay(closest, made) == choices.replay(closest, made.without(at))
 }
 
 // The ticket relies on this when it says that no honest shares are closer.

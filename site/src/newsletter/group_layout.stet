@@ -1,6 +1,6 @@
 // Lays out each group's own shares as a table for print, with everyone's along the bottom.
 import ../audit { nearest_percent }
-import ../choice { Choice }
+import ../choice { Choice, Wish }
 import ../choices
 import ../groups/groups { Group, Share }
 import ../groups/split { Split }
@@ -20,13 +20,13 @@ pub fn headings(poll: Poll, grouping: Grouping) -> List<Text> {
 // `split` is none if nobody is in the group. `own` is none if the figures are the counter's.
 pub data Line { name: Text, split: Split?, own: Group? = none, is_small: Bool = false }
 
-pub fn lines(sharing: Sharing, made: [Choice], grouping: Grouping) -> List<Line> {
+pub fn lines(sharing: Sharing, made: [Wish], grouping: Grouping) -> List<Line> {
   height = grouping.down(sharing.poll).answers.size
   List.filled_by(height, answer => line_of(sharing, made, Group { grouping, answer }))
     + [Line { name: "Everyone", split: groups.everyone(sharing, grouping) }]
 }
 
-fn line_of(sharing: Sharing, made: [Choice], group: Group) -> Line {
+fn line_of(sharing: Sharing, made: [Wish], group: Group) -> Line {
   require group.is_in(sharing.poll)
 
   spec width = group.grouping.across(sharing.poll).answers.size
@@ -96,7 +96,7 @@ fn Line.texts(self, width: Size) -> List<Text> {
 }
 
 // The honest table, for another program to take.
-pub fn texts(sharing: Sharing, made: [Choice], grouping: Grouping) -> List<List<Text>> {
+pub fn texts(sharing: Sharing, made: [Wish], grouping: Grouping) -> List<List<Text>> {
   claim is_printed(result, sharing, made, grouping)
   claim never panics
 
@@ -111,7 +111,7 @@ pub fn texts(sharing: Sharing, made: [Choice], grouping: Grouping) -> List<List<
 pub spec fn is_printed(
   printed: [List<Text>],
   sharing: Sharing,
-  made: [Choice],
+  made: [Wish],
   grouping: Grouping,
 ) -> Bool {
   (poll, down, across) = (sharing.poll, grouping.down(sharing.poll), grouping.across(sharing.poll))
@@ -127,7 +127,7 @@ pub spec fn is_printed(
     and if has_small { printed[height + 3] == [small_group_note] }
 }
 
-spec fn is_line_of(line: [Text], sharing: Sharing, made: [Choice], group: Group) -> Bool {
+spec fn is_line_of(line: [Text], sharing: Sharing, made: [Wish], group: Group) -> Bool {
   require group.is_in(sharing.poll)
 
   (poll, grouping) = (sharing.poll, group.grouping)

@@ -6,7 +6,7 @@ import widgets/tabs
 import widgets/toasts
 import ../attention
 import ../audit { Audit, ordinary_percent }
-import ../choice { Choice }
+import ../choice { Wish }
 import ../counter/fryer
 import ../poll { Figure }
 import ../sharing { Sharing }
@@ -122,7 +122,7 @@ view Entry(figure: Figure) {
   </button>
 }
 
-action copy_table(sharing: Sharing, made: List<Choice>, grouping: Grouping, base: Base) {
+action copy_table(sharing: Sharing, made: List<Wish>, grouping: Grouping, base: Base) {
   skip if running
 
   claim before Clipboard.write(text) {
@@ -137,7 +137,7 @@ action copy_table(sharing: Sharing, made: List<Choice>, grouping: Grouping, base
   }
 }
 
-fn download_table(sharing: Sharing, made: List<Choice>, grouping: Grouping, base: Base) {
+fn download_table(sharing: Sharing, made: List<Wish>, grouping: Grouping, base: Base) {
   claim before save_as_csv(printed) {
     last printing.texts(sharing, made, grouping, base) returned printed
   }

@@ -1,5 +1,5 @@
 // Which of the two tables is handed over to be copied or saved.
-import ../choice { Choice }
+import ../choice { Wish }
 import ../sharing { Sharing }
 import ../trays { Grouping }
 import ./group_layout
@@ -11,7 +11,7 @@ pub table Base | title: Str {
   each_group   | "Each group"
 }
 
-pub fn texts(sharing: Sharing, made: [Choice], grouping: Grouping, base: Base) -> List<List<Text>> {
+pub fn texts(sharing: Sharing, made: [Wish], grouping: Grouping, base: Base) -> List<List<Text>> {
   claim if base == :everyone {
     layout.is_printed(result, sharing, grouping)
   } else {
