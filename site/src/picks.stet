@@ -1,0 +1,93 @@
+// Her choices as they're saved. They go by the pasted answers, so each means the same whichever
+// boxes are ticked, and changing a box never has to change them.
+import json { Json }
+import ./choice { Choice, Wish }
+import ./gathering { Boxes, Gathered, Members }
+import ./groups/groups { Group, Share }
+import ./poll { Answer, Cell }
+import ./trays { Grouping }
+
+// What a choice is about. A total has none for the question that it adds up, and a share is
+// `within` a row or a column.
+pub data Subject { row: Members?, column: Members?, within: Grouping? = none }
+pub Subject is Json
+
+// `boxes` were ticked when she chose it, and `reversed` has the choices that she gave up for it.
+pub data Pick { subject: Subject, percent: Int, boxes: Boxes, reversed: List<Subject> }
+pub Pick is Json
+
+pub fn subject_of(gathered: Gathered, choice: Choice) -> Subject {
+  (rows, columns) = (gathered.rows, gathered.columns)
+  match choice {
+    :figure(:cell(cell)) => Subject { row: rows[cell.row], column: columns[cell.column] }
+    :figure(:row(row)) => Subject { row: rows[row], column: none }
+    :figure(:column(column)) => Subject { row: none, column: columns[column] }
+    :figure(:everyone) => Subject { row: none, column: none }
+    :share(share) => Subject {
+      row: rows[share.cell().row],
+      column: columns[share.cell().column],
+      within: share.group.grouping,
+    }
+  }
+}
+
+// Returns none if one of its answers isn't shown.
+fn choice_about(gathered: Gathered, subject: Subject) -> Choice? {
+  match (subject.row, subject.column) {
+    (some(down), some(across)) => {
+      (row, column) = (try place_of(down, gathered.rows), try place_of(across, gathered.columns))
+      grouping = subject.within else return Choice.figure(:cell(Cell { row, column }))
+      (group, answer) = if grouping == :by_rows { (row, column) } else { (column, row) }
+      Choice.share(Share { group: Group { grouping, answer: group }, answer })
+    }
+    (some(down), none) => Choice.figure(:row(try place_of(down, gathered.rows)))
+    (none, some(across)) => Choice.figure(:column(try place_of(across, gathered.columns)))
+    (none, none) => Choice.figure(:everyone)
+  }
+}
+
+fn place_of(members: Members, shown: [Members]) -> Answer? { Answer(try shown.find(members)) }
+
+pub fn Pick.of(gathered: Gathered, wish: Wish) -> Pick {
+  Pick {
+    subject: subject_of(gathered, wish.choice),
+    percent: wish.percent,
+    boxes: gathered.boxes,
+    reversed: wish.reversed.map(choice => subject_of(gathered, choice)),
+  }
+}
+
+// A wish `stands` until she chooses its figure again, or gives it up for another.
+data Entry { wish: Wish, stands: Bool = true }
+
+// What to replay with these boxes ticked. A choice that was reversed with the same boxes is still
+// replayed, since the trades that followed were offered on the table that it left. If it was
+// reversed with others, nothing here will trade it back, so its line starts again without it.
+pub fn wishes(gathered: Gathered, picks: [Pick]) -> List<Wish> {
+  var entries = List<Entry>()
+  for pick in picks { entries = with_pick(gathered, entries, pick) }
+  entries.map(entry => entry.wish)
+}
+
+fn with_pick(gathered: Gathered, entries: [Entry], pick: Pick) -> List<Entry> {
+  choice = choice_about(gathered, pick.subject)
+  reversed = pick.reversed.filter_map(subject => choice_about(gathered, subject))
+  is_carried = pick.boxes != gathered.boxes or choice is none
+  ended = reversed + if choice is some(own) { [own] } else { [] }
+  var next = entries.map(it => Entry { ..it, stands: it.stands and not ended.has(it.wish.choice) })
+  if is_carried
+      and entries.first_where(it => it.stands and ended.has(it.wish.choice)) is some(hit) {
+    next.retain(it => it.stands or line_of(it.wish.choice) != line_of(hit.wish.choice))
+  }
+
+  if choice is some(own) {
+    next.push(Entry { wish: Wish { choice: own, percent: pick.percent, reversed, is_carried } })
+  }
+
+  next
+}
+
+// Each group is rounded apart from the others, and from the counter, which is none.
+fn line_of(choice: Choice) -> Group? {
+  if choice is :share(share) { share.group } else { none }
+}

@@ -1,0 +1,124 @@
+// Choices through drawn sessions of trades, Undo and changes of box, without the page.
+import random
+import ./choices { Chosen }
+import ./poll { Count, Poll }
+import ./samples { picked_choice, poll_of }
+import ./sharing { Sharing }
+import ./trades
+import ./words
+
+// One or two large answers to each question, among a few that are small.
+fn with_tails(seed: Int) -> Poll {
+  var rng = random.new(seed)
+  var rows = [40, 1 + 30 * rng.below(2), 1, 1], columns = [40, 30, 1, 1, 1 + 20 * rng.below(2)]
+  rng.shuffle(edit rows)
+  rng.shuffle(edit columns)
+  poll_of(rows.map(row => columns.map(column => Count(row * column + rng.below(30)))))
+}
+
+// What the page shows with some boxes ticked. `listed` has each choice's name and its number.
+data Shown { gathered: Gathered, made: List<Wish>, chosen: Chosen, listed: List<(Text, Int)> }
+
+fn Shown.new(pasted: Poll, boxes: Boxes, picks: [Pick]) -> Shown {
+  gathered = Gathered(pasted, boxes)
+  made = wishes(gathered, picks)
+  chosen = choices.replay(Sharing(gathered.poll), made)
+  var shown = Shown { gathered, made, chosen, listed: [] }
+  shown.listed = choices.standing(chosen, made).map(it => (shown.name(it), shown.number(it)))
+  shown
+}
+
+// The two questions' Others are told apart here whether or not both are shown.
+fn Shown.name(self, choice: Choice) -> Text {
+  poll = @gathered.poll
+  match choice {
+    :figure(:row(row)) => "row {poll.rows.answers[row]}"
+    :figure(:column(column)) => "column {poll.columns.answers[column]}"
+    :figure(figure) => words.name(poll, figure)
+    :share(share) => "{words.name(poll, :cell(share.cell()))} {share.group.grouping.name}"
+  }
+}
+
+fn Shown.number(self, choice: Choice) -> Int {
+  match choice {
+    :figure(figure) => @chosen.sharing.sprinkles(figure)
+    :share(share) => choices.shares(
+      @chosen.sharing, share.group, @made,
+    )?.split.percents[share.answer] else panic("the group has people")
+  }
+}
+
+// Returns none if no trade is offered.
+fn Shown.pick(self, choice: Choice) -> Pick? {
+  var chosen = copy @chosen
+  Pick.of(@gathered, try chosen.choose(choice, @made))
+}
+
+fn Shown.all_choices(self) -> List<Choice> {
+  List.filled_by(3 * @gathered.poll.figures().size, at => picked_choice(@gathered.poll, u8(at)))
+}
+
+// A choice of hers is only off the list if it isn't shown, or can't be had along with the list.
+fn expect_all_that_fit(shown: Shown, hers: [(Text, Int)]) {
+  expect shown.listed == hers.filter(it => shown.listed.has(it))
+  for (name, number) in hers.filter(it => not shown.listed.has(it)) {
+    choice = shown.all_choices().first_where(it => shown.name(it) == name) else continue
+    pick = shown.pick(choice) else continue
+    expect pick.percent == number and not pick.reversed.is_empty()
+  }
+}
+
+const all_boxes: List<Boxes> = [
+  Boxes {},
+  Boxes { rows: true },
+  Boxes { columns: true },
+  Boxes { rows: true, columns: true },
+]
+
+test "a choice carries over with its number, and one that was reversed never comes back" {
+  set_time_limit(120s)
+  seed = each(0..40)
+  pasted = with_tails(seed)
+  var rng = random.new(seed), boxes = Boxes {}, picks = List<Pick>(), hers = List<(Text, Int)>()
+  for _ in 0..24 {
+    if rng.below(3) == 0 { boxes = all_boxes[rng.below(4)] }
+    before = Shown(pasted, boxes, picks)
+    choice = before.all_choices()[rng.below(before.all_choices().size)]
+    picks.push(before.pick(choice) else continue)
+    after = Shown(pasted, boxes, picks)
+
+    // She gets the trades that were offered, and gives up just the choices that those move.
+    if choice is :figure(figure) {
+      expect trades.alternative(before.chosen.sharing, figure, before.chosen.kept)?.after
+        == after.chosen.sharing
+    } else {
+      expect after.chosen == before.chosen
+    }
+
+    moved = before.all_choices().filter(it => before.number(it) != after.number(it))
+    gone = before.listed.filter(it => moved.any(other => before.name(other) == it.0))
+    new = (after.name(choice), after.number(choice))
+    expect moved.has(choice)
+      and after.listed == before.listed.filter(it => not gone.has(it)) + [new]
+    hers = hers.filter(it => not gone.has(it) and it.0 != new.0) + [new]
+    for other in all_boxes {
+      listed = Shown(pasted, other, picks).listed
+      expect listed == hers.filter(it => listed.has(it))
+    }
+  }
+}
+
+test "all of her list that can be had together carries over to any other boxes" {
+  set_time_limit(120s)
+  seed = each(0..40)
+  (pasted, boxes) = (with_tails(seed), all_boxes[seed % 4])
+  var rng = random.new(seed), picks = List<Pick>(), shown = Shown(pasted, boxes, [])
+  for _ in 0..24 {
+    picks.push(shown.pick(shown.all_choices()[rng.below(shown.all_choices().size)]) else continue)
+    shown = Shown(pasted, boxes, picks)
+  }
+
+  for other in all_boxes {
+    expect_all_that_fit(Shown(pasted, other, picks), shown.listed)
+  }
+}
