@@ -1,73 +1,115 @@
-// What's saved of an editor's work: her counts, her choices, and what her last slip replaced.
+// What's saved of an editor's work: her counts, her boxes, her choices, and what her last slip
+// replaced.
 import json { Json }
 import ./choice { Choice }
 import ./examples { Example }
+import ./gathering { Boxes }
+import ./picks { Pick, Subject }
 
-pub data Earlier { text: Text, choices: List<Choice> }
+pub data Earlier {
+  text: Text,
+  choices: List<Choice>,
+  picks: List<Pick> = [],
+  boxes: Boxes = Boxes {},
+}
+
 pub Earlier is Json
 
-// The counts are kept as they were pasted, so that they can be edited again.
+// The counts are kept as they were pasted, so that they can be edited again. `choices` are those
+// that an earlier page saved, with no numbers, and they come before `picks`.
 pub type Order {
   pub readonly text: Text = Example.flavors.text,
   pub readonly choices: List<Choice> = [],
+  pub readonly picks: List<Pick> = [],
+  pub readonly boxes: Boxes = Boxes {},
   pub readonly earlier: Earlier? = none,
 }
   // Putting the earlier work back never costs her a choice that she has made since.
-  claim @earlier is none or @choices.is_empty()
+  claim @earlier is none or @choices.is_empty() and @picks.is_empty()
 
 pub Order is Json
 
 pub fn Order.new() -> Order { Order {} }
 
+spec fn Order.is_set_aside_in(self, later: Order) -> Bool {
+  later.choices.is_empty()
+    and later.picks.is_empty()
+    and later.earlier == Earlier { text: @text, choices: @choices, picks: @picks, boxes: @boxes }
+}
+
 pub fn Order.serve(edit self, text: Str, is_same_poll: Bool) {
   claim @text == text
   claim if is_same_poll {
-    @choices == old @choices and @earlier == old @earlier
+    self == Order { ..old self, text: @text }
   } else {
-    @choices.is_empty() and @earlier == Earlier { text: old @text, choices: old @choices }
+    (old self).is_set_aside_in(self) and not @boxes.rows and not @boxes.columns
   }
 
-  if not is_same_poll { @set_aside() }
+  if not is_same_poll {
+    @set_aside()
+    @boxes = Boxes {}
+  }
+
   @text = text
 }
 
-pub fn Order.choose(edit self, choice: Choice) {
-  claim self == Order { text: old @text, choices: old @choices + [choice], earlier: none }
+pub fn Order.choose(edit self, pick: Pick) {
+  claim self == Order { ..old self, picks: old @picks + [pick], earlier: none }
 
   @earlier = none
-  @choices.push(choice)
+  @picks.push(pick)
 }
 
-pub fn Order.undo_choice(edit self) {
-  claim @text == old @text and @earlier == old @earlier
-  claim @choices == (old @choices)[..max((old @choices).size - 1, 0)]
+// Takes back her last choice about `subject`. Any later ones have to keep their numbers, so
+// `choices` give way to `numbered`, which are the same choices with theirs.
+pub fn Order.undo_choice(edit self, subject: Subject, numbered: [Pick]) {
+  spec all = if (old @choices).is_empty() { old @picks } else { numbered + old @picks }
+  claim if all.find_last_where(pick => pick.subject == subject) is some(at) {
+    self == Order { ..old self, choices: [], picks: all.without(at) }
+  } else {
+    self == old self
+  }
 
-  _ = @choices.pop()
+  var picks = if @choices.is_empty() { @picks } else { numbered + @picks }
+  _ = picks.remove(picks.find_last_where(pick => pick.subject == subject) else return)
+  (@choices, @picks) = ([], picks)
 }
 
 // Another tab may have cleared the choices already, and what it set aside then has to stay.
 pub fn Order.forget_choices(edit self) {
-  claim @text == old @text and @choices.is_empty()
-  claim if (old @choices).is_empty() {
-    @earlier == old @earlier
+  claim @text == old @text and @boxes == old @boxes
+  claim if (old @choices).is_empty() and (old @picks).is_empty() {
+    self == old self
   } else {
-    @earlier == Earlier { text: old @text, choices: old @choices }
+    (old self).is_set_aside_in(self)
   }
 
-  if not @choices.is_empty() { @set_aside() }
+  if not @choices.is_empty() or not @picks.is_empty() { @set_aside() }
 }
 
 fn Order.set_aside(edit self) {
-  @earlier = Earlier { text: @text, choices: replace(edit @choices, []) }
+  @earlier = Earlier {
+    text: @text,
+    choices: replace(edit @choices, []),
+    picks: replace(edit @picks, []),
+    boxes: @boxes,
+  }
 }
 
 pub fn Order.put_back(edit self) {
   claim self
     == if old @earlier is some(had) {
-      Order { text: had.text, choices: had.choices, earlier: none }
+      Order {
+        text: had.text,
+        choices: had.choices,
+        picks: had.picks,
+        boxes: had.boxes,
+        earlier: none,
+      }
     } else {
       old self
     }
 
-  if @earlier.take() is some(earlier) { (@text, @choices) = (earlier.text, earlier.choices) }
+  Earlier { text, choices, picks, boxes } = @earlier.take() else return
+  (@text, @choices, @picks, @boxes) = (text, choices, picks, boxes)
 }

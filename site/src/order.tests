@@ -84,6 +84,31 @@ test "so does what it saved before there were shares, with each kind of figure s
   expect (tab.stored(:local, "order") else "").contains(choices)
 }
 
+test "choices that an earlier page saved are built on, and undone one at a time" {
+  tab = open_tab("/")
+  text = `"Age,Glazed,Jam,Plain\nYoung,10,20,8\nOld,5,6,4"`
+  share = `{"share":{"group":{"grouping":"by_rows","answer":0},"answer":0}}`
+  tab.store(:local, "order", "\{\"text\":{text},\"choices\":[\{\"row\":1},{share},\"everyone\"]}")
+  tab.reload()
+  choose(tab, "Jam")
+  listed: List<Text> = ["Old is 29", "Glazed is 27% of Young", "Jam is 50"]
+  for count in reverse 1..=3 {
+    expect tab.texts(css(".choices li")) == listed[..count]
+    tab.click("Undo")
+    tab.reload()
+  }
+
+  expect not tab.is_visible("Undo")
+}
+
+test "a tab that hasn't heard of a new poll makes its trade on that" {
+  tab = open_tab("/")
+  tab.click(label("Under 25 · Glazed"))
+  tab.store(:local, "order", json.encode(Order { text: small_poll }), is_heard: false)
+  tab.click(css("aside .primary"))
+  expect_her_choice(tab)
+}
+
 test "a poll is put back even if the browser won't save it" {
   tab = with_a_choice()
   tab.set_storage_full(true)

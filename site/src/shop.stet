@@ -3,9 +3,11 @@ import storage
 import ./choice { Choice }
 import ./choices
 import ./examples { Example }
+import ./gathering { Boxes, Gathered }
 import ./groups/groups { Group, Shares }
 import ./order { Order }
 import ./paste/reading
+import ./picks { Pick }
 import ./poll { Poll }
 import ./sharing { Sharing }
 
@@ -13,9 +15,30 @@ live order = storage.slot("order", Order())
 
 pub live text = @order.value.text
 live served = poll_in(@text)
-pub live closest = Sharing(@served)
+live ticked = @order.value.boxes
+pub live gathered = Gathered(@served, @ticked)
 
-pub live made = choices.numbered(@closest, @order.value.choices)
+// This outlasts a ticked box, so that clearing the box needs no new search.
+live closest_as_pasted = Sharing(@served)
+
+pub live closest = if @gathered.boxes == Boxes {} {
+  @closest_as_pasted
+} else {
+  Sharing(@gathered.poll)
+}
+
+// An earlier page had no boxes, and saved no numbers.
+live unnumbered = @order.value.choices
+
+live numbered: List<Pick> = if @unnumbered.is_empty() {
+  []
+} else {
+  as_pasted = Gathered(@served, Boxes {})
+  choices.numbered(@closest_as_pasted, @unnumbered).map(wish => Pick.of(as_pasted, wish))
+}
+
+live all_picks = @numbered + @order.value.picks
+pub live made = picks.wishes(@gathered, @all_picks)
 live chosen = choices.replay(@closest, @made)
 pub live sharing = @chosen.sharing
 pub live kept_figures = @chosen.kept
@@ -31,17 +54,35 @@ pub fn poll_in(text: Str) -> Poll {
   (reading.read(text) catch _ { return poll_in(Example.flavors.text) }).poll
 }
 
+// She would lose those that are off the list too.
 pub fn would_lose_choices(next: Poll) -> Bool {
-  not @kept.is_empty() and not choices.carry_over(@served, next)
+  not @all_picks.is_empty() and not choices.carry_over(@served, next)
 }
 
 pub fn serve(text: Str) {
   @order.change(it => it.serve(text, choices.carry_over(poll_in(it.text), poll_in(text))))
 }
 
-pub fn choose(choice: Choice) { @order.change(it => it.choose(choice)) }
+// A tab that's behind saves the number that it offered, under the names that it showed. If another
+// has served a new poll, those mean nothing, so the trade is made on that.
+pub fn choose(choice: Choice) {
+  (seen, offered) = (@served, pick_for(choice))
+  @order.read_again()
+  pick = (if choices.carry_over(seen, @served) { offered } else { pick_for(choice) }) else return
+  @order.change(it => it.choose(pick))
+}
 
-pub fn undo_choice() { @order.change(it => it.undo_choice()) }
+fn pick_for(choice: Choice) -> Pick? {
+  var after = copy @chosen
+  Pick.of(@gathered, try after.choose(choice, @made))
+}
+
+pub fn undo_choice() {
+  @order.read_again()
+  subject = picks.subject_of(@gathered, @kept.last() else return)
+  from_earlier_page = @numbered
+  @order.change(it => it.undo_choice(subject, from_earlier_page))
+}
 
 pub fn forget_choices() { @order.change(it => it.forget_choices()) }
 

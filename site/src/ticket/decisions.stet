@@ -78,10 +78,11 @@ view Decision(choice: Choice) {
 pub view WayBack() {
   earlier = shop.earlier else return
   people = words.people(shop.poll_in(earlier.text).total())
+  had_choices = not earlier.choices.is_empty() or not earlier.picks.is_empty()
 
   <div class="way-back">
     <p class="hint">
-      "You had a poll of {people}{if earlier.choices.is_empty() { "" } else { ", with your choices" }}."
+      "You had a poll of {people}{if had_choices { ", with your choices" } else { "" }}."
     </p>
     <button on.click={put_back()}>"Put it back"</button>
   </div>
