@@ -1,5 +1,6 @@
 import widgets/toasts
 import ./attention
+import ./counter/boxes { GatheringBoxes }
 import ./counter/counter { Counter, GroupingButtons }
 import ./counter/marks { Legend }
 import ./newsletter/newsletter { Newsletter }
@@ -8,10 +9,11 @@ import ./shop
 import ./ticket/decisions
 import ./ticket/ticket { GroupTicket, Ticket }
 
-// What's served follows from the saved order, and only the form and the ticket's buttons can change
-// that. So regrouping, pointing and copying all leave every sprinkle where it is.
+// What's served follows from the saved order, and only the form, the boxes and the ticket's buttons
+// can change that. So regrouping, pointing and copying all leave every sprinkle where it is.
 claim never uses Storage.set except [
   shop.serve,
+  shop.set_box,
   shop.choose,
   shop.undo_choice,
   shop.forget_choices,
@@ -19,6 +21,7 @@ claim never uses Storage.set except [
 ]
 
 claim never uses shop.serve except [order_form.OrderForm]
+claim never uses shop.set_box except [boxes.GatheringBoxes]
 claim never uses shop.choose except [decisions.Offer]
 claim never uses shop.undo_choice except [decisions.Decisions]
 claim never uses shop.forget_choices except [decisions.Decisions]
@@ -37,6 +40,7 @@ view Page() {
     <main>
       <section class="case" aria-label="The counter">
         <header><GroupingButtons/><Legend/></header>
+        <GatheringBoxes/>
         <Counter/>
       </section>
       <Ticket/>

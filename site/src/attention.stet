@@ -32,9 +32,9 @@ pub live alternative: Alternative? = if @shown is some(figure) {
   none
 }
 
-// A figure means something else in another poll.
+// A figure means something else in another poll, or once a box has changed.
 task forget_old_poll {
-  restart on shop.text
+  restart on shop.text, shop.gathered.boxes
 
   clear()
 }

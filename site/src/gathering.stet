@@ -11,8 +11,8 @@ pub fn Boxes.is_ticked(self, question: Grouping) -> Bool {
   if question == :by_rows { @rows } else { @columns }
 }
 
-pub fn Boxes.set(edit self, question: Grouping, is_ticked: Bool) {
-  if question == :by_rows { @rows = is_ticked } else { @columns = is_ticked }
+pub fn Boxes.with_box(self, question: Grouping, is_ticked: Bool) -> Boxes {
+  if question == :by_rows { Boxes { ..self, rows: is_ticked } } else { Boxes { ..self, columns: is_ticked } }
 }
 
 // The pasted answers that one answer on the counter stands for, in her order.

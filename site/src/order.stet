@@ -5,6 +5,7 @@ import ./choice { Choice }
 import ./examples { Example }
 import ./gathering { Boxes }
 import ./picks { Pick, Subject }
+import ./trays { Grouping }
 
 pub data Earlier {
   text: Text,
@@ -51,6 +52,21 @@ pub fn Order.serve(edit self, text: Str, is_same_poll: Bool) {
   }
 
   @text = text
+}
+
+pub fn Order.with_box(take self, question: Grouping, is_ticked: Bool) -> Order {
+  claim result == Order { ..self, boxes: result.boxes }
+  claim every box: Grouping {
+    result.boxes.is_ticked(box) == if box == question { is_ticked } else { @boxes.is_ticked(box) }
+  }
+
+  Order { ..self, boxes: @boxes.with_box(question, is_ticked) }
+}
+
+// All that's shown follows from the order, so this brings back every figure and choice.
+pub proof fn ticking_and_clearing_changes_nothing(order: Order, question: Grouping) {
+  require not order.boxes.is_ticked(question)
+  claim order.with_box(question, true).with_box(question, false) == order
 }
 
 pub fn Order.choose(edit self, pick: Pick) {

@@ -15,6 +15,8 @@ pub fn choose(tab: BrowserTab, name: Str) {
   tab.click(css("aside .primary"))
 }
 
+pub fn box(question: Str) -> Text { "Gather small answers in {question}" }
+
 // Opens the page as someone would find it who had served this poll and made these choices.
 pub fn open_saved(poll: Poll, choices: List<Figure>) -> BrowserTab {
   open_with_choices(poll, json.encode(choices))

@@ -6,6 +6,10 @@ import ./groups/groups { Group, Share }
 import ./poll { Count, Figure, Poll, Question, max_count }
 import ./sharing { Sharing }
 
+// Maple, Lemon and Plain are small among these 411 people.
+pub const write_ins =
+  "Age / Flavor,Glazed,Maple,Jam,Lemon,Cocoa,Plain\nYoung,78,5,59,6,57,5\nOld,44,5,87,4,58,3"
+
 // The rows are named "R1", "R2" and so on, and the columns "C1", "C2".
 pub fn poll_of(counts: List<List<Count>>) -> Poll {
   rows = Question { title: "Row", answers: List.filled_by(counts.size, at => "R{at + 1}") }

@@ -10,6 +10,7 @@ import ./paste/reading
 import ./picks { Pick }
 import ./poll { Poll }
 import ./sharing { Sharing }
+import ./trays { Grouping }
 
 live order = storage.slot("order", Order())
 
@@ -61,6 +62,12 @@ pub fn would_lose_choices(next: Poll) -> Bool {
 
 pub fn serve(text: Str) {
   @order.change(it => it.serve(text, choices.carry_over(poll_in(it.text), poll_in(text))))
+}
+
+pub fn can_gather(question: Grouping) -> Bool { not gathering.gatherable(@served, question).is_empty() }
+
+pub fn set_box(question: Grouping, is_ticked: Bool) {
+  @order.change(it => it = it.with_box(question, is_ticked))
 }
 
 // A tab that's behind saves the number that it offered, under the names that it showed. If another
