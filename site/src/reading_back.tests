@@ -1,4 +1,5 @@
 // Reads what the page has drawn, for page tests to compare with their own answers.
+import csv
 import json
 import test_tabs { BrowserTab, css, open_tab }
 import ./paste/writing { Style, entries_of }
@@ -101,4 +102,14 @@ pub fn entry(line: Int, place: Int) -> Text {
 pub fn choose_entry(tab: BrowserTab, line: Int, place: Int) {
   tab.click(entry(line, place))
   tab.click(css("aside .primary"))
+}
+
+// Returns the lines that are copied, if the saved file has the same.
+pub fn handed_over(tab: BrowserTab) -> List<Text> {
+  tab.click("Copy the honest table")
+  tab.click("Save it as CSV")
+  copied = (tab.copied() else "").lines().map(line => line.replace("\t", "|"))
+  file = tab.downloads().last() else panic("a file was saved")
+  expect csv.rows(file.text(), ',').map(line => line.join("|")) == copied
+  copied
 }

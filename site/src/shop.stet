@@ -15,7 +15,7 @@ import ./trays { Grouping }
 live order = storage.slot("order", Order())
 
 pub live text = @order.value.text
-live served = poll_in(@text)
+pub live served = poll_in(@text)
 live ticked = @order.value.boxes
 pub live gathered = Gathered(@served, @ticked)
 

@@ -1,7 +1,6 @@
-import csv
-import test_tabs { BrowserTab, css, open_tab }
+import test_tabs { css, open_tab }
 import ../examples { Example }
-import ../reading_back { choose, open_groups, open_with_choices, table_lines }
+import ../reading_back { choose, handed_over, open_groups, open_with_choices, table_lines }
 import ../samples { poll_of }
 
 with test_tabs
@@ -77,16 +76,6 @@ test "a small group has an asterisk and a footnote, and an empty one has dashes"
 test "a group is small from 1 person to 29" {
   tab = open_groups("Age,Jam\nA,0\nB,1\nC,29\nD,31")
   expect tab.texts(css("tbody b")) == ["A", "B*", "C*", "D", "Everyone"]
-}
-
-// Returns the lines that are copied, if the saved file has the same.
-fn handed_over(tab: BrowserTab) -> List<Text> {
-  tab.click("Copy the honest table")
-  tab.click("Save it as CSV")
-  copied = (tab.copied() else "").lines().map(line => line.replace("\t", "|"))
-  file = tab.downloads().last() else panic("a file was saved")
-  expect csv.rows(file.text(), ',').map(line => line.join("|")) == copied
-  copied
 }
 
 test "the table is copied and saved with its source, and then its footnote" {

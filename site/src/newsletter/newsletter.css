@@ -2,6 +2,7 @@ h2 { margin: 0; font-size: 1.45rem }
 .newsletter { padding: 18px clamp(12px, 2vw, 20px) }
 .newsletter :global(tr) { --row-background: #fff }
 .newsletter :global(.footnote) { margin: 10px 0 0; color: var(--faint-ink) }
+.other { overflow-wrap: anywhere }
 
 .base { display: flex; gap: 10px; align-items: center; margin: 8px 0; font-weight: 600 }
 .base button[aria-pressed="true"] { color: #fff; background: var(--ink) }

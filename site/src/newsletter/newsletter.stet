@@ -15,6 +15,7 @@ import ../trays { Grouping }
 import ./clipboard
 import ./group_sheet { GroupSheet }
 import ./layout { Version }
+import ./other_notes
 import ./printing { Base }
 import ./sheet { Sheet }
 
@@ -29,6 +30,7 @@ task leave_old_groups {
 }
 
 live lines = layout.lines(shop.sharing.poll, fryer.grouping)
+live notes = other_notes.of(shop.served, shop.gathered)
 
 // The totals that ordinary rounding gets wrong. The grand total is one if either set of subtotals
 // doesn't add up to it.
@@ -51,10 +53,10 @@ pub view Newsletter() {
     <header>
       <h2 id="newsletter-title">"For the newsletter"</h2>
       <div class="row">
-        <button on.click={copy_table(shop.sharing, shop.made, fryer.grouping, @base)}>
+        <button on.click={copy_table(shop.sharing, shop.made, fryer.grouping, @base, @notes)}>
           <Icon name={icons.clipboard_copy}/>"Copy the honest table"
         </button>
-        <button on.click={download_table(shop.sharing, shop.made, fryer.grouping, @base)}>
+        <button on.click={download_table(shop.sharing, shop.made, fryer.grouping, @base, @notes)}>
           <Icon name={icons.download}/>"Save it as CSV"
         </button>
       </div>
@@ -81,6 +83,7 @@ pub view Newsletter() {
         :everyone => <EveryoneSheet/>
         :each_group => <GroupSheet version={@version}/>
       }
+      for at, note in @notes key at { <p class="footnote other">{note}</p> }
     </tabs.Panel>
   </section>
 }
@@ -122,27 +125,27 @@ view Entry(figure: Figure) {
   </button>
 }
 
-action copy_table(sharing: Sharing, made: List<Wish>, grouping: Grouping, base: Base) {
+action copy_table(sharing: Sharing, made: List<Wish>, grouping: Grouping, base: Base, notes: List<Text>) {
   skip if running
 
   claim before Clipboard.write(text) {
-    last printing.texts(sharing, made, grouping, base) returned printed
+    last printing.texts(sharing, made, grouping, base, notes) returned printed
       and text == clipboard.write(printed)
   }
 
-  if await Clipboard.write(clipboard.write(printing.texts(sharing, made, grouping, base))) {
+  if await Clipboard.write(clipboard.write(printing.texts(sharing, made, grouping, base, notes))) {
     toasts.show("Copied. Paste it into a spreadsheet or a document.", kind: :success)
   } else {
     toasts.show("This browser wouldn't copy it. Save it as CSV instead.", kind: :error)
   }
 }
 
-fn download_table(sharing: Sharing, made: List<Wish>, grouping: Grouping, base: Base) {
+fn download_table(sharing: Sharing, made: List<Wish>, grouping: Grouping, base: Base, notes: List<Text>) {
   claim before save_as_csv(printed) {
-    last printing.texts(sharing, made, grouping, base) returned printed
+    last printing.texts(sharing, made, grouping, base, notes) returned printed
   }
 
-  save_as_csv(printing.texts(sharing, made, grouping, base))
+  save_as_csv(printing.texts(sharing, made, grouping, base, notes))
 }
 
 fn save_as_csv(printed: List<List<Text>>) {

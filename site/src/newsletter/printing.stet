@@ -11,17 +11,28 @@ pub table Base | title: Str {
   each_group   | "Each group"
 }
 
-pub fn texts(sharing: Sharing, made: [Wish], grouping: Grouping, base: Base) -> List<List<Text>> {
+pub fn texts(
+  sharing: Sharing,
+  made: [Wish],
+  grouping: Grouping,
+  base: Base,
+  notes: [Text],
+) -> List<List<Text>> {
+  claim result.size >= notes.size
+  claim every at in 0..notes.size { result[result.size - notes.size + at] == [notes[at]] }
   claim if base == :everyone {
-    layout.is_printed(result, sharing, grouping)
+    layout.is_printed(result[..result.size - notes.size], sharing, grouping)
   } else {
-    group_layout.is_printed(result, sharing, made, grouping)
+    group_layout.is_printed(result[..result.size - notes.size], sharing, made, grouping)
   }
 
   claim never panics
 
-  match base {
+  var printed = match base {
     :everyone => layout.texts(sharing, grouping)
     :each_group => group_layout.texts(sharing, made, grouping)
   }
+
+  printed.append(notes.map(note => [note]))
+  printed
 }

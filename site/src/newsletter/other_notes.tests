@@ -1,0 +1,73 @@
+import test_tabs { BrowserTab, css, open_tab }
+import ../reading_back { box, handed_over, serve }
+import ../samples { write_ins }
+import ./group_layout { small_group_note }
+
+with test_tabs
+
+fn ticked(counts: Str, questions: [Str]) -> BrowserTab {
+  tab = open_tab("/")
+  tab.set_frame_rate(4)
+  serve(tab, counts)
+  for question in questions { tab.click(box(question)) }
+  tab
+}
+
+const flavors_note = "Other in Flavor: Maple, Lemon, Plain."
+
+test "the note is under every version of both tables, until the box is cleared" {
+  tab = ticked(write_ins, ["Flavor"])
+  tab.click(each("Everyone", "Each group"))
+  for version in ["One by one", "Unrounded", "Counts", "Honest"] {
+    tab.click(version)
+    expect tab.texts(css(".footnote"))[1..] == [flavors_note]
+  }
+
+  tab.click(box("Flavor"))
+  expect tab.count(css(".footnote")) == 1 and handed_over(tab).size == 5
+}
+
+test "the note comes last when she copies or saves" {
+  tab = ticked(write_ins, ["Flavor"])
+  expect handed_over(tab) == [
+    "Age / Flavor|Glazed|Jam|Cocoa|Other|Total",
+    "Young|19%|14%|14%|4%|51%",
+    "Old|11%|21%|14%|3%|49%",
+    "Total|30%|35%|28%|7%|100%",
+    "Percentages of everyone. 411 people answered. Figures are rounded down or up so that they add up.",
+    flavors_note,
+  ]
+  tab.click("Each group")
+  tab.click("Flavor")
+  expect handed_over(tab)[4..] == [
+    "Other*|57%|43%|100%|28",
+    "Everyone|51%|49%|100%|411",
+    "Percentages of each group. 411 people answered. Figures are rounded down or up so that they add up.",
+    small_group_note,
+    flavors_note,
+  ]
+}
+
+test "a note has her own names, in her order" {
+  (counts, question, note) = each(
+    (
+      "Age / Flavor,Glazed,OTHER,Jam,Lemon,Plain\nYoung,40,6,3,2,0\nOld,41,4,2,2,0",
+      "Flavor",
+      "Other in Flavor: OTHER, Lemon, Plain.",
+    ),
+    (
+      "Town / Vote,Yes,No,Unsure\nElm,1,2,1\nAsh,50,40,2\nOak,2,2,0",
+      "Town",
+      "Other in Town: Elm, Oak.",
+    ),
+  )
+  tab = ticked(counts, [question])
+  expect tab.texts(css(".other")) == [note] and handed_over(tab).last() == note
+}
+
+test "each question has its own note, with no title that she didn't give" {
+  tab = ticked("Town,Maybe,Yes,No\nElm,1,2,0\nAsh,1,90,2\nOak,0,3,1", ["Column", "Town"])
+  if each(true, false) { tab.click("Column") }
+  notes: List<Text> = ["Other in Town: Elm, Oak.", "Other: Maybe, No."]
+  expect tab.texts(css(".other")) == notes and handed_over(tab)[5..] == notes
+}
