@@ -1,0 +1,142 @@
+// What becomes of her list when a box changes.
+import json
+import test_tabs { BrowserTab, css, open_tab }
+import ../reading_back { box, choose, choose_entry, label, serve, table_lines }
+import ../samples { write_ins }
+
+with test_tabs
+
+fn open(counts: Str) -> BrowserTab {
+  tab = open_tab("/")
+  serve(tab, counts)
+  tab
+}
+
+fn listed(tab: BrowserTab) -> List<Text> {
+  tab.hover(css("h1"))
+  tab.texts(css(".choices li"))
+}
+
+// Changes the box, and returns the list.
+fn after_box(tab: BrowserTab) -> List<Text> {
+  tab.click(box("Flavor"))
+  listed(tab)
+}
+
+// Glazed and Jam are 47.3% each. They can both be 48 only while the other three aren't one 5.4%.
+const tight = "Age / Flavor,Maple,Glazed,Lemon,Jam,Plain\nAll ages,18,473,18,473,18"
+
+test "a choice that can't be had with those before it waits for the box to change back" {
+  tab = open(tight)
+  for name in ["Glazed", "Jam"] { choose(tab, name) }
+  expect after_box(tab) == ["Glazed is 48"]
+  expect table_lines(tab)[1] == "Total: 48% 47% 5% 100%"
+  expect after_box(tab) == ["Glazed is 48", "Jam is 48"]
+}
+
+test "a choice that was off the list isn't pushed out by one that she made meanwhile" {
+  tab = open(tight)
+  for name in ["Maple", "Lemon"] { choose(tab, name) }
+  expect after_box(tab) == []
+  for _ in 0..2 { choose(tab, "Jam") }
+  expect listed(tab) == ["Jam is 47"]
+  expect after_box(tab) == ["Maple is 1", "Lemon is 1"]
+  expect after_box(tab) == ["Jam is 47"]
+}
+
+test "a choice that she has reversed doesn't come back with the box" {
+  tab = open(tight)
+  choose(tab, "Glazed")
+  expect after_box(tab) == ["Glazed is 48"]
+  tab.click(label("Other"))
+  expect tab.texts(css(".caution")) == ["This would reverse your choice for Glazed."]
+  tab.click(css("aside .primary"))
+  expect after_box(tab) == [] and table_lines(tab)[1] == "Total: 2% 47% 2% 47% 2% 100%"
+  expect after_box(tab) == ["Other is 6"]
+  tab.click("Undo")
+  expect listed(tab) == ["Glazed is 48"] and after_box(tab) == ["Glazed is 48"]
+}
+
+test "Undo passes over a choice that's off the list, which keeps its number" {
+  tab = open(tight)
+  for name in ["Glazed", "Maple"] { choose(tab, name) }
+  had = listed(tab)
+  expect had.size == 2 and after_box(tab) == had[..1]
+  tab.click("Undo")
+  expect listed(tab) == [] and table_lines(tab)[1] == "Total: 47% 47% 6% 100%"
+  expect after_box(tab) == had[1..]
+}
+
+test "a share carries over, unless its group becomes exactly like everyone" {
+  (old_row, carried) = each(("Old,200,100,4,2,0", false), ("Old,201,100,4,2,0", true))
+  tab = open("Age / Flavor,Glazed,Jam,Maple,Lemon,Plain\nYoung,100,50,0,1,2\n{old_row}")
+  tab.click("Each group")
+  choose_entry(tab, 0, 0)
+  had = listed(tab)
+  expect had == ["Glazed is 66% of Young"]
+  expect after_box(tab) == if carried { had } else { [] }
+  expect table_lines(tab)[0] == "Young: {if carried { "66% 32%" } else { "65% 33%" }} 2% 100% 153"
+  expect after_box(tab) == had
+}
+
+test "choices that are off the list are warned of, cleared and put back with the rest" {
+  tab = open(write_ins)
+  choose(tab, "Young · Maple")
+  expect after_box(tab) == []
+  tab.paste(css("h1"), tight)
+  expect tab.has_text(css("#outcome"), "clears your choices")
+  tab.click("Close")
+  choose(tab, "Other")
+  tab.click("Back to the closest")
+  expect after_box(tab) == []
+  tab.click("Put it back")
+  expect listed(tab) == ["Other is 6"] and after_box(tab) == ["Young · Maple is 2"]
+}
+
+test "a corrected name that changes what Other is moves no choice to another answer" {
+  tab = open(write_ins)
+  tab.click(box("Flavor"))
+  for name in ["Other", "Young · Cocoa"] { choose(tab, name) }
+  had = listed(tab)
+  serve(tab, write_ins.replace("Jam", "other"))
+  expect tab.is_checked(box("Flavor")) and listed(tab) == ["Young · Cocoa is 13"]
+  serve(tab, write_ins)
+  expect listed(tab) == had and had.size == 2
+}
+
+test "a ticked box shows as clear while a corrected name disables it" {
+  counts = "Age / Flavor,Glazed,Other,Plain\nYoung,50,48,2"
+  tab = open(counts)
+  tab.click(box("Flavor"))
+  serve(tab, counts.replace("Other", "Jam"))
+  expect tab.is_disabled(box("Flavor")) and not tab.is_checked(box("Flavor"))
+  expect tab.count(css(".doughnut")) == 3 and tab.count(css(".other")) == 0
+  serve(tab, counts)
+  expect tab.is_checked(box("Flavor")) and tab.count(css(".doughnut")) == 2
+}
+
+test "a tab that hasn't heard of a ticked box makes the trade that it showed" {
+  tab = open(write_ins)
+  clear = tab.stored(:local, "order")
+  tab.click(box("Flavor"))
+  ticked = tab.stored(:local, "order")
+  tab.store(:local, "order", clear)
+  (name, choice, is_shown) =
+    each(("Young · Maple", "Young · Maple is 2", false), ("Cocoa", "Cocoa is 27", true))
+  tab.click(label(name))
+  tab.store(:local, "order", ticked, is_heard: false)
+  tab.click(css("aside .primary"))
+  expect tab.is_checked(box("Flavor")) and listed(tab) == if is_shown { [choice] } else { [] }
+  expect after_box(tab) == [choice]
+}
+
+test "choices that the page saved before it had boxes carry over too" {
+  tab = open_tab("/")
+  choices = `[{"column":0},{"cell":{"row":0,"column":1}}]`
+  tab.store(:local, "order", "\{\"text\":{json.encode(Text(write_ins))},\"choices\":{choices}}")
+  tab.reload()
+  expect listed(tab) == ["Glazed is 29", "Young · Maple is 2"] and not tab.is_checked(box("Flavor"))
+  expect after_box(tab) == ["Glazed is 29"]
+  tab.click("Undo")
+  expect listed(tab) == [] and after_box(tab) == ["Young · Maple is 2"]
+}
