@@ -82,7 +82,7 @@ The groups are the trays, so they follow "Group by". Each has a line with its sh
   a later trade has reversed stays reversed. Ticking a box and clearing it again changes nothing.
 - A choice **doesn't carry over** if its answer isn't shown, if its group is now exactly like everyone,
   or if no honest table has it along with the choices before it. It's then off the list until you
-  change the box back, or undo what's in its way.
+  change the box back, even if you undo what was in its way.
 - **Undo** takes back the last choice that's listed. "Back to the closest" and serving another poll
   clear those that are off the list too, and the form warns of them as of any others.
 - The **boxes** start clear, and are saved with your choices. Serving another poll clears them. Undo,

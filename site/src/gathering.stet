@@ -15,6 +15,10 @@ pub fn Boxes.with_box(self, question: Grouping, is_ticked: Bool) -> Boxes {
   if question == :by_rows { Boxes { ..self, rows: is_ticked } } else { Boxes { ..self, columns: is_ticked } }
 }
 
+pub fn Boxes.is_within(self, other: Boxes) -> Bool {
+  (other.rows or not @rows) and (other.columns or not @columns)
+}
+
 // The pasted answers that one answer on the counter stands for, in her order.
 pub type Members = List<Answer>
 

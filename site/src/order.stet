@@ -27,6 +27,13 @@ pub type Order {
 }
   // Putting the earlier work back never costs her a choice that she has made since.
   claim @earlier is none or @choices.is_empty() and @picks.is_empty()
+  // A choice is only left off until she changes the box back.
+  claim are_left_off_within(@picks, @boxes)
+  claim if @earlier is some(had) { are_left_off_within(had.picks, had.boxes) }
+
+fn are_left_off_within(picks: [Pick], ticked: Boxes) -> Bool {
+  picks.all(pick => pick.left_off.all(boxes => boxes.is_within(ticked)))
+}
 
 pub Order is Json
 
@@ -55,13 +62,18 @@ pub fn Order.serve(edit self, text: Str, is_same_poll: Bool) {
 }
 
 pub fn Order.with_box(take self, question: Grouping, is_ticked: Bool) -> Order {
-  claim result == Order { ..self, boxes: result.boxes }
+  claim (result.text, result.choices, result.earlier) == (@text, @choices, @earlier)
+  claim as_chosen(result.picks) == as_chosen(@picks)
   claim every box: Grouping {
     result.boxes.is_ticked(box) == if box == question { is_ticked } else { @boxes.is_ticked(box) }
   }
 
-  Order { ..self, boxes: @boxes.with_box(question, is_ticked) }
+  boxes = @boxes.with_box(question, is_ticked)
+  picks = @picks.map(pick => Pick { ..pick, left_off: pick.left_off.filter(it => it.is_within(boxes)) })
+  Order { ..self, boxes, picks }
 }
+
+spec fn as_chosen(picks: [Pick]) -> [Pick] { picks.map(pick => Pick { ..pick, left_off: [] }) }
 
 // All that's shown follows from the order, so this brings back every figure and choice.
 pub proof fn ticking_and_clearing_changes_nothing(order: Order, question: Grouping) {
@@ -70,6 +82,7 @@ pub proof fn ticking_and_clearing_changes_nothing(order: Order, question: Groupi
 }
 
 pub fn Order.choose(edit self, pick: Pick) {
+  require pick.left_off.is_empty()
   claim self == Order { ..old self, picks: old @picks + [pick], earlier: none }
 
   @earlier = none
@@ -79,6 +92,8 @@ pub fn Order.choose(edit self, pick: Pick) {
 // Takes back her last choice about `subject`. Any later ones have to keep their numbers, so
 // `choices` give way to `numbered`, which are the same choices with theirs.
 pub fn Order.undo_choice(edit self, subject: Subject, numbered: [Pick]) {
+  require numbered.all(pick => pick.left_off.is_empty())
+
   spec all = if (old @choices).is_empty() { old @picks } else { numbered + old @picks }
   claim if all.find_last_where(pick => pick.subject == subject) is some(at) {
     self == Order { ..old self, choices: [], picks: all.without(at) }
@@ -89,6 +104,14 @@ pub fn Order.undo_choice(edit self, subject: Subject, numbered: [Pick]) {
   var picks = if @choices.is_empty() { @picks } else { numbered + @picks }
   _ = picks.remove(picks.find_last_where(pick => pick.subject == subject) else return)
   (@choices, @picks) = ([], picks)
+}
+
+// Keeps her last choice about `subject` off the list, even if Undo clears its way.
+pub fn Order.leave_off(edit self, subject: Subject) {
+  claim self == Order { ..old self, picks: @picks } and as_chosen(@picks) == as_chosen(old @picks)
+
+  at = @picks.find_last_where(pick => pick.subject == subject) else return
+  @picks[at].left_off.push(@boxes)
 }
 
 // Another tab may have cleared the choices already, and what it set aside then has to stay.

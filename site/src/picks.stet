@@ -13,7 +13,15 @@ pub data Subject { row: Members?, column: Members?, within: Grouping? = none }
 pub Subject is Json
 
 // `boxes` were ticked when she chose it, and `reversed` has the choices that she gave up for it.
-pub data Pick { subject: Subject, percent: Int, boxes: Boxes, reversed: List<Subject> }
+// With any boxes in `left_off` it didn't carry over, and Undo has since taken others back.
+pub data Pick {
+  subject: Subject,
+  percent: Int,
+  boxes: Boxes,
+  reversed: List<Subject>,
+  left_off: List<Boxes> = [],
+}
+
 pub Pick is Json
 
 pub fn subject_of(gathered: Gathered, choice: Choice) -> Subject {
@@ -64,9 +72,20 @@ data Entry { wish: Wish, stands: Bool = true }
 // replayed, since the trades that followed were offered on the table that it left. If it was
 // reversed with others, nothing here will trade it back, so its line starts again without it.
 pub fn wishes(gathered: Gathered, picks: [Pick]) -> List<Wish> {
+  entries_for(gathered, picks).map(entry => entry.wish)
+}
+
+// The choices that stand and are shown, but that didn't fit in with those that are `listed`.
+pub fn waiting(gathered: Gathered, picks: [Pick], listed: [Choice]) -> List<Subject> {
+  entries_for(gathered, picks)
+    .filter(entry => entry.stands and not listed.has(entry.wish.choice))
+    .map(entry => subject_of(gathered, entry.wish.choice))
+}
+
+fn entries_for(gathered: Gathered, picks: [Pick]) -> List<Entry> {
   var entries = List<Entry>()
   for pick in picks { entries = with_pick(gathered, entries, pick) }
-  entries.map(entry => entry.wish)
+  entries
 }
 
 fn with_pick(gathered: Gathered, entries: [Entry], pick: Pick) -> List<Entry> {
@@ -80,7 +99,7 @@ fn with_pick(gathered: Gathered, entries: [Entry], pick: Pick) -> List<Entry> {
     next.retain(it => it.stands or line_of(it.wish.choice) != line_of(hit.wish.choice))
   }
 
-  if choice is some(own) {
+  if choice is some(own) and not pick.left_off.has(gathered.boxes) {
     next.push(Entry { wish: Wish { choice: own, percent: pick.percent, reversed, is_carried } })
   }
 

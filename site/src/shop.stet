@@ -87,8 +87,11 @@ fn pick_for(choice: Choice) -> Pick? {
 pub fn undo_choice() {
   @order.read_again()
   subject = picks.subject_of(@gathered, @kept.last() else return)
-  from_earlier_page = @numbered
-  @order.change(it => it.undo_choice(subject, from_earlier_page))
+  (from_earlier_page, waiting) = (@numbered, picks.waiting(@gathered, @all_picks, @kept))
+  @order.change(it => {
+    it.undo_choice(subject, from_earlier_page)
+    for other in waiting { it.leave_off(other) }
+  })
 }
 
 pub fn forget_choices() { @order.change(it => it.forget_choices()) }

@@ -34,6 +34,17 @@ test "a choice that can't be had with those before it waits for the box to chang
   expect after_box(tab) == ["Glazed is 48", "Jam is 48"]
 }
 
+test "it goes on waiting if Undo clears its way, and carries over the next time" {
+  tab = open(tight)
+  for name in ["Glazed", "Jam"] { choose(tab, name) }
+  expect after_box(tab) == ["Glazed is 48"]
+  tab.click("Undo")
+  tab.reload()
+  expect listed(tab) == [] and table_lines(tab)[1] == "Total: 47% 47% 6% 100%"
+  expect after_box(tab) == ["Jam is 48"]
+  expect after_box(tab) == ["Jam is 48"]
+}
+
 test "a choice that was off the list isn't pushed out by one that she made meanwhile" {
   tab = open(tight)
   for name in ["Maple", "Lemon"] { choose(tab, name) }
@@ -42,6 +53,13 @@ test "a choice that was off the list isn't pushed out by one that she made meanw
   expect listed(tab) == ["Jam is 47"]
   expect after_box(tab) == ["Maple is 1", "Lemon is 1"]
   expect after_box(tab) == ["Jam is 47"]
+  expect after_box(tab) == ["Maple is 1", "Lemon is 1"]
+
+  // Ticking and clearing has to bring back this list, though Jam's 47 would now fit.
+  tab.click("Undo")
+  expect listed(tab) == ["Maple is 1"]
+  expect after_box(tab) == ["Jam is 47"]
+  expect after_box(tab) == ["Maple is 1"]
 }
 
 test "a choice that she has reversed doesn't come back with the box" {
