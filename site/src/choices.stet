@@ -48,11 +48,17 @@ spec fn replayed(closest: Sharing, wishes: [Wish]) -> Chosen {
 fn Chosen.granting(take self, wish: Wish) -> Chosen {
   :figure(figure) = wish.choice else return self
   if not @sharing.poll.has(figure) or @sharing.rounded(figure) == :exactly { return self }
-  next = if @sharing.sprinkles(figure) == wish.percent { self } else { @after(figure) }
-  is_in_the_way = wish.is_carried and @kept.any(earlier => not next.kept.has(earlier))
-  if is_in_the_way or next.sharing.sprinkles(figure) != wish.percent { return self }
-  kept = next.kept.filter(earlier => earlier != figure and not wish.reversed.has(:figure(earlier)))
-  Chosen { sharing: next.sharing, kept: kept + [figure] }
+  spared = @kept.filter(earlier => earlier != figure and not wish.reversed.has(:figure(earlier)))
+  var next = if @sharing.sprinkles(figure) == wish.percent { self } else { @after(figure) }
+  if not spared.all(earlier => next.kept.has(earlier)) {
+    if wish.is_carried { return self }
+
+    // A choice before it has been undone, so this isn't the chain that she agreed to.
+    next = Chosen { sharing: @sharing, kept: spared }.after(figure)
+  }
+
+  if next.sharing.sprinkles(figure) != wish.percent { return self }
+  Chosen { ..next, kept: spared.filter(earlier => next.kept.has(earlier)) + [figure] }
 }
 
 // Choices come back from storage, so any that makes no sense for this poll is skipped.
@@ -109,14 +115,14 @@ fn granting_in(group: Group, take line: Shares, wish: Wish) -> Shares {
   :share(share) = wish.choice else return line
   if share.group != group or line.trade(share.answer) is none { return line }
   at = share.answer
-  next = if line.split.percents[at] == wish.percent { line } else { line.after(at) }
-  is_in_the_way = wish.is_carried and line.kept.any(earlier => not next.kept.has(earlier))
-  if is_in_the_way or next.split.percents[at] != wish.percent { return line }
-  kept = next.kept.filter(answer => {
+  spared = line.kept.filter(answer => {
     answer != at and not wish.reversed.has(:share(Share { group, answer }))
   })
 
-  Shares { ..next, kept: kept + [at] }
+  if line.split.percents[at] == wish.percent { return Shares { ..line, kept: spared + [at] } }
+  next = Shares { ..line, kept: spared }.after(at)
+  is_in_the_way = wish.is_carried and not spared.all(earlier => next.kept.has(earlier))
+  if is_in_the_way or next.split.percents[at] != wish.percent { line } else { next }
 }
 
 // Makes the trades that the ticket offers for a choice, and returns the wish that will make them

@@ -158,18 +158,23 @@ test "choices that are given their numbers make the same trades as they did with
   expect traded(closest, made) == plain
 }
 
-// Wishes for three answers that are 33.3…% each, on the counter or within the first group. Returns
-// their numbers, and the answers that are listed.
-fn granted(is_share: Bool, wanted: [(Int, Int)], is_carried: Bool) -> (List<Int>, List<Int>) {
-  group = Group { grouping: :by_rows, answer: 0 }
-  closest = Sharing(poll_of(if is_share { [[1, 1, 1], [0, 1, 9]] } else { [[1, 1, 1]] }))
+const first_row = Group { grouping: :by_rows, answer: 0 }
+
+// Three answers that are 33.3…% each, on the counter or within the first group.
+fn thirds(is_share: Bool) -> (Sharing, List<Choice>) {
   all: List<Choice> = List.filled_by(3, answer => {
-    if is_share { :share(Share { group, answer }) } else { :figure(:column(answer)) }
+    if is_share { :share(Share { group: first_row, answer }) } else { :figure(:column(answer)) }
   })
 
+  (Sharing(poll_of(if is_share { [[1, 1, 1], [0, 1, 9]] } else { [[1, 1, 1]] })), all)
+}
+
+// Returns the three numbers, and the answers that are listed.
+fn granted(is_share: Bool, wanted: [(Int, Int)], is_carried: Bool) -> (List<Int>, List<Int>) {
+  (closest, all) = thirds(is_share)
   wishes = wanted.map(((at, percent)) => Wish { choice: all[at], percent, is_carried })
   chosen = replay(closest, wishes)
-  line = shares(chosen.sharing, group, wishes) else panic("the group has people")
+  line = shares(chosen.sharing, first_row, wishes) else panic("the group has people")
   listed = standing(chosen, wishes).filter_map(choice => all.find(choice))
   (line.split.percents.map(it => Int(it)), listed.map(it => Int(it)))
 }
@@ -183,4 +188,15 @@ test "a wish that's carried over never reverses another" {
   is_share = each(true, false)
   expect granted(is_share, [(1, 34), (2, 34)], true) == ([33, 34, 33], [1])
   expect granted(is_share, [(1, 34), (2, 34)], false) == ([33, 33, 34], [2])
+}
+
+test "a wish reverses just the choice that she gave up for it, though another would do as well" {
+  (closest, all) = thirds(each(true, false))
+  given_up = each(0, 1)
+  wishes = [
+    Wish { choice: all[0], percent: 33 },
+    Wish { choice: all[1], percent: 33 },
+    Wish { choice: all[2], percent: 33, reversed: [all[given_up]] },
+  ]
+  expect standing(replay(closest, wishes), wishes) == [all[1 - given_up], all[2]]
 }

@@ -106,12 +106,12 @@ pub fn Order.undo_choice(edit self, subject: Subject, numbered: [Pick]) {
   (@choices, @picks) = ([], picks)
 }
 
-// Keeps her last choice about `subject` off the list, even if Undo clears its way.
-pub fn Order.leave_off(edit self, subject: Subject) {
+// Keeps her last choice about `subject` off the list with these boxes, even if Undo clears its way.
+pub fn Order.leave_off(edit self, subject: Subject, boxes: Boxes) {
   claim self == Order { ..old self, picks: @picks } and as_chosen(@picks) == as_chosen(old @picks)
 
   at = @picks.find_last_where(pick => pick.subject == subject) else return
-  @picks[at].left_off.push(@boxes)
+  if boxes.is_within(@boxes) { @picks[at].left_off.push(boxes) }
 }
 
 // Another tab may have cleared the choices already, and what it set aside then has to stay.

@@ -91,7 +91,8 @@ fn entries_for(gathered: Gathered, picks: [Pick]) -> List<Entry> {
 fn with_pick(gathered: Gathered, entries: [Entry], pick: Pick) -> List<Entry> {
   choice = choice_about(gathered, pick.subject)
   reversed = pick.reversed.filter_map(subject => choice_about(gathered, subject))
-  is_carried = pick.boxes != gathered.boxes or choice is none
+  is_left_off = choice is none or pick.left_off.has(gathered.boxes)
+  is_carried = is_left_off or pick.boxes != gathered.boxes
   ended = reversed + if choice is some(own) { [own] } else { [] }
   var next = entries.map(it => Entry { ..it, stands: it.stands and not ended.has(it.wish.choice) })
   if is_carried
@@ -99,7 +100,7 @@ fn with_pick(gathered: Gathered, entries: [Entry], pick: Pick) -> List<Entry> {
     next.retain(it => it.stands or line_of(it.wish.choice) != line_of(hit.wish.choice))
   }
 
-  if choice is some(own) and not pick.left_off.has(gathered.boxes) {
+  if choice is some(own) and not is_left_off {
     next.push(Entry { wish: Wish { choice: own, percent: pick.percent, reversed, is_carried } })
   }
 

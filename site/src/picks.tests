@@ -1,20 +1,12 @@
 // Choices through drawn sessions of trades, Undo and changes of box, without the page.
 import random
 import ./choices { Chosen }
-import ./poll { Count, Poll }
-import ./samples { picked_choice, poll_of }
+import ./order { Order }
+import ./poll { Poll }
+import ./samples { picked_choice, with_tails }
 import ./sharing { Sharing }
 import ./trades
 import ./words
-
-// One or two large answers to each question, among a few that are small.
-fn with_tails(seed: Int) -> Poll {
-  var rng = random.new(seed)
-  var rows = [40, 1 + 30 * rng.below(2), 1, 1], columns = [40, 30, 1, 1, 1 + 20 * rng.below(2)]
-  rng.shuffle(edit rows)
-  rng.shuffle(edit columns)
-  poll_of(rows.map(row => columns.map(column => Count(row * column + rng.below(30)))))
-}
 
 // What the page shows with some boxes ticked. `listed` has each choice's name and its number.
 data Shown { gathered: Gathered, made: List<Wish>, chosen: Chosen, listed: List<(Text, Int)> }
@@ -120,5 +112,68 @@ test "all of her list that can be had together carries over to any other boxes" 
 
   for other in all_boxes {
     expect_all_that_fit(Shown(pasted, other, picks), shown.listed)
+  }
+}
+
+// A choice that she has made, with the boxes that were ticked and the choices that it replaced.
+data Made { turn: Int, choice: (Text, Int), boxes: Boxes, replaced: List<Text> }
+
+fn unreplaced(made: [Made]) -> List<Made> {
+  var left = List<Made>()
+  for later in made {
+    left = left.filter(it => not later.replaced.has(it.choice.0)) + [later]
+  }
+
+  left
+}
+
+// Returns the names of any choices that it brings back.
+fn undo(edit order: Order, edit made: List<Made>, pasted: Poll) -> List<Text> {
+  before = Shown(pasted, order.boxes, order.picks)
+  listed = choices.standing(before.chosen, before.made)
+  last = listed.last() else return []
+  blocked = waiting(before.gathered, order.picks, listed)
+  order.undo_choice(subject_of(before.gathered, last), [])
+  for subject in blocked { order.leave_off(subject, before.gathered.boxes) }
+  had = unreplaced(made)
+  at = made.find_last_where(it => it.choice.0 == before.name(last)) else panic("she made it")
+  _ = made.remove(at)
+  back = unreplaced(made).filter(it => not had.has(it)).map(it => it.choice.0)
+  (after, rest) = (Shown(pasted, order.boxes, order.picks).listed, before.listed[..listed.size - 1])
+  expect after.all(it => rest.has(it) or back.has(it.0))
+  if back.is_empty() { expect after == rest }
+  back
+}
+
+test "with Undo too, a choice is listed again when she changes the boxes back" {
+  set_time_limit(120s)
+  seed = each(0..60)
+  pasted = with_tails(seed)
+  var rng = random.new(seed), order = Order(), made = List<Made>(), back = List<Text>()
+  for turn in 0..40 {
+    match rng.below(6) {
+      0 | 1 => {
+        question = Grouping.all[rng.below(2)]
+        order = order.with_box(question, not order.boxes.is_ticked(question))
+      }
+      2 => back += undo(edit order, edit made, pasted)
+      else => {
+        before = Shown(pasted, order.boxes, order.picks)
+        choice = before.all_choices()[rng.below(before.all_choices().size)]
+        order.choose(before.pick(choice) else continue)
+        after = Shown(pasted, order.boxes, order.picks)
+        gone = before.listed.filter(it => not after.listed.has(it)).map(it => it.0)
+        new = (after.name(choice), after.number(choice))
+        made.push(Made { turn, choice: new, boxes: order.boxes, replaced: gone + [new.0] })
+      }
+    }
+
+    (hers, listed) = (unreplaced(made), Shown(pasted, order.boxes, order.picks).listed)
+    expect listed == hers.map(it => it.choice).filter(it => listed.has(it))
+
+    // A choice that Undo has brought back may clash with later ones, and then some have to give
+    // way.
+    if not back.is_empty() { continue }
+    expect hers.all(it => it.boxes != order.boxes or listed.has(it.choice))
   }
 }

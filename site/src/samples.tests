@@ -55,6 +55,15 @@ pub fn scattered(height: Int, width: Int, spread: Spread, seed: u16) -> Poll {
   poll_of(counts)
 }
 
+// One or two large answers to each question, among a few that are small.
+pub fn with_tails(seed: Int) -> Poll {
+  var rng = random.new(seed)
+  var rows = [40, 1 + 30 * rng.below(2), 1, 1], columns = [40, 30, 1, 1, 1 + 20 * rng.below(2)]
+  rng.shuffle(edit rows)
+  rng.shuffle(edit columns)
+  poll_of(rows.map(row => columns.map(column => Count(row * column + rng.below(30)))))
+}
+
 // Too large to try every rounding of, and small enough to draw many.
 pub type LongerSide = Int where 1 <= it <= 7
 pub data MediumPoll { height: LongerSide, width: LongerSide, spread: Spread, seed: u16 }

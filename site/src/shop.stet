@@ -87,10 +87,11 @@ fn pick_for(choice: Choice) -> Pick? {
 pub fn undo_choice() {
   @order.read_again()
   subject = picks.subject_of(@gathered, @kept.last() else return)
-  (from_earlier_page, waiting) = (@numbered, picks.waiting(@gathered, @all_picks, @kept))
+  (from_earlier_page, boxes) = (@numbered, @gathered.boxes)
+  waiting = picks.waiting(@gathered, @all_picks, @kept)
   @order.change(it => {
     it.undo_choice(subject, from_earlier_page)
-    for other in waiting { it.leave_off(other) }
+    for other in waiting { it.leave_off(other, boxes) }
   })
 }
 
