@@ -1,9 +1,16 @@
 // Something that she can round the other way: a figure on the counter, or a share of a group.
 import json { Json }
 import ./groups/groups { Share }
-import ./poll { Answer, Cell, Figure }
+import ./poll { Answer, Cell, Figure, Poll }
 
 pub type Choice = figure(Figure) | share(Share)
+
+pub fn Choice.is_in(self, poll: Poll) -> Bool {
+  match self {
+    :figure(figure) => poll.has(figure)
+    :share(share) => share.is_in(poll)
+  }
+}
 
 // A figure is saved as it was before there were shares, so that older orders still open.
 pub type Saved = cell(Cell) | row(Answer) | column(Answer) | everyone | share(Share)
@@ -31,8 +38,9 @@ pub Choice is StandIn {
   }
 }
 
-// A choice with the number that she chose, and the earlier choices that she gave up for it. One that
-// `is_carried` was made with other boxes ticked, so she never agreed to what it would move here.
+// A choice with the number that she chose, and the earlier choices that she gave up for it. One
+// that `is_carried` was made with other boxes ticked, so she never agreed to what it would move
+// here.
 pub data Wish {
   choice: Choice,
   percent: Int,

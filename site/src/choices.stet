@@ -5,6 +5,7 @@ import ./groups/groups { Group, Share, Shares }
 import ./poll { Figure, Poll, Question }
 import ./sharing { Sharing }
 import ./trades { alternative }
+import ./turns { moves_by_one }
 
 // `kept` has the figures that are still as she chose them.
 pub data Chosen { sharing: Sharing, kept: List<Figure> }
@@ -28,6 +29,13 @@ pub fn replay(closest: Sharing, wishes: [Wish]) -> Chosen {
   claim result == replayed(closest, wishes)
   claim every figure in result.kept { closest.poll.has(figure) }
 
+  // Whatever is on her list has the number that she chose.
+  claim every figure in result.kept {
+    any wish in wishes {
+      wish.choice == :figure(figure) and wish.percent == result.sharing.sprinkles(figure)
+    }
+  }
+
   // The ticket relies on this when it says that no table is closer.
   claim if result.kept.is_empty() { result.sharing == closest }
   claim terminates
@@ -39,26 +47,52 @@ pub fn replay(closest: Sharing, wishes: [Wish]) -> Chosen {
 }
 
 // A choice is made on the table that the ones before it left, so Undo gives that table back.
-spec fn replayed(closest: Sharing, wishes: [Wish]) -> Chosen {
+pub spec fn replayed(closest: Sharing, wishes: [Wish]) -> Chosen {
   last = wishes.last() else return Chosen { sharing: closest, kept: [] }
   replayed(closest, wishes[..wishes.size - 1]).granting(last)
 }
 
 // The figure may have her number already. A wish that can't be granted changes nothing.
 fn Chosen.granting(take self, wish: Wish) -> Chosen {
+  claim result.sharing.poll == @sharing.poll
+  claim result == self
+    or wish.choice is :figure(figure)
+      and @sharing.poll.has(figure)
+      and result.kept.has(figure)
+      and result.sharing.sprinkles(figure) == wish.percent
+
+  // An earlier choice that stays on her list keeps its number.
+  claim every listed in result.kept {
+    wish.choice == :figure(listed)
+      or @kept.has(listed)
+        and if @sharing.poll.has(listed) {
+          result.sharing.sprinkles(listed) == @sharing.sprinkles(listed)
+        }
+  }
+
+  // Carrying a choice over never costs her another.
+  claim every earlier in @kept {
+    if wish.is_carried {
+      result.kept.has(earlier) or wish.reversed.has(:figure(earlier))
+    }
+  }
+
   :figure(figure) = wish.choice else return self
   if not @sharing.poll.has(figure) or @sharing.rounded(figure) == :exactly { return self }
   spared = @kept.filter(earlier => earlier != figure and not wish.reversed.has(:figure(earlier)))
-  var next = if @sharing.sprinkles(figure) == wish.percent { self } else { @after(figure) }
-  if not spared.all(earlier => next.kept.has(earlier)) {
-    if wish.is_carried { return self }
-
-    // A choice before it has been undone, so this isn't the chain that she agreed to.
-    next = Chosen { sharing: @sharing, kept: spared }.after(figure)
+  if @sharing.sprinkles(figure) == wish.percent {
+    return Chosen { ..self, kept: spared + [figure] }
   }
 
-  if next.sharing.sprinkles(figure) != wish.percent { return self }
-  Chosen { ..next, kept: spared.filter(earlier => next.kept.has(earlier)) + [figure] }
+  offered = @after(figure)
+  if offered.sharing.sprinkles(figure) != wish.percent { return self }
+  if @kept.all(it => it == figure or offered.kept.has(it) == spared.has(it)) { return offered }
+
+  // That isn't the chain that she agreed to, since a box has changed or a choice has been undone.
+  next = Chosen { ..self, kept: spared }.after(figure)
+  proof moves_by_one(@sharing, offered.sharing, figure)
+  proof moves_by_one(@sharing, next.sharing, figure)
+  if wish.is_carried and not spared.all(it => next.kept.has(it)) { self } else { next }
 }
 
 // Choices come back from storage, so any that makes no sense for this poll is skipped.
@@ -97,11 +131,28 @@ pub fn shares(sharing: Sharing, group: Group, wishes: [Wish]) -> Shares? {
     == groups.first_shares(sharing, group).map(first => replayed_in(group, first, wishes))
   claim (result is none) == (sharing.poll.people(group.total()) == 0)
   claim if result is some(line) { line.is_of(sharing, group) }
+
+  // Whatever is on her list has the number that she chose.
+  claim if result is some(line) { has_her_numbers(group, line, wishes) }
   claim never panics
 
   var line = try groups.first_shares(sharing, group)
-  for wish in wishes { line = granting_in(group, line, wish) }
+  for at, wish in wishes {
+    invariant has_her_numbers(group, line, wishes[..at])
+
+    line = granting_in(group, line, wish)
+  }
+
   line
+}
+
+spec fn has_her_numbers(group: Group, line: Shares, wishes: [Wish]) -> Bool {
+  every answer in line.kept {
+    any wish in wishes {
+      wish.choice == :share(Share { group, answer })
+        and line.split.percents.get(answer) == wish.percent
+    }
+  }
 }
 
 // Undo gives back the line before a choice.
@@ -112,6 +163,19 @@ spec fn replayed_in(group: Group, first: Shares, wishes: [Wish]) -> Shares {
 
 // This does for a group's line what `granting` does for the counter.
 fn granting_in(group: Group, take line: Shares, wish: Wish) -> Shares {
+  claim every answer in result.kept {
+    wish.choice == :share(Share { group, answer })
+        and result.split.percents.get(answer) == wish.percent
+      or line.kept.has(answer)
+        and result.split.percents.get(answer) == line.split.percents.get(answer)
+  }
+
+  claim every earlier in line.kept {
+    if wish.is_carried {
+      result.kept.has(earlier) or wish.reversed.has(:share(Share { group, answer: earlier }))
+    }
+  }
+
   :share(share) = wish.choice else return line
   if share.group != group or line.trade(share.answer) is none { return line }
   at = share.answer
@@ -120,32 +184,59 @@ fn granting_in(group: Group, take line: Shares, wish: Wish) -> Shares {
   })
 
   if line.split.percents[at] == wish.percent { return Shares { ..line, kept: spared + [at] } }
+  offered = line.after(at)
+  if offered.split.percents[at] != wish.percent { return line }
+  if line.kept.all(it => it == at or offered.kept.has(it) == spared.has(it)) { return offered }
   next = Shares { ..line, kept: spared }.after(at)
-  is_in_the_way = wish.is_carried and not spared.all(earlier => next.kept.has(earlier))
-  if is_in_the_way or next.split.percents[at] != wish.percent { line } else { next }
+  if wish.is_carried and not spared.all(it => next.kept.has(it)) { line } else { next }
 }
 
 // Makes the trades that the ticket offers for a choice, and returns the wish that will make them
 // again after `made`. That's none if there are no trades.
 pub fn Chosen.choose(edit self, choice: Choice, made: [Wish]) -> Wish? {
-  match choice {
-    :figure(figure) => {
-      if not @sharing.poll.has(figure) or @sharing.rounded(figure) == :exactly { return none }
-      had = copy @kept
-      self = @after(figure)
-      reversed =
-        had.filter(earlier => not @kept.has(earlier)).map(earlier => Choice.figure(earlier))
-      Wish { choice, percent: @sharing.sprinkles(figure), reversed }
-    }
-    :share(share) => {
-      if not share.group.is_in(@sharing.poll) { return none }
-      line = try shares(@sharing, share.group, made)
-      trade = try line.trade(share.answer)
-      partner = Choice.share(Share { ..share, answer: trade.partner })
-      reversed: List<Choice> = if line.kept.has(trade.partner) { [partner] } else { [] }
-      Wish { choice, percent: trade.after.percents[share.answer], reversed }
-    }
+  claim if result is some(wish) { wish.choice == choice and not wish.is_carried }
+  claim if choice is :figure(figure) and result is some(wish) {
+    (old self).granting(wish) == (old self).after(figure)
   }
+
+  claim if choice is :share(share) and result is some(wish) {
+    shares(@sharing, share.group, made) is some(line) and wish_for(share, line) == wish
+  }
+
+  match choice {
+    :figure(figure) => @choose_figure(figure)
+    :share(share) if share.group.is_in(@sharing.poll) =>
+      wish_for(share, try shares(@sharing, share.group, made))
+    :share(_) => none
+  }
+}
+
+fn Chosen.choose_figure(edit self, figure: Figure) -> Wish? {
+  claim self == (old self).after(figure)
+
+  // Replaying the wish gives just the table that the ticket offered.
+  claim if result is some(wish) { (old self).granting(wish) == self } else { self == old self }
+
+  if not @sharing.poll.has(figure) or @sharing.rounded(figure) == :exactly { return none }
+  had = copy @kept
+  self = @after(figure)
+  reversed = had.filter(earlier => not @kept.has(earlier)).map(earlier => Choice.figure(earlier))
+  prove every earlier: Figure {
+    reversed.has(:figure(earlier)) == (had.has(earlier) and not @kept.has(earlier))
+  }
+
+  Wish { choice: :figure(figure), percent: @sharing.sprinkles(figure), reversed }
+}
+
+fn wish_for(share: Share, line: Shares) -> Wish? {
+  // Replaying the wish gives just the line that the ticket offered.
+  claim line.after(share.answer)
+    == if result is some(wish) { granting_in(share.group, line, wish) } else { line }
+
+  trade = try line.trade(share.answer)
+  partner = Choice.share(Share { ..share, answer: trade.partner })
+  reversed: List<Choice> = if line.kept.has(trade.partner) { [partner] } else { [] }
+  Wish { choice: :share(share), percent: trade.after.percents[share.answer], reversed }
 }
 
 // Finds the numbers of choices that were saved without them, by making their trades again.

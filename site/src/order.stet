@@ -69,7 +69,8 @@ pub fn Order.with_box(take self, question: Grouping, is_ticked: Bool) -> Order {
   }
 
   boxes = @boxes.with_box(question, is_ticked)
-  picks = @picks.map(pick => Pick { ..pick, left_off: pick.left_off.filter(it => it.is_within(boxes)) })
+  picks =
+    @picks.map(pick => Pick { ..pick, left_off: pick.left_off.filter(it => it.is_within(boxes)) })
   Order { ..self, boxes, picks }
 }
 

@@ -25,6 +25,9 @@ pub data Pick {
 pub Pick is Json
 
 pub fn subject_of(gathered: Gathered, choice: Choice) -> Subject {
+  require choice.is_in(gathered.poll)
+  claim choice_about(gathered, result) == choice
+
   (rows, columns) = (gathered.rows, gathered.columns)
   match choice {
     :figure(:cell(cell)) => Subject { row: rows[cell.row], column: columns[cell.column] }
@@ -41,6 +44,8 @@ pub fn subject_of(gathered: Gathered, choice: Choice) -> Subject {
 
 // Returns none if one of its answers isn't shown.
 fn choice_about(gathered: Gathered, subject: Subject) -> Choice? {
+  claim if result is some(choice) { choice.is_in(gathered.poll) }
+
   match (subject.row, subject.column) {
     (some(down), some(across)) => {
       (row, column) = (try place_of(down, gathered.rows), try place_of(across, gathered.columns))
@@ -57,6 +62,9 @@ fn choice_about(gathered: Gathered, subject: Subject) -> Choice? {
 fn place_of(members: Members, shown: [Members]) -> Answer? { Answer(try shown.find(members)) }
 
 pub fn Pick.of(gathered: Gathered, wish: Wish) -> Pick {
+  require wish.choice.is_in(gathered.poll) and wish.reversed.all(it => it.is_in(gathered.poll))
+  claim never panics
+
   Pick {
     subject: subject_of(gathered, wish.choice),
     percent: wish.percent,
@@ -66,14 +74,16 @@ pub fn Pick.of(gathered: Gathered, wish: Wish) -> Pick {
 }
 
 // A wish `stands` until she chooses its figure again, or gives it up for another.
-data Entry { wish: Wish, stands: Bool = true }
+pub data Entry { wish: Wish, stands: Bool = true }
 
 // What to replay with these boxes ticked. A choice that was reversed with the same boxes is still
 // replayed, since the trades that followed were offered on the table that it left. If it was
 // reversed with others, nothing here will trade it back, so its line starts again without it.
 pub fn wishes(gathered: Gathered, picks: [Pick]) -> List<Wish> {
-  entries_for(gathered, picks).map(entry => entry.wish)
+  wishes_in(entries_for(gathered, picks))
 }
+
+fn wishes_in(entries: [Entry]) -> List<Wish> { entries.map(entry => entry.wish) }
 
 // The choices that stand and are shown, but that didn't fit in with those that are `listed`.
 pub fn waiting(gathered: Gathered, picks: [Pick], listed: [Choice]) -> List<Subject> {
@@ -83,12 +93,27 @@ pub fn waiting(gathered: Gathered, picks: [Pick], listed: [Choice]) -> List<Subj
 }
 
 fn entries_for(gathered: Gathered, picks: [Pick]) -> List<Entry> {
+  claim result == entered(gathered, picks)
+
   var entries = List<Entry>()
   for pick in picks { entries = with_pick(gathered, entries, pick) }
   entries
 }
 
+spec fn entered(gathered: Gathered, picks: [Pick]) -> List<Entry> {
+  last = picks.last() else return []
+  with_pick(gathered, entered(gathered, picks[..picks.size - 1]), last)
+}
+
 fn with_pick(gathered: Gathered, entries: [Entry], pick: Pick) -> List<Entry> {
+  claim if pick.boxes == gathered.boxes
+      and pick.left_off.is_empty()
+      and choice_about(gathered, pick.subject) is some(own) {
+    given_up = pick.reversed.filter_map(subject => choice_about(gathered, subject))
+    wishes_in(result)
+      == wishes_in(entries) + [Wish { choice: own, percent: pick.percent, reversed: given_up }]
+  }
+
   choice = choice_about(gathered, pick.subject)
   reversed = pick.reversed.filter_map(subject => choice_about(gathered, subject))
   is_left_off = choice is none or pick.left_off.has(gathered.boxes)
@@ -105,6 +130,25 @@ fn with_pick(gathered: Gathered, entries: [Entry], pick: Pick) -> List<Entry> {
   }
 
   next
+}
+
+// With the boxes that she chose it under, a choice is replayed as she made it, after all the rest.
+pub proof fn saving_adds_her_wish(gathered: Gathered, entries: [Entry], wish: Wish) {
+  require wish.choice.is_in(gathered.poll) and wish.reversed.all(it => it.is_in(gathered.poll))
+  require not wish.is_carried
+
+  spec pick = Pick.of(gathered, wish)
+  claim if with_pick(gathered, entries, pick) returns later {
+    wishes_in(later) == wishes_in(entries) + [wish]
+  }
+
+  prove every count in 0..=wish.reversed.size {
+    pick.reversed[..count].filter_map(subject => choice_about(gathered, subject))
+      == wish.reversed[..count]
+  }
+
+  prove pick.reversed.filter_map(subject => choice_about(gathered, subject)) == wish.reversed
+  prove choice_about(gathered, pick.subject) == wish.choice
 }
 
 // Each group is rounded apart from the others, and from the counter, which is none.

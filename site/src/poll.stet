@@ -31,7 +31,8 @@ pub type Poll {
   claim every row in @counts { row.size == @columns.answers.size }
   claim 0 < add_up(@counts) <= max_people
 
-// Returns none if nobody was counted, since there are then no percentages.
+// Returns none if nobody was counted, since there are then no percentages. It does so too for more
+// than `max_people`, which no paste can have.
 pub fn Poll.of(
   take rows: Question,
   take columns: Question,
@@ -39,13 +40,16 @@ pub fn Poll.of(
 ) -> Poll? {
   require counts.size == rows.answers.size
   require counts.all(row => row.size == columns.answers.size)
-  require add_up(counts) <= max_people
-  claim (result is none) == (add_up(counts) == 0)
+
+  spec people = (old counts).sum(row => row.sum(count => Int(count)))
+  claim (result is none) == (people == 0 or people > max_people)
   claim if result is some(poll) {
-    (poll.rows, poll.columns, poll.counts) == (rows, columns, counts)
+    (poll.rows, poll.columns, poll.counts) == (rows, columns, counts) and poll.total() == people
   }
 
-  if add_up(counts) == 0 { return none }
+  claim never panics
+
+  if not (0 < add_up(counts) <= max_people) { return none }
   Poll { rows, columns, counts }
 }
 

@@ -64,7 +64,9 @@ pub fn serve(text: Str) {
   @order.change(it => it.serve(text, choices.carry_over(poll_in(it.text), poll_in(text))))
 }
 
-pub fn can_gather(question: Grouping) -> Bool { not gathering.gatherable(@served, question).is_empty() }
+pub fn can_gather(question: Grouping) -> Bool {
+  not gathering.gatherable(@served, question).is_empty()
+}
 
 pub fn set_box(question: Grouping, is_ticked: Bool) {
   @order.change(it => it = it.with_box(question, is_ticked))

@@ -37,7 +37,16 @@ pub proof fn everyone_matches_the_counter(sharing: Sharing) {
 // The counter is the same without a share, wherever in her list it comes.
 pub proof fn no_share_moves_a_sprinkle(closest: Sharing, made: [Wish], at: Size) {
   require at < made.size and made[at].choice is :share(_)
-  claim choices.replay(closest, made) == choices.replay(closest, made.without(at))
+  claim choices.replayed(closest, made) == choices.replayed(closest, made.without(at))
+
+  last = made.size - 1
+  if at == last {
+    prove made.without(at) == made[..last]
+  } else {
+    no_share_moves_a_sprinkle(closest, made[..last], at)
+    prove made.without(at)[..last - 1] == made[..last].without(at)
+    prove made.without(at).last() == made[last]
+  }
 }
 
 // The ticket relies on this when it says that no honest shares are closer.

@@ -125,7 +125,13 @@ view Entry(figure: Figure) {
   </button>
 }
 
-action copy_table(sharing: Sharing, made: List<Wish>, grouping: Grouping, base: Base, notes: List<Text>) {
+action copy_table(
+  sharing: Sharing,
+  made: List<Wish>,
+  grouping: Grouping,
+  base: Base,
+  notes: List<Text>,
+) {
   skip if running
 
   claim before Clipboard.write(text) {
@@ -140,7 +146,13 @@ action copy_table(sharing: Sharing, made: List<Wish>, grouping: Grouping, base: 
   }
 }
 
-fn download_table(sharing: Sharing, made: List<Wish>, grouping: Grouping, base: Base, notes: List<Text>) {
+fn download_table(
+  sharing: Sharing,
+  made: List<Wish>,
+  grouping: Grouping,
+  base: Base,
+  notes: List<Text>,
+) {
   claim before save_as_csv(printed) {
     last printing.texts(sharing, made, grouping, base, notes) returned printed
   }
