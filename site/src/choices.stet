@@ -90,7 +90,6 @@ fn Chosen.granting(take self, wish: Wish) -> Chosen {
 
   // That isn't the chain that she agreed to, since a box has changed or a choice has been undone.
   next = Chosen { ..self, kept: spared }.after(figure)
-  proof moves_by_one(@sharing, offered.sharing, figure)
   proof moves_by_one(@sharing, next.sharing, figure)
   if wish.is_carried and not spared.all(it => next.kept.has(it)) { self } else { next }
 }

@@ -52,6 +52,7 @@ proof fn regrouped(shown: [Members], size: Size, people: fn(Answer) -> Int) {
       == shown[..count].sum(members => members.sum(people))
   }
 
+  // The members are just the pasted answers, in another order.
   permutation_sum(shown.flat_map(members => members), all_of(size), people)
 }
 
@@ -64,12 +65,6 @@ proof fn row_is_whole(pasted: Poll, row: Answer, columns: [Members]) {
   claim columns.sum(across => sum_along(pasted, row, across)) == row_total(pasted, row)
 
   regrouped(columns, pasted.width(), column => count_at(pasted, row, column))
-  if row < pasted.height() {
-    prove every count in 0..=pasted.width() {
-      sum_along(pasted, row, all_of(pasted.width())[..count])
-        == pasted.counts[row][..count].sum(people => Int(people))
-    }
-  }
 }
 
 proof fn rows_are_whole(pasted: Poll, rows: [Answer], columns: [Members]) {
@@ -117,11 +112,6 @@ pub proof fn sums_add_up(counts: [List<Count>], pasted: Poll, rows: [Members], c
   require has_sums(counts, pasted, rows, columns)
   claim counts.sum(row => row.sum(count => Int(count)))
     == rows.sum(down => columns.sum(across => sum_among(pasted, down, across)))
-
-  prove every row in 0..rows.size {
-    counts[row].sum(count => Int(count))
-      == columns.sum(across => sum_among(pasted, rows[row], across))
-  }
 }
 
 pub spec fn are_as_pasted(shown: [Members], size: Size) -> Bool {
@@ -136,7 +126,6 @@ pub proof fn same_counts(counts: [List<Count>], pasted: Poll, rows: [Members], c
   prove every row in 0..rows.size { counts[row] == pasted.counts[row] } by {
     prove every column in 0..columns.size { counts[row][column] == pasted.counts[row][column] } by {
       prove sum_along(pasted, row, columns[column]) == count_at(pasted, row, column)
-      prove sum_among(pasted, rows[row], columns[column]) == sum_along(pasted, row, columns[column])
     }
   }
 }

@@ -141,14 +141,6 @@ pub proof fn saving_adds_her_wish(gathered: Gathered, entries: [Entry], wish: Wi
   claim if with_pick(gathered, entries, pick) returns later {
     wishes_in(later) == wishes_in(entries) + [wish]
   }
-
-  prove every count in 0..=wish.reversed.size {
-    pick.reversed[..count].filter_map(subject => choice_about(gathered, subject))
-      == wish.reversed[..count]
-  }
-
-  prove pick.reversed.filter_map(subject => choice_about(gathered, subject)) == wish.reversed
-  prove choice_about(gathered, pick.subject) == wish.choice
 }
 
 // Each group is rounded apart from the others, and from the counter, which is none.

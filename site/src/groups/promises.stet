@@ -39,13 +39,8 @@ pub proof fn no_share_moves_a_sprinkle(closest: Sharing, made: [Wish], at: Size)
   require at < made.size and made[at].choice is :share(_)
   claim choices.replayed(closest, made) == choices.replayed(closest, made.without(at))
 
-  last = made.size - 1
-  if at == last {
-    prove made.without(at) == made[..last]
-  } else {
-    no_share_moves_a_sprinkle(closest, made[..last], at)
-    prove made.without(at)[..last - 1] == made[..last].without(at)
-    prove made.without(at).last() == made[last]
+  if at < made.size - 1 {
+    no_share_moves_a_sprinkle(closest, made[..made.size - 1], at)
   }
 }
 
