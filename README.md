@@ -82,7 +82,8 @@ The groups are the trays, so they follow "Group by". Each has a line with its sh
   a later trade has reversed stays reversed. Ticking a box and clearing it again changes nothing.
 - A choice **doesn't carry over** if its answer isn't shown, if its group is now exactly like everyone,
   or if no honest table has it along with the choices before it. It's then off the list until you
-  change the box back, even if you undo what was in its way.
+  change the box back, even if you undo what was in its way. If Undo brings back a reversed choice
+  that clashes with others that you've made since, some of them go off the list too.
 - **Undo** takes back the last choice that's listed. "Back to the closest" and serving another poll
   clear those that are off the list too, and the form warns of them as of any others.
 - The **boxes** start clear, and are saved with your choices. Serving another poll clears them. Undo,
@@ -168,16 +169,16 @@ These hold for every poll that has been read, and after any trades.
   too. The figures that it lists as changed are just those that did change.
 - Making a chain's numbered trades gives the table that it offers. Each takes one sprinkle from a
   cell and gives it to another, and no cell is in two of them ([trades.stet](site/src/trades.stet)).
-- Each choice that's saved gives just the table that its chain offered. It stays on your list until
-  a later trade moves its figure. With no choices, the table is the first one
-  ([choices.stet](site/src/choices.stet)).
+- Each choice that's saved gives just the table that its chain offered. While the boxes stay as they
+  are, it stays on your list until a later trade moves its figure. With no choices listed, the table is
+  the first one ([choices.stet](site/src/choices.stet), [picks.stet](site/src/picks.stet)).
 - Regrouping never changes a sprinkle's cell. Each cell has one doughnut with that cell's sprinkles,
   and the grouping plays no part in making them. It only gives each doughnut a seat of its own, in
   line with its two totals ([trays.stet](site/src/trays.stet)).
 - Nothing on the counter or in the newsletter can change your saved counts or choices, so regrouping
-  and pointing at a figure leave them alone. Only the form can, and the parts of the ticket that make
-  and undo trades or put a poll back ([app.stet](site/src/app.stet)).
-- A slip sets aside exactly your pasted text and all your choices, and putting them back restores
+  and pointing at a figure leave them alone. Only the form and the boxes can save anything, and the
+  parts of the ticket that make and undo trades or put a poll back ([app.stet](site/src/app.stet)).
+- A slip sets aside exactly your pasted text, boxes and choices, and putting them back restores
   just those. It never costs a choice that you've made since. Serving the same poll leaves them set
   aside ([order.stet](site/src/order.stet)). Telling whether it's the same poll is only tested.
 - The table that's handed over to be copied or saved has each figure's sprinkles once, beside and
@@ -191,14 +192,30 @@ And these hold for each group's shares, whatever has been chosen.
   down or up. A whole one stays as it is. This and the next three are in
   [groups/promises.stet](site/src/groups/promises.stet) and [groups.stet](site/src/groups/groups.stet).
 - The Everyone line has the counter's totals. So does each group that's exactly like everyone.
-- A trade within a group leaves the list of the counter's choices as it was, and the switch can't
-  change what's saved. That the sprinkles are drawn from just that list is only tested.
+- Replaying your choices gives the same counter with or without a trade within a group, and the switch
+  can't change what's saved. That the sprinkles are drawn from just that counter is only tested.
 - Any other group starts out rounded by rank, and no honest shares are closer to the truth than those.
 - In such a group, every share that isn't whole has a trade. It's with the share that the rules above
   name, and moves just those two ([split.stet](site/src/groups/split.stet)). A saved choice gives
   just the line that was offered, and stands until a later trade moves it.
 - The table that's handed over has each group's shares, total and people under their own names, with
   its asterisks, dashes and footnote ([group_layout.stet](site/src/newsletter/group_layout.stet)).
+
+All of those hold with small answers gathered too, and so do these.
+
+- Everybody is counted once. Each pasted answer is shown under its own name or is in Other, and each
+  cell has just the people of the pasted cells that it stands for. Other comes last, has just the
+  answers that the rule names, and is only there if its box is ticked. With both boxes clear, the poll
+  is the pasted one ([gathering.stet](site/src/gathering.stet)).
+- Ticking a box and clearing it again leaves all that's saved exactly as it was. That the page then
+  shows the same is only tested. A box never changes your counts or the numbers that you chose. Another
+  poll clears the boxes, and Undo, "Back to the closest" and the same poll leave them
+  ([order.stet](site/src/order.stet)).
+- A choice that's listed has a number that was saved for it. Carrying one over never takes another off
+  the list, unless you gave that up for it ([choices.stet](site/src/choices.stet)). Which choices are
+  handed over to be carried is only tested.
+- The notes on Other come last in the table that's handed over. Their words are only tested
+  ([printing.stet](site/src/newsletter/printing.stet)).
 
 ### Only tested
 
@@ -230,10 +247,15 @@ also rest on Stet's experimental model of a page.
   with the counter, and count the sprinkles. Taps and the arrow keys are tried in Chromium.
 - **That choices of both kinds make one list,** in order, which is compared with a plain model. Orders
   that earlier pages saved are opened too.
+- **Which choices carry over, and which one Undo takes back.** Drawn sessions mix trades, Undo and both
+  boxes. They check that all that fit are carried, that none returns once it's reversed, and that each
+  is listed again when the boxes change back. Others, in two tabs, add up the pasted counts by the
+  notes, and compare all that's shown before and after a box is ticked and cleared.
 - **The clipboard's text and the CSV file.** Both are read back and compared with the counter by name,
   for drawn polls, a 30 by 30 one and awkward names. A name that looks like a formula gets a ' before
   it. A spreadsheet may still turn one such as 3-4 into a date. A copied line with an awkward name,
-  such as one with a comma, is in quotes, which a document will show.
+  such as one with a comma, is in quotes, which a document will show. A note on Other is only in quotes
+  if some part of it could be taken for a formula.
 - **The sums on the receipt,** the ticket's sentences about each group's closeness, the words of the
   notes under a table, and the newsletter's other three versions of each table.
 
@@ -253,13 +275,17 @@ The proof gives each line a level, such that no step climbs more than it costs. 
 [levels](site/src/rounding/levels.stet), [settling](site/src/rounding/settling.stet),
 [cheapest](site/src/rounding/cheapest.stet) and [closest](site/src/rounding/closest.stet).
 
+A choice is saved with its number and the pasted answers that it's about, and a box changes neither.
+The page gathers the poll first, and then replays the choices on that.
+
 | In site/src | |
 |-|-|
 | rounding/ | The ledger, the search for chains, and their proofs |
 | poll, bookkeeping, sharing, promises | A poll, its hundred sprinkles, and their rules |
 | groups/ | Each group's shares, their trades, and their rules |
+| gathering, picks | The poll with its small answers as Other, and choices that outlast a box |
 | order, choice, choices, trades, trays, audit, words | Other plain functions that the views draw from |
-| turns, tally | Proofs that trades pair up, and that distance counts each figure once |
+| turns, tally, headcount | Proofs that trades pair up, and that each figure and each person is counted once |
 | shop, attention | The state: what's served, and what's being looked at |
 | paste/, counter/, ticket/, newsletter/ | The four parts of the page |
 
