@@ -62,3 +62,57 @@ The rest stay as they are, and README.md gives each as a limit.
 - **Should a choice be tied to its poll?** If a tab hasn't yet heard that another served new counts,
   its next trade is made on the same figure of the new poll. It's listed, and can be undone. This was
   only seen by holding the news back in a test.
+
+## Review after "Other", 2027-01-09
+
+**Tried.** All in Chromium. The ticket's seven cases, and 560 drawn sessions of trades, Undo and both
+boxes, beside a separate model of which choices can be had together. Every table was honest, and
+ticking and clearing a box always brought everything back. Another 106 polls, with both boxes ticked,
+had the right counts, a closest table, shares by rank and a true copy. In 14 sessions the page before
+this ticket gave the same figures, and what it saved opened. Also tried: forty odd pastes, a 30 by 30
+poll with 30 choices, ticking during frying and from another tab, double clicks and full storage. No
+fault was found in the rounding or the counting.
+
+"The tight poll" below is `Age / Flavor,Maple,Glazed,Lemon,Jam,Plain ⏎ Adults,18,473,18,473,18`, and
+"the box" is Flavor's.
+
+### Bugs, worst first
+
+1. **A choice that she has reversed still stops another from carrying over.** Serve the tight poll.
+   Tick the box, and round the Glazed total up to 48. Clear it, and round the Jam total up to 48. Tick
+   it, and Jam rightly goes off the list. Round Glazed back down to 47, and clear the box. The list is
+   "Jam is 48" and "Glazed is 47". Now tick it.
+
+   Both should carry over, for totals of 47, 48, 5. That table is honest, and the ticket says that
+   choices carry over with their numbers. None of README.md's three exceptions fits, since "Glazed is
+   48" is no longer a choice. The page gave 47, 47, 6 and listed only "Glazed is 47", so the table
+   lost her 48 with no warning. Reloading, or clearing and ticking again, didn't help. Shares do the
+   same: add the row `Kids,5,60,5,20,5`, and make those trades in Adults' line of "Each group".
+2. **A slash in the first question's name garbles both names in print.** Serve
+   `Under/over 40 / Flavor,Glazed,Jam,Maple,Lemon ⏎ Under,50,40,1,2 ⏎ Over,30,45,2,1`, tick the box,
+   group by the second question, and copy the table. The corner is written as README.md shows, so the
+   questions should be "Under/over 40" and "Flavor", or else the form should say what it took. It had
+   no note, and named them "Under" and "over 40 / Flavor". The copy's corner was "over 40 / Flavor /
+   Under", and it ended with "Other in over 40 / Flavor: Maple, Lemon." The figures were right.
+
+### For the owner to decide
+
+- **Should Undo say so when it takes a second choice off the list?** In the tight poll, round Glazed
+  up, Jam up and Glazed down, and tick the box. The list is "Jam is 48" and "Glazed is 47". Undo leaves
+  only "Glazed is 48", and Jam is 47 until the box is cleared. README.md admits it. I'd have the ticket
+  name any choices that are off the list, since nothing on the page shows that they exist.
+- **Should a choice stay off the list when nothing is in its way?** Serve
+  `Age / Flavor,Glazed,Jam,Maple,Lemon ⏎ Adults,170,82,6,3`. Round the Maple total up, tick the box,
+  round the Glazed total up, clear it, and Undo. From then on Glazed is her 66 with the box ticked and
+  65 with it clear, even after other trades. Your rule that ticking and clearing changes nothing calls
+  for that at first, but I'd let the choice back after her next trade.
+- **Should "Back to the closest" clear choices that she can't see?** In case 4, with the box ticked,
+  trade Other and press it. "Young · Maple is 2" goes too, and her next trade ends "Put it back".
+- **Should a corrected name warn that it takes a choice off the list?** In case 5, after the trade,
+  serve the poll again with Jam renamed Other. "Other is 6" goes, with no warning, and only the old name
+  brings it back. It's a different Other, but README.md says that a corrected name keeps her choices.
+- **Should the notes on Other say which question they mean, if she named neither?** With both boxes
+  ticked, they read "Other: Elm, Yew." and "Other: Maple, Lemon." Only the names tell them apart.
+- **Should a table of bare numbers get a note?** `2024→10→20 ⏎ 2025→30→40`, copied without its
+  headings, is 100 people. The form says 4,149, with no warning. It's the very text of a sound table,
+  but the same slip gets a warning if the rows are named in words.
