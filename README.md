@@ -155,32 +155,34 @@ line under it the names, and the form says when those are numbers. Bare numbers 
 
 ### Proved
 
-These hold for every poll that has been read, and after any trades.
+These hold for every poll that has been read, and after any trades. A figure is a cell or a total,
+and an honest table is one that keeps the first three rules.
 
 - The cells have exactly one hundred sprinkles between them. This and the next four are in
   [promises.stet](site/src/promises.stet).
 - Every cell, row total and column total is its true percentage, rounded either down or up. A whole
   percentage is left as it is, so an empty cell gets none.
 - Each total is the sum of its cells, and each set of totals adds up to 100.
-- No figure is negative or over 100. A larger group is never shown over a point below a smaller one.
+- No figure is negative or over 100. One with more people is at most a point below one with fewer.
 - No honest table is closer to the truth than the first one, however large the counts are.
 - Such a table is always found. The search ends, can't overflow or panic, and has no way to give up.
 - Any figure that isn't whole can be rounded the other way, and the search for that always succeeds
   too. The figures that it lists as changed are just those that did change.
 - Making a chain's numbered trades gives the table that it offers. Each takes one sprinkle from a
   cell and gives it to another, and no cell is in two of them ([trades.stet](site/src/trades.stet)).
-- Each choice that's saved gives just the table that its chain offered. While the boxes stay as they
-  are, it stays on your list until a later trade moves its figure. With no choices listed, the table is
-  the first one ([choices.stet](site/src/choices.stet), [picks.stet](site/src/picks.stet)).
+- Making a choice gives just the table that its chain offered, and ends only those earlier choices
+  whose figures it moves. With no choice standing, the table is the first one
+  ([choices.stet](site/src/choices.stet), [picks.stet](site/src/picks.stet)).
 - Regrouping never changes a sprinkle's cell. Each cell has one doughnut with that cell's sprinkles,
   and the grouping plays no part in making them. It only gives each doughnut a seat of its own, in
   line with its two totals ([trays.stet](site/src/trays.stet)).
 - Nothing on the counter or in the newsletter can change your saved counts or choices, so regrouping
   and pointing at a figure leave them alone. Only the form and the boxes can save anything, and the
   parts of the ticket that make and undo trades or put a poll back ([app.stet](site/src/app.stet)).
-- A slip sets aside exactly your pasted text, boxes and choices, and putting them back restores
-  just those. It never costs a choice that you've made since. Serving the same poll leaves them set
-  aside ([order.stet](site/src/order.stet)). Telling whether it's the same poll is only tested.
+- Serving another poll, or pressing "Back to the closest", sets aside your pasted text, boxes and
+  choices. "Put it back" restores exactly those, and is no longer offered once you've made a new
+  choice. Serving the same poll keeps the offer ([order.stet](site/src/order.stet)). Telling whether
+  it's the same poll is only tested.
 - The table that's handed over to be copied or saved has each figure's sprinkles once, beside and
   under its own names, under either grouping. It has "<1%" for just the zeros that have somebody in
   them, and only the questions that were named ([layout.stet](site/src/newsletter/layout.stet)).
@@ -192,12 +194,12 @@ And these hold for each group's shares, whatever has been chosen.
   down or up. A whole one stays as it is. This and the next three are in
   [groups/promises.stet](site/src/groups/promises.stet) and [groups.stet](site/src/groups/groups.stet).
 - The Everyone line has the counter's totals. So does each group that's exactly like everyone.
-- Replaying your choices gives the same counter with or without a trade within a group, and the switch
-  can't change what's saved. That the sprinkles are drawn from just that counter is only tested.
+- A trade within a group changes no figure on the counter, and switching to "Each group" can't change
+  what's saved. That the sprinkles are drawn from just those figures is only tested.
 - Any other group starts out rounded by rank, and no honest shares are closer to the truth than those.
 - In such a group, every share that isn't whole has a trade. It's with the share that the rules above
-  name, and moves just those two ([split.stet](site/src/groups/split.stet)). A saved choice gives
-  just the line that was offered, and stands until a later trade moves it.
+  name, and moves just those two ([split.stet](site/src/groups/split.stet)). Making it gives just the
+  line that was offered, and ends only an earlier choice whose share it moves.
 - The table that's handed over has each group's shares, total and people under their own names, with
   its asterisks, dashes and footnote ([group_layout.stet](site/src/newsletter/group_layout.stet)).
 
@@ -211,11 +213,14 @@ All of those hold with small answers gathered too, and so do these.
   shows the same is only tested. A box never changes your counts or the numbers that you chose. Another
   poll clears the boxes, and Undo, "Back to the closest" and the same poll leave them
   ([order.stet](site/src/order.stet)).
-- A choice that's listed has a number that was saved for it. Carrying one over never takes another off
-  the list, unless you gave that up for it ([choices.stet](site/src/choices.stet)). Which choices are
-  handed over to be carried is only tested.
+- A choice that's carried over never pushes an earlier one off the list, unless you gave that one up
+  for it ([choices.stet](site/src/choices.stet)). An earlier one can keep a later one off.
 - The notes on Other come last in the table that's handed over. Their words are only tested
   ([printing.stet](site/src/newsletter/printing.stet)).
+
+What becomes of your list after Undo, a change of box or a corrected name is otherwise only tested.
+Each can take a choice off it. It isn't proved that a choice carries over whenever it could, or that
+it then has the number that you last chose.
 
 ### Only tested
 
