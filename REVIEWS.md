@@ -116,3 +116,70 @@ fault was found in the rounding or the counting.
 - **Should a table of bare numbers get a note?** `2024→10→20 ⏎ 2025→30→40`, copied without its
   headings, is 100 people. The form says 4,149, with no warning. It's the very text of a sound table,
   but the same slip gets a warning if the rows are named in words.
+
+## Second review after "Other", 2027-01-09
+
+**Tried.** All in Chromium, and mostly what the last review left: the page as it's seen, by mouse,
+keyboard and emulated touch, from 390 to 2,560 pixels wide. Also tried: the real clipboard and saved
+file, the Back button after another tab had saved, blocked storage, pastes of 20,000 rows, and three
+30 by 30 polls with counts in the billions. Some eighty odd pastes were read by eye, and 20,000 damaged
+ones caused no panic. In 395 drawn sessions with both boxes, Undo straight after a trade always brought
+back both tables and the list, and a trade only ended the choices that its ticket named. No fault was
+found in the rounding. No code has changed since the last review, so its two bugs are still open.
+
+### Bugs, worst first
+
+1. **A missing column name moves every count under the wrong name, and following the form's advice
+   only hides its warning.** Type this, where Cocoa has been left off the first line:
+
+       Age / Flavor  Glazed  Jam
+       Young  10  20  40
+       Old  5  6  19
+
+   The form warns that “Age / Flavor” is taken for a column's name, and says "If it's the table's
+   corner, put semicolons between the columns." So type
+   `Age / Flavor;Glazed;Jam ⏎ Young;10;20;40 ⏎ Old;5;6;19`.
+
+   It should now be the corner, as the form promised, with Glazed at 15% and Jam at 26%. Or the paste
+   should be refused, as it is with commas. The page read it just as before, but with a green headline
+   and no note. The copy had a flavor called "Age / Flavor" at 15%, Glazed at 26% and Jam at 59%. Tabs
+   and Markdown do the same. It isn't one of the two pastes that README.md says can be misread with no
+   note.
+2. **A small group loses its asterisk on the screen if its name is long.** In a window of 390 by 740,
+   serve `Age / Vote,Yes,No ⏎ Adults,200,101 ⏎ Prefer not to say,2,1`, and switch to "Each group".
+   README.md says that a group of 1 to 29 people has an asterisk. The line for those three people read
+   "Prefer not to …", and its People column was scrolled out of sight. The footnote was there, but no
+   line was marked. At 1,366 pixels the same happens to "Lives outside the village but works in it",
+   beside five answers from "Strongly agree" to "Strongly disagree". The copy has the asterisk.
+3. **On a phone, the warning that a trade reverses her choice is out of sight, but its button isn't.**
+   At 390 by 740, serve `Age / Vote,Yes,No ⏎ Young,2,1 ⏎ Old,5,5`. Tap the Yes total and make its
+   trade, and then tap the No total. She should see "This would reverse your choice for Yes" before
+   she can agree. It was below the ticket's lower edge, while "Make this trade" was pinned in view. A
+   tap on that took "Yes is 53" off the list. Young's shares in "Each group" do the same, although
+   README.md promises that the ticket says which it would reverse. Scrolling the ticket shows the
+   warning, and Undo brings the choice back.
+
+### For the owner to decide
+
+- **Should "Put it back" offer the sample, or keep the poll that she leaves?** On a first visit, serve
+  any poll. The ticket says "You had a poll of 1,200 people", which is the sample, and goes on saying so
+  until she trades. One click erases her own counts for good. README.md admits that they aren't kept.
+  I'd not offer a sample that she never touched.
+- **Should a row with a name and no counts get a warning?** Polls are often reported with one breakdown
+  under another, as in `Who;Yes;No ⏎ Age;; ⏎ Young;10;20 ⏎ Old;30;40 ⏎ Sex;; ⏎ Men;25;25 ⏎ Women;15;35`.
+  That's 100 people, and the form says 200, in green. A last line such as `Source: reader poll→→`
+  becomes an answer too. A blank is zero by your rule, but I'd warn of a row that has nothing else.
+- **Should numbers that aren't people get a warning, where there's a sign of it?** Each of these is green.
+  `Age;Yes;No;Total ⏎ Young;33;67;100 ⏎ Old;75;25;100` is percentages, and is read as 200 people. A
+  column called "% yes" is counted as people. Weighted counts with a decimal comma and three places,
+  as in `Age;Yes;No ⏎ Young;12,345;0,875 ⏎ Old;3,500;7,250`, are read as 23,970 people and not 24. I'd
+  at least refuse 0,875, which can't be thousands.
+- **Should rows whose names are all numbers get a note, as columns do?** Copied without its names,
+  `Glazed→Jam→Cocoa ⏎ 58→82→92 ⏎ 75→110→62` is 479 people. The form says 346, in green, since Glazed's
+  counts are taken for the names. It's the very text of a sound table.
+- **Should the corner name a question that runs along the top?** Serve
+  `Age,Glazed,Jam ⏎ Young,10,20 ⏎ Old,5,6`, and group by Column. The corner still says "Age", now
+  straight above Glazed and Jam. That follows README.md, but a reader would take it for their heading.
+- **Should a name be able to start with a quotation?** `Age→Glazed→"Classic" jam` above its counts is
+  refused, as having a quotation mark out of place, though a title can start so. There was no
+  spreadsheet here to see whether it would copy such a cell that way.
