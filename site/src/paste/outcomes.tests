@@ -229,3 +229,62 @@ test "names that are numbers aren't counted as people unseen" {
       ),
     ]
 }
+
+fn short_line_note(name: Str) -> Text {
+  "Warning: “{name}” is taken for a column's name, since the first line is one entry short. If it's the table's corner, a name is missing."
+}
+
+test "a corner isn't taken for a column's name unseen" {
+  paste = each(
+    "Age / Flavor;Glazed;Jam\nYoung;10;20;40\nOld;5;6;19",
+    "Age / Flavor\tGlazed\tJam\nYoung\t10\t20\t40\nOld\t5\t6\t19",
+    "| Age / Flavor | Glazed | Jam |\n|--|--|--|\n| Young | 10 | 20 | 40 |\n| Old | 5 | 6 | 19 |",
+  )
+  expect served(paste) == Served {
+    said: ["100 people, in 2 rows and 3 columns.", short_line_note("Age / Flavor")],
+    table: "10% 20% 40% 70% 5% 6% 19% 30% 15% 26% 59% 100%",
+  }
+}
+
+test "lined-up text says that a name may be missing too" {
+  expect served("Age / Flavor  Glazed  Jam\nYoung  10  20  40\nOld  5  6  19").said[1..] == [
+    "{short_line_note("Age / Flavor")} If two have run together, put semicolons between the columns.",
+  ]
+}
+
+test "a short first line is refused with commas, and a whole one gets no note" {
+  expect served("Age / Flavor,Glazed,Jam\nYoung,10,20,40\nOld,5,6,19").said
+    == ["“Young” has 3 counts, but the first line names 2 columns."]
+  expect served("Age / Flavor;Glazed;Jam;Cocoa\nYoung;10;20;40\nOld;5;6;19") == Served {
+    said: ["100 people, in 2 rows and 3 columns."],
+    table: "10% 20% 40% 70% 5% 6% 19% 30% 15% 26% 59% 100%",
+  }
+
+  expect served("\tGlazed\tJam\nYoung\t10\t20\nOld\t5\t6") == small_poll([])
+}
+
+test "a column of counts isn't taken for the rows' names unseen" {
+  note = Text(
+    "Warning: The numbers in the first column are taken for the rows' names. If they're counts, put a column of names before them."
+  )
+  expect served("Glazed\tJam\tCocoa\n58\t82\t92\n75\t110\t62").said
+    == ["346 people, in 2 rows and 2 columns.", note]
+  expect served("Stars,Yes,No\n1,10,20\n2,5,6") == small_poll([note])
+  expect served(each("Age\tGlazed\tJam\n18-24\t10\t20\n25+\t5\t6", "10\t20\n5\t6"))
+    == small_poll([])
+}
+
+fn blank_row_note(name: Str) -> Text {
+  "Warning: The row “{name}” has only blanks. If it's a footnote or a heading, delete it. Two breakdowns in one table count everyone twice."
+}
+
+test "a heading or a footnote isn't taken for an answer unseen" {
+  expect served("Who;Yes;No\nAge;;\nYoung;10;20\nOld;30;40\nSex;;\nMen;25;25\nWomen;15;35").said
+    == ["200 people, in 6 rows and 2 columns.", blank_row_note("Age"), blank_row_note("Sex")]
+  (table, size) =
+    ("Age\tGlazed\tJam\nYoung\t10\t20\nOld\t5\t6", Text("41 people, in 3 rows and 2 columns."))
+  expect served("{table}\nSource: our readers\t\t").said
+    == [size, blank_row_note("Source: our readers")]
+  expect served("{table}\nMid\t{each("0\t-", "-\t", "\t0")}").said == [size]
+  expect served("Reader poll\t\t\n{table}") == small_poll([title_note("Reader poll")])
+}
