@@ -101,6 +101,21 @@ These go for both tables.
   any notes on Other.
 - The corner has only the questions that you named, and is blank if you named none.
 
+### Doubtful pastes
+
+The text can't settle these, so each is read in one way, with a warning.
+
+- A first line that's **one entry short** is taken to have lost a blank corner, so its first entry
+  names a column. If that's the corner, a name is missing. Lined-up text gets no warning if the line
+  starts further in than a row, and with commas the paste is refused.
+- **Names that are all numbers** may be counts. That goes for the first line, and for the rows that
+  are left once any totals are out.
+- A row with **a name and only blanks** is an answer that nobody gave. It may be a footnote, or the
+  heading of a second breakdown, which counts everyone twice. A zero or a dash isn't a blank.
+
+Some numbers can be counted as people with no warning: percentages that have no % sign, decimal
+commas with three places, as in 12,345, and the first column of bare numbers, such as years.
+
 ### Lined-up text
 
 Columns are two or more spaces apart, and a zero takes a 0 or a dash, since a blank can't be seen.
@@ -231,7 +246,8 @@ also rest on Stet's experimental model of a page.
 - **Reading a paste.** Drawn tables check that adding a title or true totals changes no figure, and
   that no total is left out without a note. They check that no sum of the rest, and nothing that's
   named like a total or a subtotal, is counted without one. Others, in every alignment, check that no
-  count is joined, cut or moved without one, nor a row mistaken for names or names for a row.
+  count is joined, cut or moved without one, nor a row mistaken for names or names for a row. Others
+  lose a column's name or the rows' names, or gain a heading or a footnote, and check for the warning.
 - **Which notes are warnings,** and that those come first, marked, with no green headline.
 - **That the form and the ticket's buttons make the right change to what's saved.** Drawn polls are
   served again in other forms, and with a name or a count changed. Drawn sessions in two tabs mix

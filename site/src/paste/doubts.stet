@@ -8,14 +8,43 @@ import ./totals { Sheet }
 // Counts may be taken for names. Or the line may be a title or a question, and the names under it
 // numbers such as 2025 and 2026.
 pub fn about_names(first_line: [Text], sheet: Sheet) -> Text? {
-  names = first_line[1..].filter(name => not name.is_empty())
-  if not names.is_empty() and are_counts(names) {
+  if could_be_counts(first_line[1..].filter(name => not name.is_empty())) {
     "The numbers on the first line are taken as the columns' names."
   } else if first_line.size == 1 or sheet.columns.any(column => not column.is_given) {
     "The row “{sheet.rows[0].name}” is counted as people. If it names the columns, delete the line above it."
   } else {
     none
   }
+}
+
+pub fn about_row_names(sheet: Sheet) -> Text? {
+  if not could_be_counts(sheet.rows.filter(row => row.is_given).map(row => row.name)) {
+    return none
+  }
+
+  "The numbers in the first column are taken for the rows' names. If they're counts, put a column of names before them."
+}
+
+fn could_be_counts(names: [Text]) -> Bool { not names.is_empty() and are_counts(names) }
+
+// A first line that's one entry short has lost either its blank corner or a column's name. Lined-up
+// text shows a blank corner by starting that line further in than a row.
+pub fn about_short_line(first_entry: Str, form: Form, indents: [Int]) -> Text? {
+  entry = if first_entry.is_empty() { Text("A blank") } else { "“{first_entry}”" }
+  doubt = "{entry} is taken for a column's name, since the first line is one entry short. If it's the table's corner, a name is missing."
+  match form {
+    :separated(_) | :bars => doubt
+    :wide_gaps | :spaces if indents.any(indent => indent < indents[0]) => none
+    :wide_gaps | :spaces => "{doubt} If two have run together, {remedy}."
+  }
+}
+
+pub fn about_blank_rows(lines: Lines) -> List<Text> {
+  lines[1..]
+    .filter(row => not row[0].is_empty() and row[1..].all(entry => entry.is_empty()))
+    .map(row => {
+      "The row “{row[0]}” has only blanks. If it's a footnote or a heading, delete it. Two breakdowns in one table count everyone twice."
+    })
 }
 
 // The first of `lines` has the columns' names, and `is_indented` if it was pasted with a space
@@ -52,13 +81,8 @@ fn count_in_name(lines: Lines) -> Text? {
 // Lined-up text has no blanks, so an empty column leaves the first name over, as if it's the
 // corner.
 fn corner(names: [Text], is_indented: Bool) -> Text? {
-  if is_indented and not names[0].is_empty() {
-    "“{names[0]}” is taken for the table's corner. If it names a column, put a dash in each blank."
-  } else if not is_indented and names[0].is_empty() and not names[1].is_empty() {
-    "“{names[1]}” is taken for a column's name. If it's the table's corner, {remedy}."
-  } else {
-    none
-  }
+  if not is_indented or names[0].is_empty() { return none }
+  "“{names[0]}” is taken for the table's corner. If it names a column, put a dash in each blank."
 }
 
 fn cut_count(lines: Lines) -> Text? {

@@ -184,9 +184,13 @@ test "columns that line up may be only one space apart" {
     == ["1,050 people, in 2 rows and 2 columns.", spaces_note("“Young” has 100 under “Glazed”")]
 }
 
+test "a name with a space in it leaves the first line short, and the form says both" {
+  expect served("Age Yes No\nUnder 25 10 20\nOver 25 30 40").said[1..]
+    == [spaces_note("“Under” has 25 under “Age”"), lined_up_short_note("Age")]
+}
+
 test "the form says how it has split a paste that could be split another way" {
   (paste, note) = each(
-    ("Age Yes No\nUnder 25 10 20\nOver 25 30 40", spaces_note("“Under” has 25 under “Age”")),
     (
       "Age  Glazed Jam\nYoung  100 200\nOld  150 600",
       Text(
@@ -217,21 +221,28 @@ test "a row of counts isn't taken for names unseen, even if it has a blank or a 
 }
 
 test "names that are numbers aren't counted as people unseen" {
-  (paste, unnamed_columns) = each(
-    ("Reader poll\t\t\nTown\t2025\t2026\nAyr\t30\t40\nOban\t20\t10", 0),
-    ("\tRating\t\t\nTown\t1\t2\t3\nAyr\t4\t5\t7\nOban\t8\t1\t1", 2),
-    ("Reader poll\nTown\t2025\nAyr\t30\nOban\t20", 0),
+  (paste, unnamed_columns, is_short) = each(
+    ("Reader poll\t\t\nTown\t2025\t2026\nAyr\t30\t40\nOban\t20\t10", 0, false),
+    ("\tRating\t\t\nTown\t1\t2\t3\nAyr\t4\t5\t7\nOban\t8\t1\t1", 2, false),
+    ("Reader poll\nTown\t2025\nAyr\t30\nOban\t20", 0, true),
   )
+  short: List<Text> = if is_short { [short_line_note("Reader poll")] } else { [] }
   expect served(paste).said[1..]
-    == List.filled_by(unnamed_columns, at => counted("column", "Column {at + 2}")) + [
-      Text(
-        "Warning: The row “Town” is counted as people. If it names the columns, delete the line above it."
-      ),
-    ]
+    == List.filled_by(unnamed_columns, at => counted("column", "Column {at + 2}"))
+      + [
+        Text(
+          "Warning: The row “Town” is counted as people. If it names the columns, delete the line above it."
+        ),
+      ]
+      + short
 }
 
 fn short_line_note(name: Str) -> Text {
   "Warning: “{name}” is taken for a column's name, since the first line is one entry short. If it's the table's corner, a name is missing."
+}
+
+fn lined_up_short_note(name: Str) -> Text {
+  "{short_line_note(name)} If two have run together, put semicolons between the columns."
 }
 
 test "a corner isn't taken for a column's name unseen" {
@@ -247,9 +258,8 @@ test "a corner isn't taken for a column's name unseen" {
 }
 
 test "lined-up text says that a name may be missing too" {
-  expect served("Age / Flavor  Glazed  Jam\nYoung  10  20  40\nOld  5  6  19").said[1..] == [
-    "{short_line_note("Age / Flavor")} If two have run together, put semicolons between the columns.",
-  ]
+  expect served("Age / Flavor  Glazed  Jam\nYoung  10  20  40\nOld  5  6  19").said[1..]
+    == [lined_up_short_note("Age / Flavor")]
 }
 
 test "a short first line is refused with commas, and a whole one gets no note" {

@@ -18,25 +18,31 @@ pub fn read(text: Str) -> Reading fails Problem {
   var lines = entries_in(text, form), notes = List<Note>()
   if lines.is_empty() { fail Problem.nothing }
   drop_title(edit lines, edit notes)
-  is_indented = written.get(written.size - lines.size) is some(names) and names.starts_with(" ")
+  indents = written[max(written.size - lines.size, 0)..].map(line => indent_of(line))
   pasted_names = if is_bare(lines) { none } else { some(lines[0]) }
   if pasted_names is none { lines = with_blank_names(lines) }
 
   // Between commas, rows that are too long more likely have counts such as 1,200 in them.
-  if form != :separated(',') { restore_corner(edit lines) }
+  is_short = form != :separated(',') and has_short_first_line(lines)
+  if is_short { lines[0].insert(0, "") }
 
   sheet = read_sheet(lines).without_totals(edit notes)
   poll = poll_in(sheet, lines[0][0])
-  if pasted_names is some(names) and doubts.about_names(names, sheet) is some(doubt) {
-    notes.push(Note { text: doubt })
-  }
+  found: List<Text?> = [
+    if pasted_names is some(names) { doubts.about_names(names, sheet) } else { none },
+    doubts.about_row_names(sheet),
+    doubts.about_splitting(form, lines, poll, indents[0] > 0),
+    if is_short { doubts.about_short_line(lines[0][1], form, indents) } else { none },
+  ]
 
-  if doubts.about_splitting(form, lines, poll, is_indented) is some(doubt) {
+  for doubt in found.filter_map(it => it) + doubts.about_blank_rows(lines) {
     notes.push(Note { text: doubt })
   }
 
   Reading { poll, notes }
 }
+
+fn indent_of(line: Str) -> Int { line.bytes.skip(0, ascii_set(" ")) }
 
 fn entries_in(text: Str, form: Form) -> Lines { without_blank_columns(splitting.split(text, form)) }
 
@@ -106,10 +112,8 @@ fn with_blank_names(lines: Lines) -> Lines {
 }
 
 // A blank corner is easily lost in copying, which leaves the first line one entry short.
-fn restore_corner(edit lines: Lines) {
-  if lines.size > 1 and lines[1..].all(line => line.size == lines[0].size + 1) {
-    lines[0].insert(0, "")
-  }
+fn has_short_first_line(lines: Lines) -> Bool {
+  lines.size > 1 and lines[1..].all(line => line.size == lines[0].size + 1)
 }
 
 // A selection in a spreadsheet often takes in an empty column or two.
