@@ -75,6 +75,36 @@ test "a choice that she has reversed doesn't come back with the box" {
   expect listed(tab) == ["Glazed is 48"] and after_box(tab) == ["Glazed is 48"]
 }
 
+test "a choice that she has reversed is in no other's way" {
+  tab = open(tight)
+  tab.click(box("Flavor"))
+  choose(tab, "Glazed")
+  tab.click(box("Flavor"))
+  choose(tab, "Jam")
+  expect after_box(tab) == ["Glazed is 48"]
+  choose(tab, "Glazed")
+  expect table_lines(tab)[1] == "Total: 47% 47% 6% 100%"
+  both: List<Text> = ["Jam is 48", "Glazed is 47"]
+  expect after_box(tab) == both
+  tab.click(box("Flavor"))
+  if each(false, true) { tab.reload() }
+  expect listed(tab) == both and table_lines(tab)[1] == "Total: 47% 48% 5% 100%"
+}
+
+test "nor is a share that she has reversed" {
+  tab = open("{tight.replace("All ages", "Adults")}\nKids,5,60,5,20,5")
+  tab.click("Each group")
+  tab.click(box("Flavor"))
+  choose_entry(tab, 0, 0)
+  tab.click(box("Flavor"))
+  choose_entry(tab, 0, 3)
+  expect after_box(tab) == ["Glazed is 48% of Adults"]
+  choose_entry(tab, 0, 0)
+  tab.click(box("Flavor"))
+  expect after_box(tab) == ["Jam is 48% of Adults", "Glazed is 47% of Adults"]
+  expect table_lines(tab)[0] == "Adults: 47% 48% 5% 100% 1,000"
+}
+
 test "Undo passes over a choice that's off the list, which keeps its number" {
   tab = open(tight)
   for name in ["Glazed", "Maple"] { choose(tab, name) }
