@@ -41,10 +41,12 @@ fn Shown.number(self, choice: Choice) -> Int {
 }
 
 // Returns none if no trade is offered.
-fn Shown.pick(self, choice: Choice) -> Pick? {
+fn Shown.wish(self, choice: Choice) -> Wish? {
   var chosen = copy @chosen
-  Pick.of(@gathered, try chosen.choose(choice, @made))
+  chosen.choose(choice, @made)
 }
+
+fn Shown.pick(self, choice: Choice) -> Pick? { Pick.of(@gathered, try @wish(choice)) }
 
 fn Shown.all_choices(self) -> List<Choice> {
   List.filled_by(3 * @gathered.poll.figures().size, at => picked_choice(@gathered.poll, u8(at)))
@@ -175,5 +177,68 @@ test "with Undo too, a choice is listed again when she changes the boxes back" {
     // way.
     if not back.is_empty() { continue }
     expect hers.all(it => it.boxes != order.boxes or listed.has(it.choice))
+  }
+}
+
+// What would be listed if she had never made the choices that she has since reversed. Those that
+// she made with these boxes have first call, and the rest follow in her order.
+fn with_only(hers: [Made], shown: Shown) -> List<(Text, Int)> {
+  afresh = hers.sorted_by(it => it.boxes != shown.gathered.boxes).filter_map(it => {
+    choice = try shown.all_choices().first_where(other => shown.name(other) == it.choice.0)
+    Wish { choice, percent: it.choice.1, is_carried: true }
+  })
+
+  fitted = choices.standing(choices.replay(Sharing(shown.gathered.poll), afresh), afresh)
+  hers.map(it => it.choice).filter(it => fitted.any(choice => shown.name(choice) == it.0))
+}
+
+// Choices seldom clash unless they're few and close together.
+fn Shown.crowded_choices(self, seed: Int) -> List<Choice> {
+  @all_choices().filter(choice => match choice {
+    :figure(:column(_)) => seed % 3 != 0
+    :figure(:row(_)) | :figure(:cell(Cell { row: 0, .. })) => seed % 3 == 2
+    :share(share) => seed % 3 == 0 and share.group == Group { grouping: :by_rows, answer: 0 }
+    else => false
+  })
+}
+
+fn Shown.numbers(self) -> List<Int> { @all_choices().map(choice => @number(choice)) }
+
+test "once she changes a box, the list is as if she had never made the choices that she reversed" {
+  set_time_limit(120s)
+  seed = each(0..90)
+  pasted = with_tails(seed)
+  var rng = random.new(seed), order = Order(), made = List<Made>()
+  var shown = Shown(pasted, order.boxes, []), traded = Boxes {}, as_traded = shown
+  var has_only_ticked = true
+  for turn in 0..40 {
+    if rng.below(5) < 2 {
+      question = if rng.below(4) == 0 { Grouping.by_rows } else { Grouping.by_columns }
+      order = order.with_box(question, not order.boxes.is_ticked(question))
+      shown = Shown(pasted, order.boxes, order.picks)
+      has_only_ticked = has_only_ticked and traded.is_within(order.boxes)
+
+      // That ticking a box and clearing it again changes nothing outranks the rest.
+      if has_only_ticked and order.boxes == traded {
+        expect shown.listed == as_traded.listed and shown.numbers() == as_traded.numbers()
+      } else {
+        expect shown.listed == with_only(unreplaced(made), shown)
+      }
+
+      continue
+    }
+
+    near = shown.crowded_choices(seed)
+    choice = near[rng.below(near.size)]
+    wish = shown.wish(choice) else continue
+    order.choose(Pick.of(shown.gathered, wish))
+    before = replace(edit shown, Shown(pasted, order.boxes, order.picks))
+
+    // She gets just what the ticket offered.
+    expect shown.made == before.made + [wish]
+    gone = before.listed.filter(it => not shown.listed.has(it)).map(it => it.0)
+    new = (shown.name(choice), shown.number(choice))
+    made.push(Made { turn, choice: new, boxes: order.boxes, replaced: gone + [new.0] })
+    (traded, as_traded, has_only_ticked) = (order.boxes, shown, true)
   }
 }
