@@ -84,6 +84,11 @@ The groups are the trays, so they follow "Group by". Each has a line with its sh
   or if no honest table has it along with the choices before it. It's then off the list until you
   change the box back, even if you undo what was in its way. If Undo brings back a reversed choice
   that clashes with others that you've made since, some of them go off the list too.
+- A choice that you've **reversed** is in no other's way once you next change a box. Those that you
+  made with the boxes as they now are have first call, and the rest follow in your order. But ticking
+  a box and clearing it again changes nothing, and **that rule wins.** So if you reverse a choice with
+  a box clear, one that it had kept off is still off after you've just ticked and cleared that box.
+  It comes back once you've also made or undone a trade in between.
 - **Undo** takes back the last choice that's listed. "Back to the closest" and serving another poll
   clear those that are off the list too, and the form warns of them as of any others.
 - The **boxes** start clear, and are saved with your choices. Serving another poll clears them. Undo,
@@ -229,7 +234,8 @@ All of those hold with small answers gathered too, and so do these.
   poll clears the boxes, and Undo, "Back to the closest" and the same poll leave them
   ([order.stet](site/src/order.stet)).
 - A choice that's carried over never pushes an earlier one off the list, unless you gave that one up
-  for it ([choices.stet](site/src/choices.stet)). An earlier one can keep a later one off.
+  for it ([choices.stet](site/src/choices.stet), [picks.stet](site/src/picks.stet)). An earlier one
+  can keep a later one off. That a reversed one doesn't is only tested.
 - The notes on Other come last in the table that's handed over. Their words are only tested
   ([printing.stet](site/src/newsletter/printing.stet)).
 
@@ -270,7 +276,8 @@ also rest on Stet's experimental model of a page.
   that earlier pages saved are opened too.
 - **Which choices carry over, and which one Undo takes back.** Drawn sessions mix trades, Undo and both
   boxes. They check that all that fit are carried, that none returns once it's reversed, and that each
-  is listed again when the boxes change back. Others, in two tabs, add up the pasted counts by the
+  is listed again when the boxes change back. After a change of box, they compare the list with what
+  it would be if the reversed choices had never been made. Others, in two tabs, add up the pasted counts by the
   notes, and compare all that's shown before and after a box is ticked and cleared.
 - **The clipboard's text and the CSV file.** Both are read back and compared with the counter by name,
   for drawn polls, a 30 by 30 one and awkward names. A name that looks like a formula gets a ' before
@@ -297,7 +304,9 @@ The proof gives each line a level, such that no step climbs more than it costs. 
 [cheapest](site/src/rounding/cheapest.stet) and [closest](site/src/rounding/closest.stet).
 
 A choice is saved with its number and the pasted answers that it's about, and a box changes neither.
-The page gathers the poll first, and then replays the choices on that.
+The page gathers the poll first, and then replays the choices on that. Reversed ones are replayed too,
+since later trades were offered on the tables that they left. So after a change of box, those that
+stand are tried again.
 
 | In site/src | |
 |-|-|

@@ -40,12 +40,13 @@ pub Choice is StandIn {
 
 // A choice with the number that she chose, and the earlier choices that she gave up for it. One
 // that `is_carried` was made with other boxes ticked, so she never agreed to what it would move
-// here.
+// here. One that `is_retry` repeats an earlier wish, and keeps that one's place in her list.
 pub data Wish {
   choice: Choice,
   percent: Int,
   reversed: List<Choice> = [],
   is_carried: Bool = false,
+  is_retry: Bool = false,
 }
 
 test "a choice reads back, and a figure is saved as it always was" (choice: Choice) {

@@ -193,7 +193,10 @@ fn granting_in(group: Group, take line: Shares, wish: Wish) -> Shares {
 // Makes the trades that the ticket offers for a choice, and returns the wish that will make them
 // again after `made`. That's none if there are no trades.
 pub fn Chosen.choose(edit self, choice: Choice, made: [Wish]) -> Wish? {
-  claim if result is some(wish) { wish.choice == choice and not wish.is_carried }
+  claim if result is some(wish) {
+    wish.choice == choice and not wish.is_carried and not wish.is_retry
+  }
+
   claim if choice is :figure(figure) and result is some(wish) {
     (old self).granting(wish) == (old self).after(figure)
   }
@@ -252,6 +255,7 @@ pub fn numbered(closest: Sharing, choices: [Choice]) -> List<Wish> {
 pub fn standing(chosen: Chosen, wishes: [Wish]) -> List<Choice> {
   var made = List<Choice>()
   for wish in wishes {
+    if wish.is_retry { continue }
     made.retain(earlier => earlier != wish.choice)
     made.push(wish.choice)
   }

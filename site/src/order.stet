@@ -4,7 +4,7 @@ import json { Json }
 import ./choice { Choice }
 import ./examples { Example }
 import ./gathering { Boxes }
-import ./picks { Pick, Subject }
+import ./picks { Pick, Subject, with_other_runs_closed, with_trade }
 import ./trays { Grouping }
 
 pub data Earlier {
@@ -30,9 +30,16 @@ pub type Order {
   // A choice is only left off until she changes the box back.
   claim are_left_off_within(@picks, @boxes)
   claim if @earlier is some(had) { are_left_off_within(had.picks, had.boxes) }
+  // Nor does a run stay open once one of its boxes is cleared.
+  claim are_open_within(@picks, @boxes)
+  claim if @earlier is some(had) { are_open_within(had.picks, had.boxes) }
 
 fn are_left_off_within(picks: [Pick], ticked: Boxes) -> Bool {
   picks.all(pick => pick.left_off.all(boxes => boxes.is_within(ticked)))
+}
+
+fn are_open_within(picks: [Pick], ticked: Boxes) -> Bool {
+  picks.all(pick => not pick.is_in_open_run or pick.boxes.is_within(ticked))
 }
 
 pub Order is Json
@@ -69,12 +76,18 @@ pub fn Order.with_box(take self, question: Grouping, is_ticked: Bool) -> Order {
   }
 
   boxes = @boxes.with_box(question, is_ticked)
-  picks =
-    @picks.map(pick => Pick { ..pick, left_off: pick.left_off.filter(it => it.is_within(boxes)) })
+  picks = @picks.map(pick => Pick {
+    ..pick,
+    left_off: pick.left_off.filter(it => it.is_within(boxes)),
+    is_in_open_run: pick.is_in_open_run and pick.boxes.is_within(boxes),
+  })
+
   Order { ..self, boxes, picks }
 }
 
-spec fn as_chosen(picks: [Pick]) -> [Pick] { picks.map(pick => Pick { ..pick, left_off: [] }) }
+spec fn as_chosen(picks: [Pick]) -> [Pick] {
+  picks.map(pick => Pick { ..pick, left_off: [], starts_run: false, is_in_open_run: false })
+}
 
 // All that's shown follows from the order, so this brings back every figure and choice.
 pub proof fn ticking_and_clearing_changes_nothing(order: Order, question: Grouping) {
@@ -84,16 +97,24 @@ pub proof fn ticking_and_clearing_changes_nothing(order: Order, question: Groupi
 
 pub fn Order.choose(edit self, pick: Pick) {
   require pick.left_off.is_empty()
-  claim self == Order { ..old self, picks: old @picks + [pick], earlier: none }
+  claim self == Order { ..old self, picks: @picks, earlier: none }
+  claim as_chosen(@picks) == as_chosen(old @picks) + as_chosen([pick])
+  claim @picks == with_trade(old @picks, pick, pick.boxes.is_within(@boxes))
 
   @earlier = none
-  @picks.push(pick)
+  @picks = with_trade(@picks, pick, pick.boxes.is_within(@boxes))
+}
+
+pub fn Order.close_other_runs(edit self, boxes: Boxes) {
+  claim self == Order { ..old self, picks: @picks } and as_chosen(@picks) == as_chosen(old @picks)
+
+  @picks = with_other_runs_closed(@picks, boxes)
 }
 
 // Takes back her last choice about `subject`. Any later ones have to keep their numbers, so
 // `choices` give way to `numbered`, which are the same choices with theirs.
 pub fn Order.undo_choice(edit self, subject: Subject, numbered: [Pick]) {
-  require numbered.all(pick => pick.left_off.is_empty())
+  require numbered.all(pick => pick.left_off.is_empty() and not pick.is_in_open_run)
 
   spec all = if (old @choices).is_empty() { old @picks } else { numbered + old @picks }
   claim if all.find_last_where(pick => pick.subject == subject) is some(at) {

@@ -2,9 +2,11 @@
 // boxes are ticked, and changing a box never has to change them.
 import json { Json }
 import ./choice { Choice, Wish }
+import ./choices
 import ./gathering { Boxes, Gathered, Members }
 import ./groups/groups { Group, Share }
 import ./poll { Answer, Cell }
+import ./sharing { Sharing }
 import ./trays { Grouping }
 
 // What a choice is about. A total has none for the question that it adds up, and a share is
@@ -14,15 +16,35 @@ pub Subject is Json
 
 // `boxes` were ticked when she chose it, and `reversed` has the choices that she gave up for it.
 // With any boxes in `left_off` it didn't carry over, and Undo has since taken others back.
+//
+// A run is the trades that she makes in a row with the same boxes. It's open until she clears one
+// of those, or trades or undoes with others. Until then, the table stays just as its trades left
+// it.
 pub data Pick {
   subject: Subject,
   percent: Int,
   boxes: Boxes,
   reversed: List<Subject>,
   left_off: List<Boxes> = [],
+  starts_run: Bool = false,
+  is_in_open_run: Bool = false,
 }
 
 pub Pick is Json
+
+fn has_open_run(picks: [Pick], boxes: Boxes) -> Bool {
+  picks.last() is some(last) and last.is_in_open_run and last.boxes == boxes
+}
+
+pub fn with_other_runs_closed(picks: [Pick], boxes: Boxes) -> List<Pick> {
+  picks.map(pick => Pick { ..pick, is_in_open_run: pick.is_in_open_run and pick.boxes == boxes })
+}
+
+// `is_open` is false if a tab that's behind has traded with a box that's since been cleared.
+pub fn with_trade(picks: [Pick], pick: Pick, is_open: Bool) -> List<Pick> {
+  with_other_runs_closed(picks, pick.boxes)
+    + [Pick { ..pick, starts_run: not has_open_run(picks, pick.boxes), is_in_open_run: is_open }]
+}
 
 pub fn subject_of(gathered: Gathered, choice: Choice) -> Subject {
   require choice.is_in(gathered.poll)
@@ -73,14 +95,45 @@ pub fn Pick.of(gathered: Gathered, wish: Wish) -> Pick {
   }
 }
 
-// A wish `stands` until she chooses its figure again, or gives it up for another.
+// A wish `stands` until she chooses its figure again, or gives it up for another. A retry never
+// does.
 pub data Entry { wish: Wish, stands: Bool = true }
 
 // What to replay with these boxes ticked. A choice that was reversed with the same boxes is still
 // replayed, since the trades that followed were offered on the table that it left. If it was
 // reversed with others, nothing here will trade it back, so its line starts again without it.
 pub fn wishes(gathered: Gathered, picks: [Pick]) -> List<Wish> {
-  wishes_in(entries_for(gathered, picks))
+  entries = entries_for(gathered, picks)
+  wishes_in(if has_open_run(picks, gathered.boxes) { entries } else { with_retries(entries) })
+}
+
+// A choice that's been reversed may have kept another from carrying over, so before each run those
+// that stand are tried again. Those that she made with these boxes go first. If all are listed
+// already, no figure moves.
+fn with_retries(entries: [Entry]) -> List<Entry> {
+  standing = List.filled_by(entries.size, at => at).filter(at => entries[at].stands)
+  in_turn = standing.sorted_by(at => entries[at].wish.is_carried)
+  entries + in_turn.map(at => Entry { wish: retry(entries, at), stands: false })
+}
+
+fn retry(entries: [Entry], at: Int) -> Wish {
+  require 0 <= at < entries.size
+  claim result.is_carried
+    and (result.choice, result.percent) == (entries[at].wish.choice, entries[at].wish.percent)
+
+  // It only displaces a choice that's carried, and only a later one if it's carried too.
+  claim every choice in result.reversed {
+    any other in 0..entries.size {
+      entries[other].wish.choice == choice
+        and entries[other].wish.is_carried
+        and (other > at or not entries[at].wish.is_carried)
+    }
+  }
+
+  wish = entries[at].wish
+  rivals = if wish.is_carried { entries[at + 1..] } else { entries }
+  reversed = rivals.filter(it => it.stands and it.wish.is_carried).map(it => it.wish.choice)
+  Wish { ..wish, reversed, is_carried: true, is_retry: true }
 }
 
 fn wishes_in(entries: [Entry]) -> List<Wish> { entries.map(entry => entry.wish) }
@@ -92,17 +145,32 @@ pub fn waiting(gathered: Gathered, picks: [Pick], listed: [Choice]) -> List<Subj
     .map(entry => subject_of(gathered, entry.wish.choice))
 }
 
+pub fn lists_any(gathered: Gathered, closest: Sharing, picks: [Pick], subjects: [Subject]) -> Bool {
+  if subjects.is_empty() { return false }
+  made = wishes(gathered, picks)
+  choices.standing(choices.replay(closest, made), made)
+    .any(choice => subjects.has(subject_of(gathered, choice)))
+}
+
 fn entries_for(gathered: Gathered, picks: [Pick]) -> List<Entry> {
   claim result == entered(gathered, picks)
 
   var entries = List<Entry>()
-  for pick in picks { entries = with_pick(gathered, entries, pick) }
+  for pick in picks { entries = after_pick(gathered, entries, pick) }
   entries
 }
 
 spec fn entered(gathered: Gathered, picks: [Pick]) -> List<Entry> {
   last = picks.last() else return []
-  with_pick(gathered, entered(gathered, picks[..picks.size - 1]), last)
+  after_pick(gathered, entered(gathered, picks[..picks.size - 1]), last)
+}
+
+fn after_pick(gathered: Gathered, entries: [Entry], pick: Pick) -> List<Entry> {
+  if pick.starts_run and pick.boxes == gathered.boxes {
+    with_pick(gathered, with_retries(entries), pick)
+  } else {
+    with_pick(gathered, entries, pick)
+  }
 }
 
 fn with_pick(gathered: Gathered, entries: [Entry], pick: Pick) -> List<Entry> {
@@ -133,14 +201,38 @@ fn with_pick(gathered: Gathered, entries: [Entry], pick: Pick) -> List<Entry> {
 }
 
 // With the boxes that she chose it under, a choice is replayed as she made it, after all the rest.
-pub proof fn saving_adds_her_wish(gathered: Gathered, entries: [Entry], wish: Wish) {
+pub proof fn saving_adds_her_wish(gathered: Gathered, picks: [Pick], wish: Wish) {
   require wish.choice.is_in(gathered.poll) and wish.reversed.all(it => it.is_in(gathered.poll))
-  require not wish.is_carried
+  require not wish.is_carried and not wish.is_retry
 
   spec pick = Pick.of(gathered, wish)
-  claim if with_pick(gathered, entries, pick) returns later {
-    wishes_in(later) == wishes_in(entries) + [wish]
+  claim if with_trade(picks, pick, true) returns saved
+      and wishes(gathered, picks) returns before
+      and after_pick(gathered, entered(gathered, picks), saved[picks.size]) returns _
+      and wishes(gathered, saved) returns after {
+    after == before + [wish]
   }
+
+  spec closed = with_other_runs_closed(picks, gathered.boxes)
+  spec saved = with_trade(picks, pick, true)
+  closing_runs_changes_no_entry(gathered, picks, closed)
+  prove saved[..saved.size - 1] == closed
+  prove has_open_run(saved, gathered.boxes)
+  prove entered(gathered, saved)
+    == after_pick(gathered, entered(gathered, picks), saved[picks.size])
+  prove pick.reversed.filter_map(subject => choice_about(gathered, subject)) == wish.reversed
+}
+
+proof fn closing_runs_changes_no_entry(gathered: Gathered, picks: [Pick], closed: [Pick]) {
+  require closed.size == picks.size
+  require every at in 0..picks.size {
+    closed[at] == Pick { ..picks[at], is_in_open_run: closed[at].is_in_open_run }
+  }
+
+  claim entered(gathered, closed) == entered(gathered, picks)
+
+  if picks.is_empty() { return }
+  closing_runs_changes_no_entry(gathered, picks[..picks.size - 1], closed[..picks.size - 1])
 }
 
 // Each group is rounded apart from the others, and from the counter, which is none.

@@ -78,7 +78,7 @@ test "a choice carries over with its number, and one that was reversed never com
     if rng.below(3) == 0 { boxes = all_boxes[rng.below(4)] }
     before = Shown(pasted, boxes, picks)
     choice = before.all_choices()[rng.below(before.all_choices().size)]
-    picks.push(before.pick(choice) else continue)
+    picks = with_trade(picks, before.pick(choice) else continue, true)
     after = Shown(pasted, boxes, picks)
 
     // She gets the trades that were offered, and gives up just the choices that those move.
@@ -108,7 +108,8 @@ test "all of her list that can be had together carries over to any other boxes" 
   (pasted, boxes) = (with_tails(seed), all_boxes[seed % 4])
   var rng = random.new(seed), picks = List<Pick>(), shown = Shown(pasted, boxes, [])
   for _ in 0..24 {
-    picks.push(shown.pick(shown.all_choices()[rng.below(shown.all_choices().size)]) else continue)
+    pick = shown.pick(shown.all_choices()[rng.below(shown.all_choices().size)]) else continue
+    picks = with_trade(picks, pick, true)
     shown = Shown(pasted, boxes, picks)
   }
 
@@ -136,7 +137,11 @@ fn undo(edit order: Order, edit made: List<Made>, pasted: Poll) -> List<Text> {
   last = listed.last() else return []
   blocked = waiting(before.gathered, order.picks, listed)
   order.undo_choice(subject_of(before.gathered, last), [])
-  for subject in blocked { order.leave_off(subject, before.gathered.boxes) }
+  order.close_other_runs(before.gathered.boxes)
+  if lists_any(before.gathered, Sharing(before.gathered.poll), order.picks, blocked) {
+    for subject in blocked { order.leave_off(subject, before.gathered.boxes) }
+  }
+
   had = unreplaced(made)
   at = made.find_last_where(it => it.choice.0 == before.name(last)) else panic("she made it")
   _ = made.remove(at)
@@ -204,41 +209,64 @@ fn Shown.crowded_choices(self, seed: Int) -> List<Choice> {
 
 fn Shown.numbers(self) -> List<Int> { @all_choices().map(choice => @number(choice)) }
 
+// Undo has rules of its own, if it has left a choice off or brought back one that clashes.
+fn expect_none_in_the_way(shown: Shown, order: Order, hers: [Made]) {
+  boxes = shown.gathered.boxes
+  own = hers.filter(it => it.boxes == boxes)
+  if order.picks.any(it => it.left_off.has(boxes)) or with_only(own, shown).size < own.size {
+    return
+  }
+
+  expect shown.listed == with_only(hers, shown)
+}
+
 test "once she changes a box, the list is as if she had never made the choices that she reversed" {
   set_time_limit(120s)
-  seed = each(0..90)
+  seed = each(0..300)
   pasted = with_tails(seed)
   var rng = random.new(seed), order = Order(), made = List<Made>()
-  var shown = Shown(pasted, order.boxes, []), traded = Boxes {}, as_traded = shown
-  var has_only_ticked = true
-  for turn in 0..40 {
-    if rng.below(5) < 2 {
-      question = if rng.below(4) == 0 { Grouping.by_rows } else { Grouping.by_columns }
-      order = order.with_box(question, not order.boxes.is_ticked(question))
-      shown = Shown(pasted, order.boxes, order.picks)
-      has_only_ticked = has_only_ticked and traded.is_within(order.boxes)
+  var shown = Shown(pasted, order.boxes, []), as_left = shown, has_only_ticked = true
+  for turn in 0..50 {
+    before = copy shown
+    match rng.below(6) {
+      0 | 1 => {
+        question = if rng.below(4) == 0 { Grouping.by_rows } else { Grouping.by_columns }
+        order = order.with_box(question, not order.boxes.is_ticked(question))
+        shown = Shown(pasted, order.boxes, order.picks)
+        has_only_ticked = has_only_ticked and as_left.gathered.boxes.is_within(order.boxes)
 
-      // That ticking a box and clearing it again changes nothing outranks the rest.
-      if has_only_ticked and order.boxes == traded {
-        expect shown.listed == as_traded.listed and shown.numbers() == as_traded.numbers()
-      } else {
-        expect shown.listed == with_only(unreplaced(made), shown)
+        // That ticking a box and clearing it again changes nothing outranks the rest.
+        if has_only_ticked and shown.gathered.boxes == as_left.gathered.boxes {
+          expect shown.listed == as_left.listed and shown.numbers() == as_left.numbers()
+        } else {
+          expect_none_in_the_way(shown, order, unreplaced(made))
+        }
+
+        continue
       }
+      2 => {
+        if shown.listed.is_empty() { continue }
+        _ = undo(edit order, edit made, pasted)
+        shown = Shown(pasted, order.boxes, order.picks)
+      }
+      else => {
+        near = shown.crowded_choices(seed)
+        choice = near[rng.below(near.size)]
+        wish = shown.wish(choice) else continue
+        order.choose(Pick.of(shown.gathered, wish))
+        shown = Shown(pasted, order.boxes, order.picks)
+        gone = before.listed.filter(it => not shown.listed.has(it)).map(it => it.0)
+        new = (shown.name(choice), shown.number(choice))
+        made.push(Made { turn, choice: new, boxes: shown.gathered.boxes, replaced: gone + [new.0] })
 
-      continue
+        // She gets just what the ticket offered, and Undo would take back just that.
+        var undone = copy order, left = copy made
+        _ = undo(edit undone, edit left, pasted)
+        expect shown.made == before.made + [wish]
+        expect wishes(shown.gathered, undone.picks) == before.made
+      }
     }
 
-    near = shown.crowded_choices(seed)
-    choice = near[rng.below(near.size)]
-    wish = shown.wish(choice) else continue
-    order.choose(Pick.of(shown.gathered, wish))
-    before = replace(edit shown, Shown(pasted, order.boxes, order.picks))
-
-    // She gets just what the ticket offered.
-    expect shown.made == before.made + [wish]
-    gone = before.listed.filter(it => not shown.listed.has(it)).map(it => it.0)
-    new = (shown.name(choice), shown.number(choice))
-    made.push(Made { turn, choice: new, boxes: order.boxes, replaced: gone + [new.0] })
-    (traded, as_traded, has_only_ticked) = (order.boxes, shown, true)
+    (as_left, has_only_ticked) = (shown, true)
   }
 }

@@ -89,11 +89,16 @@ fn pick_for(choice: Choice) -> Pick? {
 pub fn undo_choice() {
   @order.read_again()
   subject = picks.subject_of(@gathered, @kept.last() else return)
-  (from_earlier_page, boxes) = (@numbered, @gathered.boxes)
+  (from_earlier_page, shown, first) = (@numbered, @gathered, @closest)
   waiting = picks.waiting(@gathered, @all_picks, @kept)
   @order.change(it => {
     it.undo_choice(subject, from_earlier_page)
-    for other in waiting { it.leave_off(other, boxes) }
+    it.close_other_runs(shown.boxes)
+
+    // Undo lets none of those back. If it hasn't cleared their way, a later trade still may.
+    if picks.lists_any(shown, first, it.picks, waiting) {
+      for other in waiting { it.leave_off(other, shown.boxes) }
+    }
   })
 }
 

@@ -138,7 +138,9 @@ test "whatever is above the counts, the form has the right people or says what i
   reading = read(style.write(above + rows)) catch _ { return }
   assumed = reading.notes.filter(note => {
     not note.is_harmless
-      and not ["left out", "sum of", "subtotal", "only blanks"].any(words => note.text.contains(words))
+      and not ["left out", "sum of", "subtotal", "only blanks"].any(
+        words => note.text.contains(words)
+      )
   })
 
   expect reading.poll.total() == poll.total() or not assumed.is_empty()

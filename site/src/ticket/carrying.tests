@@ -105,6 +105,39 @@ test "nor is a share that she has reversed" {
   expect table_lines(tab)[0] == "Adults: 47% 48% 5% 100% 1,000"
 }
 
+test "a choice that she made meanwhile still has first call" {
+  tab = open(tight)
+  tab.click(box("Flavor"))
+  choose(tab, "Glazed")
+  tab.click(box("Flavor"))
+  choose(tab, "Jam")
+  tab.click(box("Flavor"))
+  choose(tab, "Other")
+  expect after_box(tab) == ["Jam is 48"] and after_box(tab) == ["Other is 6"]
+}
+
+test "ticking and clearing lets no choice back by itself, though a reversed one was in its way" {
+  tab = open(tight)
+  for name in ["Maple", "Lemon"] { choose(tab, name) }
+  tab.click(box("Flavor"))
+  for _ in 0..2 { choose(tab, "Jam") }
+  tab.click(box("Flavor"))
+
+  // Taking back a trade that wasn't in Jam's way doesn't keep it off for longer.
+  if each(false, true) {
+    choose(tab, "All ages · Maple")
+    tab.click("Undo")
+  }
+
+  choose(tab, "Lemon")
+  had = (listed(tab), table_lines(tab))
+  expect had.0 == ["Maple is 1", "Lemon is 2"] and after_box(tab) == ["Jam is 47"]
+  expect (after_box(tab), table_lines(tab)) == had
+  tab.click(box("Flavor"))
+  choose(tab, "Glazed")
+  expect after_box(tab) == ["Maple is 1", "Jam is 47", "Lemon is 2", "Glazed is 48"]
+}
+
 test "Undo passes over a choice that's off the list, which keeps its number" {
   tab = open(tight)
   for name in ["Glazed", "Maple"] { choose(tab, name) }
@@ -187,4 +220,18 @@ test "choices that the page saved before it had boxes carry over too" {
   expect after_box(tab) == ["Glazed is 29"]
   tab.click("Undo")
   expect listed(tab) == [] and after_box(tab) == ["Young · Maple is 2"]
+}
+
+test "what the page saved while a reversed choice could be in the way opens with that one back" {
+  tab = open_tab("/")
+  (clear, ticked) = (`{"rows":false,"columns":false}`, `{"rows":false,"columns":true}`)
+  picks = [(1, 48, ticked), (3, 48, clear), (1, 47, ticked)].map(((column, percent, boxes)) => {
+    "\{\"subject\":\{\"column\":[{column}]},\"percent\":{percent},\"boxes\":{boxes},\"reversed\":[],\"left_off\":[]}"
+  })
+
+  text = json.encode(Text(tight))
+  tab.store(:local, "order", "\{\"text\":{text},\"picks\":[{picks.join(",")}],\"boxes\":{ticked}}")
+  tab.reload()
+  expect listed(tab) == ["Jam is 48", "Glazed is 47"] and tab.is_checked(box("Flavor"))
+  expect table_lines(tab)[1] == "Total: 47% 48% 5% 100%"
 }
