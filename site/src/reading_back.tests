@@ -1,7 +1,7 @@
 // Reads what the page has drawn, for page tests to compare with their own answers.
 import csv
 import json
-import test_tabs { BrowserTab, css, open_tab }
+import test_tabs { BrowserTab, css, open_blank_tab, open_tab }
 import ./paste/writing { Style, entries_of }
 import ./poll { Figure, Poll }
 
@@ -9,6 +9,17 @@ pub fn serve(tab: BrowserTab, counts: Str) {
   tab.click("Paste your counts")
   tab.paste("Counts", counts)
   tab.click("Serve the doughnuts")
+}
+
+pub fn open_on_phone(counts: Str) -> BrowserTab {
+  tab = open_blank_tab()
+  tab.add_touch_screen()
+  tab.resize(390, 740)
+  tab.visit("/")
+  tab.tap("Paste your counts")
+  tab.paste("Counts", counts)
+  tab.tap("Serve the doughnuts")
+  tab
 }
 
 pub fn choose(tab: BrowserTab, name: Str) {
