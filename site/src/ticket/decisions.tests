@@ -138,9 +138,9 @@ test "whatever was chosen before, the ticket's trades are the ones that are made
         listed = tab.texts(css(".choices li")).map(line => Text(line.cut_text(" is ").0))
         tab.click(label(name))
         after = pencilled(tab, table)
-        expect tab.texts(css(".caution"))
+        expect tab.texts(css(".caution:not(.of-several)"))
           == listed
-            .filter(other => other != name and after.get(other) != table.get(other))
+            .filter(other => after.get(other) != table.get(other))
             .map(other => "This would reverse your choice for {other}.")
         if after == table {
           tab.click("Let go")
