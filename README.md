@@ -24,6 +24,7 @@ with a screen reader.
 - **Point at a doughnut or a total** to see which figures were rounded up, and the chain of trades
   that would round this one the other way. A tap or the arrow keys do the same.
 - **Click it** to hold the chain, and make the trades if you prefer that table. Undo takes them back.
+  If they'd reverse a choice, even that of the same figure, a warning stays beside their button.
 - **Switch the newsletter to "Each group"** for figures such as "31% of under 25s", as below. It
   opens at "Everyone", and the switch isn't saved.
 - **Gather a question's small answers** into "Other" with its box above the counter, as below.
@@ -258,6 +259,8 @@ also rest on Stet's experimental model of a page.
 - **That the form and the ticket's buttons make the right change to what's saved.** Drawn polls are
   served again in other forms, and with a name or a count changed. Drawn sessions in two tabs mix
   trades, slips, Undo and reloads, and check that "Put it back" shows what was there before.
+- **That a button which reverses a choice has a warning beside it,** in both tickets. It's measured in
+  Chromium in four windows, with many choices and long names.
 - **That a chain spares your earlier choices, is a shortest one, and then stays closest.** After up
   to twelve choices, polls of up to 3 by 3 are compared with a model that tries every rounding. A
   second model checks drawn polls of up to 7 by 7, and a few of 30 by 30, with counts in the billions.

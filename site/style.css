@@ -6,6 +6,7 @@
   --ink: #43231a;
   --faint-ink: #7a5a4e;
   --cream: #fff7ec;
+  --paper: #fffefb;
   --berry: #c2255c;
   --tray: #fdeee9;
   --tray-edge: #f2d2ca;

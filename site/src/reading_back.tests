@@ -1,7 +1,7 @@
 // Reads what the page has drawn, for page tests to compare with their own answers.
 import csv
 import json
-import test_tabs { BrowserTab, css, open_blank_tab, open_tab }
+import test_tabs { BoundingBox, BrowserTab, css, open_blank_tab, open_tab }
 import ./paste/writing { Style, entries_of }
 import ./poll { Figure, Poll }
 
@@ -60,6 +60,13 @@ pub fn sprinkles(tab: BrowserTab, height: Int, width: Int) -> List<List<Int>> {
 pub fn position(tab: BrowserTab, target: Str) -> (Int, Int) {
   transform = tab.attribute(target, "transform") else panic("it has a transform")
   point(transform.cut(')').0.replace("translate(", ""))
+}
+
+pub fn is_inside(box: BoundingBox, frame: BoundingBox) -> Bool {
+  frame.x <= box.x
+    and box.x + box.width <= frame.x + frame.width
+    and frame.y <= box.y
+    and box.y + box.height <= frame.y + frame.height
 }
 
 pub fn point(pair: Str) -> (Int, Int) {

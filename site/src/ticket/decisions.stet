@@ -5,15 +5,22 @@ import ../shop
 import ../words
 import ./closeness
 
-// `moved` has all that the trades would change.
+// `moved` has all that the trades would change. The button is pinned, with room for one caution.
 pub view Offer(choice: Choice, moved: List<Choice>, trades: Int) {
-  for earlier in shop.kept key earlier {
-    if earlier != choice and moved.has(earlier) {
-      <p class="caution">"This would reverse your choice for {name_of(earlier)}."</p>
-    }
+  reversed = shop.kept.filter(earlier => moved.has(earlier))
+
+  if reversed.size > 1 or not attention.is_held {
+    for earlier in reversed key earlier { <Caution earlier={earlier}/> }
   }
   <div class="buttons">
     if attention.is_held {
+      match reversed {
+        [] => {}
+        [only] => <Caution earlier={only}/>
+        else => <p class="caution of-several">
+          "This would reverse your choices for {reversed.size} figures."
+        </p>
+      }
       <button class="primary" on.click={accept(choice)}>
         if trades == 1 { "Make this trade" } else { "Make these trades" }
       </button>
@@ -21,6 +28,10 @@ pub view Offer(choice: Choice, moved: List<Choice>, trades: Int) {
       <p class="hint">"Prefer that? Click the figure to hold it here."</p>
     }
   </div>
+}
+
+view Caution(earlier: Choice) {
+  <p class="caution">"This would reverse your choice for {name_of(earlier)}."</p>
 }
 
 fn name_of(choice: Choice) -> Text {

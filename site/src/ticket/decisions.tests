@@ -59,6 +59,20 @@ test "a chain that has to reverse an earlier choice says so" {
   expect tab.texts(css(".choices li")) == ["No is 90"]
 }
 
+test "so does one that rounds her own figure back, and the button counts several" {
+  tab = open_tab("/")
+  serve(tab, ",A,B,C\nX,1,1,1")
+  for name in ["A", "X · C"] { choose(tab, name) }
+  named: List<Text> = [
+    "This would reverse your choice for A.",
+    "This would reverse your choice for X · C.",
+  ]
+  tab.hover(label("A"))
+  expect tab.texts(css(".caution")) == named
+  tab.click(label("A"))
+  expect tab.texts(css(".caution")) == named + ["This would reverse your choices for 2 figures."]
+}
+
 test "a tie is called a tie" {
   tab = open_tab("/")
   serve(tab, ",A,B,C\nX,1,1,1")

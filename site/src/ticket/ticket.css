@@ -13,7 +13,7 @@ aside {
   overflow-y: auto;
   padding: 18px 20px 30px;
   border-radius: 6px 6px 0 0;
-  background: #fffefb;
+  background: var(--paper);
   overflow-wrap: anywhere;
   mask: conic-gradient(from -45deg at bottom, transparent, #000 1deg 89deg, transparent 90deg) 50% / 17px 100%;
 }

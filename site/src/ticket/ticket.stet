@@ -102,7 +102,7 @@ view ShareExplanation(share: Share) {
       <TradeInGroup poll={poll} share={share} before={split} trade={trade}/>
       <Offer
         choice={:share(share)}
-        moved={[:share(Share { ..share, answer: trade.partner })]}
+        moved={[:share(share), :share(Share { ..share, answer: trade.partner })]}
         trades={1}
       />
     }
