@@ -71,3 +71,13 @@ test "each question has its own note, with no title that she didn't give" {
   notes: List<Text> = ["Other in Town: Elm, Oak.", "Other: Maybe, No."]
   expect tab.texts(css(".other")) == notes and handed_over(tab)[5..] == notes
 }
+
+test "a question with a slash in its name is printed whole" {
+  counts = "Under/over 40 / Flavor,Glazed,Jam,Maple,Lemon\nUnder,50,40,1,2\nOver,30,45,2,1"
+  tab = ticked(counts, [])
+  expect tab.texts(css(".grouping button")) == ["Under/over 40", "Flavor"]
+  for target in [box("Flavor"), "Flavor"] { tab.click(target) }
+  printed = handed_over(tab)
+  expect printed[0] == "Flavor / Under/over 40|Under|Over|Total"
+  expect printed.last() == "Other in Flavor: Maple, Lemon."
+}

@@ -27,6 +27,21 @@ test "the corner can be blank or missing" {
   expect poll.counts == expected
 }
 
+fn questions_in(corner: Str) -> (Text, Text) {
+  poll = read("{corner},A,B\nX,1,2").poll
+  (poll.rows.title, poll.columns.title)
+}
+
+test questions_in {
+  "Under/over 40 / Flavor"  => ("Under/over 40", "Flavor")
+  "Age / Tea/coffee"        => ("Age", "Tea/coffee")
+  "Age / Tea / coffee"      => ("Age", "Tea / coffee")
+  "Age/Flavor"              => ("Age", "Flavor")
+  "Age/ Tea/coffee"         => ("Age", "Tea/coffee")
+  "Under/over 40 \\ Flavor" => ("Under/over 40", "Flavor")
+  "/ Flavor"                => ("Row", "Flavor")
+}
+
 test "bare numbers are given names" {
   poll = read("1200\t\n7\t35").poll
   expect poll.rows.answers == ["Row 1", "Row 2"]
