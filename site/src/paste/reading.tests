@@ -42,6 +42,22 @@ test questions_in {
   "/ Flavor"                => ("Row", "Flavor")
 }
 
+type Joints = List<u8> where it.size <= 3
+
+// Words with any slashes between them, but for the spaced one that divides a corner.
+fn name_with(joints: Joints) -> Text {
+  marks = ["/", "/ ", " /", "\\", " \\ ", " ", "//"]
+  "Tea{joints.map(joint => "{marks[Int(joint) % marks.size]}jam").join("")}"
+}
+
+test "two questions that are written as the page prints them read back, whatever slashes they have" (
+  first: Joints,
+  second: Joints,
+) {
+  (rows, columns) = (name_with(first), name_with(second))
+  expect questions_in("{rows} / {columns}") == (rows, columns)
+}
+
 test "bare numbers are given names" {
   poll = read("1200\t\n7\t35").poll
   expect poll.rows.answers == ["Row 1", "Row 2"]
