@@ -119,6 +119,10 @@ The text can't settle these, so each is read in one way, with a warning.
 - A row with **a name and only blanks** is an answer that nobody gave. It may be a footnote, or the
   heading of a second breakdown, which counts everyone twice. A zero or a dash isn't a blank.
 
+The first slash with a space on each side divides the corner, as in `Under/over 40 / Flavor`. If
+there's none, the first backslash does, or else the first slash. So a corner such as "Race/ethnicity"
+is taken for two questions, with no warning.
+
 Some numbers can be counted as people with no warning: percentages that have no % sign, decimal
 commas with three places, as in 12,345, and the first column of bare numbers, such as years.
 

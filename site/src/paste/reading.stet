@@ -155,9 +155,11 @@ fn named(names: [Text], kind: Str) -> List<Heading> {
   })
 }
 
-// The corner of the table may name the two questions, as in "Age / Flavor".
+// The corner of the table may name the two questions, as in "Age / Flavor". A name may have a slash
+// of its own, so the mark that's least likely to be part of one divides them.
 fn poll_in(sheet: Sheet, corner: Str) -> Poll {
-  (first, second) = corner.cut(if corner.has('\\') { '\\' } else { '/' })
+  divider = [" / ", "\\"].first_where(mark => corner.contains(mark)) else "/"
+  (first, second) = corner.cut_text(divider)
   rows = question(first, "Row", sheet.rows)
   columns = question(second else "", "Column", sheet.columns)
   counts = sheet.counts.map(row => row.map(count => Count(count else 0)))
