@@ -1,6 +1,8 @@
-import test_tabs { css, open_tab }
+import test_tabs { BrowserTab, css, open_tab }
 import ../examples { Example }
-import ../reading_back { choose, handed_over, open_groups, open_with_choices, table_lines }
+import ../reading_back {
+  choose, handed_over, is_inside, open_groups, open_on_phone, open_with_choices, table_lines,
+}
 import ../samples { poll_of }
 
 with test_tabs
@@ -119,4 +121,32 @@ test "a saved choice within a group is listed, shown and copied" {
   expect tab.texts(css(".choices li")) == ["C1 is 13% of R2"]
   expect table_lines(tab)[1] == "R2*: 13% 37% 50% 100% 8"
   expect handed_over(tab)[2] == "R2*|13%|37%|50%|100%|8"
+}
+
+// The names of the lines whose asterisk is in view, with no scrolling sideways.
+fn marked_on_screen(tab: BrowserTab) -> List<Text> {
+  names = tab.texts(css("tbody b"))
+  List
+    .filled_by(names.size, at => at)
+    .filter(at => {
+      cell = "tbody tr:nth-child({at + 1}) > :first-child"
+      names[at].ends_with("*")
+        and is_inside(tab.bounding_box(css("{cell} b")), tab.bounding_box(css(cell)))
+        and not tab.overflows_horizontally(css(cell))
+    })
+    .map(at => names[at])
+}
+
+test "on a phone, a small group's asterisk shows though its name is cut short" {
+  tab = open_on_phone("Age / Vote,Yes,No\nAdults,200,101\nPrefer not to say,2,1")
+  tab.tap("Each group")
+  expect marked_on_screen(tab) == ["Prefer not to say*"]
+}
+
+test "so it does beside wide columns, and the copy has the whole name" {
+  name = "Lives outside the village but works in it"
+  answers = "Strongly agree,Agree,Neither agree nor disagree,Disagree,Strongly disagree"
+  tab = open_groups("Where / View,{answers}\nLives in the village,40,50,20,10,5\n{name},3,4,2,1,1")
+  tab.resize(1366, 800)
+  expect marked_on_screen(tab) == ["{name}*"] and handed_over(tab)[2].starts_with("{name}*|")
 }
