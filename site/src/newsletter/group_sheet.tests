@@ -150,3 +150,17 @@ test "so it does beside wide columns, and the copy has the whole name" {
   tab.resize(1366, 800)
   expect marked_on_screen(tab) == ["{name}*"] and handed_over(tab)[2].starts_with("{name}*|")
 }
+
+test "just the small groups show an asterisk, whatever their names, the window and the version" {
+  set_time_limit(120s)
+  names = [1, 3, 4, 5, 9, 60].map(size => "Wide{size} {"ab".repeat(size)}")
+  rows = names.map(name => "{name},2,1\n{name} too,20,10")
+  tab = open_groups("Age / Vote,Yes,No\n{rows.join("\n")}")
+  tab.resize(each(320, 390, 800, 1366), 800)
+  for version in Version.all {
+    tab.click(version.title)
+    expect marked_on_screen(tab) == names.map(name => "{name}*")
+  }
+
+  expect not tab.overflows_horizontally(css("html"))
+}
