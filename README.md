@@ -59,7 +59,8 @@ The groups are the trays, so they follow "Group by". Each has a line with its sh
 - The last line, **Everyone,** has the counter's own totals, after any trades. So does a group whose
   true shares are all exactly everyone's. A figure in such a line offers the counter's chain.
 - A group with **nobody** has dashes in every version, and 0 people. One with 1 to 29 has an asterisk,
-  and a footnote warns that it's **small.** The Everyone line isn't a group, and never has one.
+  even if its name is cut short on the screen, and a footnote warns that it's **small.** The Everyone
+  line isn't a group, and never has one.
 - **Point at any other share,** tap it, or reach it by Tab and the arrow keys, to see its people, its
   true value and the one trade that would round it the other way. Going up, it takes from the
   lowest-ranked share that's rounded up. Going down, it gives to the highest-ranked that's rounded
@@ -278,7 +279,8 @@ also rest on Stet's experimental model of a page.
   reloads. Arrows, colors and the ticket's other sentences are read back for a few fixed polls.
 - **That the page draws each group's line and makes its trades.** Drawn sessions mix trades of both
   kinds with Undo, regrouping, the switch and reloads. They read back every line, compare Everyone
-  with the counter, and count the sprinkles. Taps and the arrow keys are tried in Chromium.
+  with the counter, and count the sprinkles. Taps and the arrow keys are tried in Chromium, where it's
+  also measured that a small group's asterisk is in view.
 - **That choices of both kinds make one list,** in order, which is compared with a plain model. Orders
   that earlier pages saved are opened too.
 - **Which choices carry over, and which one Undo takes back.** Drawn sessions mix trades, Undo and both

@@ -36,13 +36,16 @@ fn line_of(sharing: Sharing, made: [Wish], group: Group) -> Line {
 
   name = group.grouping.down(sharing.poll).answers[group.answer]
   shares = choices.shares(sharing, group, made) else return Line { name, split: none, own: group }
-  is_small = shares.split.people < 30
   Line {
-    name: if is_small { "{name}*" } else { name },
+    name,
     split: shares.split,
     own: if shares.follows_counter { none } else { group },
-    is_small,
+    is_small: shares.split.people < 30,
   }
+}
+
+pub fn Line.mark(self) -> Str {
+  if @is_small { "*" } else { "" }
 }
 
 // What she would be choosing, if she rounded a figure in this line the other way.
@@ -79,7 +82,7 @@ pub fn Line.adds_up_one_by_one(self) -> Bool {
 fn Line.texts(self, width: Size) -> List<Text> {
   require width <= max_answers
     and if @split is some(split) { split.counts.size == width } else { true }
-  claim result.size == width + 3 and result[0] == @name
+  claim result.size == width + 3 and result[0] == if @is_small { "{@name}*" } else { @name }
   claim if @split is some(split) {
     (every at in 0..width {
       result[at + 1] == in_print(split.percents[at], split.counts[at])
@@ -92,7 +95,9 @@ fn Line.texts(self, width: Size) -> List<Text> {
 
   claim never panics
 
-  [@name] + List.filled_by(width, at => @share(:honest, at)) + [@total(:honest), @people()]
+  ["{@name}{@mark()}"]
+    + List.filled_by(width, at => @share(:honest, at))
+    + [@total(:honest), @people()]
 }
 
 // The honest table, for another program to take.

@@ -6,7 +6,7 @@ import ../counter/fryer
 import ../shop
 import ./group_layout { Line, small_group_note }
 import ./layout { Version }
-import ./sheet { Sheet }
+import ./sheet { Name, Sheet }
 
 live lines = group_layout.lines(shop.sharing, shop.made, fryer.grouping)
 live width = fryer.grouping.across(shop.sharing.poll).answers.size
@@ -49,7 +49,7 @@ fn hear_click(event: PointerEvent, cell: cells.Cell, target: Target) {
 pub view GroupSheet(version: Version) {
   <Sheet
     headings={group_layout.headings(shop.sharing.poll, fryer.grouping)}
-    names={@lines.map(line => line.name)}
+    names={@lines.map(line => Name { text: line.name, mark: line.mark() })}
   >
     view entry(at, place) {
       line = @lines.get(at) else return

@@ -25,5 +25,9 @@ h2 { margin: 0; font-size: 1.45rem }
 /* The first column stays in view, so a long name there mustn't fill the screen. */
 .newsletter :global(tr > :first-child) { max-width: min(16rem, 34vw); overflow: hidden; text-overflow: ellipsis }
 
-/* Nor may it hide a share that the arrow keys have reached. */
+/* A marked name is cut short by itself, which leaves its mark standing in the padding. */
+.newsletter :global(.marked) { display: block; padding-right: 0.6em }
+.newsletter :global(.marked span) { display: inline-block; max-width: 100%; overflow: hidden; text-overflow: ellipsis; vertical-align: bottom }
+
+/* Nor may that column hide a share that the arrow keys have reached. */
 .newsletter :global(.data-table) { scroll-padding-left: calc(min(16rem, 34vw) + 4rem) }

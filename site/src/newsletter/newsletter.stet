@@ -17,7 +17,7 @@ import ./group_sheet { GroupSheet }
 import ./layout { Version }
 import ./other_notes
 import ./printing { Base }
-import ./sheet { Sheet }
+import ./sheet { Name, Sheet }
 
 pub var base = Base.everyone
 var version = Version.honest
@@ -98,7 +98,7 @@ table footnote(shown: Version) -> Str {
 view EveryoneSheet() {
   <Sheet
     headings={layout.headings(shop.sharing.poll, fryer.grouping)}
-    names={@lines.map(line => line.name)}
+    names={@lines.map(line => Name { text: line.name })}
   >
     view entry(at, place) {
       line = @lines.get(at) else return

@@ -7,8 +7,11 @@ import ../poll { max_answers }
 data Row { line: Int }
 Row is fields.Fields
 
+// A long name is cut short on the screen, so its mark is kept apart from it.
+pub data Name { text: Text, mark: Text = "" }
+
 // `entry` draws what's in a line, at a place that's counted from the first after its name.
-pub view Sheet(headings: List<Text>, names: List<Text>, entry: view(Int, Int)) {
+pub view Sheet(headings: List<Text>, names: List<Name>, entry: view(Int, Int)) {
   live rows = List.filled_by(names.size, line => Row { line })
   live columns = List.filled_by(
     headings.size,
@@ -22,7 +25,11 @@ pub view Sheet(headings: List<Text>, names: List<Text>, entry: view(Int, Int)) {
     view cell(row, field) {
       name = names.get(row.line) else return
       column = field.to_int() else return
-      if column == 0 { <b>{name}</b> } else { entry(row.line, column - 1) }
+      if column == 0 {
+        <b class.marked={not name.mark.is_empty()}><span>{name.text}</span>{name.mark}</b>
+      } else {
+        entry(row.line, column - 1)
+      }
     }
   </data_table.Table>
 }
