@@ -214,12 +214,7 @@ pub proof fn saving_adds_her_wish(gathered: Gathered, picks: [Pick], wish: Wish)
   }
 
   spec closed = with_other_runs_closed(picks, gathered.boxes)
-  spec saved = with_trade(picks, pick, true)
   closing_runs_changes_no_entry(gathered, picks, closed)
-  prove saved[..saved.size - 1] == closed
-  prove has_open_run(saved, gathered.boxes)
-  prove entered(gathered, saved)
-    == after_pick(gathered, entered(gathered, picks), saved[picks.size])
   prove pick.reversed.filter_map(subject => choice_about(gathered, subject)) == wish.reversed
 }
 
