@@ -78,6 +78,8 @@ fault was found in the rounding or the counting.
 
 ### Bugs, worst first
 
+Both have since been fixed.
+
 1. **A choice that she has reversed still stops another from carrying over.** Serve the tight poll.
    Tick the box, and round the Glazed total up to 48. Clear it, and round the Jam total up to 48. Tick
    it, and Jam rightly goes off the list. Round Glazed back down to 47, and clear the box. The list is
@@ -96,6 +98,8 @@ fault was found in the rounding or the counting.
    Under", and it ended with "Other in over 40 / Flavor: Maple, Lemon." The figures were right.
 
 ### For the owner to decide
+
+The owner has since ruled that these stay as they are.
 
 - **Should Undo say so when it takes a second choice off the list?** In the tight poll, round Glazed
   up, Jam up and Glazed down, and tick the box. The list is "Jam is 48" and "Glazed is 47". Undo leaves
@@ -125,9 +129,11 @@ file, the Back button after another tab had saved, blocked storage, pastes of 20
 30 by 30 polls with counts in the billions. Some eighty odd pastes were read by eye, and 20,000 damaged
 ones caused no panic. In 395 drawn sessions with both boxes, Undo straight after a trade always brought
 back both tables and the list, and a trade only ended the choices that its ticket named. No fault was
-found in the rounding. No code has changed since the last review, so its two bugs are still open.
+found in the rounding. No code had changed since the last review, so its two bugs were still open.
 
 ### Bugs, worst first
+
+All three have since been fixed. The first paste is read as before, and now gets a warning.
 
 1. **A missing column name moves every count under the wrong name, and following the form's advice
    only hides its warning.** Type this, where Cocoa has been left off the first line:
@@ -160,6 +166,9 @@ found in the rounding. No code has changed since the last review, so its two bug
    warning, and Undo brings the choice back.
 
 ### For the owner to decide
+
+The owner has since answered these. The second and the fourth now get a warning, and the rest stay as
+they are.
 
 - **Should "Put it back" offer the sample, or keep the poll that she leaves?** On a first visit, serve
   any poll. The ticket says "You had a poll of 1,200 people", which is the sample, and goes on saying so
