@@ -124,15 +124,16 @@ The first slash with a space on each side divides the corner, as in `Under/over 
 there's none, the first backslash does, or else the first slash. So a corner such as "Race/ethnicity"
 is taken for two questions, with no warning.
 
-Some numbers can be counted as people with no warning: percentages that have no % sign, decimal
-commas with three places, as in 12,345, and the first column of bare numbers, such as years.
+Some numbers can be counted as people with no warning: percentages that aren't each written with a
+% sign, decimal commas with three places, as in 12,345, and the first column of bare numbers, such as
+years.
 
 ### Lined-up text
 
 Columns are two or more spaces apart, and a zero takes a 0 or a dash, since a blank can't be seen.
 One space will do if every name is one word. Where a space or a comma could be read in two ways, as
-in `100 200`, the form says which it took. Two kinds of paste can be misread with no note, since each
-is the very text of a sound table: lined-up text with both blanks and single spaces, and a CSV in
+in `100 200`, the form says which it took. Two more kinds of paste can be misread with no note, since
+each is the very text of a sound table: lined-up text with both blanks and single spaces, and a CSV in
 which an unquoted 1,200 makes up for a missing count in every row.
 
 ### Pasted totals
