@@ -287,8 +287,8 @@ also rest on Stet's experimental model of a page.
 - **Which choices carry over, and which one Undo takes back.** Drawn sessions mix trades, Undo and both
   boxes. They check that all that fit are carried, that none returns once it's reversed, and that each
   is listed again when the boxes change back. After a change of box, they compare the list with what
-  it would be if the reversed choices had never been made. Others, in two tabs, add up the pasted counts by the
-  notes, and compare all that's shown before and after a box is ticked and cleared.
+  it would be if the reversed choices had never been made. Others, in two tabs, add up the pasted
+  counts by the notes, and compare all that's shown before and after a box is ticked and cleared.
 - **The clipboard's text and the CSV file.** Both are read back and compared with the counter by name,
   for drawn polls, a 30 by 30 one and awkward names. A name that looks like a formula gets a ' before
   it. A spreadsheet may still turn one such as 3-4 into a date. A copied line with an awkward name,

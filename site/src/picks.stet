@@ -125,6 +125,7 @@ fn retry(entries: [Entry], at: Int) -> Wish {
   claim every choice in result.reversed {
     any other in 0..entries.size {
       entries[other].wish.choice == choice
+        and entries[other].stands
         and entries[other].wish.is_carried
         and (other > at or not entries[at].wish.is_carried)
     }
