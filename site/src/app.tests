@@ -1,5 +1,5 @@
 import test_tabs { css, open_blank_tab, open_tab, wait }
-import ./reading_back { doughnut, label, position, serve, sprinkles }
+import ./reading_back { doughnut, label, open_served, position, sprinkles }
 
 with test_tabs
 
@@ -100,8 +100,7 @@ fn large_poll(height: Int, width: Int) -> Text {
 test "the largest polls are served in full, and have their chains" {
   set_time_limit(120s)
   (height, width) = each((30, 30), (30, 2), (1, 30))
-  tab = open_tab("/")
-  serve(tab, large_poll(height, width))
+  tab = open_served(large_poll(height, width))
   expect tab.count(css(".doughnut")) == height * width and tab.count(css(".sprinkle")) == 100
   expect tab.count(css(".entry")) == (height + 1) * (width + 1)
   expect tab.is_visible("Each tray has 30 doughnuts. Scroll sideways for the rest →")

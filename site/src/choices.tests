@@ -1,17 +1,13 @@
 import ./groups/model as line_model
 import ./model { Rank }
 import ./samples {
-  MediumPoll, SmallPoll, Spread, picked, picked_choice, poll_of, scattered, traded,
+  MediumPoll, SmallPoll, Spread, figures_of, picked, picked_choice, poll_of, scattered, traded,
 }
 
 test "choices that aren't in the poll, or have no other rounding, are skipped" {
   closest = Sharing(poll_of([[1, 2]]))
   chosen = traded(closest, [:row(5), :everyone, :column(0), :column(2)])
   expect chosen.kept == [:column(0)] and chosen.sharing.sprinkles(:column(0)) == 34
-}
-
-fn figures_of(sharing: Sharing) -> List<Int> {
-  sharing.poll.figures().map(figure => sharing.sprinkles(figure))
 }
 
 fn places(sharing: Sharing, figures: [Figure]) -> List<Int> {

@@ -1,7 +1,7 @@
 // Putting back what a slip has replaced.
 import random
 import test_tabs { BrowserTab, css, open_tab }
-import ./reading_back { choose, label, serve, sprinkles }
+import ./reading_back { choose, label, open_served, serve, sprinkles }
 
 with test_tabs
 
@@ -9,8 +9,7 @@ const small_poll = "Age,Glazed,Jam\nYoung,10,20\nOld,5,6"
 const closest: List<List<Int>> = [[24, 49], [12, 15]]
 
 fn with_a_choice() -> BrowserTab {
-  tab = open_tab("/")
-  serve(tab, small_poll)
+  tab = open_served(small_poll)
   expect sprinkles(tab, 2, 2) == closest
   choose(tab, "Young · Glazed")
   expect_her_choice(tab)

@@ -2,6 +2,7 @@
 import csv
 import json
 import test_tabs { BoundingBox, BrowserTab, css, open_blank_tab, open_tab }
+import extra/data_table/clipboard_text
 import ./paste/writing { Style, entries_of }
 import ./poll { Figure, Poll }
 
@@ -9,6 +10,22 @@ pub fn serve(tab: BrowserTab, counts: Str) {
   tab.click("Paste your counts")
   tab.paste("Counts", counts)
   tab.click("Serve the doughnuts")
+}
+
+// Opens the page, serves the counts if there are any, and ticks the boxes of these questions.
+pub fn open_served(counts: Str, ticked: [Str] = []) -> BrowserTab {
+  tab = open_tab("/")
+  tab.set_frame_rate(4)
+  if not counts.is_empty() { serve(tab, counts) }
+  for question in ticked { tab.click(box(question)) }
+  tab
+}
+
+// Opens the page with the switch at "Each group", and the readers' poll unless counts are given.
+pub fn open_groups(counts: Str = "") -> BrowserTab {
+  tab = open_served(counts)
+  tab.click("Each group")
+  tab
 }
 
 pub fn open_on_phone(counts: Str) -> BrowserTab {
@@ -25,6 +42,12 @@ pub fn open_on_phone(counts: Str) -> BrowserTab {
 pub fn choose(tab: BrowserTab, name: Str) {
   tab.click(label(name))
   tab.click(css("aside .primary"))
+}
+
+// Her list of choices. It's only drawn under the receipt, and would seem empty while that's away.
+pub fn listed(tab: BrowserTab) -> List<Text> {
+  expect tab.count(css("aside .promise")) == 1
+  tab.texts(css(".choices li"))
 }
 
 pub fn box(question: Str) -> Text { "Gather small answers in {question}" }
@@ -103,15 +126,6 @@ pub fn table_lines(tab: BrowserTab) -> List<Text> {
   List.filled_by(names.size, at => "{names[at]}: {figures[at]}")
 }
 
-// Opens the page with the switch at "Each group", and the readers' poll unless counts are given.
-pub fn open_groups(counts: Str = "") -> BrowserTab {
-  tab = open_tab("/")
-  tab.set_frame_rate(4)
-  if not counts.is_empty() { serve(tab, counts) }
-  tab.click("Each group")
-  tab
-}
-
 // A figure in the newsletter's table. Its line and its place there are counted from 0.
 pub fn entry(line: Int, place: Int) -> Text {
   css("tbody tr:nth-child({line + 1}) > :nth-child({place + 2}) .entry")
@@ -122,12 +136,24 @@ pub fn choose_entry(tab: BrowserTab, line: Int, place: Int) {
   tab.click(css("aside .primary"))
 }
 
-// Returns the lines that are copied, if the saved file has the same.
-pub fn handed_over(tab: BrowserTab) -> List<Text> {
+// Copies and saves the table, and returns it if a spreadsheet would read the same from both.
+pub fn handed_over(tab: BrowserTab) -> List<List<Text>> {
   tab.click("Copy the honest table")
   tab.click("Save it as CSV")
-  copied = (tab.copied() else "").lines().map(line => line.replace("\t", "|"))
-  file = tab.downloads().last() else panic("a file was saved")
-  expect csv.rows(file.text(), ',').map(line => line.join("|")) == copied
-  copied
+  table = clipboard_text.read(tab.copied() else "")
+  expect saved_file(tab).map(line => line.map(it => csv.unescape_formula(it))) == table
+  table
+}
+
+// The same table in lines such as "Old|5%|5%", if nothing in it was quoted or escaped.
+pub fn handed_lines(tab: BrowserTab) -> List<Text> {
+  table = handed_over(tab)
+  expect (tab.copied() else "").lines().map(line => Text(line))
+    == table.map(line => line.join("\t"))
+  expect saved_file(tab) == table
+  table.map(line => line.join("|"))
+}
+
+fn saved_file(tab: BrowserTab) -> List<List<Text>> {
+  csv.rows((tab.downloads().last() else panic("a file was saved")).text(), ',')
 }

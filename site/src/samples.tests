@@ -70,6 +70,10 @@ pub data MediumPoll { height: LongerSide, width: LongerSide, spread: Spread, see
 
 pub fn MediumPoll.poll(self) -> Poll { scattered(@height, @width, @spread, @seed) }
 
+pub fn figures_of(sharing: Sharing) -> List<Int> {
+  sharing.poll.figures().map(figure => sharing.sprinkles(figure))
+}
+
 pub fn picked(poll: Poll, pick: u8) -> Figure {
   figures = poll.figures()
   figures[Int(pick) % figures.size]

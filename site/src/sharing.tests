@@ -1,11 +1,7 @@
 import random
 import ./model
 import ./poll { Cell, Count, max_answers, max_count }
-import ./samples { MediumPoll, SmallPoll, Spread, poll_of, scattered }
-
-fn figures_of(sharing: Sharing) -> List<Int> {
-  sharing.poll.figures().map(figure => sharing.sprinkles(figure))
-}
+import ./samples { MediumPoll, SmallPoll, Spread, figures_of, poll_of, scattered }
 
 test "six equal cells, which would add up to 102, share a hundred" {
   sharing = Sharing(poll_of([[1, 1, 1], [1, 1, 1]]))

@@ -1,10 +1,6 @@
 import ./model
 import ./poll { Count }
-import ./samples { MediumPoll, SmallPoll, poll_of }
-
-fn figures_of(sharing: Sharing) -> List<Int> {
-  sharing.poll.figures().map(figure => sharing.sprinkles(figure))
-}
+import ./samples { MediumPoll, SmallPoll, figures_of, poll_of }
 
 fn differences(a: [Int], b: [Int]) -> List<Int> {
   List.filled_by(a.size, at => at).filter(at => a[at] != b[at])

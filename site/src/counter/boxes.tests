@@ -1,21 +1,11 @@
 import test_tabs { BrowserTab, css, open_tab }
 import ../examples { Example }
-import ../reading_back { box, choose, choose_entry, label, serve, sprinkles, table_lines }
+import ../reading_back {
+  box, choose, choose_entry, label, listed, open_served, serve, sprinkles, table_lines,
+}
 import ../samples { write_ins }
 
 with test_tabs
-
-fn open(counts: Str = write_ins) -> BrowserTab {
-  tab = open_tab("/")
-  tab.set_frame_rate(4)
-  serve(tab, counts)
-  tab
-}
-
-fn listed(tab: BrowserTab) -> List<Text> {
-  tab.hover(css("h1"))
-  tab.texts(css(".choices li"))
-}
 
 fn totals(tab: BrowserTab) -> Text { table_lines(tab).last() else "" }
 
@@ -23,7 +13,7 @@ const as_pasted: List<List<Int>> = [[19, 1, 14, 2, 14, 1], [11, 1, 21, 1, 14, 1]
 const gathered: List<List<Int>> = [[19, 14, 14, 4], [11, 21, 14, 3]]
 
 test "a ticked box shows the small answers as Other, and leaves her paste alone" {
-  tab = open()
+  tab = open_served(write_ins)
   expect sprinkles(tab, 2, 6) == as_pasted
   expect tab.is_disabled(box("Age")) and not tab.is_checked(box("Flavor"))
   tab.click(box("Flavor"))
@@ -40,7 +30,7 @@ test "a ticked box shows the small answers as Other, and leaves her paste alone"
 }
 
 test "Other is a share of each group, and a group of its own" {
-  tab = open()
+  tab = open_served(write_ins)
   tab.click(box("Flavor"))
   tab.click("Each group")
   expect table_lines(tab) == [
@@ -56,7 +46,7 @@ test "Other is a share of each group, and a group of its own" {
 }
 
 test "a choice carries over with its number, and is saved with the box" {
-  tab = open()
+  tab = open_served(write_ins)
   choose(tab, "Glazed")
   expect totals(tab) == "Total: 29% 2% 36% 3% 28% 2% 100%"
   tab.click(box("Flavor"))
@@ -71,7 +61,7 @@ test "a choice carries over with its number, and is saved with the box" {
 }
 
 test "a choice about a small answer is off the list until the box is cleared" {
-  tab = open()
+  tab = open_served(write_ins)
   choose(tab, "Young · Maple")
   tab.click(box("Flavor"))
   expect sprinkles(tab, 2, 4) == gathered and listed(tab) == [] and not tab.is_visible("Undo")
@@ -80,7 +70,7 @@ test "a choice about a small answer is off the list until the box is cleared" {
 }
 
 test "another poll clears the boxes, Put it back restores them, and Undo leaves them" {
-  tab = open()
+  tab = open_served(write_ins)
   tab.click(box("Flavor"))
   choose(tab, "Other")
   expect totals(tab) == "Total: 30% 36% 28% 6% 100%"
@@ -96,7 +86,7 @@ test "another poll clears the boxes, Put it back restores them, and Undo leaves 
 }
 
 test "the same poll leaves a box ticked, and another clears it even if it has small answers" {
-  tab = open()
+  tab = open_served(write_ins)
   tab.click(box("Flavor"))
   choose(tab, "Other")
   serve(tab, write_ins.replace("Maple", "Syrup"))
@@ -106,21 +96,21 @@ test "the same poll leaves a box ticked, and another clears it even if it has sm
 }
 
 test "an answer that's called Other joins the small ones, and exactly 5% isn't small" {
-  tab = open("Age / Flavor,Glazed,OTHER,Jam,Lemon,Plain\nYoung,40,6,3,2,0\nOld,41,4,2,2,0")
+  tab = open_served("Age / Flavor,Glazed,OTHER,Jam,Lemon,Plain\nYoung,40,6,3,2,0\nOld,41,4,2,2,0")
   tab.click(box("Flavor"))
   expect tab.texts(css("thead th"))[1..] == ["Glazed", "Jam", "Other", "Total"]
   expect sprinkles(tab, 2, 3) == [[40, 3, 8], [41, 2, 6]]
 }
 
 test "rows are gathered too, and one small answer isn't enough" {
-  tab = open("Town / Vote,Yes,No,Unsure\nElm,1,2,1\nAsh,50,40,2\nOak,2,2,0")
+  tab = open_served("Town / Vote,Yes,No,Unsure\nElm,1,2,1\nAsh,50,40,2\nOak,2,2,0")
   expect tab.is_disabled(box("Vote"))
   tab.click(box("Town"))
   expect table_lines(tab)[..2] == ["Ash: 50% 40% 2% 92%", "Other: 3% 4% 1% 8%"]
 }
 
 test "a figure that's held is let go when a box changes, in any tab" {
-  (tab, other) = (open(), open_tab("/"))
+  (tab, other) = (open_served(write_ins), open_tab("/"))
   tab.click(label("Young · Maple"))
   tab.hover(css("h1"))
   expect tab.is_visible("Let go")

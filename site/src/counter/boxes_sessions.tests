@@ -2,7 +2,7 @@
 import random
 import test_tabs { BrowserTab, css, open_tab }
 import ../poll { Count, Poll, max_count }
-import ../reading_back { box, entry, handed_over, open_saved, table_lines }
+import ../reading_back { box, entry, handed_lines, open_saved, table_lines }
 import ../samples { poll_of, with_tails }
 
 with test_tabs
@@ -95,6 +95,6 @@ test "the largest poll is gathered both ways, though Other has hundreds of billi
   tab = open_saved(pasted, [])
   for question in ["Row", "Column"] { tab.click(box(question)) }
   expect table_lines(tab) == ["R4: <1% 6% 6%", "Other: 6% 88% 94%", "Total: 6% 94% 100%"]
-  expect handed_over(tab).size == 7
+  expect handed_lines(tab).size == 7
   expect_counted_once(tab, pasted)
 }

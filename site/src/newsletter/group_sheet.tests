@@ -1,7 +1,7 @@
 import test_tabs { BrowserTab, css, open_tab }
 import ../examples { Example }
 import ../reading_back {
-  choose, handed_over, is_inside, open_groups, open_on_phone, open_with_choices, table_lines,
+  choose, handed_lines, is_inside, open_groups, open_on_phone, open_with_choices, table_lines,
 }
 import ../samples { poll_of }
 
@@ -83,7 +83,7 @@ test "a group is small from 1 person to 29" {
 test "the table is copied and saved with its source, and then its footnote" {
   tab = open_groups(uneven)
   tab.click("Counts")
-  expect handed_over(tab) == [
+  expect handed_lines(tab) == [
     "Age|Glazed|Jam|Plain|Total|People",
     "Young|34%|33%|33%|100%|30",
     "Old*|12%|38%|50%|100%|8",
@@ -93,20 +93,21 @@ test "the table is copied and saved with its source, and then its footnote" {
     "* A small group, of fewer than 30 people. Treat its percentages with caution.",
   ]
   tab.click("Everyone")
-  expect handed_over(tab)[5].starts_with("Percentages of everyone.") and handed_over(tab).size == 6
+  expect handed_lines(tab)[5].starts_with("Percentages of everyone.")
+    and handed_lines(tab).size == 6
 }
 
 test "both tables tell a figure that's rounded to 0 from an empty one" {
   tab = open_groups("Age,Glazed,Jam,Plain\nYoung,1,0,299\nOld,50,70,80")
   expect table_lines(tab)[0] == "Young: <1% 0% 100% 100% 300"
-  expect handed_over(tab)[1..] == [
+  expect handed_lines(tab)[1..] == [
     "Young|<1%|0%|100%|100%|300",
     "Old|25%|35%|40%|100%|200",
     "Everyone|10%|14%|76%|100%|500",
     "Percentages of each group. 500 people answered. Figures are rounded down or up so that they add up.",
   ]
   tab.click("Everyone")
-  expect handed_over(tab)[1..] == [
+  expect handed_lines(tab)[1..] == [
     "Young|<1%|0%|60%|60%",
     "Old|10%|14%|16%|40%",
     "Total|10%|14%|76%|100%",
@@ -120,7 +121,7 @@ test "a saved choice within a group is listed, shown and copied" {
   tab.click("Each group")
   expect tab.texts(css(".choices li")) == ["C1 is 13% of R2"]
   expect table_lines(tab)[1] == "R2*: 13% 37% 50% 100% 8"
-  expect handed_over(tab)[2] == "R2*|13%|37%|50%|100%|8"
+  expect handed_lines(tab)[2] == "R2*|13%|37%|50%|100%|8"
 }
 
 // The names of the lines whose asterisk is in view, with no scrolling sideways.
@@ -148,7 +149,7 @@ test "so it does beside wide columns, and the copy has the whole name" {
   answers = "Strongly agree,Agree,Neither agree nor disagree,Disagree,Strongly disagree"
   tab = open_groups("Where / View,{answers}\nLives in the village,40,50,20,10,5\n{name},3,4,2,1,1")
   tab.resize(1366, 800)
-  expect marked_on_screen(tab) == ["{name}*"] and handed_over(tab)[2].starts_with("{name}*|")
+  expect marked_on_screen(tab) == ["{name}*"] and handed_lines(tab)[2].starts_with("{name}*|")
 }
 
 test "just the small groups show an asterisk, whatever their names, the window and the version" {

@@ -1,8 +1,6 @@
-import csv
-import test_tabs { BrowserTab, css, open_tab }
-import extra/data_table/clipboard_text
+import test_tabs { BrowserTab, css }
 import ../poll { Poll }
-import ../reading_back { doughnut, label, open_saved, serve }
+import ../reading_back { doughnut, handed_over, label, open_saved, open_served }
 import ../samples { MediumPoll, picked, scattered }
 import ../words
 
@@ -11,16 +9,10 @@ with test_tabs
 // The true percentages are 10.6, 20.7 and 5.5 for tea, and 30.4, 32.8 and 0 for coffee.
 const drinks = "Drink / Time,Dawn,Noon,Dusk\nTea,106,207,55\nCoffee,304,328,0"
 
-fn open_drinks() -> BrowserTab {
-  tab = open_tab("/")
-  serve(tab, drinks)
-  tab
-}
-
 fn entries(tab: BrowserTab, kind: Str = "") -> Text { tab.texts(css(".entry{kind}")).join(" ") }
 
 test "each version of the table has its own figures" {
-  tab = open_drinks()
+  tab = open_served(drinks)
   expect tab.texts(css("thead th")) == ["Drink / Time", "Dawn", "Noon", "Dusk", "Total"]
   expect tab.texts(css("tbody b")) == ["Tea", "Coffee", "Total"]
   expect entries(tab) == "11% 21% 5% 37% 30% 33% 0% 63% 41% 54% 5% 100%"
@@ -36,15 +28,14 @@ test "each version of the table has its own figures" {
 
 // The percentages are 10.4, 39.4, 20.4 and 29.8, and each set of totals is right by itself.
 test "the grand total isn't underlined if both sets of totals add up to it" {
-  tab = open_tab("/")
-  serve(tab, "104,394\n204,298")
+  tab = open_served("104,394\n204,298")
   tab.click("One by one")
   expect entries(tab) == "10% 39% 50% 20% 30% 50% 31% 69% 100%"
   expect entries(tab, ".wrong") == "50% 31%"
 }
 
 test "the honest table is what's copied, as it's grouped and with the editor's choices" {
-  tab = open_drinks()
+  tab = open_served(drinks)
   tab.click(label("Dusk"))
   tab.click("Make this trade")
   tab.click("Time")
@@ -61,8 +52,7 @@ test "the honest table is what's copied, as it's grouped and with the editor's c
 }
 
 test "the saved file has the same table, and no formula for a spreadsheet to run" {
-  tab = open_tab("/")
-  serve(tab, "Q;=1+1;No, thanks\nCafé;1;2")
+  tab = open_served("Q;=1+1;No, thanks\nCafé;1;2")
   tab.click("Save it as CSV")
   expect tab.downloads()[0].text()
     == "\u{feff}\"Q\",\"'=1+1\",\"No, thanks\",\"Total\"\r\nCafé,33%,67%,100%\r\nTotal,33%,67%,100%\r\n{source("everyone", "3 people")}\r\n"
@@ -72,19 +62,14 @@ fn source(base: Str, people: Str) -> Text {
   "Percentages of {base}. {people} answered. Figures are rounded down or up so that they add up."
 }
 
-// Copies and saves the table, and returns it if those two and the one on the page all agree.
-fn printed(tab: BrowserTab) -> List<List<Text>> {
+// The honest table on the page, if it's also what's handed over while another version is shown.
+fn as_printed(tab: BrowserTab) -> List<List<Text>> {
   people = tab.texts(css("aside h2"))[0].cut_text(", 100 sprinkles").0
   (headings, names) = (tab.texts(css("thead th")), tab.texts(css("tbody b")))
   figures = tab.texts(css(".entry")).chunks(headings.size - 1).map(line => line.list())
   shown = [headings] + List.filled_by(names.size, at => [names[at]] + figures[at])
   tab.click("Counts")
-  tab.click("Copy the honest table")
-  tab.click("Save it as CSV")
-  file = tab.downloads()[0].text()
-  in_full = shown + [[source("everyone", people)]]
-  expect clipboard_text.read(tab.copied() else "") == in_full
-  expect csv.rows(file, ',').map(line => line.map(it => csv.unescape_formula(it))) == in_full
+  expect handed_over(tab) == shown + [[source("everyone", people)]]
   shown
 }
 
@@ -124,7 +109,7 @@ test "what's shown, copied and saved has the counter's figures, by name" (
   poll = drawn.poll()
   tab = open_saved(poll, picks.map(pick => picked(poll, pick)))
   tab.click(css(".grouping button", text: if is_by_rows { "Row" } else { "Column" }))
-  table = printed(tab)
+  table = as_printed(tab)
   expect table[0][0] == if is_by_rows { "Row / Column" } else { "Column / Row" }
   expect read_out(table, is_by_rows) == fit_to_print(poll, on_counter(tab))
 }
@@ -134,15 +119,16 @@ test "the largest table is copied and saved in full" {
   poll = scattered(30, 30, :billions, 1)
   served = Sharing(poll)
   figures = poll.figures().map(it => "{words.name(poll, it)}: {served.sprinkles(it)}%")
-  expect read_out(printed(open_saved(poll, [])), true) == fit_to_print(poll, figures)
+  expect read_out(as_printed(open_saved(poll, [])), true) == fit_to_print(poll, figures)
 }
 
 test "awkward names are copied and saved as they are on the counter" {
-  tab = open_tab("/")
-  serve(tab, "|Q|=1+1|No, thanks|5\" ring|-ish|\n|\"Café\"|1|2|3|5|\n|'90s; @home|8|13|21|34|")
+  tab = open_served(
+    "|Q|=1+1|No, thanks|5\" ring|-ish|\n|\"Café\"|1|2|3|5|\n|'90s; @home|8|13|21|34|"
+  )
   is_by_rows = each(true, false)
   tab.click(if is_by_rows { "Q" } else { "Column" })
-  expect read_out(printed(tab), is_by_rows) == on_counter(tab)
+  expect read_out(as_printed(tab), is_by_rows) == on_counter(tab)
   expect on_counter(tab).has("\"Café\" · 5\" ring: 4%")
 }
 
@@ -153,30 +139,27 @@ test "the corner has only the questions that were named" {
     ("", "", ""),
     ("Age / Column", "Age / Column", "Column / Age"),
   )
-  tab = open_tab("/")
-  serve(tab, "{corner},Glazed,Jam\nYoung,10,20\nOld,5,6")
+  tab = open_served("{corner},Glazed,Jam\nYoung,10,20\nOld,5,6")
   is_by_rows = each(true, false)
   tab.click(css(".grouping button:{if is_by_rows { "first" } else { "last" }}-child"))
-  expect printed(tab)[0][0] == if is_by_rows { by_rows } else { by_columns }
+  expect as_printed(tab)[0][0] == if is_by_rows { by_rows } else { by_columns }
 }
 
 test "a cell that's rounded to 0 is told from an empty one, in print and on the counter" {
-  tab = open_tab("/")
-  serve(tab, "Age,Glazed,Jam,Plain\nYoung,1,0,299\nOld,50,70,80")
-  expect printed(tab)[1] == ["Young", "<1%", "0%", "60%", "60%"]
+  tab = open_served("Age,Glazed,Jam,Plain\nYoung,1,0,299\nOld,50,70,80")
+  expect as_printed(tab)[1] == ["Young", "<1%", "0%", "60%", "60%"]
   tab.click("One by one")
   expect entries(tab).starts_with("0% 0% 60% 60% ")
   expect tab.count(css(".icing")) == 5 and tab.count(css("{doughnut(0, 1)} .icing")) == 0
 }
 
 test "so is a total" {
-  tab = open_tab("/")
-  serve(tab, "1,0,0\n0,0,999")
+  tab = open_served("1,0,0\n0,0,999")
   expect entries(tab) == "<1% 0% 0% <1% 0% 0% 100% 100% <1% 0% 100% 100%"
 }
 
 test "pointing at an entry explains it on the ticket" {
-  tab = open_drinks()
+  tab = open_served(drinks)
   tab.hover(css(".entry", text: "21%"))
   expect tab.texts(css("aside h2")) == ["Tea · Noon"]
 }

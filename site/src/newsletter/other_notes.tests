@@ -1,22 +1,14 @@
-import test_tabs { BrowserTab, css, open_tab }
-import ../reading_back { box, handed_over, serve }
+import test_tabs { css }
+import ../reading_back { box, handed_lines, open_served }
 import ../samples { write_ins }
 import ./group_layout { small_group_note }
 
 with test_tabs
 
-fn ticked(counts: Str, questions: [Str]) -> BrowserTab {
-  tab = open_tab("/")
-  tab.set_frame_rate(4)
-  serve(tab, counts)
-  for question in questions { tab.click(box(question)) }
-  tab
-}
-
 const flavors_note = "Other in Flavor: Maple, Lemon, Plain."
 
 test "the note is under every version of both tables, until the box is cleared" {
-  tab = ticked(write_ins, ["Flavor"])
+  tab = open_served(write_ins, ticked: ["Flavor"])
   tab.click(each("Everyone", "Each group"))
   for version in ["One by one", "Unrounded", "Counts", "Honest"] {
     tab.click(version)
@@ -24,12 +16,12 @@ test "the note is under every version of both tables, until the box is cleared" 
   }
 
   tab.click(box("Flavor"))
-  expect tab.count(css(".footnote")) == 1 and handed_over(tab).size == 5
+  expect tab.count(css(".footnote")) == 1 and handed_lines(tab).size == 5
 }
 
 test "the note comes last when she copies or saves" {
-  tab = ticked(write_ins, ["Flavor"])
-  expect handed_over(tab) == [
+  tab = open_served(write_ins, ticked: ["Flavor"])
+  expect handed_lines(tab) == [
     "Age / Flavor|Glazed|Jam|Cocoa|Other|Total",
     "Young|19%|14%|14%|4%|51%",
     "Old|11%|21%|14%|3%|49%",
@@ -39,7 +31,7 @@ test "the note comes last when she copies or saves" {
   ]
   tab.click("Each group")
   tab.click("Flavor")
-  expect handed_over(tab)[4..] == [
+  expect handed_lines(tab)[4..] == [
     "Other*|57%|43%|100%|28",
     "Everyone|51%|49%|100%|411",
     "Percentages of each group. 411 people answered. Figures are rounded down or up so that they add up.",
@@ -61,23 +53,25 @@ test "a note has her own names, in her order" {
       "Other in Town: Elm, Oak.",
     ),
   )
-  tab = ticked(counts, [question])
-  expect tab.texts(css(".other")) == [note] and handed_over(tab).last() == note
+  tab = open_served(counts, ticked: [question])
+  expect tab.texts(css(".other")) == [note] and handed_lines(tab).last() == note
 }
 
 test "each question has its own note, with no title that she didn't give" {
-  tab = ticked("Town,Maybe,Yes,No\nElm,1,2,0\nAsh,1,90,2\nOak,0,3,1", ["Column", "Town"])
+  tab = open_served("Town,Maybe,Yes,No\nElm,1,2,0\nAsh,1,90,2\nOak,0,3,1", ticked: [
+    "Column", "Town",
+  ])
   if each(true, false) { tab.click("Column") }
   notes: List<Text> = ["Other in Town: Elm, Oak.", "Other: Maybe, No."]
-  expect tab.texts(css(".other")) == notes and handed_over(tab)[5..] == notes
+  expect tab.texts(css(".other")) == notes and handed_lines(tab)[5..] == notes
 }
 
 test "a question with a slash in its name is printed whole" {
   counts = "Under/over 40 / Flavor,Glazed,Jam,Maple,Lemon\nUnder,50,40,1,2\nOver,30,45,2,1"
-  tab = ticked(counts, [])
+  tab = open_served(counts)
   expect tab.texts(css(".grouping button")) == ["Under/over 40", "Flavor"]
   for target in [box("Flavor"), "Flavor"] { tab.click(target) }
-  printed = handed_over(tab)
+  printed = handed_lines(tab)
   expect printed[0] == "Flavor / Under/over 40|Under|Over|Total"
   expect printed.last() == "Other in Flavor: Maple, Lemon."
 }

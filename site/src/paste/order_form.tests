@@ -1,5 +1,5 @@
 import test_tabs { css, open_tab }
-import ../reading_back { label, serve, sprinkles }
+import ../reading_back { label, open_served, serve, sprinkles }
 
 with test_tabs
 
@@ -79,8 +79,7 @@ test "each example can be served" {
 }
 
 test "a poll of one cell has all the sprinkles on one doughnut" {
-  tab = open_tab("/")
-  serve(tab, "7")
+  tab = open_served("7")
   expect sprinkles(tab, 1, 1) == [[100]]
 }
 

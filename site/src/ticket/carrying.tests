@@ -1,21 +1,10 @@
 // What becomes of her list when a box changes.
 import json
 import test_tabs { BrowserTab, css, open_tab }
-import ../reading_back { box, choose, choose_entry, label, serve, table_lines }
+import ../reading_back { box, choose, choose_entry, label, listed, open_served, serve, table_lines }
 import ../samples { write_ins }
 
 with test_tabs
-
-fn open(counts: Str) -> BrowserTab {
-  tab = open_tab("/")
-  serve(tab, counts)
-  tab
-}
-
-fn listed(tab: BrowserTab) -> List<Text> {
-  tab.hover(css("h1"))
-  tab.texts(css(".choices li"))
-}
 
 // Changes the box, and returns the list.
 fn after_box(tab: BrowserTab) -> List<Text> {
@@ -27,7 +16,7 @@ fn after_box(tab: BrowserTab) -> List<Text> {
 const tight = "Age / Flavor,Maple,Glazed,Lemon,Jam,Plain\nAll ages,18,473,18,473,18"
 
 test "a choice that can't be had with those before it waits for the box to change back" {
-  tab = open(tight)
+  tab = open_served(tight)
   for name in ["Glazed", "Jam"] { choose(tab, name) }
   expect after_box(tab) == ["Glazed is 48"]
   expect table_lines(tab)[1] == "Total: 48% 47% 5% 100%"
@@ -35,7 +24,7 @@ test "a choice that can't be had with those before it waits for the box to chang
 }
 
 test "it goes on waiting if Undo clears its way, and carries over the next time" {
-  tab = open(tight)
+  tab = open_served(tight)
   for name in ["Glazed", "Jam"] { choose(tab, name) }
   expect after_box(tab) == ["Glazed is 48"]
   tab.click("Undo")
@@ -46,7 +35,7 @@ test "it goes on waiting if Undo clears its way, and carries over the next time"
 }
 
 test "a choice that was off the list isn't pushed out by one that she made meanwhile" {
-  tab = open(tight)
+  tab = open_served(tight)
   for name in ["Maple", "Lemon"] { choose(tab, name) }
   expect after_box(tab) == []
   for _ in 0..2 { choose(tab, "Jam") }
@@ -63,7 +52,7 @@ test "a choice that was off the list isn't pushed out by one that she made meanw
 }
 
 test "a choice that she has reversed doesn't come back with the box" {
-  tab = open(tight)
+  tab = open_served(tight)
   choose(tab, "Glazed")
   expect after_box(tab) == ["Glazed is 48"]
   tab.click(label("Other"))
@@ -76,7 +65,7 @@ test "a choice that she has reversed doesn't come back with the box" {
 }
 
 test "a choice that she has reversed is in no other's way" {
-  tab = open(tight)
+  tab = open_served(tight)
   tab.click(box("Flavor"))
   choose(tab, "Glazed")
   tab.click(box("Flavor"))
@@ -92,7 +81,7 @@ test "a choice that she has reversed is in no other's way" {
 }
 
 test "nor is a share that she has reversed" {
-  tab = open("{tight.replace("All ages", "Adults")}\nKids,5,60,5,20,5")
+  tab = open_served("{tight.replace("All ages", "Adults")}\nKids,5,60,5,20,5")
   tab.click("Each group")
   tab.click(box("Flavor"))
   choose_entry(tab, 0, 0)
@@ -106,7 +95,7 @@ test "nor is a share that she has reversed" {
 }
 
 test "a choice that she made meanwhile still has first call" {
-  tab = open(tight)
+  tab = open_served(tight)
   tab.click(box("Flavor"))
   choose(tab, "Glazed")
   tab.click(box("Flavor"))
@@ -117,7 +106,7 @@ test "a choice that she made meanwhile still has first call" {
 }
 
 test "ticking and clearing lets no choice back by itself, though a reversed one was in its way" {
-  tab = open(tight)
+  tab = open_served(tight)
   for name in ["Maple", "Lemon"] { choose(tab, name) }
   tab.click(box("Flavor"))
   for _ in 0..2 { choose(tab, "Jam") }
@@ -139,7 +128,7 @@ test "ticking and clearing lets no choice back by itself, though a reversed one 
 }
 
 test "Undo passes over a choice that's off the list, which keeps its number" {
-  tab = open(tight)
+  tab = open_served(tight)
   for name in ["Glazed", "Maple"] { choose(tab, name) }
   had = listed(tab)
   expect had.size == 2 and after_box(tab) == had[..1]
@@ -150,7 +139,7 @@ test "Undo passes over a choice that's off the list, which keeps its number" {
 
 test "a share carries over, unless its group becomes exactly like everyone" {
   (old_row, carried) = each(("Old,200,100,4,2,0", false), ("Old,201,100,4,2,0", true))
-  tab = open("Age / Flavor,Glazed,Jam,Maple,Lemon,Plain\nYoung,100,50,0,1,2\n{old_row}")
+  tab = open_served("Age / Flavor,Glazed,Jam,Maple,Lemon,Plain\nYoung,100,50,0,1,2\n{old_row}")
   tab.click("Each group")
   choose_entry(tab, 0, 0)
   had = listed(tab)
@@ -161,7 +150,7 @@ test "a share carries over, unless its group becomes exactly like everyone" {
 }
 
 test "choices that are off the list are warned of, cleared and put back with the rest" {
-  tab = open(write_ins)
+  tab = open_served(write_ins)
   choose(tab, "Young · Maple")
   expect after_box(tab) == []
   tab.paste(css("h1"), tight)
@@ -175,7 +164,7 @@ test "choices that are off the list are warned of, cleared and put back with the
 }
 
 test "a corrected name that changes what Other is moves no choice to another answer" {
-  tab = open(write_ins)
+  tab = open_served(write_ins)
   tab.click(box("Flavor"))
   for name in ["Other", "Young · Cocoa"] { choose(tab, name) }
   had = listed(tab)
@@ -187,7 +176,7 @@ test "a corrected name that changes what Other is moves no choice to another ans
 
 test "a ticked box shows as clear while a corrected name disables it" {
   counts = "Age / Flavor,Glazed,Other,Plain\nYoung,50,48,2"
-  tab = open(counts)
+  tab = open_served(counts)
   tab.click(box("Flavor"))
   serve(tab, counts.replace("Other", "Jam"))
   expect tab.is_disabled(box("Flavor")) and not tab.is_checked(box("Flavor"))
@@ -197,7 +186,7 @@ test "a ticked box shows as clear while a corrected name disables it" {
 }
 
 test "a tab that hasn't heard of a ticked box makes the trade that it showed" {
-  tab = open(write_ins)
+  tab = open_served(write_ins)
   clear = tab.stored(:local, "order")
   tab.click(box("Flavor"))
   ticked = tab.stored(:local, "order")

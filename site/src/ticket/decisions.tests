@@ -1,5 +1,5 @@
 import test_tabs { BrowserTab, css, open_tab }
-import ../reading_back { choose, label, open_saved, serve, sprinkles }
+import ../reading_back { choose, label, open_saved, open_served, serve, sprinkles }
 import ../samples { MediumPoll, picked }
 
 with test_tabs
@@ -46,8 +46,7 @@ test "a later chain goes round an earlier choice" {
 }
 
 test "a chain that has to reverse an earlier choice says so" {
-  tab = open_tab("/")
-  serve(tab, ",Yes,No\nAll,104,896")
+  tab = open_served(",Yes,No\nAll,104,896")
   choose(tab, "Yes")
   expect sprinkles(tab, 1, 2) == [[11, 89]]
   tab.click(label("No"))
@@ -60,8 +59,7 @@ test "a chain that has to reverse an earlier choice says so" {
 }
 
 test "so does one that rounds her own figure back, and the button counts several" {
-  tab = open_tab("/")
-  serve(tab, ",A,B,C\nX,1,1,1")
+  tab = open_served(",A,B,C\nX,1,1,1")
   for name in ["A", "X · C"] { choose(tab, name) }
   named: List<Text> = [
     "This would reverse your choice for A.",
@@ -74,8 +72,7 @@ test "so does one that rounds her own figure back, and the button counts several
 }
 
 test "a tie is called a tie" {
-  tab = open_tab("/")
-  serve(tab, ",A,B,C\nX,1,1,1")
+  tab = open_served(",A,B,C\nX,1,1,1")
   tab.hover(label("X · B"))
   expect tab.texts(css(".price")) == ["It's a tie: the table would be just as close to the truth."]
 }
@@ -185,8 +182,7 @@ test "the choices outlast a paste with other line endings, or a name that's corr
 }
 
 test "a row and a column with the same answer are told apart by their questions" {
-  tab = open_tab("/")
-  serve(tab, "Member / Likes jam,Yes,No\nYes,10,20\nNo,5,6")
+  tab = open_served("Member / Likes jam,Yes,No\nYes,10,20\nNo,5,6")
   for seat in ["#seat-0-1", "#seat-1-0"] {
     tab.click(css(seat))
     tab.click("Make this trade")

@@ -1,15 +1,15 @@
 // Looking at a group's shares, and trading among them.
 import test_tabs { BrowserTab, css, open_blank_tab, open_tab }
 import ../examples { Example }
-import ../reading_back { choose, choose_entry, entry, open_groups, serve, sprinkles, table_lines }
+import ../reading_back {
+  choose, choose_entry, entry, listed, open_groups, serve, sprinkles, table_lines,
+}
 
 with test_tabs
 
 fn said(tab: BrowserTab) -> List<Text> {
   tab.texts(css("aside :is(h2, .share, .verdict, h3, .change, .price, .caution)"))
 }
-
-fn listed(tab: BrowserTab) -> List<Text> { tab.texts(css(".choices li")) }
 
 test "a share shows its people, its true value and its one trade, and nothing on the counter" {
   tab = open_groups()

@@ -1,5 +1,5 @@
 import test_tabs { css, open_tab }
-import ../reading_back { label, serve }
+import ../reading_back { label, open_served }
 
 with test_tabs
 
@@ -51,8 +51,7 @@ test "the ruler puts 26.75 three quarters of the way from 26 to 27" {
 }
 
 test "the receipt marks a sum that's too small, as well as one that's too large" {
-  tab = open_tab("/")
-  serve(tab, "1,1,1\n1,1,1")
+  tab = open_served("1,1,1\n1,1,1")
   expect tab.texts(css("dd.ordinary b")) == ["102", "100", "99", "5"]
   expect tab.texts(css("dd.wrong b")) == ["102", "99", "5"]
 }
