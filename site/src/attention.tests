@@ -2,7 +2,8 @@
 import test_tabs { BrowserTab, css, wait }
 import ./poll { Cell }
 import ./reading_back { label, open_saved, sprinkles }
-import ./samples { MediumPoll, picked, traded }
+import ./samples { MediumPoll, as_choices, drawn_figure, drawn_figures, traded }
+import ./saved_forms { SavedForm }
 import ./sharing { Sharing }
 import ./words
 
@@ -23,20 +24,21 @@ fn expect_served(tab: BrowserTab, served: Sharing) {
 
 test "regrouping and pointing move no sprinkle, and save nothing" (
   drawn: MediumPoll,
-  picks: [u8; 2],
+  draws: [u8; 2],
+  form: SavedForm,
   looks: Looks,
 ) {
   poll = drawn.poll()
-  made = picks.map(pick => picked(poll, pick))
+  made = drawn_figures(poll, draws)
   served = traded(Sharing(poll), made).sharing
-  tab = open_saved(poll, made)
+  tab = open_saved(poll, as_choices(made), form: form)
   saved = tab.stored(:local, "order")
   for look in looks + [:by_column, :long_wait] {
     match look {
       :by_row => tab.click(css(".grouping button", text: "Row"))
       :by_column => tab.click(css(".grouping button", text: "Column"))
-      :point(pick) => tab.hover(label(words.name(poll, picked(poll, pick))))
-      :hold(pick) => tab.click(label(words.name(poll, picked(poll, pick))))
+      :point(draw) => tab.hover(label(words.name(poll, drawn_figure(poll, draw))))
+      :hold(draw) => tab.click(label(words.name(poll, drawn_figure(poll, draw))))
       :arrow_key => tab.press_in(label("Everyone"), "right")
       :escape => tab.press("escape")
       :short_wait => wait(700ms)

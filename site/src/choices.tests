@@ -1,7 +1,8 @@
 import ./groups/model as line_model
 import ./model { Rank }
 import ./samples {
-  MediumPoll, SmallPoll, Spread, figures_of, picked, picked_choice, poll_of, scattered, traded,
+  MediumPoll, SmallPoll, Spread, drawn_choice, drawn_figures, figures_of, poll_of, scattered,
+  traded,
 }
 
 test "choices that aren't in the poll, or have no other rounding, are skipped" {
@@ -28,14 +29,14 @@ fn rank_of_choice(now: Chosen, figure: Figure) -> Rank? {
   rank(figures_of(before), figures_of(after), kept, after.distance() - before.distance())
 }
 
-type Picks = List<u8> where it.size <= 12
+type Draws = List<u8> where it.size <= 12
 
 test "after any choices, the next spares as many as any honest table can" (
   small: SmallPoll,
-  picks: Picks,
+  draws: Draws,
 ) {
   poll = small.poll()
-  now = traded(Sharing(poll), picks.map(pick => picked(poll, pick)))
+  now = traded(Sharing(poll), drawn_figures(poll, draws))
   (before, kept) = (figures_of(now.sharing), places(now.sharing, now.kept))
   tables = model.honest_tables(poll.counts)
   for at, figure in poll.figures() {
@@ -50,10 +51,10 @@ test "after any choices, the next spares as many as any honest table can" (
 
 test "and so it does in a larger poll, with a short chain that stays close" (
   drawn: MediumPoll,
-  picks: List<u8>,
+  draws: List<u8>,
 ) {
   poll = drawn.poll()
-  now = traded(Sharing(poll), picks.map(pick => picked(poll, pick)))
+  now = traded(Sharing(poll), drawn_figures(poll, draws))
   (before, kept) = (figures_of(now.sharing), places(now.sharing, now.kept))
   for at, figure in poll.figures() {
     expect rank_of_choice(now, figure) == model.best_change(poll.counts, before, at, kept)
@@ -62,10 +63,10 @@ test "and so it does in a larger poll, with a short chain that stays close" (
 
 test "the list has each choice that has stood ever since she last made it" (
   drawn: MediumPoll,
-  picks: Picks,
+  draws: Draws,
 ) {
   closest = Sharing(drawn.poll())
-  made = picks.map(pick => picked(closest.poll, pick))
+  made = drawn_figures(closest.poll, draws)
   tables = List.filled_by(made.size + 1, count => traded(closest, made[..count]).sharing)
   var standing = List<Figure>()
   for at, figure in made {
@@ -119,10 +120,10 @@ fn modeled(poll: Poll, group: Group, made: [Choice]) -> line_model.Line? {
 
 test "choices of both kinds make one list, and each group has just its own trades" (
   small: SmallPoll,
-  picks: List<u8>,
+  draws: List<u8>,
 ) {
   poll = small.poll()
-  made = picks.map(pick => picked_choice(poll, pick))
+  made = draws.map(draw => drawn_choice(poll, draw))
   closest = Sharing(poll)
   var listed = List<Choice>(), wishes = List<Wish>(), chosen = replay(closest, [])
   for at, choice in made {
@@ -145,10 +146,10 @@ test "choices of both kinds make one list, and each group has just its own trade
 
 test "choices that are given their numbers make the same trades as they did without" (
   drawn: MediumPoll,
-  picks: List<u8>,
+  draws: List<u8>,
 ) {
   closest = Sharing(drawn.poll())
-  made = picks.map(pick => picked(closest.poll, pick))
+  made = drawn_figures(closest.poll, draws)
   var plain = Chosen { sharing: closest, kept: [] }
   for figure in made { plain = plain.after(figure) }
   expect traded(closest, made) == plain

@@ -3,7 +3,7 @@ import random
 import ./choices { Chosen }
 import ./order { Order }
 import ./poll { Poll }
-import ./samples { picked_choice, with_tails }
+import ./samples { drawn_choice, with_tails }
 import ./sharing { Sharing }
 import ./trades
 import ./words
@@ -49,7 +49,7 @@ fn Shown.wish(self, choice: Choice) -> Wish? {
 fn Shown.pick(self, choice: Choice) -> Pick? { Pick.of(@gathered, try @wish(choice)) }
 
 fn Shown.all_choices(self) -> List<Choice> {
-  List.filled_by(3 * @gathered.poll.figures().size, at => picked_choice(@gathered.poll, u8(at)))
+  List.filled_by(3 * @gathered.poll.figures().size, at => drawn_choice(@gathered.poll, u8(at)))
 }
 
 // A choice of hers is only off the list if it isn't shown, or can't be had along with the list.

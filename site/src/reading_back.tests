@@ -1,10 +1,10 @@
 // Reads what the page has drawn, for page tests to compare with their own answers.
 import csv
-import json
 import test_tabs { BoundingBox, BrowserTab, css, open_blank_tab, open_tab }
 import extra/data_table/clipboard_text
-import ./paste/writing { Style, entries_of }
-import ./poll { Figure, Poll }
+import ./choice { Choice }
+import ./poll { Poll }
+import ./saved_forms { SavedForm }
 
 pub fn serve(tab: BrowserTab, counts: Str) {
   tab.click("Paste your counts")
@@ -52,15 +52,11 @@ pub fn listed(tab: BrowserTab) -> List<Text> {
 
 pub fn box(question: Str) -> Text { "Gather small answers in {question}" }
 
-// Opens the page as someone would find it who had served this poll and made these choices.
-pub fn open_saved(poll: Poll, choices: List<Figure>) -> BrowserTab {
-  open_with_choices(poll, json.encode(choices))
-}
-
-pub fn open_with_choices(poll: Poll, choices: Str) -> BrowserTab {
+// Opens the page as someone would find it who had served this poll and made these choices, on
+// today's page or on the oldest.
+pub fn open_saved(poll: Poll, choices: [Choice] = [], form: SavedForm = :todays) -> BrowserTab {
   tab = open_tab("/")
-  text = json.encode(Style.tabs.write(entries_of(poll)))
-  tab.store(:local, "order", "\{\"text\":{text},\"choices\":{choices}}")
+  tab.store(:local, "order", form.write(poll, choices))
   tab.set_frame_rate(4)
   tab
 }

@@ -74,21 +74,27 @@ pub fn figures_of(sharing: Sharing) -> List<Int> {
   sharing.poll.figures().map(figure => sharing.sprinkles(figure))
 }
 
-pub fn picked(poll: Poll, pick: u8) -> Figure {
+pub fn drawn_figure(poll: Poll, draw: u8) -> Figure {
   figures = poll.figures()
-  figures[Int(pick) % figures.size]
+  figures[Int(draw) % figures.size]
 }
+
+pub fn drawn_figures(poll: Poll, draws: [u8]) -> List<Figure> {
+  draws.map(draw => drawn_figure(poll, draw))
+}
+
+pub fn as_choices(figures: [Figure]) -> List<Choice> { figures.map(it => Choice.figure(it)) }
 
 // The counter after she has chosen each of these figures in turn.
 pub fn traded(closest: Sharing, figures: [Figure]) -> Chosen {
-  choices.replay(closest, choices.numbered(closest, figures.map(figure => Choice.figure(figure))))
+  choices.replay(closest, choices.numbered(closest, as_choices(figures)))
 }
 
 // A figure on the counter, or a cell's share of its row or of its column.
-pub fn picked_choice(poll: Poll, pick: u8) -> Choice {
+pub fn drawn_choice(poll: Poll, draw: u8) -> Choice {
   cells = poll.cells()
-  cell = cells[Int(pick / 3) % cells.size]
-  match pick % 3 {
+  cell = cells[Int(draw / 3) % cells.size]
+  match draw % 3 {
     0 => :share(Share {
       group: Group { grouping: :by_rows, answer: cell.row },
       answer: cell.column,
@@ -97,6 +103,6 @@ pub fn picked_choice(poll: Poll, pick: u8) -> Choice {
       group: Group { grouping: :by_columns, answer: cell.column },
       answer: cell.row,
     })
-    else => :figure(picked(poll, pick / 3))
+    else => :figure(drawn_figure(poll, draw / 3))
   }
 }

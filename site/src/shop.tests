@@ -2,7 +2,8 @@
 import test_tabs { css }
 import ./paste/writing { Style, entries_of }
 import ./reading_back { open_saved }
-import ./samples { SmallPoll, picked }
+import ./samples { SmallPoll, as_choices, drawn_figures }
+import ./saved_forms { SavedForm }
 
 with test_tabs
 
@@ -10,12 +11,13 @@ type Revision = untouched | title | corner | row_name | column_name | count | sw
 
 test "the same answers and counts keep their figures, and no choice is lost without a warning" (
   small: SmallPoll,
-  picks: [u8; 2],
+  draws: [u8; 2],
+  form: SavedForm,
   revision: Revision,
   style: Style,
 ) {
   poll = small.poll()
-  tab = open_saved(poll, picks.map(pick => picked(poll, pick)))
+  tab = open_saved(poll, as_choices(drawn_figures(poll, draws)), form: form)
   (figures, listed) = (tab.texts(css(".entry")), tab.count(css(".choices li")))
   var lines = entries_of(poll), above = ""
   match revision {

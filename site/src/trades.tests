@@ -37,18 +37,18 @@ test "an empty cell and a whole percentage have no alternative" {
 }
 
 // Makes some choices first, so that the sharing isn't always a closest one.
-fn after_choices(small: SmallPoll, picks: [u8]) -> Sharing {
+fn after_choices(small: SmallPoll, draws: [u8]) -> Sharing {
   var sharing = Sharing(small.poll())
   figures = sharing.poll.figures()
-  for pick in picks { _ = sharing.switch(figures[Int(pick) % figures.size], []) }
+  for draw in draws { _ = sharing.switch(figures[Int(draw) % figures.size], []) }
   sharing
 }
 
 test "a chain changes the fewest figures, and then stays closest" (
   small: SmallPoll,
-  picks: [u8; 2],
+  draws: [u8; 2],
 ) {
-  sharing = after_choices(small, picks)
+  sharing = after_choices(small, draws)
   now = figures_of(sharing)
   tables = model.honest_tables(sharing.poll.counts)
   for at, figure in sharing.poll.figures() {
@@ -61,10 +61,10 @@ test "a chain changes the fewest figures, and then stays closest" (
   }
 }
 
-test "a chain leaves an earlier choice alone whenever it can" (small: SmallPoll, pick: u8) {
-  sharing = after_choices(small, [pick])
+test "a chain leaves an earlier choice alone whenever it can" (small: SmallPoll, draw: u8) {
+  sharing = after_choices(small, [draw])
   (figures, now) = (sharing.poll.figures(), figures_of(sharing))
-  kept = Int(pick) % figures.size
+  kept = Int(draw) % figures.size
   tables =
     model.honest_tables(sharing.poll.counts).filter(table => table.figures[kept] == now[kept])
   for at, figure in figures {
@@ -88,8 +88,8 @@ fn expect_trades_work(sharing: Sharing, figure: Figure) -> Int {
   found.trades.size
 }
 
-test "making the trades, one by one, gives the new table" (small: SmallPoll, picks: [u8; 2]) {
-  sharing = after_choices(small, picks)
+test "making the trades, one by one, gives the new table" (small: SmallPoll, draws: [u8; 2]) {
+  sharing = after_choices(small, draws)
   for figure in sharing.poll.figures() { _ = expect_trades_work(sharing, figure) }
 }
 

@@ -7,8 +7,8 @@ data Drawn { title: u8, answers: [u8; 3] }
 
 fn Drawn.question(self) -> Question {
   var names = List<Text>()
-  for pick in @answers {
-    answer = answers[Int(pick) % answers.size]
+  for draw in @answers {
+    answer = answers[Int(draw) % answers.size]
     if not names.has(answer) { names.push(answer) }
   }
 

@@ -4,6 +4,7 @@ import test_tabs { BrowserTab, css, open_tab }
 import ../poll { Count, Poll, max_count }
 import ../reading_back { box, entry, handed_lines, open_saved, table_lines }
 import ../samples { poll_of, with_tails }
+import ../saved_forms { SavedForm }
 
 with test_tabs
 
@@ -52,7 +53,7 @@ test "whatever she does, everybody is counted once, and a box can be changed bac
   set_time_limit(120s)
   seed = each(0..5)
   pasted = with_tails(seed)
-  tabs = [open_saved(pasted, []), open_tab("/")]
+  tabs = [open_saved(pasted, form: SavedForm.all[seed % 2]), open_tab("/")]
   var rng = random.new(seed)
   for _ in 0..14 {
     tab = tabs[rng.below(2)]
@@ -92,7 +93,7 @@ test "the largest poll is gathered both ways, though Other has hundreds of billi
     )
   }))
 
-  tab = open_saved(pasted, [])
+  tab = open_saved(pasted)
   for question in ["Row", "Column"] { tab.click(box(question)) }
   expect table_lines(tab) == ["R4: <1% 6% 6%", "Other: 6% 88% 94%", "Total: 6% 94% 100%"]
   expect handed_lines(tab).size == 7

@@ -1,6 +1,7 @@
 import test_tabs { css, open_tab, wait }
 import ../reading_back { label, marked, name_near, open_saved, point, position }
-import ../samples { SmallPoll, picked }
+import ../samples { SmallPoll, as_choices, drawn_figures }
+import ../saved_forms { SavedForm }
 import ../words
 
 with test_tabs
@@ -20,10 +21,11 @@ test "pointing at anything marks every figure that was rounded up" {
 
 test "after any choices, the marks are on the numbers that are above the truth" (
   small: SmallPoll,
-  picks: [u8; 2],
+  draws: [u8; 2],
+  form: SavedForm,
 ) {
   poll = small.poll()
-  tab = open_saved(poll, picks.map(pick => picked(poll, pick)))
+  tab = open_saved(poll, as_choices(drawn_figures(poll, draws)), form: form)
   tab.hover(label("Everyone"))
   numbers = tab.texts(css(".label .number")).map(text => text.replace("%", "").to_int() else 0)
   var above = List<Text>()

@@ -5,6 +5,7 @@ import extra/data_table/clipboard_text
 import ../poll { Poll }
 import ../reading_back { entry, open_saved, sprinkles }
 import ../samples { Spread, scattered }
+import ../saved_forms { SavedForm }
 
 with test_tabs
 
@@ -68,7 +69,7 @@ test "whatever she chooses, each line is honest, and everyone's is the counter's
   seed = each(0..10)
   var rng = random.new(seed), is_by_rows = true
   poll = scattered(1 + rng.below(4), 2 + rng.below(3), Spread.all[seed % 5], u16(seed))
-  tab = open_saved(poll, [])
+  tab = open_saved(poll, form: SavedForm.all[seed % 2])
   tab.click("Each group")
   for _ in 0..16 {
     (down, across) = if is_by_rows {
@@ -107,7 +108,7 @@ test "whatever she chooses, each line is honest, and everyone's is the counter's
 test "the largest table of groups is shown and copied in full, and has its trades" {
   set_time_limit(120s)
   poll = scattered(30, 30, :billions, 1)
-  tab = open_saved(poll, [])
+  tab = open_saved(poll)
   tab.click("Each group")
   tab.click(entry(29, 29))
   tab.click("Make this trade")

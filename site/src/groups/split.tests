@@ -14,21 +14,21 @@ test shares {
   [7]                  => [100]
 }
 
-fn expect_as_modeled(counts: [Int], picks: [u8]) {
+fn expect_as_modeled(counts: [Int], draws: [u8]) {
   var split = split_of(counts.map(count => People(count))), line = Line(counts.list())
   expect split.percents.map(it => Int(it)) == line.percents
   closest = split.distance()
-  for pick in picks {
-    at = Int(pick) % counts.size
+  for draw in draws {
+    at = Int(draw) % counts.size
     expect split.switch(at, line.kept.map(it => Answer(it))) == line.choose(at)
     expect split.percents.map(it => Int(it)) == line.percents
     expect split.distance() >= closest
   }
 }
 
-test "a line and its trades agree with a plain model" (drawn: MediumPoll, picks: List<u8>) {
+test "a line and its trades agree with a plain model" (drawn: MediumPoll, draws: List<u8>) {
   for row in drawn.poll().counts {
-    if row.sum() > 0 { expect_as_modeled(row.map(count => Int(count)), picks) }
+    if row.sum() > 0 { expect_as_modeled(row.map(count => Int(count)), draws) }
   }
 }
 

@@ -1,9 +1,11 @@
 import test_tabs { BrowserTab, css, open_tab }
 import ../examples { Example }
+import ../groups/groups { Group, Share }
 import ../reading_back {
-  choose, handed_lines, is_inside, open_groups, open_on_phone, open_with_choices, table_lines,
+  choose, handed_lines, is_inside, open_groups, open_on_phone, open_saved, table_lines,
 }
 import ../samples { poll_of }
+import ../saved_forms { SavedForm }
 
 with test_tabs
 
@@ -116,8 +118,8 @@ test "both tables tell a figure that's rounded to 0 from an empty one" {
 }
 
 test "a saved choice within a group is listed, shown and copied" {
-  saved = `[{"share":{"group":{"grouping":"by_rows","answer":1},"answer":0}}]`
-  tab = open_with_choices(poll_of([[10, 10, 10], [1, 3, 4]]), saved)
+  share = Share { group: Group { grouping: :by_rows, answer: 1 }, answer: 0 }
+  tab = open_saved(poll_of([[10, 10, 10], [1, 3, 4]]), [:share(share)], form: each(SavedForm.all))
   tab.click("Each group")
   expect tab.texts(css(".choices li")) == ["C1 is 13% of R2"]
   expect table_lines(tab)[1] == "R2*: 13% 37% 50% 100% 8"

@@ -1,7 +1,8 @@
 import test_tabs { BrowserTab, css }
 import ../poll { Poll }
 import ../reading_back { doughnut, handed_over, label, open_saved, open_served }
-import ../samples { MediumPoll, picked, scattered }
+import ../samples { MediumPoll, as_choices, drawn_figures, scattered }
+import ../saved_forms { SavedForm }
 import ../words
 
 with test_tabs
@@ -103,11 +104,12 @@ fn fit_to_print(poll: Poll, figures: [Text]) -> List<Text> {
 
 test "what's shown, copied and saved has the counter's figures, by name" (
   drawn: MediumPoll,
-  picks: [u8; 3],
+  draws: [u8; 3],
+  form: SavedForm,
   is_by_rows: Bool,
 ) {
   poll = drawn.poll()
-  tab = open_saved(poll, picks.map(pick => picked(poll, pick)))
+  tab = open_saved(poll, as_choices(drawn_figures(poll, draws)), form: form)
   tab.click(css(".grouping button", text: if is_by_rows { "Row" } else { "Column" }))
   table = as_printed(tab)
   expect table[0][0] == if is_by_rows { "Row / Column" } else { "Column / Row" }
@@ -119,7 +121,7 @@ test "the largest table is copied and saved in full" {
   poll = scattered(30, 30, :billions, 1)
   served = Sharing(poll)
   figures = poll.figures().map(it => "{words.name(poll, it)}: {served.sprinkles(it)}%")
-  expect read_out(as_printed(open_saved(poll, [])), true) == fit_to_print(poll, figures)
+  expect read_out(as_printed(open_saved(poll)), true) == fit_to_print(poll, figures)
 }
 
 test "awkward names are copied and saved as they are on the counter" {

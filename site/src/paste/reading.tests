@@ -139,8 +139,8 @@ const scraps: List<Text> = [
   "\t", "\n", ",", "|", "\"", " ", "-", "/", "0", "12", "Total", "All", "é",
 ]
 
-test "any jumble is read or refused, and never panics" (picks: List<u8>) {
-  text = picks.map(pick => scraps[Int(pick) % scraps.size]).join("")
+test "any jumble is read or refused, and never panics" (draws: List<u8>) {
+  text = draws.map(draw => scraps[Int(draw) % scraps.size]).join("")
   _ = read(text) catch problem { expect not problem.sentence().is_empty() }
 }
 

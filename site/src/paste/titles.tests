@@ -12,10 +12,10 @@ fn outcome(text: Str) -> Outcome {
 }
 
 const scraps: List<Text> = ["poll", "2026", " ", "  ", ",", ";", "|", ":", "#", "é", "\"best\""]
-type Picks = List<u8> where it.size <= 6
+type Draws = List<u8> where it.size <= 6
 
 // Returns a title that has anything in it but the table's own gap.
-fn title_of(picks: Picks, style: Style) -> Text {
+fn title_of(draws: Draws, style: Style) -> Text {
   gap: Str = match style {
     :spaces => " "
     :wide_gaps => "  "
@@ -23,8 +23,8 @@ fn title_of(picks: Picks, style: Style) -> Text {
   }
 
   var title = Text("")
-  for pick in picks {
-    longer = title + scraps[Int(pick) % scraps.size]
+  for draw in draws {
+    longer = title + scraps[Int(draw) % scraps.size]
     if not longer.contains(gap) and not longer.contains("\"\"") { title = longer }
   }
 
@@ -62,10 +62,10 @@ fn Variety.write(self, small: SmallPoll, style: Style) -> Text {
 test "a title changes nothing about how a table is read or refused, but for its note" (
   small: SmallPoll,
   variety: Variety,
-  picks: Picks,
+  draws: Draws,
 ) {
   (style, under) = (Style.all[each(0..Style.all.size)], each("\n", "\n\n", "\r\n \r\n"))
-  (title, table) = (title_of(picks, style), variety.write(small, style))
+  (title, table) = (title_of(draws, style), variety.write(small, style))
   note = Note {
     text: "“{title.words().list().join(" ")}” is taken for a title, and left out.",
     is_harmless: true,
@@ -81,10 +81,10 @@ test "a title changes nothing about how a table is read or refused, but for its 
   }
 }
 
-test "a line of names is never taken for a title" (small: SmallPoll, picks: Picks) {
+test "a line of names is never taken for a title" (small: SmallPoll, draws: Draws) {
   style = Style.all[each(0..Style.all.size)]
   var lines = entries_of(small.poll())
-  for edit line in lines[1..] { line[0] += title_of(picks, style).replace("\"", "") }
+  for edit line in lines[1..] { line[0] += title_of(draws, style).replace("\"", "") }
 
   // A bar or a semicolon in the first row doesn't say how the table is split.
   reading = read(style.write(lines))

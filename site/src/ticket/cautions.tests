@@ -1,10 +1,10 @@
 // She's never shown a button that reverses her choice without being told so.
-import json
 import random
 import test_tabs { BrowserTab, css }
 import ../paste/writing { Style, entries_of }
-import ../reading_back { entry, is_inside, label, open_on_phone, open_with_choices }
-import ../samples { picked_choice, scattered }
+import ../reading_back { entry, is_inside, label, open_on_phone, open_saved }
+import ../samples { drawn_choice, scattered }
+import ../saved_forms { SavedForm }
 
 with test_tabs
 
@@ -36,10 +36,10 @@ test "on a phone, the warning is in view with its button, wherever the ticket is
 }
 
 // So many choices are made that a chain can seldom go round them.
-fn open_crowded(seed: u16) -> BrowserTab {
+fn open_crowded(seed: u16, form: SavedForm) -> BrowserTab {
   poll = scattered(3, 3, :hundreds, seed)
-  choices = List.filled_by(48, at => picked_choice(poll, u8(at)))
-  tab = open_with_choices(poll, json.encode(choices))
+  choices = List.filled_by(48, at => drawn_choice(poll, u8(at)))
+  tab = open_saved(poll, choices, form: form)
   var lines = entries_of(poll)
   for edit line in lines[2..] { line[0] += " who lives outside the village".repeat(6) }
   reading_back.serve(tab, Style.tabs.write(lines))
@@ -49,7 +49,7 @@ fn open_crowded(seed: u16) -> BrowserTab {
 test "in any window, a button takes a choice off her list just when a warning was with it" {
   set_time_limit(120s)
   (seed, width, height) = each((u16(1), 390, 740), (2, 320, 568), (3, 740, 360), (4, 1366, 500))
-  tab = open_crowded(seed)
+  tab = open_crowded(seed, each(SavedForm.all))
   tab.resize(width, height)
   var rng = random.new(seed)
   for turn in 0..6 {

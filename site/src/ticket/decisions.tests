@@ -1,6 +1,7 @@
 import test_tabs { BrowserTab, css, open_tab }
 import ../reading_back { choose, label, open_saved, open_served, serve, sprinkles }
-import ../samples { MediumPoll, picked }
+import ../samples { MediumPoll, as_choices, drawn_figures }
+import ../saved_forms { SavedForm }
 
 with test_tabs
 
@@ -135,17 +136,18 @@ type Moves = List<Move> where it.size <= 5
 
 test "whatever was chosen before, the ticket's trades are the ones that are made" (
   drawn: MediumPoll,
-  picks: [u8; 4],
+  draws: [u8; 4],
+  form: SavedForm,
   moves: Moves,
 ) {
   poll = drawn.poll()
   names = poll.figures().map(figure => words.name(poll, figure))
-  tab = open_saved(poll, picks.map(pick => picked(poll, pick)))
+  tab = open_saved(poll, as_choices(drawn_figures(poll, draws)), form: form)
   var table = on_counter(tab, names), earlier = List<Map<Text, Text>>()
   for move in moves {
     match move {
-      :choose(pick) => {
-        name = names[Int(pick) % names.size]
+      :choose(draw) => {
+        name = names[Int(draw) % names.size]
         listed = tab.texts(css(".choices li")).map(line => Text(line.cut_text(" is ").0))
         tab.click(label(name))
         after = pencilled(tab, table)
