@@ -1,6 +1,8 @@
 import test_tabs { BrowserTab, css }
 import ../poll { Poll }
-import ../reading_back { doughnut, handed_over, label, open_saved, open_served }
+import ../reading_back {
+  doughnut, entry, handed_lines, handed_over, label, open_saved, open_served,
+}
 import ../samples { MediumPoll, as_choices, drawn_figures, scattered }
 import ../saved_forms { SavedForm }
 import ../words
@@ -164,4 +166,19 @@ test "pointing at an entry explains it on the ticket" {
   tab = open_served(drinks)
   tab.hover(css(".entry", text: "21%"))
   expect tab.texts(css("aside h2")) == ["Tea · Noon"]
+}
+
+test "the example in README.md runs as it's shown there" {
+  tab = open_served("Age / Flavor,Glazed,Jam,Cocoa\nYoung,14,22,9\nOld,25,8,13")
+  expect tab.texts(css("aside h2")) == ["91 people, 100 sprinkles"]
+  expect tab.texts(css("dd.ordinary b"))[0] == "99"
+  expect handed_lines(tab) == [
+    "Age / Flavor|Glazed|Jam|Cocoa|Total",
+    "Young|15%|24%|10%|49%",
+    "Old|28%|9%|14%|51%",
+    "Total|43%|33%|24%|100%",
+    source("everyone", "91 people"),
+  ]
+  tab.click("One by one")
+  expect tab.texts(entry(1, 0)) == ["27%"]
 }

@@ -75,3 +75,20 @@ test "a question with a slash in its name is printed whole" {
   expect printed[0] == "Flavor / Under/over 40|Under|Over|Total"
   expect printed.last() == "Other in Flavor: Maple, Lemon."
 }
+
+test "both notes follow the footnote, and the rows' comes first even when she groups by the columns" {
+  counts = "Town / Vote;Maybe;Yes;No;Unsure\nElm;1;2;0;0\nAsh;1;120;70;1\nOak;0;3;1;1"
+  tab = open_served(counts, ticked: ["Town", "Vote"])
+  for target in ["Vote", "Each group"] { tab.click(target) }
+  expect handed_lines(tab) == [
+    "Vote / Town|Ash|Other|Total|People",
+    "Yes|96%|4%|100%|125",
+    "No|99%|1%|100%|71",
+    "Other*|50%|50%|100%|4",
+    "Everyone|96%|4%|100%|200",
+    "Percentages of each group. 200 people answered. Figures are rounded down or up so that they add up.",
+    small_group_note,
+    "Other in Town: Elm, Oak.",
+    "Other in Vote: Maybe, Unsure.",
+  ]
+}

@@ -273,13 +273,12 @@ test "a short first line is refused with commas, and a whole one gets no note" {
   expect served("\tGlazed\tJam\nYoung\t10\t20\nOld\t5\t6") == small_poll([])
 }
 
+const row_names_note: Text = "Warning: The numbers in the first column are taken for the rows' names. If they're counts, put a column of names before them."
+
 test "a column of counts isn't taken for the rows' names unseen" {
-  note = Text(
-    "Warning: The numbers in the first column are taken for the rows' names. If they're counts, put a column of names before them."
-  )
   expect served("Glazed\tJam\tCocoa\n58\t82\t92\n75\t110\t62").said
-    == ["346 people, in 2 rows and 2 columns.", note]
-  expect served("Stars,Yes,No\n1,10,20\n2,5,6") == small_poll([note])
+    == ["346 people, in 2 rows and 2 columns.", row_names_note]
+  expect served("Stars,Yes,No\n1,10,20\n2,5,6") == small_poll([row_names_note])
   expect served(each("Age\tGlazed\tJam\n18-24\t10\t20\n25+\t5\t6", "10\t20\n5\t6"))
     == small_poll([])
 }
@@ -297,4 +296,21 @@ test "a heading or a footnote isn't taken for an answer unseen" {
     == [size, blank_row_note("Source: our readers")]
   expect served("{table}\nMid\t{each("0\t-", "-\t", "\t0")}").said == [size]
   expect served("Reader poll\t\t\n{table}") == small_poll([title_note("Reader poll")])
+}
+
+test "several doubts are told in order, and then the title and the total" {
+  expect served("Poll\nStars;Yes;No\n1;10;20;4\n2;5;6;5\n3;;;\nTotal;15;26;9").said == [
+    "50 people, in 3 rows and 3 columns.",
+    row_names_note,
+    short_line_note("Stars"),
+    blank_row_note("3"),
+    title_note("Poll"),
+    left_out("row", "Total"),
+  ]
+}
+
+test "under a title, it's the indent of the names that shows a blank corner" {
+  (names, title) = ("Glazed  Jam\nYoung  10  20\nOld  5  6", title_note("Reader poll"))
+  expect served("Reader poll\n\n{names}") == small_poll([lined_up_short_note("Glazed"), title])
+  expect served("Reader poll\n\n       {names}") == small_poll([title])
 }

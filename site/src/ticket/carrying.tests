@@ -224,3 +224,39 @@ test "what the page saved while a reversed choice could be in the way opens with
   expect listed(tab) == ["Jam is 48", "Glazed is 47"] and tab.is_checked(box("Flavor"))
   expect table_lines(tab)[1] == "Total: 47% 48% 5% 100%"
 }
+
+const towns = "Town / Vote,Yes\nElm,18\nAsh,473\nOak,18\nFir,473\nYew,18"
+
+// Fir's choice didn't carry over, and Undo has since taken Ash's back.
+const with_fir_left_off = `{"text":"Town / Vote,Yes\nElm,18\nAsh,473\nOak,18\nFir,473\nYew,18","choices":[],"picks":[{"subject":{"row":[3]},"percent":48,"boxes":{"rows":false,"columns":false},"reversed":[],"left_off":[{"rows":true,"columns":false}],"starts_run":false,"is_in_open_run":false}],"boxes":{"rows":true,"columns":false}}`
+
+fn expect_fir_left_off(tab: BrowserTab) {
+  expect tab.is_checked(box("Town")) and listed(tab) == []
+  expect table_lines(tab)[..3] == ["Ash: 47% 47%", "Fir: 47% 47%", "Other: 6% 6%"]
+  for _ in 0..2 {
+    tab.click(box("Town"))
+    expect listed(tab) == ["Fir is 48"]
+  }
+
+  expect table_lines(tab)[..3] == ["Ash: 47% 47%", "Fir: 48% 48%", "Other: 5% 5%"]
+}
+
+test "a choice that Undo has left off is still off when its poll is put back" {
+  tab = open_served(towns)
+  for name in ["Ash", "Fir"] { choose(tab, name) }
+  tab.click(box("Town"))
+  expect listed(tab) == ["Ash is 48"]
+  tab.click("Undo")
+  expect tab.stored(:local, "order") == with_fir_left_off
+  serve(tab, tight)
+  tab.reload()
+  tab.click("Put it back")
+  expect_fir_left_off(tab)
+}
+
+test "and when the page opens with it" {
+  tab = open_tab("/")
+  tab.store(:local, "order", with_fir_left_off)
+  tab.reload()
+  expect_fir_left_off(tab)
+}

@@ -220,3 +220,16 @@ test "the arrow keys keep a share clear of the ticket, and of the names beside a
     expect not share.overlaps(tab.bounding_box(css("tbody tr:last-child > :first-child")))
   }
 }
+
+test "rounding her own share back is warned of, and Undo brings her first number back" {
+  tab = open_groups("Age / Flavor,Glazed,Jam\nYoung,10,20\nOld,5,6")
+  tab.click("Flavor")
+  expect table_lines(tab)[1] == "Jam*: 77% 23% 100% 26"
+  choose_entry(tab, 1, 0)
+  tab.click(entry(1, 0))
+  expect tab.texts(css(".caution")) == ["This would reverse your choice for Young within Jam."]
+  tab.click("Make this trade")
+  expect listed(tab) == ["Young is 77% of Jam"]
+  tab.click("Undo")
+  expect listed(tab) == ["Young is 76% of Jam"] and table_lines(tab)[1] == "Jam*: 76% 24% 100% 26"
+}
