@@ -1,6 +1,7 @@
 // An editor may prefer another honest table to the closest one. Each of her choices is a figure or
 // a share to round the other way. Those on the counter are replayed apart from each group's.
 import ./choice { Choice, Wish }
+import ./granting { Tradable, grant }
 import ./groups/groups { Group, Share, Shares }
 import ./poll { Figure, Poll, Question }
 import ./sharing { Sharing }
@@ -52,7 +53,7 @@ pub spec fn replayed(closest: Sharing, wishes: [Wish]) -> Chosen {
   replayed(closest, wishes[..wishes.size - 1]).granting(last)
 }
 
-// The figure may have her number already. A wish that can't be granted changes nothing.
+// A wish changes nothing here unless it's about a figure that has another rounding.
 fn Chosen.granting(take self, wish: Wish) -> Chosen {
   claim result.sharing.poll == @sharing.poll
   claim result == self
@@ -79,19 +80,16 @@ fn Chosen.granting(take self, wish: Wish) -> Chosen {
 
   :figure(figure) = wish.choice else return self
   if not @sharing.poll.has(figure) or @sharing.rounded(figure) == :exactly { return self }
-  spared = @kept.filter(earlier => earlier != figure and not wish.reversed.has(:figure(earlier)))
-  if @sharing.sprinkles(figure) == wish.percent {
-    return Chosen { ..self, kept: spared + [figure] }
-  }
+  grant(self, wish, figure, other => :figure(other))
+}
 
-  offered = @after(figure)
-  if offered.sharing.sprinkles(figure) != wish.percent { return self }
-  if @kept.all(it => it == figure or offered.kept.has(it) == spared.has(it)) { return offered }
+Chosen is Tradable {
+  Place = Figure
 
-  // That isn't the chain that she agreed to, since a box has changed or a choice has been undone.
-  next = Chosen { ..self, kept: spared }.after(figure)
-  proof moves_by_one(@sharing, next.sharing, figure)
-  if wish.is_carried and not spared.all(it => next.kept.has(it)) { self } else { next }
+  fn number_at(self, figure: Figure) -> Int { @sharing.sprinkles(figure) }
+  fn kept_places(self) -> List<Figure> { @kept }
+  fn keeping(take self, take kept: List<Figure>) -> Chosen { Chosen { ..self, kept } }
+  fn traded_at(take self, figure: Figure) -> Chosen { @after(figure) }
 }
 
 // Choices come back from storage, so any that makes no sense for this poll is skipped.
@@ -107,6 +105,12 @@ fn Chosen.after(take self, figure: Figure) -> Chosen {
   claim result.sharing.poll == @sharing.poll
   claim every listed in result.kept { @kept.has(listed) or @sharing.poll.has(listed) }
 
+  // A figure has only one other rounding, whichever choices its chain goes round.
+  claim if @sharing.poll.has(figure) and @sharing.rounded(figure) != :exactly {
+    result.sharing.sprinkles(figure) - @sharing.sprinkles(figure)
+      == if @sharing.rounded(figure) == :up { -1 } else { 1 }
+  }
+
   // An earlier choice stays on her list for just as long as its figure hasn't moved.
   claim every earlier: Figure {
     if earlier != figure and @sharing.poll.has(earlier) {
@@ -116,10 +120,15 @@ fn Chosen.after(take self, figure: Figure) -> Chosen {
   }
 
   if not @sharing.poll.has(figure) { return self }
+  spec before = @sharing
   var sharing = @sharing, kept = @kept
   changed = sharing.switch(figure, kept)
   kept.retain(earlier => not changed.has(earlier))
-  if not changed.is_empty() { kept.push(figure) }
+  if not changed.is_empty() {
+    proof moves_by_one(before, sharing, figure)
+    kept.push(figure)
+  }
+
   Chosen { sharing, kept }
 }
 
@@ -160,7 +169,7 @@ spec fn replayed_in(group: Group, first: Shares, wishes: [Wish]) -> Shares {
   granting_in(group, replayed_in(group, first, wishes[..wishes.size - 1]), last)
 }
 
-// This does for a group's line what `granting` does for the counter.
+// A wish changes nothing here unless it's about one of this group's shares that has a trade.
 fn granting_in(group: Group, take line: Shares, wish: Wish) -> Shares {
   claim every answer in result.kept {
     wish.choice == :share(Share { group, answer })
@@ -177,17 +186,7 @@ fn granting_in(group: Group, take line: Shares, wish: Wish) -> Shares {
 
   :share(share) = wish.choice else return line
   if share.group != group or line.trade(share.answer) is none { return line }
-  at = share.answer
-  spared = line.kept.filter(answer => {
-    answer != at and not wish.reversed.has(:share(Share { group, answer }))
-  })
-
-  if line.split.percents[at] == wish.percent { return Shares { ..line, kept: spared + [at] } }
-  offered = line.after(at)
-  if offered.split.percents[at] != wish.percent { return line }
-  if line.kept.all(it => it == at or offered.kept.has(it) == spared.has(it)) { return offered }
-  next = Shares { ..line, kept: spared }.after(at)
-  if wish.is_carried and not spared.all(it => next.kept.has(it)) { line } else { next }
+  grant(line, wish, share.answer, answer => :share(Share { group, answer }))
 }
 
 // Makes the trades that the ticket offers for a choice, and returns the wish that will make them

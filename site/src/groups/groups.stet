@@ -1,6 +1,7 @@
 // A group is the people on one tray, and its shares are percentages of just those people.
 import json { Json }
 import ../bookkeeping { one_more_column, people_within }
+import ../granting { Tradable }
 import ../poll { Answer, Cell, Figure, Poll }
 import ../promises { totals_add_up }
 import ../sharing { Sharing }
@@ -175,6 +176,15 @@ pub fn Shares.after(take self, answer: Answer) -> Shares {
   trade = @trade(answer) else return self
   kept = @kept.filter(earlier => earlier != answer and earlier != trade.partner) + [answer]
   Shares { ..self, split: trade.after, kept }
+}
+
+pub Shares is Tradable {
+  Place = Answer
+
+  fn number_at(self, answer: Answer) -> Int { @split.percents[answer] }
+  fn kept_places(self) -> List<Answer> { @kept }
+  fn keeping(take self, take kept: List<Answer>) -> Shares { Shares { ..self, kept } }
+  fn traded_at(take self, answer: Answer) -> Shares { @after(answer) }
 }
 
 // With billions of people, these products are too large for an Int.
