@@ -1,4 +1,13 @@
-// Something that she can round the other way: a figure on the counter, or a share of a group.
+// One of her choices takes three forms on its way from a click to the table.
+//
+// - A `Choice` is what she rounds the other way: a figure or a share, by its place as it's shown.
+// - A `Wish` is a choice with her number. choices.stet replays wishes on the closest table, and
+//   those that get their numbers and keep them are her list.
+// - A `Pick` is a wish as it's saved (picks.stet). It goes by the pasted answers, since a box moves
+//   the places. carrying.stet turns her picks back into wishes, for whichever boxes are ticked.
+//
+// A pick's marks record what has happened to it, and carrying.stet goes by those to work out which
+// wishes there are, and the origin of each.
 import json { Json }
 import ./groups/groups { Share }
 import ./poll { Answer, Cell, Figure, Poll }
@@ -38,16 +47,13 @@ pub Choice is StandIn {
   }
 }
 
-// A choice with the number that she chose, and the earlier choices that she gave up for it. One
-// that `is_carried` was made with other boxes ticked, so she never agreed to what it would move
-// here. One that `is_retry` repeats an earlier wish, and keeps that one's place in her list.
-pub data Wish {
-  choice: Choice,
-  percent: Int,
-  reversed: List<Choice> = [],
-  is_carried: Bool = false,
-  is_retry: Bool = false,
-}
+// `reversed` has the other choices that may be given up for this one.
+pub data Wish { choice: Choice, percent: Int, reversed: List<Choice> = [], origin: Origin = :own }
+
+// A wish is her `own` if she made it with the boxes as they are now, and so agreed to its trades.
+// One that's `carried` over from other boxes may cost her no choice but those in `reversed`. Nor
+// may a `retry`, which repeats a wish from further up, and leaves it in its place in her list.
+pub type Origin = own | carried | retry
 
 test "a choice reads back, and a figure is saved as it always was" (choice: Choice) {
   expect json.try_decode<Choice>(json.encode(choice)) == choice

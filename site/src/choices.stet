@@ -3,27 +3,13 @@
 import ./choice { Choice, Wish }
 import ./granting { Tradable, grant }
 import ./groups/groups { Group, Share, Shares }
-import ./poll { Figure, Poll, Question }
+import ./poll { Figure }
 import ./sharing { Sharing }
 import ./trades { alternative }
 import ./turns { moves_by_one }
 
 // `kept` has the figures that are still as she chose them.
 pub data Chosen { sharing: Sharing, kept: List<Figure> }
-
-// A choice is a place in the table. It still means the same if a name has been corrected, but not
-// if an answer has moved to another place.
-pub fn carry_over(from: Poll, to: Poll) -> Bool {
-  from.counts == to.counts
-    and none_moved(from.rows, to.rows)
-    and none_moved(from.columns, to.columns)
-}
-
-fn none_moved(from: Question, to: Question) -> Bool {
-  to.answers.all(
-    name => not from.answers.has(name) or from.answers.find(name) == to.answers.find(name)
-  )
-}
 
 pub fn replay(closest: Sharing, wishes: [Wish]) -> Chosen {
   claim result.sharing.poll == closest.poll
@@ -73,7 +59,7 @@ fn Chosen.granting(take self, wish: Wish) -> Chosen {
 
   // Carrying a choice over never costs her another.
   claim every earlier in @kept {
-    if wish.is_carried {
+    if wish.origin != :own {
       result.kept.has(earlier) or wish.reversed.has(:figure(earlier))
     }
   }
@@ -179,7 +165,7 @@ fn granting_in(group: Group, take line: Shares, wish: Wish) -> Shares {
   }
 
   claim every earlier in line.kept {
-    if wish.is_carried {
+    if wish.origin != :own {
       result.kept.has(earlier) or wish.reversed.has(:share(Share { group, answer: earlier }))
     }
   }
@@ -192,9 +178,7 @@ fn granting_in(group: Group, take line: Shares, wish: Wish) -> Shares {
 // Makes the trades that the ticket offers for a choice, and returns the wish that will make them
 // again after `made`. That's none if there are no trades.
 pub fn Chosen.choose(edit self, choice: Choice, made: [Wish]) -> Wish? {
-  claim if result is some(wish) {
-    wish.choice == choice and not wish.is_carried and not wish.is_retry
-  }
+  claim if result is some(wish) { wish.choice == choice and wish.origin == :own }
 
   claim if choice is :figure(figure) and result is some(wish) {
     (old self).granting(wish) == (old self).after(figure)
@@ -254,7 +238,7 @@ pub fn numbered(closest: Sharing, choices: [Choice]) -> List<Wish> {
 pub fn standing(chosen: Chosen, wishes: [Wish]) -> List<Choice> {
   var made = List<Choice>()
   for wish in wishes {
-    if wish.is_retry { continue }
+    if wish.origin == :retry { continue }
     made.retain(earlier => earlier != wish.choice)
     made.push(wish.choice)
   }

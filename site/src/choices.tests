@@ -1,5 +1,7 @@
+import ./choice { Origin }
 import ./groups/model as line_model
 import ./model { Rank }
+import ./poll { Poll }
 import ./samples {
   MediumPoll, SmallPoll, Spread, drawn_choice, drawn_figures, figures_of, poll_of, scattered,
   traded,
@@ -167,9 +169,9 @@ fn thirds(is_share: Bool) -> (Sharing, List<Choice>) {
 }
 
 // Returns the three numbers, and the answers that are listed.
-fn granted(is_share: Bool, wanted: [(Int, Int)], is_carried: Bool) -> (List<Int>, List<Int>) {
+fn granted(is_share: Bool, wanted: [(Int, Int)], origin: Origin) -> (List<Int>, List<Int>) {
   (closest, all) = thirds(is_share)
-  wishes = wanted.map(((at, percent)) => Wish { choice: all[at], percent, is_carried })
+  wishes = wanted.map(((at, percent)) => Wish { choice: all[at], percent, origin })
   chosen = replay(closest, wishes)
   line = shares(chosen.sharing, first_row, wishes) else panic("the group has people")
   listed = standing(chosen, wishes).filter_map(choice => all.find(choice))
@@ -177,14 +179,14 @@ fn granted(is_share: Bool, wanted: [(Int, Int)], is_carried: Bool) -> (List<Int>
 }
 
 test "a wish is listed if its figure has her number already, and not if it never could" {
-  (is_share, is_carried) = (each(true, false), each(true, false))
-  expect granted(is_share, [(0, 34), (1, 33), (2, 35)], is_carried) == ([34, 33, 33], [0, 1])
+  (is_share, origin) = (each(true, false), each(Origin.own, :carried))
+  expect granted(is_share, [(0, 34), (1, 33), (2, 35)], origin) == ([34, 33, 33], [0, 1])
 }
 
 test "a wish that's carried over never reverses another" {
   is_share = each(true, false)
-  expect granted(is_share, [(1, 34), (2, 34)], true) == ([33, 34, 33], [1])
-  expect granted(is_share, [(1, 34), (2, 34)], false) == ([33, 33, 34], [2])
+  expect granted(is_share, [(1, 34), (2, 34)], :carried) == ([33, 34, 33], [1])
+  expect granted(is_share, [(1, 34), (2, 34)], :own) == ([33, 33, 34], [2])
 }
 
 test "a wish reverses just the choice that she gave up for it, though another would do as well" {

@@ -32,5 +32,5 @@ pub fn grant<T: Tradable>(
   // So try again, and go round only the choices that she didn't give up.
   next = now.keeping(spared).traded_at(place)
   still_kept = next.kept_places()
-  if wish.is_carried and not spared.all(other => still_kept.has(other)) { now } else { next }
+  if wish.origin != :own and not spared.all(other => still_kept.has(other)) { now } else { next }
 }

@@ -4,7 +4,7 @@ import json { Json }
 import ./choice { Choice }
 import ./examples { Example }
 import ./gathering { Boxes }
-import ./picks { Pick, Subject, with_other_runs_closed, with_trade }
+import ./picks { Pick, Subject, appended, with_marks_within, with_other_runs_closed }
 import ./trays { Grouping }
 
 pub data Earlier {
@@ -76,13 +76,7 @@ pub fn Order.with_box(take self, question: Grouping, is_ticked: Bool) -> Order {
   }
 
   boxes = @boxes.with_box(question, is_ticked)
-  picks = @picks.map(pick => Pick {
-    ..pick,
-    left_off: pick.left_off.filter(it => it.is_within(boxes)),
-    is_in_open_run: pick.is_in_open_run and pick.boxes.is_within(boxes),
-  })
-
-  Order { ..self, boxes, picks }
+  Order { ..self, boxes, picks: with_marks_within(@picks, boxes) }
 }
 
 spec fn as_chosen(picks: [Pick]) -> [Pick] {
@@ -99,10 +93,10 @@ pub fn Order.choose(edit self, pick: Pick) {
   require pick.left_off.is_empty()
   claim self == Order { ..old self, picks: @picks, earlier: none }
   claim as_chosen(@picks) == as_chosen(old @picks) + as_chosen([pick])
-  claim @picks == with_trade(old @picks, pick, pick.boxes.is_within(@boxes))
+  claim @picks == appended(old @picks, pick, pick.boxes.is_within(@boxes))
 
   @earlier = none
-  @picks = with_trade(@picks, pick, pick.boxes.is_within(@boxes))
+  @picks = appended(@picks, pick, pick.boxes.is_within(@boxes))
 }
 
 pub fn Order.close_other_runs(edit self, boxes: Boxes) {

@@ -67,6 +67,18 @@ pub fn Poll.has(self, figure: Figure) -> Bool {
   }
 }
 
+// It's still the same poll if a name has been corrected, but not if an answer has moved to another
+// place, since her choices go by places.
+pub fn Poll.is_same_poll(self, other: Poll) -> Bool {
+  @counts == other.counts and none_moved(@rows, other.rows) and none_moved(@columns, other.columns)
+}
+
+fn none_moved(from: Question, to: Question) -> Bool {
+  to.answers.all(
+    name => not from.answers.has(name) or from.answers.find(name) == to.answers.find(name)
+  )
+}
+
 pub fn Poll.total(self) -> Int { add_up(@counts) }
 
 pub fn Poll.people(self, figure: Figure) -> Int {

@@ -1,5 +1,6 @@
 // The poll that's being served, and how its sprinkles are shared.
 import storage
+import ./carrying
 import ./choice { Choice }
 import ./choices
 import ./examples { Example }
@@ -39,7 +40,7 @@ live numbered: List<Pick> = if @unnumbered.is_empty() {
 }
 
 live all_picks = @numbered + @order.value.picks
-pub live made = picks.wishes(@gathered, @all_picks)
+pub live made = carrying.wishes(@gathered, @all_picks)
 live chosen = choices.replay(@closest, @made)
 pub live sharing = @chosen.sharing
 pub live kept_figures = @chosen.kept
@@ -57,11 +58,11 @@ pub fn poll_in(text: Str) -> Poll {
 
 // She would lose those that are off the list too.
 pub fn would_lose_choices(next: Poll) -> Bool {
-  not @all_picks.is_empty() and not choices.carry_over(@served, next)
+  not @all_picks.is_empty() and not @served.is_same_poll(next)
 }
 
 pub fn serve(text: Str) {
-  @order.change(it => it.serve(text, choices.carry_over(poll_in(it.text), poll_in(text))))
+  @order.change(it => it.serve(text, poll_in(it.text).is_same_poll(poll_in(text))))
 }
 
 pub fn can_gather(question: Grouping) -> Bool {
@@ -77,7 +78,7 @@ pub fn set_box(question: Grouping, is_ticked: Bool) {
 pub fn choose(choice: Choice) {
   (seen, offered) = (@served, pick_for(choice))
   @order.read_again()
-  pick = (if choices.carry_over(seen, @served) { offered } else { pick_for(choice) }) else return
+  pick = (if seen.is_same_poll(@served) { offered } else { pick_for(choice) }) else return
   @order.change(it => it.choose(pick))
 }
 
@@ -90,13 +91,13 @@ pub fn undo_choice() {
   @order.read_again()
   subject = picks.subject_of(@gathered, @kept.last() else return)
   (from_earlier_page, shown, first) = (@numbered, @gathered, @closest)
-  waiting = picks.waiting(@gathered, @all_picks, @kept)
+  waiting = carrying.waiting(@gathered, @all_picks, @kept)
   @order.change(it => {
     it.undo_choice(subject, from_earlier_page)
     it.close_other_runs(shown.boxes)
 
     // Undo lets none of those back. If it hasn't cleared their way, a later trade still may.
-    if picks.lists_any(shown, first, it.picks, waiting) {
+    if carrying.lists_any(shown, first, it.picks, waiting) {
       for other in waiting { it.leave_off(other, shown.boxes) }
     }
   })

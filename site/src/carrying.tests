@@ -1,10 +1,11 @@
 // Choices through drawn sessions of trades, Undo and changes of box, without the page.
 import random
 import ./choices { Chosen }
+import ./gathering { Boxes }
 import ./order { Order }
-import ./poll { Poll }
+import ./poll { Cell, Poll }
 import ./samples { drawn_choice, with_tails }
-import ./sharing { Sharing }
+import ./trays { Grouping }
 import ./trades
 import ./words
 
@@ -78,7 +79,7 @@ test "a choice carries over with its number, and one that was reversed never com
     if rng.below(3) == 0 { boxes = all_boxes[rng.below(4)] }
     before = Shown(pasted, boxes, picks)
     choice = before.all_choices()[rng.below(before.all_choices().size)]
-    picks = with_trade(picks, before.pick(choice) else continue, true)
+    picks = appended(picks, before.pick(choice) else continue, true)
     after = Shown(pasted, boxes, picks)
 
     // She gets the trades that were offered, and gives up just the choices that those move.
@@ -109,7 +110,7 @@ test "all of her list that can be had together carries over to any other boxes" 
   var rng = random.new(seed), picks = List<Pick>(), shown = Shown(pasted, boxes, [])
   for _ in 0..24 {
     pick = shown.pick(shown.all_choices()[rng.below(shown.all_choices().size)]) else continue
-    picks = with_trade(picks, pick, true)
+    picks = appended(picks, pick, true)
     shown = Shown(pasted, boxes, picks)
   }
 
@@ -190,7 +191,7 @@ test "with Undo too, a choice is listed again when she changes the boxes back" {
 fn with_only(hers: [Made], shown: Shown) -> List<(Text, Int)> {
   afresh = hers.sorted_by(it => it.boxes != shown.gathered.boxes).filter_map(it => {
     choice = try shown.all_choices().first_where(other => shown.name(other) == it.choice.0)
-    Wish { choice, percent: it.choice.1, is_carried: true }
+    Wish { choice, percent: it.choice.1, origin: :carried }
   })
 
   fitted = choices.standing(choices.replay(Sharing(shown.gathered.poll), afresh), afresh)
