@@ -1,12 +1,10 @@
 // Turns her saved picks into the wishes to replay, for the boxes that are ticked now.
 import ./choice { Choice, Wish }
-import ./choices
 import ./gathering { Gathered }
 import ./groups/groups { Group }
 import ./picks {
   Pick, Subject, appended, choice_about, has_open_run, subject_of, with_other_runs_closed,
 }
-import ./sharing { Sharing }
 
 // A wish `stands` until she chooses its figure again, or gives it up for another. A retry never
 // does. That only matters while her picks are being gone through, so no other file sees it.
@@ -24,13 +22,6 @@ pub fn waiting(gathered: Gathered, picks: [Pick], listed: [Choice]) -> List<Subj
   entries_for(gathered, picks)
     .filter(entry => entry.stands and not listed.has(entry.wish.choice))
     .map(entry => subject_of(gathered, entry.wish.choice))
-}
-
-pub fn lists_any(gathered: Gathered, closest: Sharing, picks: [Pick], subjects: [Subject]) -> Bool {
-  if subjects.is_empty() { return false }
-  made = wishes(gathered, picks)
-  choices.standing(choices.replay(closest, made), made)
-    .any(choice => subjects.has(subject_of(gathered, choice)))
 }
 
 fn entries_for(gathered: Gathered, picks: [Pick]) -> List<Entry> {

@@ -6,6 +6,7 @@ import ./order { Order }
 import ./poll { Cell, Poll }
 import ./samples { drawn_choice, with_tails }
 import ./trays { Grouping }
+import ./sharing { Sharing }
 import ./trades
 import ./words
 
@@ -131,18 +132,12 @@ fn unreplaced(made: [Made]) -> List<Made> {
   left
 }
 
-// Returns the names of any choices that it brings back.
+// Presses Undo, and keeps `made` in step. Returns the names of any choices that it brings back.
 fn undo(edit order: Order, edit made: List<Made>, pasted: Poll) -> List<Text> {
   before = Shown(pasted, order.boxes, order.picks)
   listed = choices.standing(before.chosen, before.made)
   last = listed.last() else return []
-  blocked = waiting(before.gathered, order.picks, listed)
-  order.undo_choice(subject_of(before.gathered, last), [])
-  order.close_other_runs(before.gathered.boxes)
-  if lists_any(before.gathered, Sharing(before.gathered.poll), order.picks, blocked) {
-    for subject in blocked { order.leave_off(subject, before.gathered.boxes) }
-  }
-
+  order.undo(listed, before.gathered, Sharing(before.gathered.poll))
   had = unreplaced(made)
   at = made.find_last_where(it => it.choice.0 == before.name(last)) else panic("she made it")
   _ = made.remove(at)

@@ -3,9 +3,11 @@
 import json { Json }
 import ./choice { Choice }
 import ./examples { Example }
-import ./gathering { Boxes }
-import ./picks { Pick, Subject, appended, with_marks_within, with_other_runs_closed }
+import ./gathering { Boxes, Gathered }
+import ./picks { Pick, appended, as_chosen, with_marks_within }
+import ./sharing { Sharing }
 import ./trays { Grouping }
+import ./undo { undone }
 
 pub data Earlier {
   text: Text,
@@ -79,10 +81,6 @@ pub fn Order.with_box(take self, question: Grouping, is_ticked: Bool) -> Order {
   Order { ..self, boxes, picks: with_marks_within(@picks, boxes) }
 }
 
-spec fn as_chosen(picks: [Pick]) -> [Pick] {
-  picks.map(pick => Pick { ..pick, left_off: [], starts_run: false, is_in_open_run: false })
-}
-
 // All that's shown follows from the order, so this brings back every figure and choice.
 pub proof fn ticking_and_clearing_changes_nothing(order: Order, question: Grouping) {
   require not order.boxes.is_ticked(question)
@@ -99,35 +97,25 @@ pub fn Order.choose(edit self, pick: Pick) {
   @picks = appended(@picks, pick, pick.boxes.is_within(@boxes))
 }
 
-pub fn Order.close_other_runs(edit self, boxes: Boxes) {
-  claim self == Order { ..old self, picks: @picks } and as_chosen(@picks) == as_chosen(old @picks)
-
-  @picks = with_other_runs_closed(@picks, boxes)
-}
-
-// Takes back her last choice about `subject`. Any later ones have to keep their numbers, so
-// `choices` give way to `numbered`, which are the same choices with theirs.
-pub fn Order.undo_choice(edit self, subject: Subject, numbered: [Pick]) {
+// `choices` give way to `numbered`, which are the same choices with their numbers.
+pub fn Order.give_numbers(edit self, numbered: [Pick]) {
   require numbered.all(pick => pick.left_off.is_empty() and not pick.is_in_open_run)
+  claim self
+    == if (old @choices).is_empty() {
+      old self
+    } else {
+      Order { ..old self, choices: [], picks: numbered + old @picks }
+    }
 
-  spec all = if (old @choices).is_empty() { old @picks } else { numbered + old @picks }
-  claim if all.find_last_where(pick => pick.subject == subject) is some(at) {
-    self == Order { ..old self, choices: [], picks: all.without(at) }
-  } else {
-    self == old self
-  }
-
-  var picks = if @choices.is_empty() { @picks } else { numbered + @picks }
-  _ = picks.remove(picks.find_last_where(pick => pick.subject == subject) else return)
-  (@choices, @picks) = ([], picks)
+  if not @choices.is_empty() { (@choices, @picks) = ([], numbered + @picks) }
 }
 
-// Keeps her last choice about `subject` off the list with these boxes, even if Undo clears its way.
-pub fn Order.leave_off(edit self, subject: Subject, boxes: Boxes) {
-  claim self == Order { ..old self, picks: @picks } and as_chosen(@picks) == as_chosen(old @picks)
+// Another tab may have just cleared a box that's still ticked in `gathered`.
+pub fn Order.undo(edit self, listed: [Choice], gathered: Gathered, closest: Sharing) {
+  claim self == Order { ..old self, picks: @picks }
+  claim as_chosen(@picks) == as_chosen(undone(old @picks, listed, gathered, closest))
 
-  at = @picks.find_last_where(pick => pick.subject == subject) else return
-  if boxes.is_within(@boxes) { @picks[at].left_off.push(boxes) }
+  @picks = with_marks_within(undone(@picks, listed, gathered, closest), @boxes)
 }
 
 // Another tab may have cleared the choices already, and what it set aside then has to stay.

@@ -32,11 +32,18 @@ pub data Pick {
 
 pub Pick is Json
 
+// Her picks without their marks.
+pub spec fn as_chosen(picks: [Pick]) -> [Pick] {
+  picks.map(pick => Pick { ..pick, left_off: [], starts_run: false, is_in_open_run: false })
+}
+
 pub fn has_open_run(picks: [Pick], boxes: Boxes) -> Bool {
   picks.last() is some(last) and last.is_in_open_run and last.boxes == boxes
 }
 
 pub fn with_other_runs_closed(picks: [Pick], boxes: Boxes) -> List<Pick> {
+  claim as_chosen(result) == as_chosen(picks)
+
   picks.map(pick => Pick { ..pick, is_in_open_run: pick.is_in_open_run and pick.boxes == boxes })
 }
 

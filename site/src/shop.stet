@@ -89,17 +89,12 @@ fn pick_for(choice: Choice) -> Pick? {
 
 pub fn undo_choice() {
   @order.read_again()
-  subject = picks.subject_of(@gathered, @kept.last() else return)
-  (from_earlier_page, shown, first) = (@numbered, @gathered, @closest)
-  waiting = carrying.waiting(@gathered, @all_picks, @kept)
+  if @kept.is_empty() { return }
+  (with_numbers, listed, shown, first) = (@numbered, @kept, @gathered, @closest)
   @order.change(it => {
-    it.undo_choice(subject, from_earlier_page)
-    it.close_other_runs(shown.boxes)
-
-    // Undo lets none of those back. If it hasn't cleared their way, a later trade still may.
-    if carrying.lists_any(shown, first, it.picks, waiting) {
-      for other in waiting { it.leave_off(other, shown.boxes) }
-    }
+    // Later choices have to keep their numbers once an earlier one is gone.
+    it.give_numbers(with_numbers)
+    it.undo(listed, shown, first)
   })
 }
 
