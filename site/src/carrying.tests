@@ -22,6 +22,10 @@ fn Shown.new(pasted: Poll, boxes: Boxes, picks: [Pick]) -> Shown {
   shown
 }
 
+fn Shown.of(pasted: Poll, order: Order) -> Shown {
+  Shown(pasted, order.work.value.boxes, order.work.value.picks)
+}
+
 // The two questions' Others are told apart here whether or not both are shown.
 fn Shown.name(self, choice: Choice) -> Text {
   poll = @gathered.poll
@@ -134,7 +138,7 @@ fn unreplaced(made: [Made]) -> List<Made> {
 
 // Presses Undo, and keeps `made` in step. Returns the names of any choices that it brings back.
 fn undo(edit order: Order, edit made: List<Made>, pasted: Poll) -> List<Text> {
-  before = Shown(pasted, order.boxes, order.picks)
+  before = Shown.of(pasted, order)
   listed = choices.standing(before.chosen, before.made)
   last = listed.last() else return []
   order.undo(listed, before.gathered, Sharing(before.gathered.poll))
@@ -142,7 +146,7 @@ fn undo(edit order: Order, edit made: List<Made>, pasted: Poll) -> List<Text> {
   at = made.find_last_where(it => it.choice.0 == before.name(last)) else panic("she made it")
   _ = made.remove(at)
   back = unreplaced(made).filter(it => not had.has(it)).map(it => it.choice.0)
-  (after, rest) = (Shown(pasted, order.boxes, order.picks).listed, before.listed[..listed.size - 1])
+  (after, rest) = (Shown.of(pasted, order).listed, before.listed[..listed.size - 1])
   expect after.all(it => rest.has(it) or back.has(it.0))
   if back.is_empty() { expect after == rest }
   back
@@ -157,27 +161,32 @@ test "with Undo too, a choice is listed again when she changes the boxes back" {
     match rng.below(6) {
       0 | 1 => {
         question = Grouping.all[rng.below(2)]
-        order = order.with_box(question, not order.boxes.is_ticked(question))
+        order = order.with_box(question, not order.work.value.boxes.is_ticked(question))
       }
       2 => back += undo(edit order, edit made, pasted)
       else => {
-        before = Shown(pasted, order.boxes, order.picks)
+        before = Shown.of(pasted, order)
         choice = before.all_choices()[rng.below(before.all_choices().size)]
         order.choose(before.pick(choice) else continue)
-        after = Shown(pasted, order.boxes, order.picks)
+        after = Shown.of(pasted, order)
         gone = before.listed.filter(it => not after.listed.has(it)).map(it => it.0)
         new = (after.name(choice), after.number(choice))
-        made.push(Made { turn, choice: new, boxes: order.boxes, replaced: gone + [new.0] })
+        made.push(Made {
+          turn,
+          choice: new,
+          boxes: order.work.value.boxes,
+          replaced: gone + [new.0],
+        })
       }
     }
 
-    (hers, listed) = (unreplaced(made), Shown(pasted, order.boxes, order.picks).listed)
+    (hers, listed) = (unreplaced(made), Shown.of(pasted, order).listed)
     expect listed == hers.map(it => it.choice).filter(it => listed.has(it))
 
     // A choice that Undo has brought back may clash with later ones, and then some have to give
     // way.
     if not back.is_empty() { continue }
-    expect hers.all(it => it.boxes != order.boxes or listed.has(it.choice))
+    expect hers.all(it => it.boxes != order.work.value.boxes or listed.has(it.choice))
   }
 }
 
@@ -209,7 +218,8 @@ fn Shown.numbers(self) -> List<Int> { @all_choices().map(choice => @number(choic
 fn expect_none_in_the_way(shown: Shown, order: Order, hers: [Made]) {
   boxes = shown.gathered.boxes
   own = hers.filter(it => it.boxes == boxes)
-  if order.picks.any(it => it.left_off.has(boxes)) or with_only(own, shown).size < own.size {
+  if order.work.value.picks.any(it => it.left_off.has(boxes))
+      or with_only(own, shown).size < own.size {
     return
   }
 
@@ -221,15 +231,16 @@ test "once she changes a box, the list is as if she had never made the choices t
   seed = each(0..300)
   pasted = with_tails(seed)
   var rng = random.new(seed), order = Order(), made = List<Made>()
-  var shown = Shown(pasted, order.boxes, []), as_left = shown, has_only_ticked = true
+  var shown = Shown.of(pasted, order), as_left = shown, has_only_ticked = true
   for turn in 0..50 {
     before = copy shown
     match rng.below(6) {
       0 | 1 => {
         question = if rng.below(4) == 0 { Grouping.by_rows } else { Grouping.by_columns }
-        order = order.with_box(question, not order.boxes.is_ticked(question))
-        shown = Shown(pasted, order.boxes, order.picks)
-        has_only_ticked = has_only_ticked and as_left.gathered.boxes.is_within(order.boxes)
+        order = order.with_box(question, not order.work.value.boxes.is_ticked(question))
+        shown = Shown.of(pasted, order)
+        has_only_ticked =
+          has_only_ticked and as_left.gathered.boxes.is_within(order.work.value.boxes)
 
         // That ticking a box and clearing it again changes nothing outranks the rest.
         if has_only_ticked and shown.gathered.boxes == as_left.gathered.boxes {
@@ -243,14 +254,14 @@ test "once she changes a box, the list is as if she had never made the choices t
       2 => {
         if shown.listed.is_empty() { continue }
         _ = undo(edit order, edit made, pasted)
-        shown = Shown(pasted, order.boxes, order.picks)
+        shown = Shown.of(pasted, order)
       }
       else => {
         near = shown.crowded_choices(seed)
         choice = near[rng.below(near.size)]
         wish = shown.wish(choice) else continue
         order.choose(Pick.of(shown.gathered, wish))
-        shown = Shown(pasted, order.boxes, order.picks)
+        shown = Shown.of(pasted, order)
         gone = before.listed.filter(it => not shown.listed.has(it)).map(it => it.0)
         new = (shown.name(choice), shown.number(choice))
         made.push(Made { turn, choice: new, boxes: shown.gathered.boxes, replaced: gone + [new.0] })
@@ -259,7 +270,7 @@ test "once she changes a box, the list is as if she had never made the choices t
         var undone = copy order, left = copy made
         _ = undo(edit undone, edit left, pasted)
         expect shown.made == before.made + [wish]
-        expect wishes(shown.gathered, undone.picks) == before.made
+        expect wishes(shown.gathered, undone.work.value.picks) == before.made
       }
     }
 

@@ -224,8 +224,8 @@ fn wish_for(share: Share, line: Shares) -> Wish? {
   Wish { choice: :share(share), percent: trade.after.percents[share.answer], reversed }
 }
 
-// Finds the numbers of choices that were saved without them, by making their trades again.
-pub fn numbered(closest: Sharing, choices: [Choice]) -> List<Wish> {
+// Makes these choices in turn from the closest table, and returns the wishes of those with trades.
+pub fn choose_all(closest: Sharing, choices: [Choice]) -> List<Wish> {
   var chosen = Chosen { sharing: closest, kept: [] }, made = List<Wish>()
   for choice in choices {
     if chosen.choose(choice, made) is some(wish) { made.push(wish) }

@@ -100,7 +100,7 @@ test "a share that isn't in the poll, is whole, or has no rounding of its own is
     Choice.share(Share { group: Group { grouping: :by_rows, answer: row }, answer })
   })
 
-  wishes = numbered(closest, made)
+  wishes = choose_all(closest, made)
   expect standing(replay(closest, wishes), wishes) == made[5..]
 }
 

@@ -6,6 +6,7 @@ import ./reading_back { choose, label, open_served, serve, sprinkles }
 with test_tabs
 
 const small_poll = "Age,Glazed,Jam\nYoung,10,20\nOld,5,6"
+const small_order = Order { work: format.Flat(Work { text: small_poll }) }
 const closest: List<List<Int>> = [[24, 49], [12, 15]]
 
 fn with_a_choice() -> BrowserTab {
@@ -83,7 +84,7 @@ test "so does what it saved before there were shares, with each kind of figure s
   expect (tab.stored(:local, "order") else "").contains(choices)
 }
 
-test "choices that an earlier page saved are built on, and undone one at a time" {
+test "choices that an older page saved are built on, and undone one at a time" {
   tab = open_tab("/")
   text = `"Age,Glazed,Jam,Plain\nYoung,10,20,8\nOld,5,6,4"`
   share = `{"share":{"group":{"grouping":"by_rows","answer":0},"answer":0}}`
@@ -100,10 +101,25 @@ test "choices that an earlier page saved are built on, and undone one at a time"
   expect not tab.is_visible("Undo")
 }
 
+test "work that's set aside with both forms of choice is offered, and saved just as it was" {
+  tab = open_tab("/")
+  clear = `{"rows":false,"columns":false}`
+  pick = "\{\"subject\":\{\"column\":[1]},\"percent\":63,\"boxes\":{clear},\"reversed\":[],\"left_off\":[],\"starts_run\":true,\"is_in_open_run\":true}"
+  (oldest, picks) = each((`{"row":1}`, Text("")), ("", pick), (`{"row":1}`, pick))
+  work = "\{\"text\":{json.encode(Text(small_poll))},\"choices\":[{oldest}],\"picks\":[{picks}],\"boxes\":{clear}}"
+  tab.store(:local, "order", work)
+  serve(tab, "1,2")
+  expect tab.texts(css(".way-back p")) == ["You had a poll of 41 people, with your choices."]
+  expect tab.stored(:local, "order")
+    == "\{\"text\":\"1,2\",\"choices\":[],\"picks\":[],\"boxes\":{clear},\"earlier\":{work}}"
+  tab.click("Put it back")
+  expect tab.stored(:local, "order") == work
+}
+
 test "a tab that hasn't heard of a new poll makes its trade on that" {
   tab = open_tab("/")
   tab.click(label("Under 25 · Glazed"))
-  tab.store(:local, "order", json.encode(Order { text: small_poll }), is_heard: false)
+  tab.store(:local, "order", json.encode(small_order), is_heard: false)
   tab.click(css("aside .primary"))
   expect_her_choice(tab)
 }
@@ -144,7 +160,7 @@ const polls: List<Str> = [
 ]
 
 // What the page has shown of a poll: a table for each trade that Undo can take back, and its first.
-data Work { poll: Int, name: Text, tables: List<List<Text>> }
+data Seen { poll: Int, name: Text, tables: List<List<Text>> }
 
 fn shown(tab: BrowserTab, name: Str) -> List<Text> {
   tab.texts(css(".entry, .choices li")).map(line => line.replace(name, "#"))
@@ -156,45 +172,45 @@ test "whatever she does in two tabs, the offer gives just what she had before he
   set_time_limit(120s)
   var rng = random.new(each(0..8))
   tabs = [open_tab("/"), open_tab("/")]
-  tabs[0].store(:local, "order", json.encode(Order { text: small_poll }))
+  tabs[0].store(:local, "order", json.encode(small_order))
   tabs[1].reload()
-  var work = Work { poll: 0, name: "Young", tables: [shown(tabs[0], "Young")] }
-  var offer: Work? = none
+  var seen = Seen { poll: 0, name: "Young", tables: [shown(tabs[0], "Young")] }
+  var offer: Seen? = none
   for _ in 0..50 {
     tab = tabs[rng.below(2)]
     match Move.all[rng.below(Move.all.size)] {
       :serve => {
         (poll, name) = (rng.below(polls.size), Text(["Young", "Junior"][rng.below(2)]))
         serve(tab, polls[poll].replace("#", name))
-        if poll != work.poll {
-          offer = replace(edit work, Work { poll, name, tables: [shown(tab, name)] })
+        if poll != seen.poll {
+          offer = replace(edit seen, Seen { poll, name, tables: [shown(tab, name)] })
         }
 
-        work.name = name
+        seen.name = name
       }
       :trade => for _ in 0..=rng.below(3) {
         choose(tab, "Old · {["Glazed", "Jam"][rng.below(2)]}")
-        work.tables.push(shown(tab, work.name))
+        seen.tables.push(shown(tab, seen.name))
         offer = none
       }
-      :undo => if work.tables.size > 1 {
+      :undo => if seen.tables.size > 1 {
         tab.click("Undo")
-        _ = work.tables.pop()
+        _ = seen.tables.pop()
       }
-      :closest => if work.tables.size > 1 {
+      :closest => if seen.tables.size > 1 {
         tab.click("Back to the closest")
-        offer = work
-        work.tables.truncate(1)
+        offer = seen
+        seen.tables.truncate(1)
       }
       :put_back => if offer.take() is some(had) {
         tab.click("Put it back")
-        work = had
+        seen = had
       }
       :reload => tab.reload()
     }
 
     for either in tabs {
-      expect shown(either, work.name) == work.tables.last() and either.is_visible(label(work.name))
+      expect shown(either, seen.name) == seen.tables.last() and either.is_visible(label(seen.name))
       expect either.is_visible("Put it back") == (offer is not none)
     }
   }

@@ -87,7 +87,7 @@ pub fn as_choices(figures: [Figure]) -> List<Choice> { figures.map(it => Choice.
 
 // The counter after she has chosen each of these figures in turn.
 pub fn traded(closest: Sharing, figures: [Figure]) -> Chosen {
-  choices.replay(closest, choices.numbered(closest, as_choices(figures)))
+  choices.replay(closest, choices.choose_all(closest, as_choices(figures)))
 }
 
 // A figure on the counter, or a cell's share of its row or of its column.

@@ -24,7 +24,7 @@ pub fn SavedForm.write(self, poll: Poll, made: [Choice]) -> Text {
   order.serve(pasted(poll), false)
   if made.is_empty() { return json.encode(order) }
   gathered = Gathered(poll, Boxes {})
-  for wish in choices.numbered(Sharing(poll), made) { order.choose(Pick.of(gathered, wish)) }
+  for wish in choices.choose_all(Sharing(poll), made) { order.choose(Pick.of(gathered, wish)) }
   json.encode(order)
 }
 

@@ -12,12 +12,14 @@ import ./picks { Pick }
 import ./poll { Poll }
 import ./sharing { Sharing }
 import ./trays { Grouping }
+import ./unnumbered
 
 live order = storage.slot("order", Order())
 
-pub live text = @order.value.text
+live work = @order.value.work.value
+pub live text = @work.text
 pub live served = poll_in(@text)
-live ticked = @order.value.boxes
+live ticked = @work.boxes
 pub live gathered = Gathered(@served, @ticked)
 
 // This outlasts a ticked box, so that clearing the box needs no new search.
@@ -29,17 +31,16 @@ pub live closest = if @gathered.boxes == Boxes {} {
   Sharing(@gathered.poll)
 }
 
-// An earlier page had no boxes, and saved no numbers.
-live unnumbered = @order.value.choices
+// Choices in the oldest form are numbered once, and not again at each trade.
+live oldest = @work.unnumbered
 
-live numbered: List<Pick> = if @unnumbered.is_empty() {
+live numbered: List<Pick> = if @oldest.is_empty() {
   []
 } else {
-  as_pasted = Gathered(@served, Boxes {})
-  choices.numbered(@closest_as_pasted, @unnumbered).map(wish => Pick.of(as_pasted, wish))
+  unnumbered.as_picks(@closest_as_pasted, @oldest)
 }
 
-live all_picks = @numbered + @order.value.picks
+live all_picks = @numbered + @work.picks
 pub live made = carrying.wishes(@gathered, @all_picks)
 live chosen = choices.replay(@closest, @made)
 pub live sharing = @chosen.sharing
@@ -49,7 +50,7 @@ pub live kept = choices.standing(@chosen, @made)
 pub fn shares(group: Group) -> Shares? { choices.shares(@sharing, group, @made) }
 
 // What her last slip replaced, for as long as it can be put back.
-pub live earlier = @order.value.earlier
+pub live set_aside = @order.value.set_aside
 
 // Only text that can be read is ever saved, unless someone has changed the browser's storage.
 pub fn poll_in(text: Str) -> Poll {
@@ -62,7 +63,7 @@ pub fn would_lose_choices(next: Poll) -> Bool {
 }
 
 pub fn serve(text: Str) {
-  @order.change(it => it.serve(text, poll_in(it.text).is_same_poll(poll_in(text))))
+  @order.change(it => it.serve(text, poll_in(it.work.value.text).is_same_poll(poll_in(text))))
 }
 
 pub fn can_gather(question: Grouping) -> Bool {
@@ -92,7 +93,7 @@ pub fn undo_choice() {
   if @kept.is_empty() { return }
   (with_numbers, listed, shown, first) = (@numbered, @kept, @gathered, @closest)
   @order.change(it => {
-    // Later choices have to keep their numbers once an earlier one is gone.
+    // The choices that are left have to keep their numbers.
     it.give_numbers(with_numbers)
     it.undo(listed, shown, first)
   })

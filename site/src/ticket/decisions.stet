@@ -87,13 +87,12 @@ view Decision(choice: Choice) {
 
 // This heads the ticket whatever else it shows, since serving may leave the pointer on a doughnut.
 pub view WayBack() {
-  earlier = shop.earlier else return
-  people = words.people(shop.poll_in(earlier.text).total())
-  had_choices = not earlier.choices.is_empty() or not earlier.picks.is_empty()
+  work = shop.set_aside else return
+  people = words.people(shop.poll_in(work.text).total())
 
   <div class="way-back">
     <p class="hint">
-      "You had a poll of {people}{if had_choices { ", with your choices" } else { "" }}."
+      "You had a poll of {people}{if work.has_choices() { ", with your choices" } else { "" }}."
     </p>
     <button on.click={put_back()}>"Put it back"</button>
   </div>
