@@ -1,5 +1,6 @@
 // Which figure is being looked at. Pointing at one shows it for the moment, and a click holds it.
 import ./choice { Choice }
+import ./display
 import ./groups/groups { Share }
 import ./poll { Figure }
 import ./shop
@@ -39,6 +40,14 @@ task forget_old_poll {
   clear()
 }
 
+// What was being looked at in the table of groups is no longer there.
+task leave_old_groups {
+  restart on display.base, display.grouping
+
+  if @pointed is some(:in_groups(_)) { @pointed = none }
+  if @held is some(:in_groups(_)) { @held = none }
+}
+
 pub fn point_at(target: Target) { @pointed = target }
 
 pub fn leave(target: Target) {
@@ -47,11 +56,6 @@ pub fn leave(target: Target) {
 
 pub fn toggle_hold(target: Target) {
   @held = if @held == target { none } else { target }
-}
-
-pub fn leave_groups() {
-  if @pointed is some(:in_groups(_)) { @pointed = none }
-  if @held is some(:in_groups(_)) { @held = none }
 }
 
 pub fn clear() {

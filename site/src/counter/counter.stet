@@ -1,9 +1,11 @@
 // The picture of the poll: a fryer, and trays of doughnuts with their totals.
 import ../attention
+import ../display
 import ../shop
 import ../trays { Doughnut, Grouping }
 import ./flight { Pose, Scene }
 import ./fryer { Fryer }
+import ./frying
 import ./labels { Label }
 import ./marks { Marks }
 import ./pastry { Pastry }
@@ -23,7 +25,7 @@ task follow_window {
   }
 }
 
-live scene = Scene(shop.sharing.poll, @screen, fryer.progress)
+live scene = Scene(shop.sharing.poll, @screen, frying.progress)
 live stage = @scene.stage()
 live doughnuts = trays.doughnuts(shop.sharing)
 
@@ -36,7 +38,7 @@ pub view Counter() {
   <div class="scroller">
     <svg
       class="counter"
-      class.frying={fryer.is_frying}
+      class.frying={frying.is_frying}
       viewBox="0 0 {size.x} {size.y}"
       style.width="{100.0 * size.x / @screen.width}%"
       role="group"
@@ -50,7 +52,7 @@ pub view Counter() {
       for doughnut in @doughnuts {
         <Posed doughnut={doughnut} pose={@scene.pose(doughnut.cell)}/>
       }
-      if not fryer.is_frying { <Marks stage={@stage}/> }
+      if not frying.is_frying { <Marks stage={@stage}/> }
     </svg>
   </div>
 }
@@ -92,7 +94,7 @@ pub view GroupingButtons() {
     <span id="group-by">"Group by"</span>
     <div class="segmented" role="group" aria-labelledby="group-by">
       for grouping in Grouping.all {
-        <button aria-pressed={grouping == fryer.grouping} on.click={fryer.regroup(grouping)}>
+        <button aria-pressed={grouping == display.grouping} on.click={frying.regroup(grouping)}>
           {grouping.down(shop.sharing.poll).title}
         </button>
       }

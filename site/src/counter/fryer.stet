@@ -1,31 +1,6 @@
-// The fryer, seen from above and in front, and the state of the regrouping that goes through it.
-import ../trays { Grouping }
+// The fryer, seen from above and in front.
+import ./frying
 import ./stage { Screen }
-
-const regrouping_ms = 2600.0
-
-pub var grouping = Grouping.by_rows
-pub var progress = 0.0
-
-live goal = if @grouping == :by_rows { 0.0 } else { 1.0 }
-pub live is_frying = @progress != @goal
-
-pub fn regroup(wanted: Grouping) {
-  @grouping = wanted
-  if Window.matches_media("(prefers-reduced-motion: reduce)") { @progress = @goal }
-}
-
-task fry {
-  run while @is_frying
-
-  var last_frame = await Window.next_frame()
-  loop {
-    now = await Window.next_frame()
-    reach = (now - last_frame) / regrouping_ms
-    last_frame = now
-    @progress = @goal.clamp(@progress - reach, @progress + reach)
-  }
-}
 
 // It's drawn this high, and then scaled to its area.
 const height = 76.0
@@ -37,7 +12,7 @@ pub view Fryer(screen: Screen) {
 
   <g
     class="fryer"
-    class.hot={@is_frying}
+    class.hot={frying.is_frying}
     transform="translate({area.center().x} {area.y}) scale({scale})"
     aria-hidden="true"
   >

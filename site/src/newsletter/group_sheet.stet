@@ -2,14 +2,14 @@
 import extra/data_table/cells
 import ../attention { Target }
 import ../choice { Choice }
-import ../counter/fryer
+import ../display
 import ../shop
 import ./group_layout { Line, small_group_note }
 import ./layout { Version }
 import ./sheet { Name, Sheet }
 
-live lines = group_layout.lines(shop.sharing, shop.made, fryer.grouping)
-live width = fryer.grouping.across(shop.sharing.poll).answers.size
+live lines = group_layout.lines(shop.sharing, shop.made, display.grouping)
+live width = display.grouping.across(shop.sharing.poll).answers.size
 
 // Tab stops at only one figure, and the arrow keys reach the rest.
 var last_focused = cells.Cell { line: 0, column: 0 }
@@ -48,7 +48,7 @@ fn hear_click(event: PointerEvent, cell: cells.Cell, target: Target) {
 
 pub view GroupSheet(version: Version) {
   <Sheet
-    headings={group_layout.headings(shop.sharing.poll, fryer.grouping)}
+    headings={group_layout.headings(shop.sharing.poll, display.grouping)}
     names={@lines.map(line => Name { text: line.name, mark: line.mark() })}
   >
     view entry(at, place) {
@@ -80,7 +80,7 @@ table footnote(shown: Version) -> Str {
 
 view Entry(line: Line, cell: cells.Cell, version: Version) {
   place = cell.column
-  choice = line.choice(fryer.grouping, place)
+  choice = line.choice(display.grouping, place)
   target = Target.in_groups(choice)
 
   <button

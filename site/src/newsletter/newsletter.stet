@@ -7,7 +7,7 @@ import widgets/toasts
 import ../attention
 import ../audit { Audit, ordinary_percent }
 import ../choice { Wish }
-import ../counter/fryer
+import ../display
 import ../poll { Figure }
 import ../sharing { Sharing }
 import ../shop
@@ -19,17 +19,9 @@ import ./other_notes
 import ./printing { Base }
 import ./sheet { Name, Sheet }
 
-pub var base = Base.everyone
 var version = Version.honest
 
-// What was being looked at in the table of groups is no longer there.
-task leave_old_groups {
-  restart on @base, fryer.grouping
-
-  attention.leave_groups()
-}
-
-live lines = layout.lines(shop.sharing.poll, fryer.grouping)
+live lines = layout.lines(shop.sharing.poll, display.grouping)
 live notes = other_notes.of(shop.served, shop.gathered)
 
 // The totals that ordinary rounding gets wrong. The grand total is one if either set of subtotals
@@ -47,16 +39,20 @@ live wrong_totals = {
 pub view Newsletter() {
   <section
     class="case newsletter"
-    class.of-groups={@base == :each_group}
+    class.of-groups={display.base == :each_group}
     aria-labelledby="newsletter-title"
   >
     <header>
       <h2 id="newsletter-title">"For the newsletter"</h2>
       <div class="row">
-        <button on.click={copy_table(shop.sharing, shop.made, fryer.grouping, @base, @notes)}>
+        <button
+          on.click={copy_table(shop.sharing, shop.made, display.grouping, display.base, @notes)}
+        >
           <Icon name={icons.clipboard_copy}/>"Copy the honest table"
         </button>
-        <button on.click={download_table(shop.sharing, shop.made, fryer.grouping, @base, @notes)}>
+        <button
+          on.click={download_table(shop.sharing, shop.made, display.grouping, display.base, @notes)}
+        >
           <Icon name={icons.download}/>"Save it as CSV"
         </button>
       </div>
@@ -65,7 +61,9 @@ pub view Newsletter() {
       <span id="base">"Percentages of"</span>
       <div class="segmented" role="group" aria-labelledby="base">
         for item in Base.all {
-          <button aria-pressed={item == @base} on.click={@base = item}>{item.title}</button>
+          <button aria-pressed={item == display.base} on.click={display.set_base(item)}>
+            {item.title}
+          </button>
         }
       </div>
     </div>
@@ -79,7 +77,7 @@ pub view Newsletter() {
       view label(item) { {item.title} }
     </tabs.Tabs>
     <tabs.Panel id="versions">
-      match @base {
+      match display.base {
         :everyone => <EveryoneSheet/>
         :each_group => <GroupSheet version={@version}/>
       }
@@ -97,7 +95,7 @@ table footnote(shown: Version) -> Str {
 
 view EveryoneSheet() {
   <Sheet
-    headings={layout.headings(shop.sharing.poll, fryer.grouping)}
+    headings={layout.headings(shop.sharing.poll, display.grouping)}
     names={@lines.map(line => Name { text: line.name })}
   >
     view entry(at, place) {

@@ -1,7 +1,7 @@
 // Tells the trades that it would take to round a figure or a share the other way.
+import ../display
 import ../groups/groups { Share, ShareTrade }
 import ../groups/split { Split }
-import ../newsletter/newsletter
 import ../poll { Figure, Poll }
 import ../sharing { Sharing }
 import ../trades { Alternative, Upset }
@@ -11,7 +11,7 @@ pub view Chain(sharing: Sharing, figure: Figure, alternative: Alternative) {
   (after, totals) = (alternative.after, alternative.changed_totals())
 
   // What's a tie on the counter may not be one for the Everyone line.
-  (figures, table) = if newsletter.base == :everyone {
+  (figures, table) = if display.base == :everyone {
     ("the figures", "the table")
   } else {
     ("the counter's figures", "the counter")

@@ -1,6 +1,6 @@
 // How far her choices have taken the tables from the truth.
+import ../display
 import ../groups/groups { Group }
-import ../newsletter/newsletter
 import ../shop
 import ../words
 
@@ -11,7 +11,7 @@ pub fn sentences() -> List<Text> {
     if choice is :share(share) and not traded.has(share.group) { traded.push(share.group) }
   }
 
-  is_alone = traded.is_empty() and newsletter.base == :everyone
+  is_alone = traded.is_empty() and display.base == :everyone
   [of_counter(is_alone)] + traded.map(of_group)
 }
 
