@@ -7,8 +7,8 @@ import ../groups/split { Split }
 import ../poll { Answer, Figure, Poll, max_answers }
 import ../sharing { Sharing }
 import ../trays { Grouping }
-import ../words
-import ./layout { Version, in_print, named_questions }
+import ./layout { in_print, named_questions }
+import ./versions { Version }
 
 pub const small_group_note =
   "* A small group, of fewer than 30 people. Treat its percentages with caution."
@@ -56,13 +56,7 @@ pub fn Line.choice(self, grouping: Grouping, answer: Answer) -> Choice {
 
 pub fn Line.share(self, version: Version, at: Size) -> Text {
   split = @split else return "–"
-  count = split.counts[at]
-  match version {
-    :honest => words.honest_percent(split.percents[at], count)
-    :ordinary => "{nearest_percent(count, split.people)}%"
-    :truth => words.percent_of(count, split.people)
-    :counts => count.with_commas()
-  }
+  version.write(split.percents[at], split.counts[at], split.people)
 }
 
 pub fn Line.total(self, version: Version) -> Text {

@@ -5,8 +5,8 @@ import ../choice { Choice }
 import ../display
 import ../shop
 import ./group_layout { Line, small_group_note }
-import ./layout { Version }
 import ./sheet { Name, Sheet }
+import ./versions { Version }
 
 live lines = group_layout.lines(shop.sharing, shop.made, display.grouping)
 live width = display.grouping.across(shop.sharing.poll).answers.size

@@ -1,27 +1,10 @@
 // Lays out a poll as a table for print, with its totals at the right and along the bottom.
-import ../audit { ordinary_percent }
 import ../bookkeeping { figure_at }
 import ../poll { Cell, Figure, Poll, Question }
 import ../rounding/ledger { Spot }
 import ../sharing { Sharing }
 import ../trays { Grouping }
 import ../words
-
-pub table Version | title: Str {
-  honest          | "Honest"
-  ordinary        | "One by one"
-  truth           | "Unrounded"
-  counts          | "Counts"
-}
-
-pub fn Version.entry(self, sharing: Sharing, figure: Figure) -> Text {
-  match self {
-    :honest => words.honest_percent(sharing.sprinkles(figure), sharing.poll.people(figure))
-    :ordinary => "{ordinary_percent(sharing.poll, figure)}%"
-    :truth => words.percent_of(sharing.poll.people(figure), sharing.poll.total())
-    :counts => sharing.poll.people(figure).with_commas()
-  }
-}
 
 pub fn headings(poll: Poll, grouping: Grouping) -> List<Text> {
   (down, across) = (grouping.down(poll), grouping.across(poll))
@@ -59,7 +42,9 @@ pub fn texts(sharing: Sharing, grouping: Grouping) -> List<List<Text>> {
   claim never panics
 
   body = lines(sharing.poll, grouping).map(line => {
-    [line.name] + line.figures.map(figure => Version.honest.entry(sharing, figure))
+    [line.name] + line.figures.map(
+      figure => words.honest_percent(sharing.sprinkles(figure), sharing.poll.people(figure))
+    )
   })
 
   [headings(sharing.poll, grouping)] + body + [[source_line(sharing.poll, "everyone")]]

@@ -15,10 +15,8 @@ h2 { margin: 0; font-size: 1.45rem }
 .newsletter :global(.wrong) { color: var(--loss); text-decoration: underline wavy 1.5px; text-underline-offset: 4px }
 .newsletter :global(.shown) { background: var(--tray); box-shadow: inset 0 0 0 1.5px var(--berry) }
 
-/* Here the ticket is above the table, which would jump about as the ticket changed. The table of
-   groups has a ticket of its own, which rises into the room that's left below it. */
+/* Here the table of groups has a ticket of its own, which rises into the room that's left below it. */
 @media (width < 1040px) {
-  .entry { pointer-events: none }
   .of-groups { margin-bottom: calc(40dvh - 48px) }
 }
 

@@ -5,6 +5,7 @@ import ../reading_back {
 }
 import ../samples { MediumPoll, as_choices, drawn_figures, scattered }
 import ../saved_forms { SavedForm }
+import ../sharing { Sharing }
 import ../words
 
 with test_tabs
@@ -166,6 +167,15 @@ test "pointing at an entry explains it on the ticket" {
   tab = open_served(drinks)
   tab.hover(css(".entry", text: "21%"))
   expect tab.texts(css("aside h2")) == ["Tea · Noon"]
+}
+
+test "but not in a narrow window, where the ticket is above the table and would move it" {
+  (width, heading) = each((800, "1,000 people, 100 sprinkles"), (1300, "Tea · Noon"))
+  tab = open_served(drinks)
+  tab.resize(width, 2000)
+  box = tab.bounding_box(entry(0, 1))
+  tab.point_at(css("html"), box.x + box.width / 2.0, box.y + box.height / 2.0)
+  expect tab.texts(css("aside h2")) == [heading]
 }
 
 test "the example in README.md runs as it's shown there" {

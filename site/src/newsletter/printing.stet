@@ -11,28 +11,37 @@ pub table Base | title: Str {
   each_group   | "Each group"
 }
 
-pub fn texts(
+// All that decides what's copied or saved. `made` has her wishes, and `notes` go under the table.
+pub data Printout {
   sharing: Sharing,
-  made: [Wish],
+  made: List<Wish>,
   grouping: Grouping,
   base: Base,
-  notes: [Text],
-) -> List<List<Text>> {
+  notes: List<Text>,
+}
+
+pub fn texts(printout: Printout) -> List<List<Text>> {
+  spec notes = printout.notes
   claim result.size >= notes.size
   claim every at in 0..notes.size { result[result.size - notes.size + at] == [notes[at]] }
-  claim if base == :everyone {
-    layout.is_printed(result[..result.size - notes.size], sharing, grouping)
+  claim if printout.base == :everyone {
+    layout.is_printed(result[..result.size - notes.size], printout.sharing, printout.grouping)
   } else {
-    group_layout.is_printed(result[..result.size - notes.size], sharing, made, grouping)
+    group_layout.is_printed(
+      result[..result.size - notes.size],
+      printout.sharing,
+      printout.made,
+      printout.grouping,
+    )
   }
 
   claim never panics
 
-  var printed = match base {
-    :everyone => layout.texts(sharing, grouping)
-    :each_group => group_layout.texts(sharing, made, grouping)
+  var printed = match printout.base {
+    :everyone => layout.texts(printout.sharing, printout.grouping)
+    :each_group => group_layout.texts(printout.sharing, printout.made, printout.grouping)
   }
 
-  printed.append(notes.map(note => [note]))
+  printed.append(printout.notes.map(note => [note]))
   printed
 }
