@@ -1,24 +1,38 @@
 // Some pastes can be read in two ways, and either reading gives a table that adds up. These notes
 // say which was taken, and how to get the other.
-import ../poll { Poll }
 import ./counts { are_counts, is_number }
-import ./splitting { Form, Lines }
-import ./totals { Sheet }
+import ./first_line { Mended }
+import ./note { Note }
+import ./splitting { Lines }
+import ./titles { Paste }
+import ./totals { PastedTable }
+
+// Each of these is a warning. `table` is what was read from the lines, less any totals.
+pub fn about(paste: Paste, mended: Mended, table: PastedTable) -> List<Note> {
+  found: List<Text?> = [
+    if mended.first_line == :missing { none } else { about_names(paste.lines[0], table) },
+    about_row_names(table),
+    about_splitting(paste, mended.lines, table),
+    if mended.first_line == :short { about_short_line(paste) } else { none },
+  ]
+
+  (found.filter_map(it => it) + about_blank_rows(mended.lines)).map(text => Note { text })
+}
 
 // Counts may be taken for names. Or the line may be a title or a question, and the names under it
 // numbers such as 2025 and 2026.
-pub fn about_names(first_line: [Text], sheet: Sheet) -> Text? {
+fn about_names(first_line: [Text], table: PastedTable) -> Text? {
   if could_be_counts(first_line[1..].filter(name => not name.is_empty())) {
     "The numbers on the first line are taken as the columns' names."
-  } else if first_line.size == 1 or sheet.columns.any(column => not column.is_given) {
-    "The row “{sheet.rows[0].name}” is counted as people. If it names the columns, delete the line above it."
+  } else if first_line.size == 1 or table.columns.any(column => not column.is_given) {
+    "The row “{table.rows[0].name}” is counted as people. If it names the columns, delete the line above it."
   } else {
     none
   }
 }
 
-pub fn about_row_names(sheet: Sheet) -> Text? {
-  if not could_be_counts(sheet.rows.filter(row => row.is_given).map(row => row.name)) {
+fn about_row_names(table: PastedTable) -> Text? {
+  if not could_be_counts(table.rows.filter(row => row.is_given).map(row => row.name)) {
     return none
   }
 
@@ -29,17 +43,18 @@ fn could_be_counts(names: [Text]) -> Bool { not names.is_empty() and are_counts(
 
 // A first line that's one entry short has lost either its blank corner or a column's name. Lined-up
 // text shows a blank corner by starting that line further in than a row.
-pub fn about_short_line(first_entry: Str, form: Form, indents: [Int]) -> Text? {
+fn about_short_line(paste: Paste) -> Text? {
+  (first_entry, indents) = (paste.lines[0][0], paste.indents)
   entry = if first_entry.is_empty() { Text("A blank") } else { "“{first_entry}”" }
   doubt = "{entry} is taken for a column's name, since the first line is one entry short. If it's the table's corner, a name is missing."
-  match form {
+  match paste.form {
     :separated(_) | :bars => doubt
     :wide_gaps | :spaces if indents.any(indent => indent < indents[0]) => none
     :wide_gaps | :spaces => "{doubt} If two have run together, {remedy}."
   }
 }
 
-pub fn about_blank_rows(lines: Lines) -> List<Text> {
+fn about_blank_rows(lines: Lines) -> List<Text> {
   lines[1..]
     .filter(row => not row[0].is_empty() and row[1..].all(entry => entry.is_empty()))
     .map(row => {
@@ -47,12 +62,15 @@ pub fn about_blank_rows(lines: Lines) -> List<Text> {
     })
 }
 
-// The first of `lines` has the columns' names, and `is_indented` if it was pasted with a space
-// first.
-pub fn about_splitting(form: Form, lines: Lines, poll: Poll, is_indented: Bool) -> Text? {
-  doubts: List<Text?> = match form {
-    :spaces => [single_spaces(poll)]
-    :wide_gaps => [joined_counts(lines), count_in_name(lines), corner(lines[0], is_indented)]
+// The first of `lines` has the corner and the columns' names.
+fn about_splitting(paste: Paste, lines: Lines, table: PastedTable) -> Text? {
+  doubts: List<Text?> = match paste.form {
+    :spaces => [single_spaces(table)]
+    :wide_gaps => [
+      joined_counts(lines),
+      count_in_name(lines),
+      corner(lines[0], paste.indents[0] > 0),
+    ]
     :separated(',') => [joined_counts(lines), cut_count(lines)]
     :separated(_) | :bars => []
   }
@@ -62,8 +80,8 @@ pub fn about_splitting(form: Form, lines: Lines, poll: Poll, is_indented: Bool) 
 
 const remedy = "put semicolons between the columns"
 
-fn single_spaces(poll: Poll) -> Text {
-  (row, column, count) = (poll.rows.answers[0], poll.columns.answers[0], poll.counts[0][0])
+fn single_spaces(table: PastedTable) -> Text {
+  (row, column, count) = (table.rows[0].name, table.columns[0].name, table.counts[0][0] else 0)
   "Single spaces are taken for gaps, so “{row}” has {count.with_commas()} under “{column}”. If that's wrong, {remedy}."
 }
 

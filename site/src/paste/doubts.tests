@@ -1,5 +1,5 @@
 // A slip in copying can leave the very text of another table. The form has to say what it took.
-import ../poll { Count }
+import ../poll { Count, Poll }
 import ../samples { SmallPoll }
 import ./reading { Reading, read }
 import ./writing { Entries, Style, entries_of }

@@ -69,7 +69,7 @@ fn word_ends(line: Str) -> List<Int> {
   ends
 }
 
-// The entries are trimmed, and lines that have nothing in them are left out.
+// The entries are trimmed, and lines and columns that have nothing in them are left out.
 pub fn split(text: Str, form: Form) -> Lines {
   lines = written_lines(text)
   entries = match form {
@@ -80,7 +80,27 @@ pub fn split(text: Str, form: Form) -> Lines {
   }
 
   trimmed: Lines = entries.map(line => line.map(entry => one_line(entry)))
-  trimmed.filter(line => line.any(entry => not entry.is_empty()))
+  without_blank_columns(trimmed.filter(line => line.any(entry => not entry.is_empty())))
+}
+
+// A selection in a spreadsheet often takes in an empty column or two.
+pub fn without_blank_columns(take lines: Lines) -> Lines {
+  width = lines.map(line => line.size).max() else 0
+  for column in reverse 0..width {
+    if lines.any(line => line.get(column) is some(entry) and not entry.is_empty()) { continue }
+    for edit line in lines {
+      if column < line.size { _ = line.remove(column) }
+    }
+  }
+
+  lines
+}
+
+// How far in each line starts. That only matters in lined-up text, where `split` gives one line of
+// entries for each that's written.
+pub fn indents(written: [Str], form: Form) -> List<Int> {
+  if form is not :wide_gaps | :spaces { return [] }
+  written.map(line => line.bytes.skip(0, ascii_set(" ")))
 }
 
 // A spreadsheet's cell can have a line break in it.

@@ -11,27 +11,27 @@ pub data Heading { name: Text, is_given: Bool, is_sum: Bool = false, is_total: B
 pub const max_pasted = 100
 
 // A table whose counts have been read, and which may still have its totals. A blank is none.
-pub data Sheet { rows: List<Heading>, columns: List<Heading>, counts: List<List<Count?>> }
+pub data PastedTable { rows: List<Heading>, columns: List<Heading>, counts: List<List<Count?>> }
   where rows.size <= max_pasted and columns.size <= max_pasted
 
 // A total hides whether another one adds up, so this looks again after any is left out.
-pub fn Sheet.without_totals(take self, edit notes: List<Note>) -> Sheet {
-  var sheet = self
+pub fn PastedTable.without_totals(take self, edit notes: List<Note>) -> PastedTable {
+  var pasted = self
   loop {
     notes_before = notes.size
     for kind in ["row", "column"] {
-      sheet.drop_plainly_named(kind, edit notes)
-      while sheet.next_total() is some(at) { notes.push(afresh(kind, sheet.remove_row(at))) }
-      sheet.mark_sums()
-      sheet = sheet.transposed()
+      pasted.drop_plainly_named(kind, edit notes)
+      while pasted.next_total() is some(at) { notes.push(afresh(kind, pasted.remove_row(at))) }
+      pasted.mark_sums()
+      pasted = pasted.transposed()
     }
 
     if notes.size == notes_before { break }
   }
 
-  warn_of_kept("row", sheet.rows, edit notes)
-  warn_of_kept("column", sheet.columns, edit notes)
-  sheet
+  warn_of_kept("row", pasted.rows, edit notes)
+  warn_of_kept("column", pasted.columns, edit notes)
+  pasted
 }
 
 // A total may be a little off, and a subtotal may add up any rows, so a name is enough to warn of.
@@ -48,7 +48,7 @@ fn warn_of_kept(kind: Str, headings: [Heading], edit notes: List<Note>) {
 }
 
 // Two rows can each be the sum of the rest, so the likeliest totals go first, from the last up.
-fn Sheet.drop_plainly_named(edit self, kind: Str, edit notes: List<Note>) {
+fn PastedTable.drop_plainly_named(edit self, kind: Str, edit notes: List<Note>) {
   rows = likenesses(@rows)
   for at in reverse 0..rows.size {
     if @rows.size < 2 or rows[at] is :unlike | :slight { continue }
@@ -62,14 +62,14 @@ fn Sheet.drop_plainly_named(edit self, kind: Str, edit notes: List<Note>) {
   }
 }
 
-fn Sheet.next_total(self) -> Int? {
+fn PastedTable.next_total(self) -> Int? {
   if @rows.size < 2 { return none }
   if @totals().last() is some(at) { return at }
   if @rows.find_last_where(row => row.is_total) is some(at) { return at }
   @repeated_total()
 }
 
-fn Sheet.mark_sums(edit self) {
+fn PastedTable.mark_sums(edit self) {
   columns = likenesses(@columns)
   for at in @totals() { @rows[at].is_total = true }
   for at in @sums_of_rest(column => columns[column] != :unlike or columns.size > 2) {
@@ -78,14 +78,14 @@ fn Sheet.mark_sums(edit self) {
 }
 
 // The rows that are the sum of the rest, and named like totals.
-fn Sheet.totals(self) -> List<Int> {
+fn PastedTable.totals(self) -> List<Int> {
   (rows, columns) = (likenesses(@rows), likenesses(@columns))
   @sums_of_rest(column => columns[column] != :unlike).filter(at => rows[at] != :unlike)
 }
 
 // The rows that are the sum of all the others. One may be blank where it meets a column that's
 // such a sum too, and that `may_be_total`.
-fn Sheet.sums_of_rest(self, may_be_total: fn(Int) -> Bool) -> List<Int> {
+fn PastedTable.sums_of_rest(self, may_be_total: fn(Int) -> Bool) -> List<Int> {
   (of_rows, of_columns) = (@misses(), @transposed().misses())
   places(@rows.size).filter(row => match of_rows[row] {
     [] => true
@@ -96,13 +96,13 @@ fn Sheet.sums_of_rest(self, may_be_total: fn(Int) -> Bool) -> List<Int> {
 }
 
 // For each row, the columns in which it isn't the sum of the other rows.
-fn Sheet.misses(self) -> List<List<Int>> {
+fn PastedTable.misses(self) -> List<List<Int>> {
   sums = add_up(@counts, @columns.size)
   @counts.map(row => places(row.size).filter(at => sums[at] != 2 * (row[at] else 0)))
 }
 
 // A total that's given twice, as by "Base" and "All ages", is the sum of the rest but for its copy.
-fn Sheet.repeated_total(self) -> Int? {
+fn PastedTable.repeated_total(self) -> Int? {
   (rows, sums) = (likenesses(@rows), add_up(@counts, @columns.size))
   named = places(rows.size).filter(at => rows[at] != :unlike)
   named.last_where(at => {
@@ -118,14 +118,14 @@ fn add_up(counts: [List<Count?>], width: Size) -> List<Int> {
 fn places(size: Size) -> List<Int> { List.filled_by(size, at => at) }
 
 // Returns the row's name.
-fn Sheet.remove_row(edit self, at: Int) -> Text {
+fn PastedTable.remove_row(edit self, at: Int) -> Text {
   _ = @counts.remove(at)
   @rows.remove(at).name
 }
 
-fn Sheet.transposed(take self) -> Sheet {
+fn PastedTable.transposed(take self) -> PastedTable {
   counts = List.filled_by(@columns.size, column => @counts.map(row => row[column]))
-  Sheet { rows: @columns, columns: @rows, counts }
+  PastedTable { rows: @columns, columns: @rows, counts }
 }
 
 // How much a name is like a total's. "All" can also be an answer, as in "All, some or none", so
