@@ -79,3 +79,7 @@ test "a table with no slip is read rightly, and isn't said to have one" (
   expect (paste, reading.notes.filter(note => Slip.all.any(slip => note.text.contains(slip.hint))))
     == (paste, [])
 }
+
+test "a line above the table that can't be seen doesn't hide the indent of the names" {
+  expect read("\u{200b}  \n       Glazed  Jam\nYoung  10  20\nOld  5  6").notes == []
+}

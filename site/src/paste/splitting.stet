@@ -96,11 +96,12 @@ pub fn without_blank_columns(take lines: Lines) -> Lines {
   lines
 }
 
-// How far in each line starts. That only matters in lined-up text, where `split` gives one line of
-// entries for each that's written.
-pub fn indents(written: [Str], form: Form) -> List<Int> {
+// How far in each of a table's `lines` starts, which only matters in lined-up text. There each is
+// one written line. They're counted from the end, so that whatever was left out above the table is
+// passed over.
+pub fn indents(written: [Str], lines: Lines, form: Form) -> List<Int> {
   if form is not :wide_gaps | :spaces { return [] }
-  written.map(line => line.bytes.skip(0, ascii_set(" ")))
+  written[written.size - lines.size..].map(line => line.bytes.skip(0, ascii_set(" ")))
 }
 
 // A spreadsheet's cell can have a line break in it.

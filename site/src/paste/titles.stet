@@ -14,18 +14,12 @@ pub fn parted(text: Str) -> Paste fails Problem {
   form = splitting.form_of(
     if has_title_of_other_form(text, written) { written[1..] } else { written[..] }
   )
-  lines = split(text, form)
-  if lines.is_empty() { fail Problem.nothing }
-  if not has_title(lines) {
-    return Paste { title: none, form, lines, indents: splitting.indents(written, form) }
-  }
-
-  Paste {
-    title: lines[0][0],
-    form,
-    lines: under_title(lines),
-    indents: splitting.indents(written[1..], form),
-  }
+  all = split(text, form)
+  if all.is_empty() { fail Problem.nothing }
+  title = if has_title(all) { some(all[0][0]) } else { none }
+  lines = if title is none { all } else { under_title(all) }
+  indents = splitting.indents(written, lines, form)
+  Paste { title, form, lines, indents }
 }
 
 pub fn notes(paste: Paste) -> List<Note> {
