@@ -55,8 +55,10 @@ fn is_squeezed(lines: [Str]) -> Bool {
   words = lined_up(lines, " ")
   corner = if lines[0].starts_with(" ") { 0 } else { 1 }
   words.map(line => line.size) != lined_up(lines, "  ").map(line => line.size)
-    and words[1..].all(row => are_counts(row[1..]))
-    and lines[1..].all(row => word_ends(row)[1..] == word_ends(lines[0])[corner..])
+    and words[1..].all(row => row.is_empty() or are_counts(row[1..]))
+    and lines[1..].all(
+      row => row.is_blank() or word_ends(row)[1..] == word_ends(lines[0])[corner..]
+    )
 }
 
 fn word_ends(line: Str) -> List<Int> {

@@ -100,3 +100,8 @@ test "a table that's padded before its separators isn't taken for lined-up text"
   poll = read("Age    {mark} Jam\nYoung  {mark} 1 200").poll
   expect table_in(poll) == Table { rows: ["Young"], columns: ["Jam"], counts: [[1200]] }
 }
+
+test "a line of lined-up text that has only a zero-width space is passed over" {
+  (names, row) = ("      Glazed Jam", "Young    100 200")
+  expect read("{names}\n  \u{200b}\n{row}").poll == read("{names}\n{row}").poll
+}
