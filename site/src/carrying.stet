@@ -50,20 +50,11 @@ fn enter(gathered: Gathered, take entries: List<Entry>, pick: Pick) -> List<Entr
         + [Wish { choice: own, percent: pick.percent, reversed: given_up }]
   }
 
-  before = if pick.starts_run and pick.boxes == gathered.boxes {
-    with_retries(entries)
-  } else {
-    entries
-  }
-
+  starts_run_here = pick.starts_run and pick.boxes == gathered.boxes
+  var next = if starts_run_here { with_retries(entries) } else { entries }
   wish = wish_from(gathered, pick)
-  ended = ended_by(gathered, pick)
-  var next = before.map(it => Entry { ..it, stands: it.stands and not ended.has(it.wish.choice) })
-  if wish?.origin != :own
-      and before.first_where(it => it.stands and ended.has(it.wish.choice)) is some(hit) {
-    restart_line(edit next, line_of(hit.wish.choice))
-  }
-
+  ended = end(edit next, ended_by(gathered, pick))
+  if wish?.origin != :own and ended is some(choice) { restart_line(edit next, line_of(choice)) }
   if wish is some(found) { next.push(Entry { wish: found }) }
   next
 }
@@ -82,6 +73,13 @@ fn wish_from(gathered: Gathered, pick: Pick) -> Wish? {
 // A pick ends these even if it gives no wish of its own.
 fn ended_by(gathered: Gathered, pick: Pick) -> List<Choice> {
   (pick.reversed + [pick.subject]).filter_map(subject => choice_about(gathered, subject))
+}
+
+// Returns the first of these choices that still stood.
+fn end(edit entries: List<Entry>, choices: [Choice]) -> Choice? {
+  first = entries.first_where(it => it.stands and choices.has(it.wish.choice))?.wish.choice
+  entries = entries.map(it => Entry { ..it, stands: it.stands and not choices.has(it.wish.choice) })
+  first
 }
 
 fn restart_line(edit entries: List<Entry>, line: Group?) {

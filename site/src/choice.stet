@@ -6,8 +6,12 @@
 // - A `Pick` is a wish as it's saved (picks.stet). It goes by the pasted answers, since a box moves
 //   the places. carrying.stet turns her picks back into wishes, for whichever boxes are ticked.
 //
-// A pick's marks record what has happened to it, and carrying.stet goes by those to work out which
-// wishes there are, and the origin of each.
+// A pick's marks say what has happened to it, and a wish's `origin` says how to replay it.
+//
+// - A pick gives no wish with boxes that Undo has put in its `left_off`. Otherwise its wish is her
+//   `own` if it has the boxes that are ticked now, and `carried` if it has others.
+// - Each wish that she hasn't given up is repeated as a `retry` before a pick that `starts_run`
+//   with these boxes, and again after the last pick, unless that `is_in_open_run` with them.
 import ./groups/groups { Share }
 import ./poll { Figure, Poll }
 

@@ -1,4 +1,4 @@
-import test_tabs { BrowserTab, css }
+import test_tabs { BrowserTab, css, open_tab }
 import ../poll { Poll }
 import ../reading_back {
   doughnut, entry, handed_lines, handed_over, label, open_saved, open_served,
@@ -179,7 +179,11 @@ test "but not in a narrow window, where the ticket is above the table and would 
 }
 
 test "the example in README.md runs as it's shown there" {
-  tab = open_served("Age / Flavor,Glazed,Jam,Cocoa\nYoung,14,22,9\nOld,25,8,13")
+  tab = open_tab("/")
+  tab.click("Paste your counts")
+  tab.paste("Counts", "Age / Flavor,Glazed,Jam,Cocoa\nYoung,14,22,9\nOld,25,8,13")
+  expect tab.texts(css("#outcome p")) == ["91 people, in 2 rows and 3 columns."]
+  tab.click("Serve the doughnuts")
   expect tab.texts(css("aside h2")) == ["91 people, 100 sprinkles"]
   expect tab.texts(css("dd.ordinary b"))[0] == "99"
   expect handed_lines(tab) == [
