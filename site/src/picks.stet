@@ -53,7 +53,7 @@ pub fn appended(picks: [Pick], pick: Pick, is_open: Bool) -> List<Pick> {
     + [Pick { ..pick, starts_run: not has_open_run(picks, pick.boxes), is_in_open_run: is_open }]
 }
 
-// No mark outlasts the clearing of a box that it's about.
+// Once a box is cleared, nothing stays left off with it, and no run that had it stays open.
 pub fn with_marks_within(picks: [Pick], ticked: Boxes) -> List<Pick> {
   picks.map(pick => Pick {
     ..pick,
